@@ -1,0 +1,24 @@
+# Notes
+
+## Open questions
+- **Who may connect?** SPEC.md names no users, so there's no sign-in and no TLS. Whoever can reach
+  the port can read and replace all history.
+- **Are whole seconds fine enough?** SPEC.md gives no unit of time. A series holds at most one point
+  a second.
+- **What does a counter's drop mean?** Any drop is taken as a restart from zero, and never as a
+  wraparound. A restart that climbs past the old reading between two points can't be seen.
+- **Where does a counter's increase across a gap belong?** All of it goes to the bucket of the first
+  point after the gap, however long the gap was. Nothing is spread or extrapolated.
+- **Should a backfill fail if its stretch was written to meanwhile?** It doesn't: the later commit
+  wins.
+
+## Rules that must always hold
+1. My chart shows the same counts, sums and extremes whether they came from summaries or from the
+   raw points, even after a correction.
+2. A counter that restarts never shows a negative increase.
+3. A bucket with no points is shown as empty unless I asked for filling, and a filled value is never
+   passed off as a measured one.
+4. Every point in my range is counted in exactly one bucket, and no point outside it is.
+5. What my cursor returns doesn't change, whatever is written while I read it.
+6. A backfill happens whole or not at all, and leaves everything outside its stretches alone.
+7. A write that was confirmed is never lost.
