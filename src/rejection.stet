@@ -1,0 +1,12 @@
+// Why a request was rejected. The client gets "ERR", the case's name and its explanation.
+pub table Rejection | explanation: Str {
+  unknown           | "there is no such command"
+  syntax            | "the arguments don't fit the command"
+  time              | "a time is whole seconds since 1970, before the year 10000"
+  point             | "a point is TIME:VALUE, and its value is a 64-bit integer"
+  order             | "times have to ascend"
+  long              | "the line is too long"
+  full              | "the server has no room for this"
+  down              | "the storage failed, and nothing was changed"
+  unsure            | "the storage failed, and the write may or may not have been saved"
+}
