@@ -1,0 +1,106 @@
+// What's kept about a run of one series' points, so that a query needn't read the points.
+import ./points { Point }
+
+pub type Increase = i128 where it >= 0
+
+// A summary always stands for at least one point. Sums are wider than values, so they're exact.
+pub data Summary {
+  count: Int,
+  sum: i128,
+  min: Int,
+  max: Int,
+  increase: Increase,  // From the first point to the last, if the series is a counter.
+  first: Point,
+  last: Point,
+}
+
+// ## What a summary means
+
+pub spec fn describes(summary: Summary, points: [Point]) -> Bool {
+  points.size > 0
+    and summary.count == points.size
+    and summary.sum == points.sum(point => point.value)
+    and every point in points { summary.min <= point.value <= summary.max }
+    and any point in points { point.value == summary.min }
+    and any point in points { point.value == summary.max }
+    and summary.increase == counted(points)
+    and summary.first == points[0]
+    and summary.last == points[points.size - 1]
+}
+
+// What a counter with these readings has counted since the first of them.
+spec fn counted(points: [Point]) -> Int {
+  if points.size < 2 { return 0 }
+  before = points[points.size - 2].value
+  after = points[points.size - 1].value
+  counted(points[..points.size - 1]) + if after < before { max(after, 0) } else { after - before }
+}
+
+// Joining two summaries gives just what summarizing all of their points would.
+pub proof fn joining_is_exact(early: Summary, earlier: [Point], late: Summary, later: [Point]) {
+  require describes(early, earlier), describes(late, later)
+  claim describes(early.then(late), earlier + later)
+
+  counted_across(earlier, later)
+}
+
+proof fn counted_across(earlier: [Point], later: [Point]) {
+  require earlier.size > 0, later.size > 0
+  claim counted(earlier + later)
+    == counted(earlier) + rise(earlier[earlier.size - 1].value, later[0].value) + counted(later)
+
+  shorter = later[..later.size - 1]
+  prove (earlier + later)[..earlier.size + later.size - 1] == earlier + shorter
+  if shorter.size > 0 { counted_across(earlier, shorter) }
+}
+
+// ## Making summaries
+
+// How much a counter counted between two readings. One that dropped has restarted from zero.
+pub fn rise(from: Int, to: Int) -> Increase {
+  claim never panics  // So the result always fits its type, and is never negative.
+  claim if from <= to { result == to - from }
+  claim if 0 <= to < from { result == to }
+
+  if to >= from { i128(to) - from } else { max(to, 0) }
+}
+
+pub fn Summary.of_point(point: Point) -> Summary {
+  value = point.value
+  Summary { count: 1, sum: value, min: value, max: value, increase: 0, first: point, last: point }
+}
+
+// Returns the summary of this one's points followed by those of `later`.
+pub fn Summary.then(self, later: Summary) -> Summary {
+  Summary {
+    count: @count + later.count,
+    sum: @sum + later.sum,
+    min: min(@min, later.min),
+    max: max(@max, later.max),
+    increase: @increase + rise(@last.value, later.first.value) + later.increase,
+    first: @first,
+    last: later.last,
+  }
+}
+
+pub fn summarize(points: [Point]) -> Summary? {
+  claim if result is some(summary) { describes(summary, points) } else { points.is_empty() }
+
+  var summary = Summary.of_point(try points.first())
+  for at in 1..points.size {
+    invariant describes(summary, points[..at])
+
+    next = Summary.of_point(points[at])
+    proof joining_is_exact(summary, points[..at], next, [points[at]])
+    summary = summary.then(next)
+  }
+
+  summary
+}
+
+// Joins the summaries of consecutive runs.
+pub fn combine(parts: [Summary]) -> Summary? {
+  var whole = try parts.first()
+  for at in 1..parts.size { whole = whole.then(parts[at]) }
+  whole
+}
