@@ -1,4 +1,5 @@
 // Parses a line into a request. README.md describes the commands.
+import ./labels
 import ./points { Point, Time, end_of_time }
 import ./rejection { Rejection }
 import ./state { Edit }
@@ -20,7 +21,8 @@ fn parse_edits(words: [Str]) -> List<Edit> {
   while at < words.size {
     rest = words[at + 1..]
     point_count = rest.find_where(word => word[0].is_letter()) else rest.size
-    edits.push(Edit { series: words[at], points: parse_points(rest[..point_count]) })
+    series = labels.parse_series(words[at])
+    edits.push(Edit { series, points: parse_points(rest[..point_count]) })
     at += 1 + point_count
   }
 

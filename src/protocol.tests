@@ -13,6 +13,7 @@ test "a write has one or more series, each with ascending points" {
     ("WRITE", "syntax"),
     ("WRITE cpu", "syntax"),
     ("WRITE cpu mem 0:1", "syntax"),
+    ("WRITE 0:1 5:2", "name"),
     ("WRITE cpu 5", "point"),
     ("WRITE cpu 5:1.5", "point"),
     ("WRITE cpu 5:9223372036854775808", "point"),

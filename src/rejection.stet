@@ -2,6 +2,7 @@
 pub table Rejection | explanation: Str {
   unknown           | "there is no such command"
   syntax            | "the arguments don't fit the command"
+  name              | "a metric or a label is malformed, repeated or too long"
   time              | "a time is whole seconds since 1970, before the year 10000"
   point             | "a point is TIME:VALUE, and its value is a 64-bit integer"
   order             | "times have to ascend"

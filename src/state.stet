@@ -1,20 +1,30 @@
 // The stored data, and the changes that can be made to it.
 import server/saved_state
 import server/store
-import ./points { Point, Time, overlay }
+import ./labels { Label, Series }
+import ./points { Point, overlay }
+import ./rejection { Rejection }
 
+const max_series = 100_000
 const hour = 3600
+
+type SeriesId = Int
+
+data Listing { id: SeriesId, labels: List<Label> }
 
 // One hour of a series' raw points, in order of time.
 data Block { points: List<Point> }
 
 // Points to write to one series, in order of time.
-pub data Edit { series: Text, points: List<Point> }
+pub data Edit { series: Series, points: List<Point> }
 
 pub type State {
   // How many writes have been committed. It names a snapshot.
   pub readonly version: Int = 0,
-  blocks: store.Table<(Text, Int), Block, store.OnDisk> = store.Table(),
+  next_id: SeriesId = 0,
+  // Each series, by its metric and the rest of its name.
+  catalog: store.Table<(Text, Text), Listing> = store.Table(max_rows: max_series),
+  blocks: store.Table<(SeriesId, Int), Block, store.OnDisk> = store.Table(),
 }
 
 pub State is store.Tables
@@ -28,8 +38,9 @@ pub const database = saved_state.Database<State>.new()
 // Returns the new version.
 pub fn State.commit(edit self, edits: [Edit]) -> Int {
   for change in edits {
+    id = @find_or_add(change.series)
     for run in change.points.chunks_by(point => point.time / hour) {
-      key = (change.series, run[0].time / hour * hour)
+      key = (id, run[0].time / hour * hour)
       older: List<Point> = @blocks.get(key)?.points else []
       @blocks.put(key, Block { points: overlay(older, run) })
     }
@@ -37,4 +48,17 @@ pub fn State.commit(edit self, edits: [Edit]) -> Int {
 
   @version += 1
   @version
+}
+
+fn catalog_key(series: Series) -> (Text, Text) { (series.metric, labels.suffix(series.labels)) }
+
+fn State.find_or_add(edit self, series: Series) -> SeriesId {
+  key = catalog_key(series)
+  if @catalog.get(key) is some(listing) { return listing.id }
+  if @catalog.size() >= max_series { fail Rejection.full }
+
+  id = @next_id
+  @next_id += 1
+  @catalog.insert(key, Listing { id, labels: series.labels })
+  id
 }
