@@ -16,10 +16,10 @@ fn send(connection: Str, requests: Str) -> Text {
 
 test "a confirmed write survives a power failure" {
   with_server(() => {
-    expect send("before", "WRITE cpu 10:1").starts_with("OK version=1")
+    expect send("before", "WRITE cpu 10:1") == "OK version=1 hours=1 days=1"
     power_loss()
     start([])
-    expect send("after", "WRITE cpu 20:1").starts_with("OK version=2")
+    expect send("after", "WRITE cpu 20:1") == "OK version=2 hours=1 days=1"
   })
 }
 
@@ -28,7 +28,7 @@ test "a write is refused while the disk is full" {
     set_disk_fault(:full)
     expect send("writer", "WRITE cpu 10:1").starts_with("ERR full ")
     set_disk_fault(:ok)
-    expect send("writer", "WRITE cpu 10:1").starts_with("OK version=1")
+    expect send("writer", "WRITE cpu 10:1") == "OK version=1 hours=1 days=1"
   })
 }
 
@@ -37,6 +37,6 @@ test "a line that isn't a command closes the connection, and the lines after it 
     reply = write_bytes("stranger", "HELLO\nWRITE cpu 10:1\n", 1s)
     expect reply.bytes() == "ERR unknown there is no such command\n"
     expect reply.is_closed()
-    expect send("writer", "WRITE cpu 10:1").starts_with("OK version=1")
+    expect send("writer", "WRITE cpu 10:1") == "OK version=1 hours=1 days=1"
   })
 }

@@ -1,19 +1,14 @@
 // The stored data, and the changes that can be made to it.
 import server/saved_state
 import server/store
+import ./history { History, Patch, Rebuilt, SeriesId }
 import ./labels { Label, Series }
-import ./points { Point, overlay }
+import ./points { Point }
 import ./rejection { Rejection }
 
 const max_series = 100_000
-const hour = 3600
-
-type SeriesId = Int
 
 data Listing { id: SeriesId, labels: List<Label> }
-
-// One hour of a series' raw points, in order of time.
-data Block { points: List<Point> }
 
 // Points to write to one series, in order of time.
 pub data Edit { series: Series, points: List<Point> }
@@ -24,7 +19,7 @@ pub type State {
   next_id: SeriesId = 0,
   // Each series, by its metric and the rest of its name.
   catalog: store.Table<(Text, Text), Listing> = store.Table(max_rows: max_series),
-  blocks: store.Table<(SeriesId, Int), Block, store.OnDisk> = store.Table(),
+  pub readonly history: History = History(),
 }
 
 pub State is store.Tables
@@ -35,19 +30,18 @@ pub State is saved_state.Stored {
 
 pub const database = saved_state.Database<State>.new()
 
-// Returns the new version.
-pub fn State.commit(edit self, edits: [Edit]) -> Int {
+pub data Receipt { version: Int, rebuilt: Rebuilt }
+
+// If this fails, discard the State, as the store does.
+pub fn State.commit(edit self, edits: [Edit]) -> Receipt {
+  var patches = List<Patch>()
   for change in edits {
-    id = @find_or_add(change.series)
-    for run in change.points.chunks_by(point => point.time / hour) {
-      key = (id, run[0].time / hour * hour)
-      older: List<Point> = @blocks.get(key)?.points else []
-      @blocks.put(key, Block { points: overlay(older, run) })
-    }
+    patches.push(Patch { series: @find_or_add(change.series), points: change.points })
   }
 
+  rebuilt = @history.apply(patches)
   @version += 1
-  @version
+  Receipt { version: @version, rebuilt }
 }
 
 fn catalog_key(series: Series) -> (Text, Text) { (series.metric, labels.suffix(series.labels)) }

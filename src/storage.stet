@@ -2,10 +2,10 @@
 import error
 import server/rules
 import ./rejection { Rejection }
-import ./state { Edit, database }
+import ./state { Edit, Receipt, database }
 
 // Saves all of the edits or none of them, and returns once they're on disk.
-pub fn commit(edits: [Edit]) -> Int fails Rejection {
+pub fn commit(edits: [Edit]) -> Receipt fails Rejection {
   database.change(rules.no_caller(), (state, _) => state.commit(edits)) catch error.Error(failure) {
     Log.line("can't save a write: {failure}")
     if not failure.had_no_effect() { fail Rejection.unsure }

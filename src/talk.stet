@@ -3,6 +3,7 @@ import net
 import server/listener
 import ./protocol
 import ./rejection { Rejection }
+import ./state { Receipt }
 import ./storage
 
 const max_line_size = 1 << 20
@@ -29,8 +30,12 @@ pub fn handle_connection(edit connection: listener.Connection) {
 
 fn respond(line: [u8]) -> Text {
   match protocol.parse(line) {
-    :write(edits) => "OK version={storage.commit(edits)}\n"
+    :write(edits) => receipt_line(storage.commit(edits))
   }
+}
+
+fn receipt_line(receipt: Receipt) -> Text {
+  "OK version={receipt.version} hours={receipt.rebuilt.hours} days={receipt.rebuilt.days}\n"
 }
 
 fn error_line(reason: Rejection) -> Text { "ERR {reason.name} {reason.explanation}\n" }

@@ -1,0 +1,87 @@
+// Every series' raw points, and their summaries by hour and by day. Only this module can write the
+// tables, and it rebuilds the summaries above a block whenever the block changes.
+import server/store
+import ./points { Point, overlay }
+import ./summary { Summary, combine, summarize }
+
+const hour = 3600
+const day = 24 * hour
+
+pub type SeriesId = Int
+
+// A series, and the start of an hour or a day.
+type Key = (SeriesId, Int)
+
+// One hour of a series' raw points, in order of time.
+data Block { points: List<Point> }
+
+// An hour or a day with no points has no row in any table.
+pub type History {
+  blocks: store.Table<Key, Block, store.OnDisk> = store.Table(),
+  hours: store.Table<Key, Summary, store.OnDisk> = store.Table(),
+  days: store.Table<Key, Summary, store.OnDisk> = store.Table(),
+}
+
+pub History is store.Tables
+
+pub fn History.new() -> History { History {} }
+
+fn start_of(period: Int, time: Int) -> Int { time - time % period }
+
+// ## Writing
+
+// Points to write to one series, in order of time.
+pub data Patch { series: SeriesId, points: [Point] }
+
+// How many summaries a write had to rebuild or remove.
+pub data Rebuilt { hours: Int, days: Int }
+
+// Applies the patches in order.
+pub fn History.apply(edit self, patches: [Patch]) -> Rebuilt {
+  var changed_hours = Set<Key>()
+  for patch in patches {
+    for run in patch.points.chunks_by(point => start_of(hour, point.time)) {
+      key = (patch.series, start_of(hour, run[0].time))
+      if @patch_block(key, run) { changed_hours.add(key) }
+    }
+  }
+
+  changed_days = Set.of(changed_hours.map(((series, start)) => (series, start_of(day, start))))
+  for key in changed_hours { @rebuild_hour(key) }
+  for key in changed_days { @rebuild_day(key) }
+  Rebuilt { hours: changed_hours.size, days: changed_days.size }
+}
+
+// Returns whether that changed the block.
+fn History.patch_block(edit self, key: Key, added: [Point]) -> Bool {
+  before = @raw_points(key)
+  after = overlay(before, added)
+  if after == before { return false }
+
+  @blocks.put(key, Block { points: after })
+  true
+}
+
+fn History.raw_points(self, key: Key) -> List<Point> {
+  block = @blocks.get(key) else return []
+  block.points
+}
+
+fn History.rebuild_hour(edit self, key: Key) {
+  match summarize(@raw_points(key)) {
+    some(summary) => @hours.put(key, summary)
+    none => @hours.remove(key)
+  }
+}
+
+fn History.rebuild_day(edit self, key: Key) {
+  match combine(@hours_of_day(key).values()) {
+    some(summary) => @days.put(key, summary)
+    none => @days.remove(key)
+  }
+}
+
+fn History.hours_of_day(self, key: Key) -> store.Iter<Key, Summary, store.OnDisk> {
+  (series, start) = key
+  @hours.all().from(key).before((series, start + day))
+}
