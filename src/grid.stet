@@ -1,0 +1,61 @@
+// Divides a query's range into buckets.
+import ./points { Span, Time, end_of_time }
+
+// A bucket's length, in seconds.
+pub type Step = Int where 1 <= it <= end_of_time
+
+// Buckets begin at `offset` plus each multiple of `step`, whatever the range is, so that they don't
+// shift as a chart scrolls. The first and the last are cut off at the ends of the range.
+pub data Grid { range: Span, step: Step, offset: Time } where range.start < range.end
+
+// Where the first bucket would begin if it weren't cut off.
+fn Grid.origin(self) -> Int { @range.start - (@range.start - @offset).floor_mod(@step) }
+
+pub fn Grid.bucket_count(self) -> Int { @index_of(@range.end - 1) + 1 }
+
+fn Grid.index_of(self, time: Int) -> Int { (time - @origin()).floor_div(@step) }
+
+pub fn Grid.bucket(self, index: Int) -> Span {
+  require 0 <= index < @bucket_count()
+
+  // A bucket is a whole step and is aligned, except where the range cuts it off.
+  claim @range.start <= result.start < result.end <= @range.end
+  claim result.end - result.start <= @step
+  claim result.start == @range.start or (result.start - @offset).floor_mod(@step) == 0
+  claim result.end == @range.end or (result.end - @offset).floor_mod(@step) == 0
+
+  start = @origin() + index * @step
+  Span { start: max(start, @range.start), end: min(start + @step, @range.end) }
+}
+
+// Every time in the range is in exactly one bucket, and no other time is in any.
+pub proof fn buckets_tile_the_range(grid: Grid, time: Time, index: Int) {
+  claim if grid.range.has(time) { 0 <= grid.index_of(time) < grid.bucket_count() }
+  claim if 0 <= index < grid.bucket_count() {
+    grid.bucket(index).has(time) == (grid.range.has(time) and index == grid.index_of(time))
+  }
+}
+
+// Where a run of points lies.
+pub type Place = before | inside(index: Int) | after | straddles
+
+pub fn Grid.place(self, first: Time, last: Time) -> Place {
+  require first <= last
+
+  // A run is counted whole only if all of it is in one bucket, and skipped only if it's all outside
+  // the range. A single point is always one or the other.
+  claim match result {
+    :before => last < @range.start
+    :after => first >= @range.end
+    :inside(index) =>
+      0 <= index < @bucket_count() and @bucket(index).has(first) and @bucket(index).has(last)
+    :straddles => first < last
+  }
+
+  if last < @range.start { return :before }
+  if first >= @range.end { return :after }
+
+  index = @index_of(first)
+  is_inside = @range.has(first) and @range.has(last) and @index_of(last) == index
+  if is_inside { :inside(index) } else { :straddles }
+}
