@@ -1,7 +1,9 @@
 // Every series' raw points, and their summaries by hour and by day. Only this module can write the
 // tables, and it rebuilds the summaries above a block whenever the block changes.
 import server/store
+import ./grid { Grid }
 import ./points { Point, overlay }
+import ./scan { Scan }
 import ./summary { Summary, combine, summarize }
 
 const hour = 3600
@@ -27,6 +29,16 @@ pub History is store.Tables
 pub fn History.new() -> History { History {} }
 
 fn start_of(period: Int, time: Int) -> Int { time - time % period }
+
+fn History.raw_points(self, key: Key) -> List<Point> {
+  block = @blocks.get(key) else return []
+  block.points
+}
+
+fn History.hours_of_day(self, key: Key) -> store.Iter<Key, Summary, store.OnDisk> {
+  (series, start) = key
+  @hours.all().from(key).before((series, start + day))
+}
 
 // ## Writing
 
@@ -62,11 +74,6 @@ fn History.patch_block(edit self, key: Key, added: [Point]) -> Bool {
   true
 }
 
-fn History.raw_points(self, key: Key) -> List<Point> {
-  block = @blocks.get(key) else return []
-  block.points
-}
-
 fn History.rebuild_hour(edit self, key: Key) {
   match summarize(@raw_points(key)) {
     some(summary) => @hours.put(key, summary)
@@ -81,7 +88,26 @@ fn History.rebuild_day(edit self, key: Key) {
   }
 }
 
-fn History.hours_of_day(self, key: Key) -> store.Iter<Key, Summary, store.OnDisk> {
-  (series, start) = key
-  @hours.all().from(key).before((series, start + day))
+// ## Reading
+
+// Uses each day's summary if its points all fall in one bucket, or else does the same for each of
+// its hours. Raw points are only read for an hour that a bucket's edge runs through.
+pub fn History.scan(self, series: SeriesId, grid: Grid) -> Scan {
+  first_day = (series, start_of(day, grid.range.start))
+  var scan = Scan(grid, @last_point_before(first_day))
+  for day_row in @days.all().from(first_day).before((series, grid.range.end)) {
+    if scan.add_summary(day_row.value()) { continue }
+
+    for hour_row in @hours_of_day(day_row.key()) {
+      if not scan.add_summary(hour_row.value()) { scan.add_points(@raw_points(hour_row.key())) }
+    }
+  }
+
+  scan
+}
+
+fn History.last_point_before(self, day_key: Key) -> Point? {
+  var earlier_days = @days.all().under(day_key.0).before(day_key).reversed()
+  latest = try earlier_days.next()
+  latest.value().last
 }

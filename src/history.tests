@@ -1,3 +1,6 @@
+import ./points { Span }
+import ./scan { Effort }
+
 fn History.write(edit self, series: SeriesId, pairs: [(Int, Int)]) -> Rebuilt {
   points = pairs.map(((time, value)) => Point { time, value })
   @apply([Patch { series, points }])
@@ -38,4 +41,40 @@ test "writing the same points again rebuilds nothing" {
   var history = History()
   expect history.write(1, [(day - 1, 5), (day, 6)]) == Rebuilt { hours: 2, days: 2 }
   expect history.write(1, [(day - 1, 5), (day, 6)]) == Rebuilt { hours: 0, days: 0 }
+}
+
+fn grid_of(start: Int, end: Int, step: Int) -> Grid {
+  Grid { range: Span { start, end }, step, offset: 0 }
+}
+
+test "a scan reads summaries, and raw points only at the edges" {
+  var history = History()
+  _ = history.write(1, List.filled_by(10 * 24 * 60, minute => (minute * 60, 1)))
+
+  whole_days = history.scan(1, grid_of(day, 9 * day, 2 * day))
+  expect whole_days.shares.map(share => share.summary.count) == [1440, 2880, 2880, 2880, 1440]
+  expect whole_days.effort == Effort { summaries: 8, points: 0 }
+
+  // Half an hour, 23 hours, 7 days, 2 hours and 10 minutes.
+  ragged = history.scan(1, grid_of(day + 1800, 9 * day + 2 * hour + 600, 30 * day))
+  expect ragged.shares.map(share => share.summary.count) == [30 + 23 * 60 + 7 * 1440 + 130]
+  expect ragged.effort == Effort { summaries: 23 + 7 + 2, points: 2 * 60 }
+}
+
+test "a scan finds the point before its range, wherever that is" {
+  start = 9 * day + hour + 30
+  before = each(start - 1, start - 31, 9 * day, 9 * day - 1, 0)
+  var history = History()
+  _ = history.write(1, [(before, 5), (start, 6)])
+
+  shares = history.scan(1, grid_of(start, start + 60, 60)).shares
+  expect shares.map(share => share.previous) == [some(Point { time: before, value: 5 })]
+}
+
+test "a scan doesn't see its neighbors in the tables" {
+  var history = History()
+  for series in 1..=3 { _ = history.write(series, [(series * day, series)]) }
+
+  shares = history.scan(2, grid_of(2 * day, 9 * day, 100 * day)).shares
+  expect shares.map(share => (share.summary.count, share.previous is none)) == [(1, true)]
 }
