@@ -2,6 +2,7 @@
 import ./rejection { Rejection }
 
 const max_series_size = 512
+const max_selector_size = 16_384
 
 // A metric, or a label's key.
 pub type Name = Text where is_name(it)
@@ -46,4 +47,36 @@ fn parse_label(text: Str) -> Label {
 // The text that follows the metric in a series' name.
 pub fn suffix(labels: [Label]) -> Text {
   labels.map(label => ",{label.key}={label.value}").join("")
+}
+
+// ## Selecting series
+
+// A test of one label. A series that lacks the label has none of the values.
+data Matcher { key: Name, values: List<Value>, is_negated: Bool }
+
+pub type Selector { pub readonly metric: Name, matchers: List<Matcher> }
+
+// Parses text such as `cpu,dc=east|west,host!=a`.
+pub fn parse_selector(text: Str) -> Selector {
+  if text.size > max_selector_size { fail Rejection.name }
+
+  parts = text.split(',').list()
+  Selector { metric: parse_name(parts[0]), matchers: parts[1..].map(part => parse_matcher(part)) }
+}
+
+fn parse_matcher(text: Str) -> Matcher {
+  (left, some(right)) = text.cut('=') else fail Rejection.name
+  Matcher {
+    key: parse_name(left.trim_suffix("!")),
+    values: right.split('|').list().map(value => parse_value(value)),
+    is_negated: left.ends_with("!"),
+  }
+}
+
+// Whether a series of the selector's metric, with these labels, is selected.
+pub fn Selector.accepts(self, labels: [Label]) -> Bool {
+  @matchers.all(matcher => {
+    has_value = labels.any(label => label.key == matcher.key and matcher.values.has(label.value))
+    has_value != matcher.is_negated
+  })
 }

@@ -25,3 +25,24 @@ test "a series' name has at most 512 bytes" {
   expect parse_series("a".repeat(512)).labels.is_empty()
   expect parse_series("a".repeat(513)) fails :name
 }
+
+test "a selector accepts a series that passes all of its tests" {
+  labels = parse_series("cpu,dc=east,host=a").labels
+  for (selector, expected) in [
+    ("cpu", true),
+    ("cpu,host=a,dc=east", true),
+    ("cpu,host=a,dc=west", false),
+    ("cpu,dc=west|east", true),
+    ("cpu,dc!=west|east", false),
+    ("cpu,dc!=west", true),
+    ("cpu,dc=a", false),
+    ("cpu,rack=1", false),
+    ("cpu,rack!=1", true),
+  ] {
+    expect (selector, parse_selector(selector).accepts(labels)) == (selector, expected)
+  }
+}
+
+test "a malformed selector is rejected" {
+  expect parse_selector(each(",dc=a", "cpu,dc", "cpu,dc=a|", "cpu,dc!!=a", "cpu,!=a")) fails :name
+}

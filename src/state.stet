@@ -2,7 +2,7 @@
 import server/saved_state
 import server/store
 import ./history { History, Patch, Rebuilt, SeriesId }
-import ./labels { Label, Series }
+import ./labels { Label, Name, Selector, Series }
 import ./points { Point }
 import ./rejection { Rejection }
 
@@ -30,6 +30,8 @@ pub State is saved_state.Stored {
 
 pub const database = saved_state.Database<State>.new()
 
+// ## Writing
+
 pub data Receipt { version: Int, rebuilt: Rebuilt }
 
 // If this fails, discard the State, as the store does.
@@ -55,4 +57,27 @@ fn State.find_or_add(edit self, series: Series) -> SeriesId {
   @next_id += 1
   @catalog.insert(key, Listing { id, labels: series.labels })
   id
+}
+
+// ## Reading
+
+// A group is named like a series, but with only the labels that it's grouped by.
+pub data Group { name: Text, members: List<SeriesId> }
+
+// Returns the groups in order of name. With no keys there's always one, even if it has no members,
+// so that its buckets are reported as empty.
+pub fn State.groups(self, selector: Selector, keys: [Name]) -> List<Group> {
+  var members = Map<Text, List<SeriesId>>()
+  if keys.is_empty() { members[selector.metric] = [] }
+
+  for row in @catalog.all().under(selector.metric) {
+    listing = row.value()
+    if not selector.accepts(listing.labels) { continue }
+    suffix = labels.suffix(listing.labels.filter(label => keys.has(label.key)))
+    members.get_or_insert("{selector.metric}{suffix}", []).push(listing.id)
+  }
+
+  var groups = members.map((name, ids) => Group { name, members: ids })
+  groups.sort_by(group => group.name[..])
+  groups
 }

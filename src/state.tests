@@ -11,3 +11,24 @@ test "a series is listed once, however its labels are ordered" {
   state.write("cpu,host=a,dc=east 20:2")
   expect state.catalog.all().keys() == [("cpu", ",dc=east"), ("cpu", ",dc=east,host=a")]
 }
+
+fn State.group_sizes(self, selector: Str, keys: [Name]) -> List<Text> {
+  @groups(labels.parse_selector(selector), keys).map(group => "{group.name} {group.members.size}")
+}
+
+test "selected series are grouped by the labels that they have" {
+  var state = State {}
+  for series in ["cpu,dc=west,host=c", "cpu,dc=east,host=a", "cpu,dc=east,host=b", "cpu", "cpu2"] {
+    state.write("{series} 10:1")
+  }
+
+  expect state.group_sizes("cpu", []) == ["cpu 4"]
+  expect state.group_sizes("cpu", ["dc"]) == ["cpu 1", "cpu,dc=east 2", "cpu,dc=west 1"]
+  expect state.group_sizes("cpu,dc=east", ["host", "dc"])
+    == ["cpu,dc=east,host=a 1", "cpu,dc=east,host=b 1"]
+}
+
+test "a selector that matches nothing gives one empty group, unless it's grouped by a label" {
+  expect State {}.group_sizes("cpu", []) == ["cpu 0"]
+  expect State {}.group_sizes("cpu", ["dc"]).is_empty()
+}
