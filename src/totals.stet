@@ -1,0 +1,71 @@
+// What a group of series adds up to in one bucket.
+import ./points { Point }
+import ./summary { Increase, Summary, describes, rise }
+
+pub type Aggregate = count | sum | min | max | increase
+
+// Totals always stand for at least one point.
+pub data Totals { count: Int, sum: i128, min: Int, max: Int, increase: Increase }
+
+pub spec fn adds_up(totals: Totals, points: [Point]) -> Bool {
+  totals.count == points.size
+    and totals.sum == points.sum(point => point.value)
+    and every point in points { totals.min <= point.value <= totals.max }
+    and any point in points { point.value == totals.min }
+    and any point in points { point.value == totals.max }
+}
+
+// The totals of one series. What it counted since its `previous` point belongs to this bucket, so
+// that nothing is lost between buckets.
+pub fn Totals.of(summary: Summary, previous: Point?) -> Totals {
+  claim every points: [Point] {
+    if describes(summary, points) { adds_up(result, points) }
+  }
+
+  claim result.increase >= summary.increase
+
+  carried = if previous is some(point) { rise(point.value, summary.first.value) } else { 0 }
+  Totals {
+    count: summary.count,
+    sum: summary.sum,
+    min: summary.min,
+    max: summary.max,
+    increase: summary.increase + carried,
+  }
+}
+
+// Adds other series' totals. Their increases are already worked out, so that one counter's restart
+// can't cancel another's growth.
+pub fn Totals.plus(self, other: Totals) -> Totals {
+  claim every mine: [Point], theirs: [Point] {
+    if adds_up(self, mine) and adds_up(other, theirs) { adds_up(result, mine + theirs) }
+  }
+
+  claim result.increase == @increase + other.increase
+
+  Totals {
+    count: @count + other.count,
+    sum: @sum + other.sum,
+    min: min(@min, other.min),
+    max: max(@max, other.max),
+    increase: @increase + other.increase,
+  }
+}
+
+pub fn Totals.value(self, aggregate: Aggregate) -> i128 {
+  claim if aggregate is :increase { result >= 0 }
+
+  match aggregate {
+    :count => @count
+    :sum => @sum
+    :min => @min
+    :max => @max
+    :increase => @increase
+  }
+}
+
+// Splitting a counter's points between two buckets neither loses nor adds any increase.
+pub proof fn increases_add_up(early: Summary, late: Summary, previous: Point?) {
+  claim Totals.of(early, previous).increase + Totals.of(late, early.last).increase
+    == Totals.of(early.then(late), previous).increase
+}
