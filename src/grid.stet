@@ -36,6 +36,21 @@ pub proof fn buckets_tile_the_range(grid: Grid, time: Time, index: Int) {
   }
 }
 
+// Returns the grid of at most `count` buckets, beginning with the one that starts at `start`.
+pub fn Grid.part(self, start: Time, count: Int) -> Grid {
+  require @range.has(start), count > 0
+  claim result.step == @step and result.offset == @offset
+  claim result.range.start == start and result.range.end <= @range.end
+  claim result.bucket_count() <= count
+
+  // It never ends partway through a bucket.
+  claim result.range.end == @range.end or (result.range.end - @offset).floor_mod(@step) == 0
+
+  rest = Grid { ..self, range: Span { start, end: @range.end } }
+  last = rest.bucket(min(count, rest.bucket_count()) - 1)
+  Grid { ..self, range: Span { start, end: last.end } }
+}
+
 // Where a run of points lies.
 pub type Place = before | inside(index: Int) | after | straddles
 

@@ -1,8 +1,11 @@
-// Changes the store for a request, and turns the store's failures into rejections.
+// Reads and changes the store for a request, and turns the store's failures into rejections.
 import error
+import tasks
+import server/marks
 import server/rules
+import server/store
 import ./rejection { Rejection }
-import ./state { Edit, Receipt, database }
+import ./state { Edit, Receipt, State, database }
 
 // Saves all of the edits or none of them, and returns once they're on disk.
 pub fn commit(edits: [Edit]) -> Receipt fails Rejection {
@@ -10,5 +13,18 @@ pub fn commit(edits: [Edit]) -> Receipt fails Rejection {
     Log.line("can't save a write: {failure}")
     if not failure.had_no_effect() { fail Rejection.unsure }
     fail if failure.status == 507 { Rejection.full } else { Rejection.down }
+  }
+}
+
+// Runs `look` on a snapshot. Other clients get a turn first, since a request may make many reads.
+pub fn read<T: Copy + Owned>(
+  snapshot: Frozen<State>,
+  look: pure fn(State) -> T allowing marks.Rows,
+) -> T fails Rejection {
+  if not tasks.yield_now() { fail Rejection.down }
+
+  store.read_state(snapshot, state => look(state)) catch failure {
+    Log.line("can't read a snapshot: {failure}")
+    fail Rejection.down
   }
 }

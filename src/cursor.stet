@@ -1,0 +1,95 @@
+// Streams a query's buckets from one snapshot: each group in turn, and its buckets in order of
+// time.
+import ./grid { Grid, Step }
+import ./labels { Name, Selector }
+import ./points { Span, Time }
+import ./scan { Effort }
+import ./state { Group, State }
+import ./storage
+import ./totals { Aggregate, Totals }
+
+pub type PageSize = Int where 1 <= it <= 10_000
+
+pub data Query {
+  aggregates: List<Aggregate>,
+  selector: Selector,
+  keys: List<Name> = [],  // The labels to group by.
+  step: Step,
+  offset: Time = 0,
+}
+
+pub data Row { group: Text, bucket: Span, values: List<i128>? }
+
+pub data Page { rows: List<Row> = [], effort: Effort = Effort {} }
+
+// The next row's group, and the start of its bucket.
+data Position { group: Int, time: Time }
+
+pub type Cursor {
+  pub readonly snapshot: Frozen<State>,
+  pub readonly groups: List<Group>,
+  pub readonly grid: Grid,
+  aggregates: List<Aggregate>,
+  position: Position,
+}
+
+// The range can't be empty.
+pub fn Cursor.new(take snapshot: Frozen<State>, query: Query, range: Span) -> Cursor {
+  groups = storage.read(snapshot, state => state.groups(query.selector, query.keys))
+  Cursor {
+    snapshot,
+    groups,
+    grid: Grid { range, step: query.step, offset: query.offset },
+    aggregates: query.aggregates,
+    position: Position { group: 0, time: range.start },
+  }
+}
+
+pub fn Cursor.is_done(self) -> Bool { @position.group == @groups.size }
+
+// Returns the next rows. If this fails, the cursor hasn't moved.
+pub fn Cursor.fetch(edit self, size: PageSize) -> Page {
+  var page = Page {}, position = @position
+  while page.rows.size < size and position.group < @groups.size {
+    group = @groups[position.group]
+    part = @grid.part(position.time, size - page.rows.size)
+    for index, bucket in read_group(@snapshot, group, part, edit page.effort) {
+      values = bucket.map(totals => @aggregates.map(aggregate => totals.value(aggregate)))
+      page.rows.push(Row { group: group.name, bucket: part.bucket(index), values })
+    }
+
+    position = if part.range.end < @grid.range.end {
+      Position { ..position, time: part.range.end }
+    } else {
+      Position { group: position.group + 1, time: @grid.range.start }
+    }
+  }
+
+  @position = position
+  page
+}
+
+// Returns each bucket's totals, or none if it has no points.
+fn read_group(
+  snapshot: Frozen<State>,
+  group: Group,
+  grid: Grid,
+  edit effort: Effort,
+) -> List<Totals?> {
+  var buckets: List<Totals?> = List.filled(grid.bucket_count(), none)
+  for series in group.members {
+    scan = storage.read(snapshot, state => state.history.scan(series, grid))
+    effort.summaries += scan.effort.summaries
+    effort.points += scan.effort.points
+    for share in scan.shares {
+      own = Totals.of(share.summary, share.previous)
+      buckets[share.bucket] = if buckets[share.bucket] is some(others) {
+        others.plus(own)
+      } else {
+        own
+      }
+    }
+  }
+
+  buckets
+}

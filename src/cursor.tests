@@ -1,0 +1,45 @@
+import ./protocol
+
+fn snapshot_of(arguments: Str) -> Frozen<State> {
+  :write(edits) = protocol.parse("WRITE {arguments}") else panic("it isn't a write")
+  var state = State.new()
+  _ = state.commit(edits)
+  Frozen.of(state)
+}
+
+fn sums_by_host(snapshot: Frozen<State>) -> Cursor {
+  query = Query {
+    aggregates: [:sum],
+    selector: labels.parse_selector("m"),
+    keys: ["host"],
+    step: 10,
+  }
+
+  Cursor(snapshot, query, Span { start: 5, end: 25 })
+}
+
+test "a cursor gives the same rows whatever the size of its pages" {
+  size = each(1..8)
+  var cursor = sums_by_host(snapshot_of("m,host=b 10:1 19:2 25:9 m,host=a 4:9 5:4 24:5"))
+  var rows = List<Row>()
+  while not cursor.is_done() {
+    page = cursor.fetch(size)
+    expect page.rows.size == min(size, 6 - rows.size)
+    rows.append(page.rows)
+  }
+
+  expect rows.map(row => "{row.group} {row.bucket.start} {row.values else []}") == [
+    "m,host=a 5 [4]",
+    "m,host=a 10 []",
+    "m,host=a 20 [5]",
+    "m,host=b 5 []",
+    "m,host=b 10 [3]",
+    "m,host=b 20 []",
+  ]
+}
+
+test "a cursor with no groups is done at once" {
+  var cursor = sums_by_host(snapshot_of("other 10:1"))
+  expect cursor.is_done()
+  expect cursor.fetch(5).rows.is_empty()
+}
