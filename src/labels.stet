@@ -16,8 +16,8 @@ pub data Label { key: Name, value: Value }
 pub type Series { pub readonly metric: Name, pub readonly labels: List<Label> }
 
 fn is_name(text: Str) -> Bool {
-  text.get(0) is some(first)
-    and first.is_letter()
+  1 <= text.size <= max_series_size
+    and text[0].is_letter()
     and text.bytes.all(c => c.is_letter() or c.is_digit() or c is '_' | '.')
 }
 

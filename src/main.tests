@@ -1,6 +1,6 @@
 // These tests run the real main on a simulated network, disk and clock.
 import tasks
-import server/scenarios { power_loss, set_disk_fault, start, write_bytes }
+import server/scenarios { power_loss, set_disk_fault, start, wait, write_bytes }
 
 with scenarios
 
@@ -14,11 +14,112 @@ fn send(connection: Str, requests: Str) -> Text {
   write_bytes(connection, "{requests}\n", 10s).bytes().utf8_lossy().trim_end()
 }
 
+// Sends a request that has to be accepted.
+fn run(connection: Str, request: Str) { expect send(connection, request).starts_with("OK") }
+
+// Returns the rows of a reply to FETCH.
+fn fetch(connection: Str, cursor_and_size: Str) -> List<Text> {
+  lines = send(connection, "FETCH {cursor_and_size}").lines().map(line => copy line)
+  expect lines[0].starts_with("OK rows={lines.size - 1} ")
+  copy lines[1..]
+}
+
+// Returns all of a query's rows.
+fn chart(connection: Str, query: Str, range: Str) -> List<Text> {
+  run(connection, "PREPARE chart {query}")
+  opened = send(connection, "OPEN chart {range}")
+  id = opened.words().get(1)?.strip_prefix("cursor=") else panic("OPEN gave {opened}")
+  fetch(connection, "{id} 10000")
+}
+
+// ## Queries
+
+test "a prepared query is streamed through a cursor, which ends with its last row" {
+  with_server(() => {
+    run("a", "WRITE cpu,dc=east,host=a 0:5 30:7 cpu,dc=east,host=b 59:1 cpu,dc=west,host=c 60:9")
+    expect send("a", "PREPARE load count,sum,min,max cpu STEP 1m BY dc") == "OK"
+    expect send("a", "OPEN load 0 100") == "OK cursor=1 version=1 groups=2 buckets=2"
+    expect send("a", "FETCH 1 3") == """
+      OK rows=3 more summaries=2 points=0
+      cpu,dc=east 0 60 measured 3 13 1 7
+      cpu,dc=east 60 100 empty
+      cpu,dc=west 0 60 empty
+      """
+    expect send("a", "FETCH 1 3")
+      == "OK rows=1 done summaries=1 points=0\ncpu,dc=west 60 100 measured 1 9 9 9"
+    expect send("a", "FETCH 1 3").starts_with("ERR cursor ")
+  })
+}
+
+test "counters are followed through restarts and gaps, each on its own" {
+  with_server(() => {
+    run("a", "WRITE hits,host=a 0:100 10:130 20:4 40:10 hits,host=b 0:7 20:9")
+    expect chart("a", "increase hits STEP 10s", "10 50") == [
+      "hits 10 20 measured 30",
+      "hits 20 30 measured 6",
+      "hits 30 40 empty",
+      "hits 40 50 measured 6",
+    ]
+  })
+}
+
+test "a cursor doesn't see what's written after it was opened" {
+  with_server(() => {
+    run("writer", "WRITE cpu,host=a 0:1 10:2")
+    run("reader", "PREPARE q sum cpu STEP 10s\nOPEN q 0 30")
+    expect fetch("reader", "1 1") == ["cpu 0 10 measured 1"]
+
+    run("writer", "WRITE cpu,host=a 10:5 cpu,host=b 20:6")
+    expect chart("reader", "sum cpu STEP 10s", "10 30")
+      == ["cpu 10 20 measured 5", "cpu 20 30 measured 6"]
+    expect fetch("reader", "1 9") == ["cpu 10 20 measured 2", "cpu 20 30 empty"]
+  })
+}
+
+test "queries and cursors belong to their connection" {
+  with_server(() => {
+    run("a", "PREPARE q sum cpu STEP 10s\nOPEN q 0 30")
+    expect send("b", "OPEN q 0 30").starts_with("ERR query ")
+    expect send("b", "CLOSE 1").starts_with("ERR cursor ")
+    expect send("a", "CLOSE 1") == "OK"
+    expect send("a", "FETCH 1 1").starts_with("ERR cursor ")
+  })
+}
+
+test "a connection has at most 100 queries and 16 cursors" {
+  with_server(() => {
+    for n in 0..100 { run("a", "PREPARE q{n} sum cpu STEP 1s") }
+    expect send("a", "PREPARE extra sum cpu STEP 1s").starts_with("ERR many ")
+    run("a", "PREPARE q0 max cpu STEP 1s")
+
+    for _ in 0..16 { run("a", "OPEN q0 0 1") }
+    expect send("a", "OPEN q0 0 1").starts_with("ERR many ")
+    run("a", "CLOSE 3")
+    run("a", "OPEN q0 0 1")
+  })
+}
+
+test "a cursor expires after half an hour, even if it's in use" {
+  with_server(() => {
+    run("a", "PREPARE q sum cpu STEP 1s\nOPEN q 0 99")
+    for _ in 0..7 {
+      wait(4m, jumps: 2)
+      run("a", "FETCH 1 1")
+    }
+
+    wait(3m, jumps: 2)
+    expect send("a", "FETCH 1 1").starts_with("ERR cursor ")
+  })
+}
+
+// ## Writes
+
 test "a confirmed write survives a power failure" {
   with_server(() => {
     expect send("before", "WRITE cpu 10:1") == "OK version=1 hours=1 days=1"
     power_loss()
     start([])
+    expect chart("after", "sum cpu STEP 1d", "0 86400") == ["cpu 0 86400 measured 1"]
     expect send("after", "WRITE cpu 20:1") == "OK version=2 hours=1 days=1"
   })
 }

@@ -1,19 +1,83 @@
 // Parses a line into a request. README.md describes the commands.
-import ./labels
-import ./points { Point, Time, end_of_time }
+import ./cursor { PageSize, Query }
+import ./grid { Step }
+import ./labels { Name, parse_name }
+import ./points { Point, Span, Time, end_of_time }
 import ./rejection { Rejection }
 import ./state { Edit }
+import ./totals { Aggregate }
 
-pub type Request = write(edits: List<Edit>)
+const max_group_keys = 64
+
+pub type Request =
+  | write(edits: List<Edit>)
+  | prepare(name: Name, query: Query)
+  | open(name: Name, range: Span)
+  | fetch(cursor: Int, size: PageSize)
+  | close(cursor: Int)
 
 pub fn parse(line: [u8]) -> Request {
   text = line.utf8() else fail Rejection.unknown
   words = text.words().list()
   match words[..] {
     ["WRITE", ..] => :write(parse_edits(words[1..]))
+    ["PREPARE", name, aggregates, selector, "STEP", step, ..] =>
+      :prepare(parse_name(name), parse_query(aggregates, selector, step, words[6..]))
+    ["OPEN", name, start, end] => :open(parse_name(name), parse_span(start, end))
+    ["FETCH", id, size] => :fetch(parse_cursor(id), parse_page_size(size))
+    ["CLOSE", id] => :close(parse_cursor(id))
+    ["PREPARE" | "OPEN" | "FETCH" | "CLOSE", ..] => fail Rejection.syntax
     else => fail Rejection.unknown
   }
 }
+
+// ## Queries
+
+fn parse_query(aggregates: Str, selector: Str, step: Str, options: [Str]) -> Query {
+  var query = Query {
+    aggregates: parse_aggregates(aggregates),
+    selector: labels.parse_selector(selector),
+    step: Step.of(parse_duration(step)) else fail Rejection.duration,
+  }
+
+  var seen = Set<Text>()
+  for option in options.chunks(2) {
+    if not seen.add(option[0]) { fail Rejection.syntax }
+    match option {
+      ["BY", keys] => query.keys = parse_keys(keys)
+      ["OFFSET", offset] => query.offset = parse_duration(offset)
+      else => fail Rejection.syntax
+    }
+  }
+
+  query
+}
+
+fn parse_aggregates(word: Str) -> List<Aggregate> {
+  var aggregates = List<Aggregate>()
+  for name in word.split(',') {
+    aggregate = Aggregate.from_name(name) else fail Rejection.syntax
+    if aggregates.has(aggregate) { fail Rejection.syntax }
+    aggregates.push(aggregate)
+  }
+
+  aggregates
+}
+
+fn parse_keys(word: Str) -> List<Name> {
+  keys = word.split(',').list()
+  if keys.size > max_group_keys { fail Rejection.syntax }
+  keys.map(key => parse_name(key))
+}
+
+fn parse_cursor(word: Str) -> Int { word.parse_digits(10) else fail Rejection.cursor }
+
+fn parse_page_size(word: Str) -> PageSize {
+  size = word.parse_digits(10) else fail Rejection.rows
+  PageSize.of(size) else fail Rejection.rows
+}
+
+// ## Points
 
 // Parses one or more series, each followed by its points.
 fn parse_edits(words: [Str]) -> List<Edit> {
@@ -51,7 +115,31 @@ fn parse_point(word: Str) -> Point {
   Point { time, value: value_text.to_int() else fail Rejection.point }
 }
 
+// ## Times
+
 fn parse_time(word: Str) -> Time {
   seconds = word.parse_digits(10) else fail Rejection.time
   Time.of(seconds) else fail Rejection.time
+}
+
+fn parse_span(start_word: Str, end_word: Str) -> Span {
+  (start, end) = (parse_time(start_word), parse_time(end_word))
+  if start >= end { fail Rejection.order }
+  Span { start, end }
+}
+
+table seconds_in(unit: u8) -> Int? {
+  's'  => 1
+  'm'  => 60
+  'h'  => 3_600
+  'd'  => 86_400
+  else => none
+}
+
+// Returns the number of seconds in a word such as `15m`.
+fn parse_duration(word: Str) -> Time {
+  unit = seconds_in(word[word.size - 1]) else fail Rejection.duration
+  count = word[..word.size - 1].parse_digits(10) else fail Rejection.duration
+  seconds = count.checked_mul(unit) else fail Rejection.duration
+  Time.of(seconds) else fail Rejection.duration
 }

@@ -26,3 +26,45 @@ test "a write has one or more series, each with ascending points" {
     expect (line, verdict(line)) == (line, expected)
   }
 }
+
+test "a query's options come in any order, once each" {
+  :prepare(_, query) =
+    parse("PREPARE q max,sum cpu STEP 2d OFFSET 90m BY dc,host") else panic("it isn't a query")
+  expect query.aggregates == [:max, :sum]
+  expect (query.step, query.offset) == (172_800, 5_400)
+  expect query.keys == ["dc", "host"]
+}
+
+test "a malformed query is told why" {
+  for (line, expected) in [
+    ("PREPARE q sum cpu STEP 1s BY dc OFFSET 0s", "accepted"),
+    ("PREPARE q sum cpu", "syntax"),
+    ("PREPARE q mean cpu STEP 1s", "syntax"),
+    ("PREPARE q sum,sum cpu STEP 1s", "syntax"),
+    ("PREPARE q sum cpu STEP 1s BY", "syntax"),
+    ("PREPARE q sum cpu STEP 1s BY dc BY host", "syntax"),
+    ("PREPARE q sum cpu STEP 1s BY dc,", "name"),
+    ("PREPARE 1 sum cpu STEP 1s", "name"),
+    ("PREPARE q sum cpu STEP 0s", "duration"),
+    ("PREPARE q sum cpu STEP 60", "duration"),
+    ("PREPARE q sum cpu STEP h", "duration"),
+    ("PREPARE q sum cpu STEP 1é", "duration"),
+    ("PREPARE q sum cpu STEP 9223372036854775807d", "duration"),
+    ("PREPARE q sum cpu STEP 1h OFFSET -1m", "duration"),
+    ("OPEN q 0 253402300800", "accepted"),
+    ("OPEN q 5 5", "order"),
+    ("OPEN q 5", "syntax"),
+    ("FETCH 1 10000", "accepted"),
+    ("FETCH 1 10001", "rows"),
+    ("FETCH 1 0", "rows"),
+    ("CLOSE x", "cursor"),
+  ] {
+    expect (line, verdict(line)) == (line, expected)
+  }
+}
+
+test "no line makes the parser panic" (words: List<Text>) {
+  start =
+    each("", "WRITE", "WRITE cpu", "PREPARE q sum", "PREPARE q sum cpu STEP", "OPEN q", "FETCH")
+  _ = verdict("{start} {words.join(" ")}")
+}

@@ -6,6 +6,11 @@ pub table Rejection | explanation: Str {
   time              | "a time is whole seconds since 1970, before the year 10000"
   point             | "a point is TIME:VALUE, and its value is a 64-bit integer"
   order             | "times have to ascend"
+  duration          | "a duration is a whole number and s, m, h or d, and a step can't be zero"
+  rows              | "a fetch asks for 1 to 10000 rows"
+  query             | "no query has been prepared with that name"
+  cursor            | "there is no such cursor, or it has ended or expired"
+  many              | "this connection has too many queries or cursors"
   long              | "the line is too long"
   full              | "the server has no room for this"
   down              | "the storage failed, and nothing was changed"

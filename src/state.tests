@@ -1,7 +1,7 @@
 import ./protocol
 
 fn State.write(edit self, arguments: Str) {
-  :write(edits) = protocol.parse("WRITE {arguments}")
+  :write(edits) = protocol.parse("WRITE {arguments}") else panic("it isn't a write")
   _ = @commit(edits)
 }
 
