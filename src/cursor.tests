@@ -28,13 +28,13 @@ test "a cursor gives the same rows whatever the size of its pages" {
     rows.append(page.rows)
   }
 
-  expect rows.map(row => "{row.group} {row.bucket.start} {row.values else []}") == [
-    "m,host=a 5 [4]",
-    "m,host=a 10 []",
-    "m,host=a 20 [5]",
-    "m,host=b 5 []",
-    "m,host=b 10 [3]",
-    "m,host=b 20 []",
+  expect rows.map(row => (row.group, Int(row.bucket.start), row.cell)) == [
+    ("m,host=a", 5, :measured([4])),
+    ("m,host=a", 10, :empty),
+    ("m,host=a", 20, :measured([5])),
+    ("m,host=b", 5, :empty),
+    ("m,host=b", 10, :measured([3])),
+    ("m,host=b", 20, :empty),
   ]
 }
 

@@ -63,6 +63,27 @@ test "counters are followed through restarts and gaps, each on its own" {
   })
 }
 
+test "an empty bucket is filled only on request, and is then marked" {
+  with_server(() => {
+    run("a", "WRITE cpu 10:0 11:7")
+    expect chart("a", "min,max cpu STEP 10s", "0 30")
+      == ["cpu 0 10 empty", "cpu 10 20 measured 0 7", "cpu 20 30 empty"]
+    expect chart("a", "min,max cpu STEP 10s FILL zero", "0 30")
+      == ["cpu 0 10 filled 0 0", "cpu 10 20 measured 0 7", "cpu 20 30 filled 0 0"]
+    expect chart("a", "min,max cpu STEP 10s FILL previous", "0 30")
+      == ["cpu 0 10 empty", "cpu 10 20 measured 0 7", "cpu 20 30 filled 0 7"]
+  })
+}
+
+test "a previous value is carried from page to page, but not from group to group" {
+  with_server(() => {
+    run("a", "WRITE cpu,host=a 0:4 cpu,host=b 20:5")
+    run("a", "PREPARE q sum cpu STEP 10s BY host FILL previous\nOPEN q 0 30")
+    expect fetch("a", "1 2") == ["cpu,host=a 0 10 measured 4", "cpu,host=a 10 20 filled 4"]
+    expect fetch("a", "1 2") == ["cpu,host=a 20 30 filled 4", "cpu,host=b 0 10 empty"]
+  })
+}
+
 test "a cursor doesn't see what's written after it was opened" {
   with_server(() => {
     run("writer", "WRITE cpu,host=a 0:1 10:2")

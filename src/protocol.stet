@@ -1,4 +1,5 @@
 // Parses a line into a request. README.md describes the commands.
+import ./cells { Fill }
 import ./cursor { PageSize, Query }
 import ./grid { Step }
 import ./labels { Name, parse_name }
@@ -45,6 +46,7 @@ fn parse_query(aggregates: Str, selector: Str, step: Str, options: [Str]) -> Que
     if not seen.add(option[0]) { fail Rejection.syntax }
     match option {
       ["BY", keys] => query.keys = parse_keys(keys)
+      ["FILL", fill] => query.fill = Fill.from_name(fill) else fail Rejection.syntax
       ["OFFSET", offset] => query.offset = parse_duration(offset)
       else => fail Rejection.syntax
     }

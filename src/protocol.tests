@@ -44,6 +44,7 @@ test "a malformed query is told why" {
     ("PREPARE q sum cpu STEP 1s BY", "syntax"),
     ("PREPARE q sum cpu STEP 1s BY dc BY host", "syntax"),
     ("PREPARE q sum cpu STEP 1s BY dc,", "name"),
+    ("PREPARE q sum cpu STEP 1s FILL linear", "syntax"),
     ("PREPARE 1 sum cpu STEP 1s", "name"),
     ("PREPARE q sum cpu STEP 0s", "duration"),
     ("PREPARE q sum cpu STEP 60", "duration"),

@@ -1,5 +1,6 @@
 // The text that the server sends. README.md describes it.
-import ./cursor { Cursor, Page, Row }
+import ./cells { Cell }
+import ./cursor { Cursor, Page }
 import ./rejection { Rejection }
 import ./state { Receipt }
 
@@ -20,13 +21,18 @@ pub fn fetched(page: Page, is_done: Bool) -> Text {
   effort = "summaries={page.effort.summaries} points={page.effort.points}"
   var reply = "OK rows={page.rows.size} {if is_done { "done" } else { "more" }} {effort}\n"
   for row in page.rows {
-    reply.add("{row.group} {row.bucket.start} {row.bucket.end} {contents(row)}\n")
+    reply.add("{row.group} {row.bucket.start} {row.bucket.end} {cell_text(row.cell)}\n")
   }
 
   reply
 }
 
-fn contents(row: Row) -> Text {
-  values = row.values else return "empty"
-  "measured {values.map(value => value.text()).join(" ")}"
+fn cell_text(cell: Cell) -> Text {
+  match cell {
+    :empty => "empty"
+    :measured(values) => "measured {values_text(values)}"
+    :filled(values) => "filled {values_text(values)}"
+  }
 }
+
+fn values_text(values: [i128]) -> Text { values.map(value => value.text()).join(" ") }
