@@ -2,7 +2,8 @@
 // tables, and it rebuilds the summaries above a block whenever the block changes.
 import server/store
 import ./grid { Grid }
-import ./points { Point, overlay }
+import ./points { Point, Span, no_time, patched }
+import ./rejection { Rejection }
 import ./scan { Scan }
 import ./summary { Summary, combine, summarize }
 
@@ -42,19 +43,35 @@ fn History.hours_of_day(self, key: Key) -> store.Iter<Key, Summary, store.OnDisk
 
 // ## Writing
 
-// Points to write to one series, in order of time.
-pub data Patch { series: SeriesId, points: [Point] }
+// Removes a series' points in `cleared`, and then writes `points`, which are in order of time.
+pub data Patch { series: SeriesId, cleared: Span = no_time, points: [Point] }
 
 // How many summaries a write had to rebuild or remove.
 pub data Rebuilt { hours: Int, days: Int }
 
-// Applies the patches in order.
-pub fn History.apply(edit self, patches: [Patch]) -> Rebuilt {
+// How much one write may do, since other writers wait for it. `points` counts all that are left in
+// the hours that it touches.
+pub data Budget { hours: Int = 50_000, points: Int = 4_000_000 }
+
+fn Budget.spend_on_block(edit self, point_count: Int) {
+  if @hours == 0 or point_count > @points { fail Rejection.large }
+  @hours -= 1
+  @points -= point_count
+}
+
+// Applies the patches in order. If this fails, discard the History.
+pub fn History.apply(edit self, patches: [Patch], take budget: Budget = Budget {}) -> Rebuilt {
   var changed_hours = Set<Key>()
   for patch in patches {
-    for run in patch.points.chunks_by(point => start_of(hour, point.time)) {
-      key = (patch.series, start_of(hour, run[0].time))
-      if @patch_block(key, run) { changed_hours.add(key) }
+    for start, added in @touched_hours(patch, budget.hours) {
+      key = (patch.series, start)
+      before = @raw_points(key)
+      after = patched(before, patch.cleared, added)
+      budget.spend_on_block(after.size)
+      if after == before { continue }
+
+      changed_hours.add(key)
+      if after.is_empty() { @blocks.remove(key) } else { @blocks.put(key, Block { points: after }) }
     }
   }
 
@@ -64,14 +81,21 @@ pub fn History.apply(edit self, patches: [Patch]) -> Rebuilt {
   Rebuilt { hours: changed_hours.size, days: changed_days.size }
 }
 
-// Returns whether that changed the block.
-fn History.patch_block(edit self, key: Key, added: [Point]) -> Bool {
-  before = @raw_points(key)
-  after = overlay(before, added)
-  if after == before { return false }
+// Returns the start of each hour that a patch may change, with the points that it adds there. If
+// there are more than `limit` hours, it returns more than `limit`, but maybe not all.
+fn History.touched_hours(self, patch: Patch, limit: Int) -> Map<Int, List<Point>> {
+  var touched = Map<Int, List<Point>>()
+  if patch.cleared.start < patch.cleared.end {
+    first = (patch.series, start_of(hour, patch.cleared.start))
+    stored = @blocks.all().from(first).before((patch.series, patch.cleared.end))
+    for (_, start) in stored.limit(limit + 1).keys() { touched[start] = [] }
+  }
 
-  @blocks.put(key, Block { points: after })
-  true
+  for run in patch.points.chunks_by(point => start_of(hour, point.time)) {
+    touched[start_of(hour, run[0].time)] = run
+  }
+
+  touched
 }
 
 fn History.rebuild_hour(edit self, key: Key) {
@@ -89,6 +113,10 @@ fn History.rebuild_day(edit self, key: Key) {
 }
 
 // ## Reading
+
+pub fn History.has_points(self, series: SeriesId) -> Bool {
+  not @days.all().under(series).limit(1).keys().is_empty()
+}
 
 // Uses each day's summary if its points all fall in one bucket, or else does the same for each of
 // its hours. Raw points are only read for an hour that a bucket's edge runs through.

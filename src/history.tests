@@ -1,4 +1,3 @@
-import ./points { Span }
 import ./scan { Effort }
 
 fn History.write(edit self, series: SeriesId, pairs: [(Int, Int)]) -> Rebuilt {
@@ -41,6 +40,40 @@ test "writing the same points again rebuilds nothing" {
   var history = History()
   expect history.write(1, [(day - 1, 5), (day, 6)]) == Rebuilt { hours: 2, days: 2 }
   expect history.write(1, [(day - 1, 5), (day, 6)]) == Rebuilt { hours: 0, days: 0 }
+}
+
+fn clearing(start: Int, end: Int) -> Patch {
+  Patch { series: 1, cleared: Span { start, end }, points: [] }
+}
+
+test "clearing a stretch rebuilds the hours at its ends, and removes those in between" {
+  var history = History()
+  for series in 0..=2 {
+    _ = history.write(series, List.filled_by(4 * 48, at => (at * 1800, 1)))
+  }
+
+  expect history.apply([clearing(day - 1800, 2 * day + 1)]) == Rebuilt { hours: 26, days: 3 }
+  expect history.days.all().values().map(summary => summary.count)
+    == [48, 48, 48, 48, 47, 47, 48, 48, 48, 48, 48]
+  expect history.is_up_to_date()
+}
+
+test "a later patch clears what an earlier one in the same write added" {
+  var history = History()
+  _ = history.apply([Patch { series: 1, points: [Point { time: 5, value: 1 }] }, clearing(0, day)])
+  expect not history.has_points(1)
+  expect history.is_up_to_date()
+}
+
+test "a write that's over its budget is refused, and never cut short" {
+  var history = History()
+  _ = history.write(1, [(0, 1), (1, 1), (hour, 1), (2 * hour, 1)])
+
+  var draft = copy history
+  expect draft.apply([clearing(0, day)], Budget { hours: 2 }) fails :large
+  draft = copy history
+  expect draft.apply([clearing(2, day)], Budget { points: 1 }) fails :large
+  expect history.apply([clearing(2, day)], Budget { hours: 3, points: 2 }).hours == 2
 }
 
 fn grid_of(start: Int, end: Int, step: Int) -> Grid {

@@ -11,6 +11,8 @@ pub data Span { start: Time, end: Time } where start <= end
 
 pub fn Span.has(self, time: Int) -> Bool { @start <= time < @end }
 
+pub const no_time = Span { start: 0, end: 0 }
+
 pub data Point { time: Time, value: Int } where time < end_of_time
 
 // The points are in order of time, and no two share a time.
@@ -20,10 +22,53 @@ pub spec fn ascends(points: [Point]) -> Bool {
   }
 }
 
+// Returns the points that are left when those in `cleared` are removed, and `added` are written.
+pub fn patched(before: [Point], cleared: Span, added: [Point]) -> List<Point> {
+  spec are_in_order = ascends(before) and ascends(added)
+
+  claim if are_in_order { ascends(result) }
+
+  // Every new point is written, and an old one is only lost if it's cleared or overwritten.
+  claim every point in added { result.has(point) }
+  claim every point in before {
+    result.has(point) or cleared.has(point.time) or has_time(added, point.time)
+  }
+
+  // Nothing else is left.
+  claim every point in result {
+    added.has(point) or (before.has(point) and not cleared.has(point.time))
+  }
+
+  overlay(before.filter(point => not cleared.has(point.time)), added)
+}
+
+spec fn has_time(points: [Point], time: Int) -> Bool {
+  any point in points { point.time == time }
+}
+
 // Merges two ascending lists. Where both have a point at one time, the newer one wins.
-pub fn overlay(older: [Point], newer: [Point]) -> List<Point> {
+fn overlay(older: [Point], newer: [Point]) -> List<Point> {
+  spec are_in_order = ascends(older) and ascends(newer)
+
+  claim if are_in_order { ascends(result) }
+  claim every point in newer { result.has(point) }
+  claim every point in older { result.has(point) or has_time(newer, point.time) }
+  claim every point in result { newer.has(point) or older.has(point) }
+
   var merged = List<Point>(), old_at = 0, new_at = 0
   while old_at < older.size and new_at < newer.size {
+    invariant if are_in_order { ascends(merged) }
+    invariant if are_in_order {
+      every point in merged {
+        (old_at == older.size or point.time < older[old_at].time)
+          and (new_at == newer.size or point.time < newer[new_at].time)
+      }
+    }
+
+    invariant every point in newer[..new_at] { merged.has(point) }
+    invariant every point in older[..old_at] { merged.has(point) or has_time(newer, point.time) }
+    invariant every point in merged { newer.has(point) or older.has(point) }
+
     if older[old_at].time < newer[new_at].time {
       merged.push(older[old_at])
       old_at += 1

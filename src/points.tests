@@ -11,3 +11,8 @@ test "an overlay with an empty list changes nothing" {
   expect overlay(points, []) == points
   expect overlay([], points) == points
 }
+
+test "a patch clears from the start of its stretch up to, but not including, the end" {
+  after = patched(points_at([1, 2, 3, 4, 5], 0), Span { start: 2, end: 5 }, points_at([3], 9))
+  expect after.map(point => (Int(point.time), point.value)) == [(1, 0), (3, 9), (5, 0)]
+}

@@ -11,6 +11,7 @@ pub table Rejection | explanation: Str {
   query             | "no query has been prepared with that name"
   cursor            | "there is no such cursor, or it has ended or expired"
   many              | "this connection has too many queries or cursors"
+  large             | "this is too much for one write, so split it"
   long              | "the line is too long"
   full              | "the server has no room for this"
   down              | "the storage failed, and nothing was changed"

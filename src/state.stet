@@ -3,15 +3,15 @@ import server/saved_state
 import server/store
 import ./history { History, Patch, Rebuilt, SeriesId }
 import ./labels { Label, Name, Selector, Series }
-import ./points { Point }
+import ./points { Point, Span, no_time }
 import ./rejection { Rejection }
 
 const max_series = 100_000
 
 data Listing { id: SeriesId, labels: List<Label> }
 
-// Points to write to one series, in order of time.
-pub data Edit { series: Series, points: List<Point> }
+// Removes a series' points in `cleared`, and then writes `points`, which are in order of time.
+pub data Edit { series: Series, cleared: Span = no_time, points: List<Point> }
 
 pub type State {
   // How many writes have been committed. It names a snapshot.
@@ -40,10 +40,19 @@ pub data Receipt { version: Int, rebuilt: Rebuilt }
 pub fn State.commit(edit self, edits: [Edit]) -> Receipt {
   var patches = List<Patch>()
   for change in edits {
-    patches.push(Patch { series: @find_or_add(change.series), points: change.points })
+    series = @find_or_add(change.series)
+    patches.push(Patch { series, cleared: change.cleared, points: change.points })
   }
 
   rebuilt = @history.apply(patches)
+
+  // A series that has lost all of its points is forgotten, which makes room for another.
+  for at, patch in patches {
+    if patch.points.is_empty() and not @history.has_points(patch.series) {
+      @catalog.remove(catalog_key(edits[at].series))
+    }
+  }
+
   @version += 1
   Receipt { version: @version, rebuilt }
 }

@@ -32,3 +32,14 @@ test "a selector that matches nothing gives one empty group, unless it's grouped
   expect State {}.group_sizes("cpu", []) == ["cpu 0"]
   expect State {}.group_sizes("cpu", ["dc"]).is_empty()
 }
+
+test "a series is forgotten when its last point is cleared" {
+  var state = State {}
+  state.write("cpu,host=a 10:1 20:1")
+  series = labels.parse_series("cpu,host=a")
+
+  _ = state.commit([Edit { series, cleared: Span { start: 0, end: 20 }, points: [] }])
+  expect state.group_sizes("cpu", ["host"]) == ["cpu,host=a 1"]
+  _ = state.commit([Edit { series, cleared: Span { start: 20, end: 21 }, points: [] }])
+  expect state.group_sizes("cpu", ["host"]).is_empty()
+}

@@ -12,7 +12,11 @@ pub fn commit(edits: [Edit]) -> Receipt fails Rejection {
   database.change(rules.no_caller(), (state, _) => state.commit(edits)) catch error.Error(failure) {
     Log.line("can't save a write: {failure}")
     if not failure.had_no_effect() { fail Rejection.unsure }
-    fail if failure.status == 507 { Rejection.full } else { Rejection.down }
+    fail match failure.status {
+      413 => Rejection.large
+      507 => Rejection.full
+      else => Rejection.down
+    }
   }
 }
 
