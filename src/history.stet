@@ -60,8 +60,8 @@ fn Budget.spend_on_block(edit self, point_count: Int) {
 }
 
 // Applies the patches in order. If this fails, discard the History.
-pub fn History.apply(edit self, patches: [Patch], take budget: Budget = Budget {}) -> Rebuilt {
-  var changed_hours = Set<Key>()
+pub fn History.apply(edit self, patches: [Patch], allowed: Budget = Budget {}) -> Rebuilt {
+  var changed_hours = Set<Key>(), budget = allowed
   for patch in patches {
     for start, added in @touched_hours(patch, budget.hours) {
       key = (patch.series, start)

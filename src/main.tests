@@ -1,6 +1,6 @@
 // These tests run the real main on a simulated network, disk and clock.
 import tasks
-import server/scenarios { power_loss, set_disk_fault, start, wait, write_bytes }
+import server/scenarios { close, power_loss, set_disk_fault, start, wait, write_bytes }
 
 with scenarios
 
@@ -160,5 +160,108 @@ test "a line that isn't a command closes the connection, and the lines after it 
     expect reply.bytes() == "ERR unknown there is no such command\n"
     expect reply.is_closed()
     expect send("writer", "WRITE cpu 10:1") == "OK version=1 hours=1 days=1"
+  })
+}
+
+// ## Backfills
+
+const old_days: List<Text> = ["cpu 0 86400 measured 2 2", "cpu 86400 172800 measured 2 2"]
+const new_days: List<Text> = ["cpu 0 86400 measured 2 8", "cpu 86400 172800 measured 1 1"]
+
+fn write_old_days() {
+  run("setup", "WRITE cpu,host=a 0:1 50000:1 90000:1 cpu,host=b 90000:1")
+}
+
+// Stages what turns `old_days` into `new_days`.
+fn stage_new_days(connection: Str) -> Text {
+  send(connection, "BEGIN\nREPLACE cpu,host=a 1 86400\nPOINTS 60000:7\nREPLACE cpu,host=b 0 172800")
+}
+
+fn two_days(connection: Str) -> List<Text> {
+  chart(connection, "count,sum cpu STEP 1d", "0 172800")
+}
+
+test "a backfill replaces its stretches, all at once when it's committed" {
+  with_server(() => {
+    write_old_days()
+    expect stage_new_days("a") == "OK\nOK\nOK\nOK"
+    expect two_days("a") == old_days
+    run("reader", "PREPARE q count,sum cpu STEP 1d\nOPEN q 0 172800")
+
+    expect send("a", "COMMIT") == "OK version=2 hours=3 days=2"
+    expect two_days("reader") == new_days
+    expect fetch("reader", "1 9") == old_days
+  })
+}
+
+test "a backfill that's aborted or abandoned changes nothing" {
+  with_server(() => {
+    write_old_days()
+    _ = stage_new_days("a")
+    expect send("a", "ABORT") == "OK"
+    expect send("a", "COMMIT").starts_with("ERR unbegun ")
+    expect send("a", "REPLACE cpu 0 1").starts_with("ERR unbegun ")
+
+    _ = stage_new_days("b")
+    close("b")
+    expect two_days("reader") == old_days
+  })
+}
+
+test "a backfill with a rejected request in it can't be committed" {
+  mistake =
+    each("POINTS 5:x", "POINTS 172800:1", "REPLACE cpu 9 1", "WRITE cpu 5:1", "BEGIN", "ABORT x")
+  with_server(() => {
+    write_old_days()
+    _ = stage_new_days("a")
+    expect send("a", mistake).starts_with("ERR ")
+    expect send("a", "POINTS 9:9\nCOMMIT").starts_with("OK\nERR spoiled ")
+    expect two_days("reader") == old_days
+
+    _ = stage_new_days("a")
+    run("a", "COMMIT")
+    expect two_days("reader") == new_days
+  })
+}
+
+// This runs many times, with a crash, a power loss, a full disk or a failed sync at each step.
+test "whatever fails, a backfill happens whole or not at all, and a confirmed one is kept" {
+  set_time_limit(120s)
+  with_server(() => {
+    write_old_days()
+    _ = stage_new_days("a")
+    reply = simulate(() => send("a", "COMMIT"))
+
+    days = two_days("reader")
+    if reply.starts_with("OK") {
+      expect days == new_days
+    } else if reply.is_empty() or reply.starts_with("ERR unsure ") {
+      expect days == new_days or days == old_days
+    } else {
+      expect days == old_days
+    }
+  })
+}
+
+test "clients that backfill, write and read at once each see whole commits" {
+  set_time_limit(120s)
+  with_server(() => {
+    write_old_days()
+    _ = stage_new_days("a")
+    (_, _, seen) = simulate(
+      only: [],
+      () => tasks.all(
+        () => run("a", "COMMIT"),
+        () => tasks.map_index(2, n => run("writer-{n}", "WRITE mem {n}:5")),
+        () => send(
+          "reader",
+          "PREPARE q count,sum cpu STEP 1d\nOPEN q 0 172800\nFETCH 1 1\nFETCH 1 1",
+        ),
+      ),
+    )
+
+    rows = seen.lines().filter(line => line.starts_with("cpu")).map(line => copy line)
+    expect rows == old_days or rows == new_days
+    expect chart("reader", "count,sum mem STEP 1d", "0 86400") == ["mem 0 86400 measured 2 10"]
   })
 }

@@ -2,7 +2,7 @@
 import ./cells { Fill }
 import ./cursor { PageSize, Query }
 import ./grid { Step }
-import ./labels { Name, parse_name }
+import ./labels { Name, Series, parse_name, parse_series }
 import ./points { Point, Span, Time, end_of_time }
 import ./rejection { Rejection }
 import ./state { Edit }
@@ -12,6 +12,11 @@ const max_group_keys = 64
 
 pub type Request =
   | write(edits: List<Edit>)
+  | begin
+  | replace(series: Series, span: Span)
+  | points(List<Point>)
+  | commit
+  | abort
   | prepare(name: Name, query: Query)
   | open(name: Name, range: Span)
   | fetch(cursor: Int, size: PageSize)
@@ -22,11 +27,17 @@ pub fn parse(line: [u8]) -> Request {
   words = text.words().list()
   match words[..] {
     ["WRITE", ..] => :write(parse_edits(words[1..]))
+    ["BEGIN"] => :begin
+    ["REPLACE", series, start, end] => :replace(parse_series(series), parse_span(start, end))
+    ["POINTS", ..] => :points(parse_points(words[1..]))
+    ["COMMIT"] => :commit
+    ["ABORT"] => :abort
     ["PREPARE", name, aggregates, selector, "STEP", step, ..] =>
       :prepare(parse_name(name), parse_query(aggregates, selector, step, words[6..]))
     ["OPEN", name, start, end] => :open(parse_name(name), parse_span(start, end))
     ["FETCH", id, size] => :fetch(parse_cursor(id), parse_page_size(size))
     ["CLOSE", id] => :close(parse_cursor(id))
+    ["BEGIN" | "REPLACE" | "COMMIT" | "ABORT", ..] => fail Rejection.syntax
     ["PREPARE" | "OPEN" | "FETCH" | "CLOSE", ..] => fail Rejection.syntax
     else => fail Rejection.unknown
   }
@@ -87,7 +98,7 @@ fn parse_edits(words: [Str]) -> List<Edit> {
   while at < words.size {
     rest = words[at + 1..]
     point_count = rest.find_where(word => word[0].is_letter()) else rest.size
-    series = labels.parse_series(words[at])
+    series = parse_series(words[at])
     edits.push(Edit { series, points: parse_points(rest[..point_count]) })
     at += 1 + point_count
   }

@@ -11,6 +11,10 @@ pub table Rejection | explanation: Str {
   query             | "no query has been prepared with that name"
   cursor            | "there is no such cursor, or it has ended or expired"
   many              | "this connection has too many queries or cursors"
+  begun             | "a transaction is open"
+  unbegun           | "no transaction is open"
+  stretch           | "points have to lie in the stretch of the REPLACE before them"
+  spoiled           | "a request in the transaction was rejected, so it was discarded"
   large             | "this is too much for one write, so split it"
   long              | "the line is too long"
   full              | "the server has no room for this"

@@ -1,9 +1,10 @@
-// Carries out one connection's requests, and holds what it has prepared and opened.
+// Carries out one connection's requests, and holds what it has prepared, opened and staged.
 import server/config
+import ./backfill { Backfill }
 import ./cursor { Cursor, PageSize, Query }
 import ./labels { Name }
 import ./points { Span }
-import ./protocol
+import ./protocol { Request }
 import ./rejection { Rejection }
 import ./replies
 import ./state { database }
@@ -21,6 +22,7 @@ pub type Session {
   queries: Map<Name, Query> = Map(),
   leases: Map<Int, Lease> = Map(),
   last_cursor_id: Int = 0,
+  backfill: Backfill? = none,
 }
 
 pub fn Session.new() -> Session { Session {} }
@@ -29,8 +31,31 @@ pub fn Session.respond(edit self, line: [u8]) -> Text fails Rejection {
   now = Clock.monotonic()
   @leases.retain((_, lease) => now < lease.ends)
 
-  match protocol.parse(line) {
-    :write(edits) => replies.committed(storage.commit(edits))
+  @run(protocol.parse(line), now) catch reason {
+    if edit @backfill is some(backfill) { backfill.spoil() }
+    fail reason
+  }
+}
+
+fn Session.run(edit self, request: Request, now: MonotonicTime) -> Text {
+  match request {
+    :write(edits) => {
+      // It would be saved at once, though its sender may think that it's part of the transaction.
+      if @backfill is not none { fail Rejection.begun }
+      replies.committed(storage.commit(edits))
+    }
+    :begin => {
+      if @backfill is not none { fail Rejection.begun }
+      @backfill = Backfill()
+      replies.ok
+    }
+    :replace(series, span) => @stage(backfill => backfill.replace(series, span))
+    :points(points) => @stage(backfill => backfill.add(points))
+    :commit => replies.committed(storage.commit(@end_backfill().finish()))
+    :abort => {
+      _ = @end_backfill()
+      replies.ok
+    }
     :prepare(name, query) => @prepare(name, query)
     :open(name, range) => @open(name, range, now)
     :fetch(id, size) => @fetch(id, size)
@@ -40,6 +65,23 @@ pub fn Session.respond(edit self, line: [u8]) -> Text fails Rejection {
     }
   }
 }
+
+fn check_memory() {
+  if not config.has_memory_for_growth() { fail Rejection.full }
+}
+
+// ## Backfills
+
+fn Session.stage(edit self, step: fn(edit Backfill) fails Rejection) -> Text {
+  edit backfill = @backfill else fail Rejection.unbegun
+  check_memory()
+  step(edit backfill)
+  replies.ok
+}
+
+fn Session.end_backfill(edit self) -> Backfill { @backfill.take() else fail Rejection.unbegun }
+
+// ## Queries
 
 fn Session.prepare(edit self, name: Name, query: Query) -> Text {
   if @queries.size >= max_queries and not @queries.has(name) { fail Rejection.many }
@@ -66,8 +108,4 @@ fn Session.fetch(edit self, id: Int, size: PageSize) -> Text {
   is_done = lease.cursor.is_done()
   if is_done { @leases.swap_remove(id) }
   replies.fetched(page, is_done)
-}
-
-fn check_memory() {
-  if not config.has_memory_for_growth() { fail Rejection.full }
 }
