@@ -1,6 +1,8 @@
 // These tests run the real main on a simulated network, disk and clock.
 import tasks
-import server/scenarios { close, power_loss, set_disk_fault, start, wait, write_bytes }
+import server/scenarios {
+  close, power_loss, send_sigterm, set_disk_fault, start, wait, write_bytes,
+}
 
 with scenarios
 
@@ -151,6 +153,21 @@ test "a write is refused while the disk is full" {
     expect send("writer", "WRITE cpu 10:1").starts_with("ERR full ")
     set_disk_fault(:ok)
     expect send("writer", "WRITE cpu 10:1") == "OK version=1 hours=1 days=1"
+  })
+}
+
+test "a shutdown waits for a write that has begun" {
+  with_server(() => {
+    run("writer", "WRITE cpu 10:1")
+    set_disk_fault(:slow(1s))
+    (reply, _) = tasks.all(
+      () => send("writer", "WRITE cpu 20:1"),
+      () => {
+        wait(100ms)
+        send_sigterm()
+      },
+    )
+    expect reply == "OK version=2 hours=1 days=1"
   })
 }
 

@@ -18,6 +18,6 @@ pub table Rejection | explanation: Str {
   large             | "this is too much for one write, so split it"
   long              | "the line is too long"
   full              | "the server has no room for this"
-  down              | "the storage failed, and nothing was changed"
+  down              | "the storage failed or is stopping, and nothing was changed"
   unsure            | "the storage failed, and the write may or may not have been saved"
 }

@@ -1,5 +1,6 @@
 // Handles one connection: it reads each line, and sends the reply.
 import net
+import tasks
 import server/listener
 import ./replies
 import ./session { Session }
@@ -10,6 +11,10 @@ pub const options: listener.Options = listener.Options {
   idle_timeout: 5m,
   request_read_timeout: 1m,
   shutdown_timeout: 10s,
+  files_per_connection: 0,
+  memory_per_connection: 2 * max_line_size,
+  // This has room for the largest write, or for several cursors over every series.
+  limits: tasks.Limits { cpu: :per_slice(10s), memory: 512 << 20 },
 }
 
 pub fn handle_connection(edit connection: listener.Connection) {
