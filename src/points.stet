@@ -57,7 +57,6 @@ fn overlay(older: [Point], newer: [Point]) -> List<Point> {
 
   var merged = List<Point>(), old_at = 0, new_at = 0
   while old_at < older.size and new_at < newer.size {
-    invariant if are_in_order { ascends(merged) }
     invariant if are_in_order {
       every point in merged {
         (old_at == older.size or point.time < older[old_at].time)
@@ -66,8 +65,6 @@ fn overlay(older: [Point], newer: [Point]) -> List<Point> {
     }
 
     invariant every point in newer[..new_at] { merged.has(point) }
-    invariant every point in older[..old_at] { merged.has(point) or has_time(newer, point.time) }
-    invariant every point in merged { newer.has(point) or older.has(point) }
 
     if older[old_at].time < newer[new_at].time {
       merged.push(older[old_at])

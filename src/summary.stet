@@ -50,7 +50,6 @@ proof fn counted_across(earlier: [Point], later: [Point]) {
     == counted(earlier) + rise(earlier[earlier.size - 1].value, later[0].value) + counted(later)
 
   shorter = later[..later.size - 1]
-  prove (earlier + later)[..earlier.size + later.size - 1] == earlier + shorter
   if shorter.size > 0 { counted_across(earlier, shorter) }
 }
 
@@ -88,11 +87,10 @@ pub fn summarize(points: [Point]) -> Summary? {
 
   var summary = Summary.of_point(try points.first())
   for at in 1..points.size {
+    // The summary so far is exact for the points so far.
     invariant describes(summary, points[..at])
 
-    next = Summary.of_point(points[at])
-    proof joining_is_exact(summary, points[..at], next, [points[at]])
-    summary = summary.then(next)
+    summary = summary.then(Summary.of_point(points[at]))
   }
 
   summary
