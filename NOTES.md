@@ -22,3 +22,18 @@
 5. What my cursor returns doesn't change, whatever is written while I read it.
 6. A backfill happens whole or not at all, and leaves everything outside its stretches alone.
 7. A write that was confirmed is never lost.
+
+## Other rules
+- A series' first point adds no increase, and nor does a drop to a value below zero.
+- `FILL previous` repeats the group's latest measured bucket in the range. Buckets before the first
+  one stay empty.
+- A bucket is measured if any series of its group has a point in it.
+- A series that lacks a label fails a test with `=`, passes one with `!=`, and is grouped under a name
+  without that label.
+- A query that matches no series gives empty buckets, or no rows if it has `BY`.
+- A series exists for as long as it has a point at any time. Nothing expires by age.
+- A backfill's stretches are applied in the order that they were sent, so the later wins an overlap.
+- During a backfill, queries see only committed data, and WRITE is rejected.
+- Every commit gets a new version, even if it changes no point.
+- Preparing a name again replaces the query, but not in the cursors that are open.
+- A FETCH that's rejected doesn't move its cursor.

@@ -1,6 +1,121 @@
 # Time Series Range Reader
 
-A server that stores labeled integer measurements, and answers queries for them in time buckets.
+A TCP server that stores labeled integer measurements, and answers queries for them in time buckets.
+It keeps a summary of each hour and each day of a series, and reads raw points only where a bucket's
+edge runs through an hour. A cursor reads from a fixed snapshot, and a backfill replaces stretches of
+history in one transaction.
 
     stet build
     tmp/main --listen 127.0.0.1:7070 --data data
+
+There's no sign-in or TLS, so listen only where every caller may read and replace all history.
+
+## An example
+Connect with any line-based client, such as `nc 127.0.0.1 7070`, and send the lines marked `>`.
+Host a's counter restarts at second 70, and nothing was recorded in the third minute.
+
+    > WRITE hits,dc=east,host=a 0:100 30:130 70:4 200:10 hits,dc=east,host=b 0:7 80:9
+    OK version=1 hours=2 days=2
+    > PREPARE traffic increase,max hits STEP 1m BY dc
+    OK
+    > OPEN traffic 0 240
+    OK cursor=1 version=1 groups=1 buckets=4
+    > BEGIN
+    OK
+    > REPLACE hits,dc=east,host=a 60 180
+    OK
+    > POINTS 70:150 130:170
+    OK
+    > COMMIT
+    OK version=2 hours=1 days=1
+    > FETCH 1 100
+    OK rows=4 done summaries=0 points=6
+    hits,dc=east 0 60 measured 30 130
+    hits,dc=east 60 120 measured 6 9
+    hits,dc=east 120 180 empty
+    hits,dc=east 180 240 measured 6 10
+
+The cursor was opened before the backfill, so it still shows the gap.
+
+## The protocol
+A request is one line of words. Its reply is `OK …` or `ERR reason explanation`, and requests may be
+sent without waiting for replies. A line that isn't a command, or is too long, closes the connection.
+
+- A **time** is whole seconds since 1970, in UTC. A range includes its start but not its end.
+- A **point** is `TIME:VALUE`, with a 64-bit integer value. Sums and increases are exact beyond that.
+- A **series** is a metric and any labels, in any order, as in `cpu,dc=east,host=a`. A metric, a key
+  or a query's name is a letter, and then letters, digits, `_` and `.`. A label's value is any
+  printable text without spaces, `,`, `=` or `|`.
+- A **duration** is a whole number of `s`, `m`, `h` or `d`, as in `15m`.
+
+### Writing
+| Request | What it does |
+|-|-|
+| `WRITE series point… [series point…]…` | Saves the points, which ascend in each series. One at an existing time corrects it. |
+| `BEGIN` | Begins a backfill. |
+| `REPLACE series start end` | Stages the removal of the series' points in that stretch. |
+| `POINTS point…` | Stages ascending points in the latest stretch. It can be repeated. |
+| `COMMIT`, `ABORT` | Saves or discards the backfill. Disconnecting discards it too. |
+
+WRITE and COMMIT reply once the data is on disk, with the new version and how many hourly and daily
+summaries were rebuilt. **If any request is rejected during a backfill, its COMMIT is too.** A rejected
+write saves nothing, except that after `ERR unsure`, or no reply, it may have been saved whole.
+
+### Reading
+| Request | What it does |
+|-|-|
+| `PREPARE name aggregates selector STEP duration [options]` | Names a query, for this connection. |
+| `OPEN name start end` | Opens a cursor on the data as it is now. |
+| `FETCH cursor rows` | Returns up to that many rows. The cursor ends when the reply says `done` in place of `more`. |
+| `CLOSE cursor` | Ends a cursor early. |
+
+The aggregates are any of `count,sum,min,max,increase`, and cover all of a group's points in a bucket.
+`increase` treats each series as a counter. Each point adds its rise from the point before it, even if
+that's outside the bucket or the range, and a drop is a restart from zero.
+
+A selector is a metric and any tests of labels, as in `cpu,dc=east|west,host!=a`. The options are:
+- `BY key,key` makes a group for each combination of those labels. Without it there's one group.
+- `OFFSET duration` moves the buckets' edges, which are otherwise multiples of the step since 1970.
+  The first and last buckets are cut off at the ends of the range.
+- `FILL zero` or `FILL previous` fills empty buckets.
+
+Rows come group by group in order of name, and then in order of time. Each is `group start end`, and
+then `measured values…`, `filled values…` or `empty`. A FETCH also says how many stored summaries it
+used and how many raw points it read.
+
+### Limits
+| What | At most |
+|-|-|
+| A line | 1 MiB |
+| Series | 100,000, with names of 512 bytes |
+| A query | A selector of 16 KiB, and 64 keys to group by |
+| A FETCH | 10,000 rows |
+| A backfill | 10,000 stretches and 1,000,000 points |
+| A WRITE or a COMMIT | 50,000 hours of its series, left with 4,000,000 points. 1,000 hours always fit |
+| A connection | 100 queries, 16 cursors, 5 minutes of silence, and 512 MiB, past which it's dropped |
+| A cursor | 30 minutes |
+
+## What's proved
+These are about the functions that do the arithmetic and make the decisions.
+- **Summaries are exact.** A summary has the count, sum, extremes and increase of its raw points, and
+  joining two gives the summary of all their points. Adding series together keeps the count, sum and
+  extremes exact.
+- **An increase is never negative,** and splitting a counter's points between two buckets neither
+  loses nor adds any.
+- **Buckets are aligned, and every time in the range is in exactly one.** A run of points is only
+  placed whole in a bucket if its first and last times are both in it.
+- **A bucket is marked as measured exactly when it has totals.** Otherwise it's empty if no filling
+  was asked for, and any value that's filled in is marked.
+- **Patching an hour's points** keeps them in order, writes every new one, removes the old ones in the
+  stretch, and loses no other unless it's overwritten. A staged point always lies in its stretch, and
+  a backfill that has been marked as spoiled refuses to finish.
+
+## What's only tested
+- That the right summaries are rebuilt, found and joined, and that selecting, grouping, paging, parsing
+  and printing are right. Rows are compared with a slow model's after random writes and backfills.
+- That a cursor's snapshot is fixed, and that any rejected request spoils a backfill.
+- That a commit is whole, and a confirmed one is kept, through simulated crashes, power losses, disk
+  faults and concurrent clients.
+- Size. test/run.py runs the built server on four months of 20 series at a point a minute, and on the
+  largest writes and the most series. Charting those months by day takes a few milliseconds, and the
+  largest writes take under a second, during which other writers wait.
