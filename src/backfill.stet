@@ -7,7 +7,11 @@ import ./state { Edit }
 const max_stretches = 10_000
 const max_points = 1_000_000
 
-pub type Backfill { edits: List<Edit> = [], point_count: Int = 0, is_spoiled: Bool = false }
+pub type Backfill {
+  pub readonly edits: List<Edit> = [],
+  pub readonly is_spoiled: Bool = false,
+  point_count: Int = 0,
+}
   // A backfill never writes outside the stretches that it replaces.
   claim every stretch in @edits {
     every point in stretch.points { stretch.cleared.has(point.time) }

@@ -3,6 +3,7 @@ import tasks
 import server/scenarios {
   close, power_loss, send_sigterm, set_disk_fault, start, wait, write_bytes,
 }
+import ./rejection { Rejection }
 
 with scenarios
 
@@ -238,6 +239,66 @@ test "a backfill with a rejected request in it can't be committed" {
     _ = stage_new_days("a")
     run("a", "COMMIT")
     expect two_days("reader") == new_days
+  })
+}
+
+// Requests that end in this rejection, when they're sent during a backfill. There's no `else`, so
+// that a new reason has to be added here.
+fn requests_rejected_as(reason: Rejection) -> Text? {
+  match reason {
+    :syntax => "POINTS"
+    :name => "REPLACE 9cpu 0 1"
+    :time => "POINTS 1800000000000:1"
+    :point => "POINTS 5"
+    :order => "POINTS 5:1\nPOINTS 5:2"
+    :duration => "PREPARE q sum cpu STEP 0s"
+    :rows => "FETCH 1 0"
+    :query => "OPEN missing 0 1"
+    :cursor => "FETCH 99 1"
+    :many => "PREPARE q sum cpu STEP 1s" + "\nOPEN q 0 1".repeat(17)
+    :begun => "BEGIN"
+    :stretch => "POINTS 172800:1"
+    :large => "REPLACE cpu 0 1\n".repeat(9_998) + "REPLACE cpu 0 1"
+    :unknown | :long => none  // These close the connection, and have a test of their own.
+    :unbegun | :spoiled | :unsure => none  // These leave no backfill open.
+    :full | :down => none  // No request brings these on, so only `respond`'s claims cover them.
+  }
+}
+
+test "every kind of rejection spoils a backfill, though COMMIT was sent without waiting" {
+  set_time_limit(120s)
+  reason = each(Rejection.all)
+  requests = requests_rejected_as(reason) else return
+  with_server(() => {
+    write_old_days()
+    _ = stage_new_days("a")
+    answers = send("a", "{requests}\nCOMMIT")
+    expect answers.lines()
+        .filter(line => not line.starts_with("OK"))
+        .map(line => line.words().get(1))
+      == [some(reason.name), some("spoiled")]
+    expect two_days("reader") == old_days
+  })
+}
+
+test "a line that closes the connection discards its backfill, and the COMMIT after it isn't run" {
+  (line, reason) = each(("PIONTS 9:9", "unknown"), ("POINTS " + "9".repeat(1 << 20), "long"))
+  with_server(() => {
+    write_old_days()
+    _ = stage_new_days("a")
+    reply = write_bytes("a", "{line}\nCOMMIT\n", 10s)
+    expect reply.bytes().starts_with("ERR {reason} ") and reply.is_closed()
+    expect two_days("reader") == old_days
+  })
+}
+
+test "a request that's cut off by a lost connection isn't run" {
+  with_server(() => {
+    write_old_days()
+    _ = write_bytes("a", "WRITE cpu,host=a 0:12", 1s)
+    close("a")
+    wait(1s)
+    expect two_days("reader") == old_days
   })
 }
 

@@ -27,7 +27,19 @@ pub type Session {
 
 pub fn Session.new() -> Session { Session {} }
 
+spec fn Session.can_commit(self) -> Bool { @backfill is some(backfill) and not backfill.is_spoiled }
+
 pub fn Session.respond(edit self, line: [u8]) -> Text fails Rejection {
+  // Whatever the reason for a rejection, it leaves no backfill that could be committed, and no
+  // later request revives one.
+  claim if fails { not @can_commit() }
+  claim if old @backfill is some(backfill) and backfill.is_spoiled { not @can_commit() }
+
+  // While a backfill is open, all that can be saved is the whole of it, if it isn't spoiled.
+  claim before storage.commit(edits) {
+    if old @backfill is some(backfill) { not backfill.is_spoiled and edits == backfill.edits }
+  }
+
   now = Clock.monotonic()
   @leases.retain((_, lease) => now < lease.ends)
 

@@ -158,6 +158,18 @@ def largest_writes(client):
         assert client.run("COMMIT")["hours"] == "50000"
 
 
+def too_many_points_without_waiting(client):
+    """Sends a backfill of host 3 that's one point over the limit, and its COMMIT, all at once."""
+    lines = ["BEGIN", f"REPLACE hits,host=3 {START} {END}"]
+    for first in range(START, START + 1_000_000, 20_000):
+        lines.append("POINTS " + " ".join(f"{t}:1" for t in range(first, first + 20_000)))
+    lines += [f"POINTS {END - 1}:1", "COMMIT"]
+
+    replies = [client.ask("\n".join(lines))] + [client.replies.readline() for _ in lines[1:]]
+    assert [reply.split()[:2] for reply in replies] == (
+        [["OK"]] * (len(lines) - 2) + [["ERR", "large"], ["ERR", "spoiled"]])
+
+
 def most_series(client):
     count = 100_000 - HOSTS - 1
     with timed("fill the catalog"):
@@ -189,6 +201,7 @@ def many_clients():
 with running_server():
     first_client = Client()
     load_months(first_client)
+    too_many_points_without_waiting(first_client)
     check_host_3(first_client, counter(3))
     corrected = backfill_under_a_cursor(first_client)
     most_series(first_client)
