@@ -42,9 +42,17 @@ pub fn Cell.new(aggregates: [Aggregate], own: Totals?, fill: Fill?, earlier: Tot
   }
 }
 
+// This doesn't call `Totals.value`, or a slip there would be in the claims too.
 spec fn shows(values: [i128], aggregates: [Aggregate], totals: Totals) -> Bool {
-  values.size == aggregates.size
-    and every at, aggregate in aggregates { values[at] == totals.value(aggregate) }
+  values.size == aggregates.size and every at, aggregate in aggregates {
+    match aggregate {
+      :count => values[at] == totals.count
+      :sum => values[at] == totals.sum
+      :min => values[at] == totals.min
+      :max => values[at] == totals.max
+      :increase => values[at] == totals.increase
+    }
+  }
 }
 
 fn values_of(aggregates: [Aggregate], totals: Totals) -> List<i128> {

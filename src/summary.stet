@@ -29,11 +29,25 @@ pub spec fn describes(summary: Summary, points: [Point]) -> Bool {
 }
 
 // What a counter with these readings has counted since the first of them.
-spec fn counted(points: [Point]) -> Int {
+pub spec fn counted(points: [Point]) -> Int {
   if points.size < 2 { return 0 }
-  before = points[points.size - 2].value
-  after = points[points.size - 1].value
-  counted(points[..points.size - 1]) + if after < before { max(after, 0) } else { after - before }
+  counted(points[..points.size - 1])
+    + counted_since(points[points.size - 2], points[points.size - 1])
+}
+
+// What a counter has counted at `point`, since the reading just before it.
+pub spec fn counted_since(previous: Point?, point: Point) -> Int {
+  before = previous else return 0
+  if point.value < before.value { max(point.value, 0) } else { point.value - before.value }
+}
+
+// The parts describe runs of the points, one after another, and leave none out.
+pub spec fn describe_in_turn(parts: [Summary], points: [Point]) -> Bool {
+  last = parts.last() else return points.size == 0
+  split = points.size - last.count
+  0 <= split <= points.size
+    and describes(last, points[split..])
+    and describe_in_turn(parts[..parts.size - 1], points[..split])
 }
 
 // Joining two summaries gives just what summarizing all of their points would.
@@ -98,7 +112,20 @@ pub fn summarize(points: [Point]) -> Summary? {
 
 // Joins the summaries of consecutive runs.
 pub fn combine(parts: [Summary]) -> Summary? {
+  claim every points: [Point] {
+    if describe_in_turn(parts, points) {
+      if result is some(summary) { describes(summary, points) } else { points.is_empty() }
+    }
+  }
+
   var whole = try parts.first()
-  for at in 1..parts.size { whole = whole.then(parts[at]) }
+  for at in 1..parts.size {
+    invariant every points: [Point] {
+      if describe_in_turn(parts[..at], points) { describes(whole, points) }
+    }
+
+    whole = whole.then(parts[at])
+  }
+
   whole
 }

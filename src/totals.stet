@@ -1,6 +1,6 @@
 // What a group of series adds up to in one bucket.
 import ./points { Point }
-import ./summary { Increase, Summary, describes, rise }
+import ./summary { Increase, Summary, counted_since, describes, rise }
 
 pub type Aggregate = count | sum | min | max | increase
 
@@ -23,6 +23,7 @@ pub fn Totals.of(summary: Summary, previous: Point?) -> Totals {
   }
 
   claim result.increase >= summary.increase
+  claim result.increase == summary.increase + counted_since(previous, summary.first)
 
   carried = if previous is some(point) { rise(point.value, summary.first.value) } else { 0 }
   Totals {
@@ -53,6 +54,21 @@ pub fn Totals.plus(self, other: Totals) -> Totals {
 }
 
 pub fn Totals.value(self, aggregate: Aggregate) -> i128 {
+  // Each aggregate means what its name says of the raw points.
+  claim every points: [Point] {
+    if adds_up(self, points) {
+      match aggregate {
+        :count => result == points.size
+        :sum => result == points.sum(point => point.value)
+        :min =>
+          points.all(point => point.value >= result) and points.any(point => point.value == result)
+        :max =>
+          points.all(point => point.value <= result) and points.any(point => point.value == result)
+        :increase => result == @increase
+      }
+    }
+  }
+
   claim if aggregate is :increase { result >= 0 }
 
   match aggregate {
