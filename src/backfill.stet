@@ -1,8 +1,8 @@
 // A transaction that replaces stretches of history. It's staged in memory until it's committed.
+import ./edits { Edit }
 import ./labels { Series }
-import ./points { Point, Span }
+import ./points { Point, Span, ascends }
 import ./rejection { Rejection }
-import ./state { Edit }
 
 const max_stretches = 10_000
 const max_points = 1_000_000
@@ -17,31 +17,72 @@ pub type Backfill {
     every point in stretch.points { stretch.cleared.has(point.time) }
   }
 
+  claim @point_count == @edits.sum(stretch => stretch.points.size)
+
   // Once it's spoiled, it stays so.
   claim every method {
     if old @is_spoiled { @is_spoiled }
   }
 
-pub fn Backfill.new() -> Backfill { Backfill {} }
+pub fn Backfill.new() -> Backfill {
+  claim result.edits.is_empty() and not result.is_spoiled
+
+  Backfill {}
+}
+
+// `after` is `before` and then this stretch, with no points.
+pub spec fn begins_stretch(before: [Edit], after: [Edit], series: Series, span: Span) -> Bool {
+  after.size == before.size + 1
+    and after[..before.size] == before
+    and after[before.size].series == series
+    and after[before.size].cleared == span
+    and after[before.size].points.is_empty()
+}
+
+// `after` is `before`, with all of these points at the end of its latest stretch.
+pub spec fn adds_points(before: [Edit], after: [Edit], points: [Point]) -> Bool {
+  latest = before.size - 1
+  after.size == before.size
+    and latest >= 0
+    and after[..latest] == before[..latest]
+    and after[latest].series == before[latest].series
+    and after[latest].cleared == before[latest].cleared
+    and after[latest].points == before[latest].points + points
+}
 
 // Begins a stretch. It's left empty unless points are added.
 pub fn Backfill.replace(edit self, series: Series, span: Span) {
+  claim fails == (old @edits.size >= 10_000)
+  claim @is_spoiled == old @is_spoiled
+  claim if succeeds {
+    begins_stretch(old @edits, @edits, series, span)
+  } else {
+    @edits == old @edits
+  }
+
   if @edits.size >= max_stretches { fail Rejection.large }
-  @edits.push(Edit { series, cleared: span, points: [] })
+  @edits.push(Edit(series, span))
 }
 
 // Adds ascending points to the latest stretch.
 pub fn Backfill.add(edit self, points: [Point]) {
+  proved require ascends(points)
+  claim @is_spoiled == old @is_spoiled
+  claim if succeeds { adds_points(old @edits, @edits, points) } else { @edits == old @edits }
+
+  // Points are accepted just if they fit the stretch, follow those before them, and are in the
+  // limit.
+  claim succeeds
+    == ((old @edits).last() is some(latest)
+      and points.all(point => latest.cleared.start <= point.time < latest.cleared.end)
+      and ascends(latest.points + points)
+      and (old @edits).sum(staged => staged.points.size) + points.size <= 1_000_000)
+
   edit stretch = @edits.last() else fail Rejection.stretch
   if not points.all(point => stretch.cleared.has(point.time)) { fail Rejection.stretch }
-  if stretch.points.last() is some(last)
-      and points.first() is some(next)
-      and next.time <= last.time {
-    fail Rejection.order
-  }
-
+  if not stretch.ends_before(points) { fail Rejection.order }
   if points.size > max_points - @point_count { fail Rejection.large }
-  stretch.points.extend(points)
+  stretch.extend(points)
   @point_count += points.size
 }
 

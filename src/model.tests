@@ -2,11 +2,12 @@
 // calls none of the server's code.
 import random
 import ./cursor { Cursor }
+import ./edits { Edit }
 import ./labels
 import ./points { Point, Span }
 import ./protocol
 import ./replies
-import ./state { Edit, State }
+import ./state { State }
 
 // Hosts 0 and 1 are in one data center, and host 2 is in another.
 const host_count = 3
@@ -131,7 +132,7 @@ fn some_edit(edit rng: random.Rng, edit model: Model) -> Edit {
     added.push(Point { time, value })
   }
 
-  Edit { series: labels.parse_series("m,host={host},dc={center_of(host)}"), cleared, points: added }
+  Edit(labels.parse_series("m,host={host},dc={center_of(host)}"), cleared, added)
 }
 
 fn some_question(edit rng: random.Rng) -> Question {

@@ -1,11 +1,11 @@
 // Parses a line into a request. README.md describes the commands.
 import ./cells { Fill }
 import ./cursor { PageSize, Query }
+import ./edits { Edit }
 import ./grid { Step }
 import ./labels { Name, Series, parse_name, parse_series }
-import ./points { Point, Span, Time, end_of_time }
+import ./points { Point, Span, Time, ascends, end_of_time }
 import ./rejection { Rejection }
-import ./state { Edit }
 import ./totals { Aggregate }
 
 const max_group_keys = 64
@@ -23,6 +23,8 @@ pub type Request =
   | close(cursor: Int)
 
 pub fn parse(line: [u8]) -> Request {
+  claim if succeeds and result is :points(points) { ascends(points) }
+
   text = line.utf8() else fail Rejection.unknown
   words = text.words().list()
   match words[..] {
@@ -99,7 +101,7 @@ fn parse_edits(words: [Str]) -> List<Edit> {
     rest = words[at + 1..]
     point_count = rest.find_where(word => word[0].is_letter()) else rest.size
     series = parse_series(words[at])
-    edits.push(Edit { series, points: parse_points(rest[..point_count]) })
+    edits.push(Edit(series, points: parse_points(rest[..point_count])))
     at += 1 + point_count
   }
 
@@ -109,6 +111,8 @@ fn parse_edits(words: [Str]) -> List<Edit> {
 
 // Parses one or more points, which have to ascend.
 fn parse_points(words: [Str]) -> List<Point> {
+  claim if succeeds { ascends(result) and result.size == words.size }
+
   if words.is_empty() { fail Rejection.syntax }
 
   var points = List<Point>()

@@ -1,9 +1,9 @@
 // Carries out one connection's requests, and holds what it has prepared, opened and staged.
 import server/config
-import ./backfill { Backfill }
+import ./backfill { Backfill, adds_points, begins_stretch }
 import ./cursor { Cursor, PageSize, Query }
 import ./labels { Name }
-import ./points { Span }
+import ./points { Span, ascends }
 import ./protocol { Request }
 import ./rejection { Rejection }
 import ./replies
@@ -50,6 +50,29 @@ pub fn Session.respond(edit self, line: [u8]) -> Text fails Rejection {
 }
 
 fn Session.run(edit self, request: Request, now: MonotonicTime) -> Text {
+  proved require if request is :points(points) { ascends(points) }
+
+  // A backfill holds just what was sent for it, and only COMMIT or ABORT ends it.
+  claim if succeeds and request is :begin {
+    old @backfill is none and @backfill is some(backfill) and backfill.edits.is_empty()
+  }
+
+  claim if succeeds and old @backfill is some(before) {
+    match request {
+      :replace(series, span) =>
+        @backfill is some(after) and begins_stretch(before.edits, after.edits, series, span)
+      :points(points) => @backfill is some(after) and adds_points(before.edits, after.edits, points)
+      :commit | :abort => @backfill is none
+      else => @backfill == before
+    }
+  }
+
+  // A write or a backfill is only confirmed once it has been saved, and nothing else saves.
+  claim if succeeds and request is :write(_) | :commit { storage.commit returned _ }
+  claim before storage.commit(saved) {
+    request is :commit or (request is :write(edits) and saved == edits)
+  }
+
   match request {
     :write(edits) => {
       // It would be saved at once, though its sender may think that it's part of the transaction.

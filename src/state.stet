@@ -1,17 +1,14 @@
 // The stored data, and the changes that can be made to it.
 import server/saved_state
 import server/store
+import ./edits { Edit }
 import ./history { History, Patch, Rebuilt, SeriesId }
 import ./labels { Label, Name, Selector, Series }
-import ./points { Point, Span, no_time }
 import ./rejection { Rejection }
 
 const max_series = 100_000
 
 data Listing { id: SeriesId, labels: List<Label> }
-
-// Removes a series' points in `cleared`, and then writes `points`, which are in order of time.
-pub data Edit { series: Series, cleared: Span = no_time, points: List<Point> }
 
 pub type State {
   // How many writes have been committed. It names a snapshot.

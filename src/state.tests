@@ -1,3 +1,4 @@
+import ./points { Span }
 import ./protocol
 
 fn State.write(edit self, arguments: Str) {
@@ -38,8 +39,8 @@ test "a series is forgotten when its last point is cleared" {
   state.write("cpu,host=a 10:1 20:1")
   series = labels.parse_series("cpu,host=a")
 
-  _ = state.commit([Edit { series, cleared: Span { start: 0, end: 20 }, points: [] }])
+  _ = state.commit([Edit(series, Span { start: 0, end: 20 })])
   expect state.group_sizes("cpu", ["host"]) == ["cpu,host=a 1"]
-  _ = state.commit([Edit { series, cleared: Span { start: 20, end: 21 }, points: [] }])
+  _ = state.commit([Edit(series, Span { start: 20, end: 21 })])
   expect state.group_sizes("cpu", ["host"]).is_empty()
 }

@@ -4,8 +4,9 @@ import tasks
 import server/marks
 import server/rules
 import server/store
+import ./edits { Edit }
 import ./rejection { Rejection }
-import ./state { Edit, Receipt, State, database }
+import ./state { Receipt, State, database }
 
 // Saves all of the edits or none of them, and returns once they're on disk.
 pub fn commit(edits: [Edit]) -> Receipt fails Rejection {
