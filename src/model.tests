@@ -9,38 +9,78 @@ import ./protocol
 import ./replies
 import ./state { State }
 
-// Hosts 0 and 1 are in one data center, and host 2 is in another.
-const host_count = 3
+// A series' labels are in order of key.
+data Source { metric: Text, labels: List<(Text, Text)> }
 
-fn center_of(host: Int) -> Int { host / 2 }
+// Some lack a label, and some names are the start of others.
+const sources: List<Source> = [
+  Source { metric: "m", labels: [("dc", "0"), ("host", "0")] },
+  Source { metric: "m", labels: [("dc", "0"), ("host", "1")] },
+  Source { metric: "m", labels: [("dc", "1"), ("host", "10")] },
+  Source { metric: "m", labels: [("host", "1")] },
+  Source { metric: "m", labels: [] },
+  Source { metric: "m2", labels: [("dc", "0"), ("host", "0")] },
+]
 
-data Question { start: Int, end: Int, step: Int, offset: Int, fill: Text }
+fn name_of(metric: Str, pairs: [(Text, Text)]) -> Text {
+  metric + pairs.map(((key, value)) => ",{key}={value}").join("")
+}
+
+// A write, or one stretch of a backfill. Each pair is a time and a value.
+data Change { source: Int, cleared: (Int, Int)?, pairs: List<(Int, Int)> }
+
+// Its labels are out of order, as a client may send them.
+fn Change.series(self) -> Text {
+  name_of(sources[@source].metric, sources[@source].labels.reversed())
+}
+
+data LabelTest { key: Text, operator: Text, values: List<Text> }
+
+data Question {
+  aggregates: List<Text>,
+  metric: Text,
+  tests: List<LabelTest>,
+  keys: List<Text>,
+  start: Int,
+  end: Int,
+  step: Int,
+  offset: Int,
+  fill: Text,
+}
+
+// What follows the name in a PREPARE.
+fn Question.query(self) -> Text {
+  selector = @metric + @tests.map(it => ",{it.key}{it.operator}{it.values.join("|")}").join("")
+  grouping = if @keys.is_empty() { "" } else { "BY {@keys.join(",")}" }
+  "{@aggregates.join(",")} {selector} STEP {@step}s OFFSET {@offset}s {grouping} {@fill}"
+}
 
 // ## The model
 
-data Reading { host: Int, time: Int, value: Int }
+data Reading { source: Int, time: Int, value: Int }
 
 type Model { readings: List<Reading> = [] }
 
-fn Model.clear(edit self, host: Int, start: Int, end: Int) {
-  @readings.retain(reading => not (reading.host == host and start <= reading.time < end))
+fn Model.clear(edit self, source: Int, start: Int, end: Int) {
+  @readings.retain(reading => not (reading.source == source and start <= reading.time < end))
 }
 
-fn Model.write(edit self, reading: Reading) {
-  @clear(reading.host, reading.time, reading.time + 1)
-  @readings.push(reading)
+fn Model.apply(edit self, change: Change) {
+  if change.cleared is some((start, end)) { @clear(change.source, start, end) }
+  for (time, value) in change.pairs {
+    @clear(change.source, time, time + 1)
+    @readings.push(Reading { source: change.source, time, value })
+  }
 }
 
 fn Model.increase_at(self, reading: Reading) -> i128 {
-  earlier = @readings.filter(other => other.host == reading.host and other.time < reading.time)
+  earlier = @readings.filter(other => other.source == reading.source and other.time < reading.time)
   before = earlier.max_by(other => other.time) else return 0
   if reading.value >= before.value { return i128(reading.value) - i128(before.value) }
   if reading.value > 0 { reading.value } else { 0 }
 }
 
-fn Model.values(self, center: Int, start: Int, end: Int) -> Text? {
-  inside =
-    @readings.filter(reading => center_of(reading.host) == center and start <= reading.time < end)
+fn Model.values(self, aggregates: [Text], inside: [Reading]) -> Text? {
   values = inside.map(reading => reading.value)
   var sum: i128 = 0, increase: i128 = 0
   for reading in inside {
@@ -48,27 +88,59 @@ fn Model.values(self, center: Int, start: Int, end: Int) -> Text? {
     increase += @increase_at(reading)
   }
 
-  "{inside.size} {sum} {try values.min()} {try values.max()} {increase}"
+  (least, most) = (try values.min(), try values.max())
+  aggregates
+    .map(aggregate => match aggregate {
+      "count" => "{inside.size}"
+      "sum" => "{sum}"
+      "min" => "{least}"
+      "max" => "{most}"
+      else => "{increase}"
+    })
+    .join(" ")
+}
+
+// Returns the name of the series' group, or none if the series isn't selected.
+fn Question.group_of(self, source: Source) -> Text? {
+  if source.metric != @metric { return none }
+  for label_test in @tests {
+    is_listed = label_test.values.any(value => source.labels.has((label_test.key, value)))
+    if label_test.operator == "=" and not is_listed { return none }
+    if label_test.operator == "!=" and is_listed { return none }
+  }
+
+  name_of(@metric, source.labels.filter(((key, _)) => @keys.has(key)))
 }
 
 fn Model.rows(self, question: Question) -> List<Text> {
-  var rows = List<Text>()
-  for center in Set.of(@readings.map(reading => center_of(reading.host))).keys().sorted() {
-    var filler: Text? = if question.fill == "FILL zero" { "0 0 0 0 0" } else { none }
-    var edge = question.offset - 100 * question.step
-    while edge < question.end {
-      (start, end) = (max(edge, question.start), min(edge + question.step, question.end))
-      edge += question.step
-      if start >= end { continue }
+  var groups = Map<Text, List<Reading>>()
+  if question.keys.is_empty() { groups[question.metric] = [] }
+  for reading in @readings {
+    name = question.group_of(sources[reading.source]) else continue
+    groups.get_or_insert(name, []).push(reading)
+  }
 
-      if @values(center, start, end) is some(values) {
-        rows.push("m,dc={center} {start} {end} measured {values}")
-        if question.fill == "FILL previous" { filler = values }
-      } else if filler is some(values) {
-        rows.push("m,dc={center} {start} {end} filled {values}")
-      } else {
-        rows.push("m,dc={center} {start} {end} empty")
-      }
+  groups.keys().sorted().flat_map(name => @group_rows(question, name, groups[name]))
+}
+
+fn Model.group_rows(self, question: Question, name: Str, readings: [Reading]) -> List<Text> {
+  var rows = List<Text>(), filler: Text? = none
+  if question.fill == "FILL zero" { filler = question.aggregates.map(_ => "0").join(" ") }
+
+  var edge = question.offset - 100 * question.step
+  while edge < question.end {
+    (start, end) = (max(edge, question.start), min(edge + question.step, question.end))
+    edge += question.step
+    if start >= end { continue }
+
+    inside = readings.filter(reading => start <= reading.time < end)
+    if @values(question.aggregates, inside) is some(values) {
+      rows.push("{name} {start} {end} measured {values}")
+      if question.fill == "FILL previous" { filler = values }
+    } else if filler is some(values) {
+      rows.push("{name} {start} {end} filled {values}")
+    } else {
+      rows.push("{name} {start} {end} empty")
     }
   }
 
@@ -77,10 +149,14 @@ fn Model.rows(self, question: Question) -> List<Text> {
 
 // ## The real code
 
+fn real_edit(change: Change) -> Edit {
+  (start, end) = change.cleared else (0, 0)
+  points = change.pairs.map(((time, value)) => Point { time, value })
+  Edit(labels.parse_series(change.series()), Span { start, end }, points)
+}
+
 fn real_rows(state: State, question: Question, page_size: Int) -> List<Text> {
-  options = "STEP {question.step}s OFFSET {question.offset}s BY dc {question.fill}"
-  :prepare(_, query) = protocol.parse("PREPARE q count,sum,min,max,increase m {options}")
-    else panic("it isn't a query")
+  :prepare(_, query) = protocol.parse("PREPARE q {question.query()}") else panic("it isn't a query")
 
   var reader =
     Cursor(Frozen.of(copy state), query, Span { start: question.start, end: question.end })
@@ -96,6 +172,13 @@ fn real_rows(state: State, question: Question, page_size: Int) -> List<Text> {
 // ## Random steps
 
 fn pick(edit rng: random.Rng, choices: [Int]) -> Int { choices[rng.below(choices.size)] }
+
+// Returns `count` of the words, in any order.
+fn some_of(edit rng: random.Rng, words: [Text], count: Int) -> List<Text> {
+  var shuffled = copy words
+  rng.shuffle(edit shuffled)
+  copy shuffled[..count]
+}
 
 // Most times are on or beside the edge of an hour or a day.
 fn some_time(edit rng: random.Rng) -> Int {
@@ -113,31 +196,35 @@ fn some_value(edit rng: random.Rng) -> Int {
   pick(edit rng, [Int.min_value(), Int.max_value()])
 }
 
-// Makes a write or a backfill in the model, and returns the same for the server.
-fn some_edit(edit rng: random.Rng, edit model: Model) -> Edit {
-  host = rng.below(host_count)
-  var times = Set<Int>(), cleared = points.no_time
+fn some_change(edit rng: random.Rng, is_backfill: Bool) -> Change {
+  var times = Set<Int>(), cleared: (Int, Int)? = none
   for _ in 0..=rng.below(20) { times.add(some_time(edit rng)) }
-  if rng.below(2) == 0 {
+  if is_backfill {
     (start, end) = some_range(edit rng)
-    model.clear(host, start, end)
-    cleared = Span { start, end }
+    cleared = (start, end)
     times.retain(time => start <= time < end and time % 7 < 4)
   }
 
-  var added = List<Point>()
-  for time in times.keys().sorted() {
-    value = some_value(edit rng)
-    model.write(Reading { host, time, value })
-    added.push(Point { time, value })
-  }
+  pairs = times.keys().sorted().map(time => (time, some_value(edit rng)))
+  Change { source: rng.below(sources.size), cleared, pairs }
+}
 
-  Edit(labels.parse_series("m,host={host},dc={center_of(host)}"), cleared, added)
+fn some_label_test(edit rng: random.Rng) -> LabelTest {
+  LabelTest {
+    key: ["dc", "dc", "host", "host", "rack"][rng.below(5)],
+    operator: ["=", "!="][rng.below(2)],
+    values: some_of(edit rng, ["0", "1", "10"], pick(edit rng, [1, 2])),
+  }
 }
 
 fn some_question(edit rng: random.Rng) -> Question {
   (start, end) = some_range(edit rng)
+  aggregate_count = pick(edit rng, [1, 3, 5, 5, 5])
   Question {
+    aggregates: some_of(edit rng, ["count", "sum", "min", "max", "increase"], aggregate_count),
+    metric: if rng.below(8) > 0 { "m" } else { "m2" },
+    tests: List.filled_by(pick(edit rng, [0, 0, 1, 2]), _ => some_label_test(edit rng)),
+    keys: some_of(edit rng, ["dc", "host", "rack"], rng.below(4)),
     start,
     end,
     step: pick(edit rng, [1_000, 1_800, 3_600, 7_200, 40_000, 86_400, 172_800, 999_999]),
@@ -150,9 +237,9 @@ test "after any writes and backfills, every row is what the raw points give" (se
   set_time_limit(120s)
   var rng = random.new(seed), state = State(), model = Model {}
   for _ in 0..8 {
-    var edits = List<Edit>()
-    for _ in 0..=rng.below(3) { edits.push(some_edit(edit rng, edit model)) }
-    _ = state.commit(edits)
+    changes = List.filled_by(1 + rng.below(6), _ => some_change(edit rng, rng.below(2) == 0))
+    for change in changes { model.apply(change) }
+    _ = state.commit(changes.map(real_edit))
 
     question = some_question(edit rng)
     page_size = pick(edit rng, [1, 3, 50, 10_000])
