@@ -1,5 +1,5 @@
 // Compares the rows that a client gets with those of a slow model, which keeps only raw points and
-// calls none of the server's code.
+// calls none of the server's code. main.tests compares the whole server with it too.
 import random
 import ./cursor { Cursor }
 import ./edits { Edit }
@@ -27,16 +27,16 @@ fn name_of(metric: Str, pairs: [(Text, Text)]) -> Text {
 }
 
 // A write, or one stretch of a backfill. Each pair is a time and a value.
-data Change { source: Int, cleared: (Int, Int)?, pairs: List<(Int, Int)> }
+pub data Change { source: Int, cleared: (Int, Int)?, pairs: List<(Int, Int)> }
 
 // Its labels are out of order, as a client may send them.
-fn Change.series(self) -> Text {
+pub fn Change.series(self) -> Text {
   name_of(sources[@source].metric, sources[@source].labels.reversed())
 }
 
-data LabelTest { key: Text, operator: Text, values: List<Text> }
+pub data LabelTest { key: Text, operator: Text, values: List<Text> }
 
-data Question {
+pub data Question {
   aggregates: List<Text>,
   metric: Text,
   tests: List<LabelTest>,
@@ -49,7 +49,7 @@ data Question {
 }
 
 // What follows the name in a PREPARE.
-fn Question.query(self) -> Text {
+pub fn Question.query(self) -> Text {
   selector = @metric + @tests.map(it => ",{it.key}{it.operator}{it.values.join("|")}").join("")
   grouping = if @keys.is_empty() { "" } else { "BY {@keys.join(",")}" }
   "{@aggregates.join(",")} {selector} STEP {@step}s OFFSET {@offset}s {grouping} {@fill}"
@@ -59,13 +59,15 @@ fn Question.query(self) -> Text {
 
 data Reading { source: Int, time: Int, value: Int }
 
-type Model { readings: List<Reading> = [] }
+pub type Model { readings: List<Reading> = [] }
+
+pub fn Model.new() -> Model { Model {} }
 
 fn Model.clear(edit self, source: Int, start: Int, end: Int) {
   @readings.retain(reading => not (reading.source == source and start <= reading.time < end))
 }
 
-fn Model.apply(edit self, change: Change) {
+pub fn Model.apply(edit self, change: Change) {
   if change.cleared is some((start, end)) { @clear(change.source, start, end) }
   for (time, value) in change.pairs {
     @clear(change.source, time, time + 1)
@@ -112,7 +114,7 @@ fn Question.group_of(self, source: Source) -> Text? {
   name_of(@metric, source.labels.filter(((key, _)) => @keys.has(key)))
 }
 
-fn Model.rows(self, question: Question) -> List<Text> {
+pub fn Model.rows(self, question: Question) -> List<Text> {
   var groups = Map<Text, List<Reading>>()
   if question.keys.is_empty() { groups[question.metric] = [] }
   for reading in @readings {
@@ -171,7 +173,7 @@ fn real_rows(state: State, question: Question, page_size: Int) -> List<Text> {
 
 // ## Random steps
 
-fn pick(edit rng: random.Rng, choices: [Int]) -> Int { choices[rng.below(choices.size)] }
+pub fn pick(edit rng: random.Rng, choices: [Int]) -> Int { choices[rng.below(choices.size)] }
 
 // Returns `count` of the words, in any order.
 fn some_of(edit rng: random.Rng, words: [Text], count: Int) -> List<Text> {
@@ -196,7 +198,7 @@ fn some_value(edit rng: random.Rng) -> Int {
   pick(edit rng, [Int.min_value(), Int.max_value()])
 }
 
-fn some_change(edit rng: random.Rng, is_backfill: Bool) -> Change {
+pub fn some_change(edit rng: random.Rng, is_backfill: Bool) -> Change {
   var times = Set<Int>(), cleared: (Int, Int)? = none
   for _ in 0..=rng.below(20) { times.add(some_time(edit rng)) }
   if is_backfill {
@@ -217,7 +219,7 @@ fn some_label_test(edit rng: random.Rng) -> LabelTest {
   }
 }
 
-fn some_question(edit rng: random.Rng) -> Question {
+pub fn some_question(edit rng: random.Rng) -> Question {
   (start, end) = some_range(edit rng)
   aggregate_count = pick(edit rng, [1, 3, 5, 5, 5])
   Question {
@@ -235,7 +237,7 @@ fn some_question(edit rng: random.Rng) -> Question {
 
 test "after any writes and backfills, every row is what the raw points give" (seed: u64) {
   set_time_limit(120s)
-  var rng = random.new(seed), state = State(), model = Model {}
+  var rng = random.new(seed), state = State(), model = Model()
   for _ in 0..8 {
     changes = List.filled_by(1 + rng.below(6), _ => some_change(edit rng, rng.below(2) == 0))
     for change in changes { model.apply(change) }
