@@ -15,8 +15,23 @@ pub fn Grid.bucket_count(self) -> Int { @index_of(@range.end - 1) + 1 }
 
 fn Grid.index_of(self, time: Int) -> Int { (time - @origin()).floor_div(@step) }
 
+// Where the bucket with this index starts, and the one before it ends.
+pub spec fn Grid.edge(self, index: Int) -> Int {
+  opaque
+
+  claim @range.start <= result <= @range.end
+
+  min(max(@origin() + index * @step, @range.start), @range.end)
+}
+
+pub proof fn edges_ascend(grid: Grid, early: Int, late: Int) {
+  about grid.edge(early), grid.edge(late)
+  claim if early <= late { grid.edge(early) <= grid.edge(late) }
+}
+
 pub fn Grid.bucket(self, index: Int) -> Span {
   require 0 <= index < @bucket_count()
+  claim result.start == @edge(index) and result.end == @edge(index + 1)
 
   // A bucket is a whole step and is aligned, except where the range cuts it off.
   claim @range.start <= result.start < result.end <= @range.end
@@ -66,6 +81,8 @@ pub fn Grid.place(self, first: Time, last: Time) -> Place {
       0 <= index < @bucket_count() and @bucket(index).has(first) and @bucket(index).has(last)
     :straddles => first < last
   }
+
+  claim if result is :inside(index) { @edge(index) <= first and last < @edge(index + 1) }
 
   if last < @range.start { return :before }
   if first >= @range.end { return :after }

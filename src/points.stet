@@ -22,6 +22,11 @@ pub spec fn ascends(points: [Point]) -> Bool {
   }
 }
 
+// The points from `start` up to, but not including, `end`.
+pub spec fn between(points: [Point], start: Int, end: Int) -> [Point] {
+  points.filter(point => start <= point.time < end)
+}
+
 // Returns the points that are left when those in `cleared` are removed, and `added` are written.
 pub fn patched(before: [Point], cleared: Span, added: [Point]) -> List<Point> {
   spec are_in_order = ascends(before) and ascends(added)

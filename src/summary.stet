@@ -58,6 +58,30 @@ pub proof fn joining_is_exact(early: Summary, earlier: [Point], late: Summary, l
   counted_across(earlier, later)
 }
 
+// `whole` is `early.then(late)`. Unlike that call, this can't overflow, so any proof may use it.
+pub spec fn is_join(whole: Summary, early: Summary, late: Summary) -> Bool {
+  whole.count == early.count + late.count
+    and whole.sum == early.sum + late.sum
+    and whole.min == min(early.min, late.min)
+    and whole.max == max(early.max, late.max)
+    and whole.increase == early.increase + counted_since(early.last, late.first) + late.increase
+    and whole.first == early.first
+    and whole.last == late.last
+}
+
+pub proof fn join_describes(
+  whole: Summary,
+  early: Summary,
+  earlier: [Point],
+  late: Summary,
+  later: [Point],
+) {
+  require is_join(whole, early, late), describes(early, earlier), describes(late, later)
+  claim describes(whole, earlier + later)
+
+  counted_across(earlier, later)
+}
+
 proof fn counted_across(earlier: [Point], later: [Point]) {
   require earlier.size > 0, later.size > 0
   claim counted(earlier + later)
