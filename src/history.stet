@@ -2,10 +2,12 @@
 // tables, and it rebuilds the summaries above a block whenever the block changes.
 import server/store
 import ./grid { Grid }
-import ./points { Point, Span, no_time, patched }
+import ./points { Point, Span, ascending_points_are_few, ascends, end_of_time, no_time, patched }
 import ./rejection { Rejection }
 import ./scan { Scan }
-import ./summary { Summary, combine, summarize }
+import ./summary { Summary, combine, describe_in_turn, describes, summarize }
+
+part proofs/history
 
 const hour = 3600
 const day = 24 * hour
@@ -32,6 +34,8 @@ pub fn History.new() -> History { History {} }
 fn start_of(period: Int, time: Int) -> Int { time - time % period }
 
 fn History.raw_points(self, key: Key) -> List<Point> {
+  claim result == points_in_hour(@blocks, key)
+
   block = @blocks.get(key) else return []
   block.points
 }
@@ -39,6 +43,57 @@ fn History.raw_points(self, key: Key) -> List<Point> {
 fn History.hours_of_day(self, key: Key) -> store.Iter<Key, Summary, store.OnDisk> {
   (series, start) = key
   @hours.all().from(key).before((series, start + day))
+}
+
+// ## What the tables mean
+
+type Blocks = store.Table<Key, Block, store.OnDisk>
+
+// Every block is in order and in its own hour, and the summaries are just those of the raw points.
+pub spec fn History.is_valid(self) -> Bool {
+  @has_right_hours() and every key: Key { summarizes(@days.row(key), points_in_day(@blocks, key)) }
+}
+
+spec fn History.has_right_hours(self) -> Bool {
+  are_sound(@blocks)
+    and every key: Key { summarizes(@hours.row(key), points_in_hour(@blocks, key)) }
+}
+
+spec fn are_sound(blocks: Blocks) -> Bool {
+  every key: Key {
+    if blocks.row(key) is some(block) { block.points.size > 0 and fit_hour(block.points, key.1) }
+  }
+}
+
+spec fn fit_hour(points: [Point], start: Int) -> Bool {
+  0 <= start < end_of_time
+    and start % hour == 0
+    and ascends(points)
+    and every point in points { start <= point.time < start + hour }
+}
+
+spec fn summarizes(row: Summary?, points: [Point]) -> Bool {
+  opaque
+
+  claim if result { (row is none) == (points.size == 0) }
+
+  if row is some(summary) { describes(summary, points) } else { points.size == 0 }
+}
+
+spec fn points_in_hour(blocks: Blocks, key: Key) -> [Point] {
+  if blocks.row(key) is some(block) { block.points } else { [] }
+}
+
+spec fn points_in_day(blocks: Blocks, key: Key) -> [Point] {
+  if key.1 % day == 0 { points_in_hours(blocks, key, key.1 + day) } else { [] }
+}
+
+// A series' blocks, joined, from the hour `first` up to the one that starts at `end`.
+spec fn points_in_hours(blocks: Blocks, first: Key, end: Int) -> [Point] {
+  decreases end - first.1
+
+  if first.1 < 0 or end < first.1 + hour or end > end_of_time { return [] }
+  points_in_hours(blocks, first, end - hour) + points_in_hour(blocks, (first.0, end - hour))
 }
 
 // ## Writing
@@ -61,29 +116,41 @@ fn Budget.spend_on_block(edit self, point_count: Int) {
 
 // Applies the patches in order. If this fails, discard the History.
 pub fn History.apply(edit self, patches: [Patch], allowed: Budget = Budget {}) -> Rebuilt {
+  proved require every patch in patches { ascends(patch.points) }
+  claim if succeeds and (old self).is_valid() { @is_valid() }
+
   var changed_hours = Set<Key>(), budget = allowed
-  for patch in patches {
-    for start, added in @touched_hours(patch, budget.hours) {
-      key = (patch.series, start)
-      before = @raw_points(key)
-      after = patched(before, patch.cleared, added)
-      budget.spend_on_block(after.size)
-      if after == before { continue }
+  for patch in patches { @patch_blocks(patch, edit budget, edit changed_hours) }
 
-      changed_hours.add(key)
-      if after.is_empty() { @blocks.remove(key) } else { @blocks.put(key, Block { points: after }) }
-    }
+  @rebuild(changed_hours, proof_only(old self))
+}
+
+fn History.patch_blocks(edit self, patch: Patch, edit budget: Budget, edit changed: Set<Key>) {
+  proved require ascends(patch.points)
+  claim if are_sound(old @blocks) { are_sound(@blocks) }
+  claim differ_only_in(@blocks, old @blocks, changed)
+    and every key in old changed { changed.has(key) }
+
+  for start, added in @touched_hours(patch, budget.hours) {
+    key = (patch.series, start)
+    before = @raw_points(key)
+    after = patched(before, patch.cleared, added)
+    budget.spend_on_block(after.size)
+    if after == before { continue }
+
+    changed.add(key)
+    if after.is_empty() { @blocks.remove(key) } else { @blocks.put(key, Block { points: after }) }
   }
-
-  changed_days = Set.of(changed_hours.map(((series, start)) => (series, start_of(day, start))))
-  for key in changed_hours { @rebuild_hour(key) }
-  for key in changed_days { @rebuild_day(key) }
-  Rebuilt { hours: changed_hours.size, days: changed_days.size }
 }
 
 // Returns the start of each hour that a patch may change, with the points that it adds there. If
 // there are more than `limit` hours, it returns more than `limit`, but maybe not all.
 fn History.touched_hours(self, patch: Patch, limit: Int) -> Map<Int, List<Point>> {
+  proved require ascends(patch.points)
+  claim if are_sound(@blocks) {
+    every start, added in result { fit_hour(added, start) }
+  }
+
   var touched = Map<Int, List<Point>>()
   if patch.cleared.start < patch.cleared.end {
     first = (patch.series, start_of(hour, patch.cleared.start))
@@ -92,13 +159,65 @@ fn History.touched_hours(self, patch: Patch, limit: Int) -> Map<Int, List<Point>
   }
 
   for run in patch.points.chunks_by(point => start_of(hour, point.time)) {
+    invariant if are_sound(@blocks) {
+      every start, added in touched { fit_hour(added, start) }
+    }
+
+    prove fit_hour(run, start_of(hour, run[0].time))
     touched[start_of(hour, run[0].time)] = run
   }
 
   touched
 }
 
+// Rebuilds the summaries above the blocks that have changed since `earlier`.
+fn History.rebuild(edit self, changed_hours: Set<Key>, earlier: ProofOnly<History>) -> Rebuilt {
+  spec was_valid = earlier.is_valid() and are_sound(old @blocks)
+
+  proved require identical(@hours, earlier.hours) and identical(@days, earlier.days)
+  proved require differ_only_in(@blocks, earlier.blocks, changed_hours)
+  claim if was_valid { @is_valid() }
+
+  changed_days = Set.of(changed_hours.map(((series, start)) => (series, start_of(day, start))))
+  prove every key in changed_hours { changed_days.has((key.0, start_of(day, key.1))) }
+  prove every key in changed_days { key.1 % day == 0 }
+  for key in changed_hours {
+    invariant if was_valid {
+      every other: Key {
+        _rest.has(other) or summarizes(@hours.row(other), points_in_hour(@blocks, other))
+      }
+    }
+
+    @rebuild_hour(key)
+  }
+
+  prove every key: Key {
+    if not changed_days.has(key) {
+      points_in_day(@blocks, key) == points_in_day(earlier.blocks, key)
+    }
+  } by {
+    if key.1 % day == 0 {
+      unchanged_hours_join_alike(@blocks, earlier.blocks, key, key.1 + day)
+    }
+  }
+
+  for key in changed_days {
+    invariant if was_valid {
+      every other: Key {
+        _rest.has(other) or summarizes(@days.row(other), points_in_day(@blocks, other))
+      }
+    }
+
+    @rebuild_day(key)
+  }
+
+  Rebuilt { hours: changed_hours.size, days: changed_days.size }
+}
+
 fn History.rebuild_hour(edit self, key: Key) {
+  claim @hours.differs_only_at(old @hours, key)
+  claim summarizes(@hours.row(key), points_in_hour(@blocks, key))
+
   match summarize(@raw_points(key)) {
     some(summary) => @hours.put(key, summary)
     none => @hours.remove(key)
@@ -106,7 +225,24 @@ fn History.rebuild_hour(edit self, key: Key) {
 }
 
 fn History.rebuild_day(edit self, key: Key) {
-  match combine(@hours_of_day(key).values()) {
+  spec hours_are_right = (old self).has_right_hours()
+
+  claim @days.differs_only_at(old @days, key)
+  claim if hours_are_right and key.1 % day == 0 {
+    summarizes(@days.row(key), points_in_day(@blocks, key))
+  }
+
+  rows = @hours_of_day(key).to_list()
+  prove are_rows_from(rows, @hours, key, key.1 + day)
+  prove if hours_are_right and key.1 % day == 0 {
+    describe_in_turn(rows.map(row => row.1), points_in_day(@blocks, key))
+      and points_in_day(@blocks, key).size <= end_of_time
+  } by {
+    if 0 <= key.1 < end_of_time { hours_describe_in_turn(self, rows, key, key.1 + day) }
+    joined_hours_ascend(@blocks, key, key.1 + day)
+  }
+
+  match combine(rows.map(row => row.1)) {
     some(summary) => @days.put(key, summary)
     none => @days.remove(key)
   }

@@ -22,6 +22,14 @@ pub spec fn ascends(points: [Point]) -> Bool {
   }
 }
 
+// A series has at most a point a second, so its points would fit in a list.
+pub proof fn ascending_points_are_few(points: [Point]) {
+  require ascends(points)
+  claim points.size <= end_of_time
+
+  prove every i in 0..points.size { points[i].time >= i }
+}
+
 // The points from `start` up to, but not including, `end`.
 pub spec fn between(points: [Point], start: Int, end: Int) -> [Point] {
   points.filter(point => start <= point.time < end)
@@ -47,7 +55,7 @@ pub fn patched(before: [Point], cleared: Span, added: [Point]) -> List<Point> {
   overlay(before.filter(point => not cleared.has(point.time)), added)
 }
 
-spec fn has_time(points: [Point], time: Int) -> Bool {
+pub spec fn has_time(points: [Point], time: Int) -> Bool {
   any point in points { point.time == time }
 }
 

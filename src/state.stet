@@ -22,10 +22,19 @@ pub type State {
 pub State is store.Tables
 
 pub State is saved_state.Stored {
-  fn rules(_before: State, _after: State, edit _tx: saved_state.Tx) {}
+  fn rules(before: State, after: State, edit _tx: saved_state.Tx) {
+    // No change, by any code, leaves a summary that disagrees with the raw points.
+    proved require if before.history.is_valid() { after.history.is_valid() }
+  }
 }
 
 pub fn State.new() -> State { State {} }
+
+pub proof fn a_new_state_is_valid() {
+  claim State {}.history.is_valid()
+
+  history.a_new_history_is_valid()
+}
 
 pub const database = saved_state.Database<State>.new()
 
@@ -35,6 +44,8 @@ pub data Receipt { version: Int, rebuilt: Rebuilt }
 
 // If this fails, discard the State, as the store does.
 pub fn State.commit(edit self, edits: [Edit]) -> Receipt {
+  claim if succeeds and (old @history).is_valid() { @history.is_valid() }
+
   var patches = List<Patch>()
   for change in edits {
     series = @find_or_add(change.series)

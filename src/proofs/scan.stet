@@ -119,7 +119,6 @@ proof fn adding(
 
   (start, end) = (grid.edge(bucket), grid.edge(bucket + 1))
   last = after.shares.size - 1
-  prove every share in before.shares { share.bucket <= bucket }
 
   prove every i in 0..last {
     after.shares[i] == before.shares[i] and after.shares[i].bucket < bucket
