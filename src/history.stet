@@ -4,7 +4,7 @@ import server/store
 import ./grid { Grid }
 import ./points { Point, Span, ascending_points_are_few, ascends, end_of_time, no_time, patched }
 import ./rejection { Rejection }
-import ./scan { Scan }
+import ./scan { Scan, are_shares_of, later_points_change_nothing }
 import ./summary { Summary, combine, describe_in_turn, describes, summarize }
 
 part proofs/history
@@ -54,6 +54,13 @@ pub spec fn History.is_valid(self) -> Bool {
   @has_right_hours() and every key: Key { summarizes(@days.row(key), points_in_day(@blocks, key)) }
 }
 
+// All of a series' raw points.
+pub spec fn History.points_of(self, series: SeriesId) -> [Point] {
+  opaque
+
+  points_before(@blocks, series, end_of_time)
+}
+
 spec fn History.has_right_hours(self) -> Bool {
   are_sound(@blocks)
     and every key: Key { summarizes(@hours.row(key), points_in_hour(@blocks, key)) }
@@ -86,6 +93,11 @@ spec fn points_in_hour(blocks: Blocks, key: Key) -> [Point] {
 
 spec fn points_in_day(blocks: Blocks, key: Key) -> [Point] {
   if key.1 % day == 0 { points_in_hours(blocks, key, key.1 + day) } else { [] }
+}
+
+spec fn points_before(blocks: Blocks, series: SeriesId, end: Int) -> [Point] {
+  if not Int.min_value() <= series <= Int.max_value() { return [] }
+  points_in_hours(blocks, (series, 0), end)
 }
 
 // A series' blocks, joined, from the hour `first` up to the one that starts at `end`.
@@ -257,21 +269,85 @@ pub fn History.has_points(self, series: SeriesId) -> Bool {
 // Uses each day's summary if its points all fall in one bucket, or else does the same for each of
 // its hours. Raw points are only read for an hour that a bucket's edge runs through.
 pub fn History.scan(self, series: SeriesId, grid: Grid) -> Scan {
+  claim result.grid == grid
+  claim if @is_valid() { are_shares_of(result.shares, grid, @points_of(series)) }
+
   first_day = (series, start_of(day, grid.range.start))
   var scan = Scan(grid, @last_point_before(first_day))
+  spec var done = first_day.1
+  proof if @is_valid() { joined_hours_ascend(@blocks, (series, 0), done) }
   for day_row in @days.all().from(first_day).before((series, grid.range.end)) {
-    if scan.add_summary(day_row.value()) { continue }
-
-    for hour_row in @hours_of_day(day_row.key()) {
-      if not scan.add_summary(hour_row.value()) { scan.add_points(@raw_points(hour_row.key())) }
+    invariant scan.grid == grid
+    invariant if @is_valid() {
+      done % day == 0 and first_day.1 <= done < grid.range.end + day and done <= end_of_time
     }
+
+    invariant if @is_valid() {
+      are_left(_rest.rows_left(), @days, series, done, grid.range.end)
+    }
+
+    invariant if @is_valid() { scan.has_read(points_before(@blocks, series, done)) }
+
+    key = day_row.key()
+    prove key.0 == series and @days.row(key) is not none
+    prove if @is_valid() { done <= key.1 and has_no_rows(@days, series, done, key.1) }
+    proof if @is_valid() { next_day(self, done, key) }
+    if not scan.add_summary(day_row.value()) { @scan_hours(edit scan, key) }
+    spec done = key.1 + day
   }
 
+  proof if @is_valid() { scan_is_complete(self, scan, series, done) }
   scan
 }
 
+fn History.scan_hours(self, edit scan: Scan, day_key: Key) {
+  spec series = day_key.0
+  spec start = day_key.1
+  spec is_ready = @is_valid()
+    and @days.row(day_key) is not none
+    and (old scan).has_read(points_before(@blocks, series, start))
+
+  claim scan.grid == old scan.grid
+  claim if is_ready { scan.has_read(points_before(@blocks, series, start + day)) }
+
+  spec var done = start
+  for hour_row in @hours_of_day(day_key) {
+    invariant scan.grid == old scan.grid
+    invariant if is_ready { done % hour == 0 and start <= done <= start + day }
+    invariant if is_ready {
+      are_left(_rest.rows_left(), @hours, series, done, start + day)
+    }
+
+    invariant if is_ready { scan.has_read(points_before(@blocks, series, done)) }
+
+    key = hour_row.key()
+    prove key.0 == series and @hours.row(key) is not none
+    prove if is_ready { done <= key.1 and has_no_rows(@hours, series, done, key.1) }
+    proof if is_ready { next_hour(self, done, key) }
+    if not scan.add_summary(hour_row.value()) { scan.add_points(@raw_points(key)) }
+    spec done = key.1 + hour
+  }
+
+  proof if is_ready { skipping_hours(self, series, done, start + day) }
+}
+
 fn History.last_point_before(self, day_key: Key) -> Point? {
+  claim if @is_valid() and day_key.1 % day == 0 and 0 <= day_key.1 <= end_of_time {
+    result == points_before(@blocks, day_key.0, day_key.1).last()
+  }
+
+  spec is_ready = @is_valid() and day_key.1 % day == 0 and 0 <= day_key.1 <= end_of_time
   var earlier_days = @days.all().under(day_key.0).before(day_key).reversed()
-  latest = try earlier_days.next()
+  latest = earlier_days.next() else {
+    proof if is_ready { skipping_days(self, day_key.0, 0, day_key.1) }
+    return none
+  }
+
+  spec key = latest.key()
+  proof if is_ready {
+    next_day(self, key.1, key)
+    skipping_days(self, key.0, key.1 + day, day_key.1)
+  }
+
   latest.value().last
 }

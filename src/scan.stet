@@ -52,6 +52,14 @@ pub spec fn Scan.has_read(self, points: [Point]) -> Bool {
   are_shares_of(@shares, @grid, points) and @latest == between(points, 0, @grid.range.end).last()
 }
 
+// So there's no need to read past the range.
+pub proof fn later_points_change_nothing(scan: Scan, seen: [Point], later: [Point]) {
+  require scan.has_read(seen), later.all(point => point.time >= scan.grid.range.end)
+  claim are_shares_of(scan.shares, scan.grid, seen + later)
+
+  skipping_later(scan, scan, seen, later)
+}
+
 // ## Scanning
 
 // `latest` is the last point before all of those that the scan will be given.

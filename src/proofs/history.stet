@@ -1,7 +1,9 @@
-// Why the summaries match the raw points after each write.
+// Why the summaries match the raw points after each write, and why a scan reads each point once.
 part of history
 
 type Summaries = store.Table<Key, Summary, store.OnDisk>
+
+// ## Writing
 
 pub proof fn a_new_history_is_valid() {
   claim History().is_valid()
@@ -86,4 +88,139 @@ proof fn hours_describe_in_turn(history: History, rows: [(Key, Summary)], first:
       hours_describe_in_turn(history, rows, first, end - hour)
     }
   }
+}
+
+// ## Reading
+
+spec fn has_no_rows(summaries: Summaries, series: SeriesId, start: Int, end: Int) -> Bool {
+  every key: Key {
+    if key.0 == series and start <= key.1 < end { summaries.row(key) is none }
+  }
+}
+
+// A walk has just the series' rows from `start` up to `end` still to give.
+spec fn are_left(
+  left: SpecMap<Key, Summary>,
+  summaries: Summaries,
+  series: SeriesId,
+  start: Int,
+  end: Int,
+) -> Bool {
+  every key: Key {
+    left.has(key) == (key.0 == series and start <= key.1 < end and summaries.row(key) is not none)
+  }
+}
+
+proof fn splitting_hours(blocks: Blocks, middle: Key, end: Int) {
+  require 0 <= middle.1 <= end <= end_of_time, middle.1 % hour == 0, end % hour == 0
+  decreases end - middle.1
+  claim points_before(blocks, middle.0, end)
+    == points_before(blocks, middle.0, middle.1) + points_in_hours(blocks, middle, end)
+
+  if end > middle.1 { splitting_hours(blocks, middle, end - hour) }
+}
+
+proof fn skipping_hours(history: History, series: SeriesId, start: Int, end: Int) {
+  require history.is_valid(), has_no_rows(history.hours, series, start, end)
+  require Int.min_value() <= series <= Int.max_value()
+  require 0 <= start <= end <= end_of_time, start % hour == 0, end % hour == 0
+  decreases end - start
+  claim points_before(history.blocks, series, end) == points_before(history.blocks, series, start)
+
+  if end > start { skipping_hours(history, series, start, end - hour) }
+}
+
+proof fn skipping_days(history: History, series: SeriesId, start: Int, end: Int) {
+  require history.is_valid(), has_no_rows(history.days, series, start, end)
+  require Int.min_value() <= series <= Int.max_value()
+  require 0 <= start <= end <= end_of_time, start % day == 0, end % day == 0
+  decreases end - start
+  claim points_before(history.blocks, series, end) == points_before(history.blocks, series, start)
+
+  if end > start {
+    splitting_hours(history.blocks, (series, end - day), end)
+    skipping_days(history, series, start, end - day)
+  }
+}
+
+// The row describes just the points that come between `done` and `end`.
+spec fn comes_next(
+  blocks: Blocks,
+  series: SeriesId,
+  done: Int,
+  end: Int,
+  row: Summary?,
+  run: [Point],
+) -> Bool {
+  seen = points_before(blocks, series, done)
+  row is some(summary)
+    and describes(summary, run)
+    and points_before(blocks, series, end) == seen + run
+    and ascends(seen + run)
+    and (seen + run).size <= end_of_time
+}
+
+proof fn next_hour(history: History, done: Int, key: Key) {
+  spec blocks = history.blocks
+
+  require history.is_valid(), history.hours.row(key) is not none
+  require 0 <= done <= key.1, done % hour == 0, has_no_rows(history.hours, key.0, done, key.1)
+
+  claim key.1 % hour == 0 and key.1 + hour <= end_of_time
+  claim comes_next(
+    blocks,
+    key.0,
+    done,
+    key.1 + hour,
+    history.hours.row(key),
+    points_in_hour(blocks, key),
+  )
+
+  skipping_hours(history, key.0, done, key.1)
+  joined_hours_ascend(blocks, (key.0, 0), key.1 + hour)
+}
+
+proof fn next_day(history: History, done: Int, key: Key) {
+  spec blocks = history.blocks
+
+  require history.is_valid(), history.days.row(key) is not none
+  require 0 <= done <= key.1, done % day == 0, has_no_rows(history.days, key.0, done, key.1)
+
+  claim key.1 % day == 0 and key.1 + day <= end_of_time
+  claim points_before(blocks, key.0, key.1) == points_before(blocks, key.0, done)
+  claim comes_next(
+    blocks,
+    key.0,
+    done,
+    key.1 + day,
+    history.days.row(key),
+    points_in_day(blocks, key),
+  )
+
+  skipping_days(history, key.0, done, key.1)
+  splitting_hours(blocks, key, key.1 + day)
+  joined_hours_ascend(blocks, (key.0, 0), key.1 + day)
+}
+
+proof fn scan_is_complete(history: History, scan: Scan, series: SeriesId, done: Int) {
+  spec range_end = scan.grid.range.end
+
+  require history.is_valid(), scan.has_read(points_before(history.blocks, series, done))
+  require Int.min_value() <= series <= Int.max_value()
+  require 0 <= done < range_end + day,
+    done % day == 0,
+    has_no_rows(history.days, series, done, range_end)
+
+  claim are_shares_of(scan.shares, scan.grid, history.points_of(series))
+
+  end = (range_end + day - 1) / day * day
+
+  skipping_days(history, series, done, end)
+  splitting_hours(history.blocks, (series, end), end_of_time)
+  joined_hours_ascend(history.blocks, (series, end), end_of_time)
+  later_points_change_nothing(
+    scan,
+    points_before(history.blocks, series, done),
+    points_in_hours(history.blocks, (series, end), end_of_time),
+  )
 }
