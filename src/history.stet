@@ -2,7 +2,9 @@
 // tables, and it rebuilds the summaries above a block whenever the block changes.
 import server/store
 import ./grid { Grid }
-import ./points { Point, Span, ascending_points_are_few, ascends, end_of_time, no_time, patched }
+import ./points {
+  Point, Span, ascending_points_are_few, ascends, end_of_time, has_time, no_time, patched,
+}
 import ./rejection { Rejection }
 import ./scan { Scan, are_shares_of, later_points_change_nothing }
 import ./summary { Summary, combine, describe_in_turn, describes, summarize }
@@ -61,6 +63,26 @@ pub spec fn History.points_of(self, series: SeriesId) -> [Point] {
   points_before(@blocks, series, end_of_time)
 }
 
+// Whether the series has this point.
+pub spec fn History.holds(self, series: SeriesId, point: Point) -> Bool {
+  is_stored(@blocks, series, point)
+}
+
+// So the claims on writing, which use `holds`, are about the points that a scan reads.
+pub proof fn held_points_are_listed(history: History, series: SeriesId, point: Point) {
+  require history.is_valid(), Int.min_value() <= series <= Int.max_value()
+  claim ascends(history.points_of(series))
+  claim history.points_of(series).has(point) == history.holds(series, point)
+
+  joined_hours_ascend(history.blocks, (series, 0), end_of_time)
+  joining_keeps_points(history.blocks, (series, 0), end_of_time, point)
+}
+
+spec fn is_stored(blocks: Blocks, series: SeriesId, point: Point) -> Bool {
+  Int.min_value() <= series <= Int.max_value()
+    and points_in_hour(blocks, (series, point.time - point.time % hour)).has(point)
+}
+
 spec fn History.has_right_hours(self) -> Bool {
   are_sound(@blocks)
     and every key: Key { summarizes(@hours.row(key), points_in_hour(@blocks, key)) }
@@ -113,12 +135,29 @@ spec fn points_in_hours(blocks: Blocks, first: Key, end: Int) -> [Point] {
 // Removes a series' points in `cleared`, and then writes `points`, which are in order of time.
 pub data Patch { series: SeriesId, cleared: Span = no_time, points: [Point] }
 
+// Whether the patch clears or writes this time in this series.
+pub spec fn Patch.covers(self, series: SeriesId, time: Int) -> Bool {
+  @series == series and (@cleared.start <= time < @cleared.end or has_time(@points, time))
+}
+
+// The last patch that covers a time says what's there. If none does, it's left as it was.
+pub spec fn are_applied(patches: [Patch], before: History, after: History) -> Bool {
+  every series: SeriesId, point: Point {
+    after.holds(series, point)
+      == if patches.last_where(patch => patch.covers(series, point.time)) is some(last) {
+        last.points.has(point)
+      } else {
+        before.holds(series, point)
+      }
+  }
+}
+
 // How many summaries a write had to rebuild or remove.
 pub data Rebuilt { hours: Int, days: Int }
 
 // How much one write may do, since other writers wait for it. `points` counts all that are left in
 // the hours that it touches.
-pub data Budget { hours: Int = 50_000, points: Int = 4_000_000 }
+pub data Budget { hours: Size = 50_000, points: Int = 4_000_000 }
 
 fn Budget.spend_on_block(edit self, point_count: Int) {
   if @hours == 0 or point_count > @points { fail Rejection.large }
@@ -130,9 +169,16 @@ fn Budget.spend_on_block(edit self, point_count: Int) {
 pub fn History.apply(edit self, patches: [Patch], allowed: Budget = Budget {}) -> Rebuilt {
   proved require every patch in patches { ascends(patch.points) }
   claim if succeeds and (old self).is_valid() { @is_valid() }
+  claim if succeeds and (old self).is_valid() { are_applied(patches, old self, self) }
 
   var changed_hours = Set<Key>(), budget = allowed
-  for patch in patches { @patch_blocks(patch, edit budget, edit changed_hours) }
+  for at, patch in patches {
+    invariant if are_sound(old @blocks) {
+      are_sound(@blocks) and are_applied(patches[..at], old self, self)
+    }
+
+    @patch_blocks(patch, edit budget, edit changed_hours)
+  }
 
   @rebuild(changed_hours, proof_only(old self))
 }
@@ -143,7 +189,36 @@ fn History.patch_blocks(edit self, patch: Patch, edit budget: Budget, edit chang
   claim differ_only_in(@blocks, old @blocks, changed)
     and every key in old changed { changed.has(key) }
 
-  for start, added in @touched_hours(patch, budget.hours) {
+  claim if succeeds and are_sound(old @blocks) {
+    every series: SeriesId, point: Point {
+      @holds(series, point)
+        == if patch.covers(series, point.time) {
+          patch.points.has(point)
+        } else {
+          (old self).holds(series, point)
+        }
+    }
+  }
+
+  touched = @touched_hours(patch, budget.hours)
+  for start, added in touched {
+    invariant budget.hours == old budget.hours - (touched.size - _rest.size())
+    invariant if are_sound(old @blocks) { are_sound(@blocks) }
+    invariant every key: Key {
+      if key.0 == patch.series and touched.has(key.1) and not _rest.has(key.1) {
+        if are_sound(old @blocks) {
+          is_patched(
+            points_in_hour(@blocks, key),
+            points_in_hour(old @blocks, key),
+            patch.cleared,
+            touched[key.1],
+          )
+        }
+      } else {
+        identical(@blocks.row(key), (old @blocks).row(key))
+      }
+    }
+
     key = (patch.series, start)
     before = @raw_points(key)
     after = patched(before, patch.cleared, added)
@@ -163,14 +238,67 @@ fn History.touched_hours(self, patch: Patch, limit: Int) -> Map<Int, List<Point>
     every start, added in result { fit_hour(added, start) }
   }
 
+  claim every _, added in result {
+    every point in added { patch.points.has(point) }
+  }
+
+  claim every point in patch.points { is_filed(result, point) }
+  claim if result.size <= limit { has_cleared_hours(result, @blocks, patch) }
+
   var touched = Map<Int, List<Point>>()
   if patch.cleared.start < patch.cleared.end {
     first = (patch.series, start_of(hour, patch.cleared.start))
     stored = @blocks.all().from(first).before((patch.series, patch.cleared.end))
-    for (_, start) in stored.limit(limit + 1).keys() { touched[start] = [] }
+    keys = stored.limit(limit + 1).keys()
+    prove every key in keys { key.0 == patch.series }
+    prove every i in 0..keys.size {
+      every j in i + 1..keys.size { keys[i].1 < keys[j].1 }
+    }
+
+    for at, (_, start) in keys {
+      invariant touched.size == at
+      invariant every other, _ in touched {
+        any i in 0..at { keys[i].1 == other }
+      }
+
+      invariant every i in 0..at { touched.has(keys[i].1) }
+
+      touched[start] = []
+    }
   }
 
-  for run in patch.points.chunks_by(point => start_of(hour, point.time)) {
+  runs = patch.points.chunks_by(point => start_of(hour, point.time))
+  spec cleared_hours = touched
+  prove if touched.size <= limit { has_cleared_hours(touched, @blocks, patch) }
+  prove every run in runs {
+    run.size > 0 and every point in run { patch.points.has(point) }
+  }
+
+  prove every point in patch.points {
+    any run in runs { run.has(point) }
+  }
+
+  prove every i in 1..runs.size {
+    start_of(hour, runs[i - 1][0].time) < start_of(hour, runs[i][0].time)
+  }
+
+  prove every j in 0..runs.size {
+    every i in 0..j {
+      start_of(hour, runs[i][0].time) < start_of(hour, runs[j][0].time)
+    }
+  }
+
+  for at, run in runs {
+    invariant touched.size >= cleared_hours.size
+      and every start, _ in cleared_hours { touched.has(start) }
+    invariant every _, added in touched {
+      every point in added { patch.points.has(point) }
+    }
+
+    invariant every i in 0..at {
+      every point in runs[i] { is_filed(touched, point) }
+    }
+
     invariant if are_sound(@blocks) {
       every start, added in touched { fit_hour(added, start) }
     }
@@ -263,6 +391,19 @@ fn History.rebuild_day(edit self, key: Key) {
 // ## Reading
 
 pub fn History.has_points(self, series: SeriesId) -> Bool {
+  claim if @is_valid() and not result {
+    every point: Point { not @holds(series, point) }
+  }
+
+  prove every point: Point {
+    if @is_valid() and @holds(series, point) {
+      @days.row((series, point.time - point.time % day)) is not none
+    }
+  } by {
+    start = point.time - point.time % day
+    joining_keeps_points(@blocks, (series, start), start + day, point)
+  }
+
   not @days.all().under(series).limit(1).keys().is_empty()
 }
 
