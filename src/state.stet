@@ -2,13 +2,21 @@
 import server/saved_state
 import server/store
 import ./edits { Edit }
-import ./history { History, Patch, Rebuilt, SeriesId }
+import ./history { History, Patch, Rebuilt, SeriesId, are_applied }
 import ./labels { Label, Name, Selector, Series }
+import ./points { Point, has_time }
 import ./rejection { Rejection }
+
+part proofs/state
 
 const max_series = 100_000
 
+// A series' metric, and the rest of its name.
+type FullName = (Text, Text)
+
 data Listing { id: SeriesId, labels: List<Label> }
+
+type Catalog = store.Table<FullName, Listing>
 
 pub type State {
   // How many writes have been committed. It names a snapshot.
@@ -23,15 +31,40 @@ pub State is store.Tables
 
 pub State is saved_state.Stored {
   fn rules(before: State, after: State, edit _tx: saved_state.Tx) {
-    // No change, by any code, leaves a summary that disagrees with the raw points.
-    proved require if before.history.is_valid() { after.history.is_valid() }
+    // No change, by any code, leaves a summary that disagrees with the raw points, or mixes series.
+    proved require if before.is_valid() { after.is_valid() }
   }
 }
 
 pub fn State.new() -> State { State {} }
 
+// The history is valid, each series has an id of its own, and a new id has no points.
+pub spec fn State.is_valid(self) -> Bool {
+  @history.is_valid()
+    and has_distinct_ids(@catalog, @next_id)
+    and every id: SeriesId, point: Point {
+      if @history.holds(id, point) { id < @next_id }
+    }
+}
+
+spec fn has_distinct_ids(catalog: Catalog, next_id: SeriesId) -> Bool {
+  every name: FullName {
+    if catalog.row(name) is some(listing) { listing.id < next_id }
+  }
+    and every name: FullName, other: FullName {
+      if catalog.row(name) is some(listing) and catalog.row(other)?.id == listing.id {
+        name == other
+      }
+    }
+}
+
+// Whether the series with this name has this point.
+spec fn State.holds(self, name: FullName, point: Point) -> Bool {
+  @catalog.row(name) is some(listing) and @history.holds(listing.id, point)
+}
+
 pub proof fn a_new_state_is_valid() {
-  claim State {}.history.is_valid()
+  claim State {}.is_valid()
 
   history.a_new_history_is_valid()
 }
@@ -42,20 +75,57 @@ pub const database = saved_state.Database<State>.new()
 
 pub data Receipt { version: Int, rebuilt: Rebuilt }
 
+// The last edit that covers a time in a series says what's there. Every other point is kept.
+spec fn are_committed(edits: [Edit], before: State, after: State) -> Bool {
+  every name: FullName, point: Point {
+    after.holds(name, point)
+      == if edits.last_where(change => covers(change, name, point.time)) is some(last) {
+        last.points.has(point)
+      } else {
+        before.holds(name, point)
+      }
+  }
+}
+
+spec fn covers(change: Edit, name: FullName, time: Int) -> Bool {
+  catalog_key(change.series) == name
+    and (change.cleared.start <= time < change.cleared.end or has_time(change.points, time))
+}
+
 // If this fails, discard the State, as the store does.
 pub fn State.commit(edit self, edits: [Edit]) -> Receipt {
-  claim if succeeds and (old @history).is_valid() { @history.is_valid() }
+  spec was_valid = (old self).is_valid()
+
+  claim if succeeds { @version == old @version + 1 and result.version == @version }
+  claim if succeeds and was_valid { @is_valid() }
+
+  claim if succeeds and was_valid { are_committed(edits, old self, self) }
 
   var patches = List<Patch>()
-  for change in edits {
+  for at, change in edits {
+    invariant patches.size == at and @next_id >= old @next_id
+    invariant if was_valid { has_distinct_ids(@catalog, @next_id) }
+    invariant only_adds(old @catalog, @catalog, old @next_id)
+    invariant every i in 0..at { is_patch_for(patches[i], edits[i], @catalog) }
+
     series = @find_or_add(change.series)
     patches.push(Patch { series, cleared: change.cleared, points: change.points })
   }
 
+  spec listed = self
+  prove if was_valid { hold_the_same(self, old self) }
   rebuilt = @history.apply(patches)
+  spec patched = self
+  proof if was_valid { patches_do_the_edits(edits, patches, listed, patched) }
 
   // A series that has lost all of its points is forgotten, which makes room for another.
   for at, patch in patches {
+    invariant every name: FullName {
+      @catalog.row(name) is none or identical(@catalog.row(name), patched.catalog.row(name))
+    }
+
+    invariant if was_valid { hold_the_same(self, patched) }
+
     if patch.points.is_empty() and not @history.has_points(patch.series) {
       @catalog.remove(catalog_key(edits[at].series))
     }
@@ -65,7 +135,7 @@ pub fn State.commit(edit self, edits: [Edit]) -> Receipt {
   Receipt { version: @version, rebuilt }
 }
 
-fn catalog_key(series: Series) -> (Text, Text) { (series.metric, labels.suffix(series.labels)) }
+fn catalog_key(series: Series) -> FullName { (series.metric, labels.suffix(series.labels)) }
 
 fn State.find_or_add(edit self, series: Series) -> SeriesId {
   key = catalog_key(series)
