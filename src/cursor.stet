@@ -1,5 +1,6 @@
 // Streams a query's buckets from one snapshot: each group in turn, and its buckets in order of
 // time.
+import ./buckets { read_group }
 import ./cells { Cell, Fill }
 import ./grid { Grid, Step }
 import ./labels { Name, Selector }
@@ -76,29 +77,4 @@ pub fn Cursor.fetch(edit self, size: PageSize) -> Page {
 
   @position = position
   page
-}
-
-// Returns each bucket's totals, or none if it has no points.
-fn read_group(
-  snapshot: Frozen<State>,
-  group: Group,
-  grid: Grid,
-  edit effort: Effort,
-) -> List<Totals?> {
-  var buckets: List<Totals?> = List.filled(grid.bucket_count(), none)
-  for series in group.members {
-    scan = storage.read(snapshot, state => state.history.scan(series, grid))
-    effort.summaries += scan.effort.summaries
-    effort.points += scan.effort.points
-    for share in scan.shares {
-      own = Totals.of(share.summary, share.previous)
-      buckets[share.bucket] = if buckets[share.bucket] is some(others) {
-        others.plus(own)
-      } else {
-        own
-      }
-    }
-  }
-
-  buckets
 }

@@ -69,13 +69,16 @@ pub spec fn History.holds(self, series: SeriesId, point: Point) -> Bool {
 }
 
 // So the claims on writing, which use `holds`, are about the points that a scan reads.
-pub proof fn held_points_are_listed(history: History, series: SeriesId, point: Point) {
+pub proof fn held_points_are_listed(history: History, series: SeriesId) {
   require history.is_valid(), Int.min_value() <= series <= Int.max_value()
   claim ascends(history.points_of(series))
-  claim history.points_of(series).has(point) == history.holds(series, point)
+  claim every point: Point {
+    history.points_of(series).has(point) == history.holds(series, point)
+  } by {
+    joining_keeps_points(history.blocks, (series, 0), end_of_time, point)
+  }
 
   joined_hours_ascend(history.blocks, (series, 0), end_of_time)
-  joining_keeps_points(history.blocks, (series, 0), end_of_time, point)
 }
 
 spec fn is_stored(blocks: Blocks, series: SeriesId, point: Point) -> Bool {

@@ -82,7 +82,7 @@ pub proof fn join_describes(
   counted_across(earlier, later)
 }
 
-proof fn counted_across(earlier: [Point], later: [Point]) {
+pub proof fn counted_across(earlier: [Point], later: [Point]) {
   require earlier.size > 0, later.size > 0
   claim counted(earlier + later)
     == counted(earlier) + rise(earlier[earlier.size - 1].value, later[0].value) + counted(later)
