@@ -43,7 +43,7 @@ pub fn Cell.new(aggregates: [Aggregate], own: Totals?, fill: Fill?, earlier: Tot
 }
 
 // This doesn't call `Totals.value`, or a slip there would be in the claims too.
-spec fn shows(values: [i128], aggregates: [Aggregate], totals: Totals) -> Bool {
+pub spec fn shows(values: [i128], aggregates: [Aggregate], totals: Totals) -> Bool {
   values.size == aggregates.size and every at, aggregate in aggregates {
     match aggregate {
       :count => values[at] == totals.count

@@ -1,8 +1,9 @@
 // Streams a query's buckets from one snapshot: each group in turn, and its buckets in order of
 // time.
-import ./buckets { read_group }
-import ./cells { Cell, Fill }
-import ./grid { Grid, Step }
+import server/saved_state
+import ./buckets { are_totals_of, group_increase, group_points, read_group }
+import ./cells { Cell, Fill, shows }
+import ./grid { Grid, Step, parts_keep_the_buckets }
 import ./labels { Name, Selector }
 import ./points { Span, Time }
 import ./scan { Effort }
@@ -40,9 +41,67 @@ pub type Cursor {
   fill: Fill?,
   position: Position,
 }
+  claim 0 <= @position.group <= @groups.size and @grid.range.has(@position.time)
+
+  // Nothing about it changes but its position.
+  claim every method { identical(self, Cursor { ..old self, position: @position }) }
+
+// ## What a cursor gives
+
+// The rows go on from the cursor's position a bucket at a time, with none skipped or repeated.
+spec fn Cursor.goes_on_with(self, rows: [Row]) -> Bool {
+  last = rows.last() else return true
+  earlier = rows[..rows.size - 1]
+  @goes_on_with(earlier) and @is_row_at(last, @group_after(earlier), @time_after(earlier))
+}
+
+spec fn Cursor.group_after(self, rows: [Row]) -> Int {
+  @position.group + rows.count(row => row.bucket.end == @grid.range.end)
+}
+
+spec fn Cursor.time_after(self, rows: [Row]) -> Int {
+  last = rows.last() else return @position.time
+  if last.bucket.end == @grid.range.end { @grid.range.start } else { last.bucket.end }
+}
+
+spec fn Cursor.is_row_at(self, row: Row, group: Int, time: Int) -> Bool {
+  opaque
+
+  0 <= group < @groups.size
+    and row.group == @groups[group].name
+    and row.bucket.start == time
+    and row.bucket.end == @grid.end_of_bucket(time)
+    and if @snapshot.history.is_valid() { @is_true_of(row, @groups[group]) }
+}
+
+// The row says what the group's raw points in the snapshot do. It leaves out a filled row's values.
+spec fn Cursor.is_true_of(self, row: Row, group: Group) -> Bool {
+  points = group_points(@snapshot.history, group.members, row.bucket.start, row.bucket.end)
+  increase = group_increase(@snapshot.history, group.members, row.bucket.start, row.bucket.end)
+  match row.cell {
+    :measured(values) => any totals: Totals {
+      are_totals_of(totals, points, increase) and shows(values, @aggregates, totals)
+    }
+    :filled(_) => points.size == 0 and @fill is not none
+    :empty => points.size == 0
+  }
+}
+
+// ## Reading
 
 // The range can't be empty.
 pub fn Cursor.new(take snapshot: Frozen<State>, query: Query, range: Span) -> Cursor {
+  claim if succeeds {
+    identical(result.snapshot, old snapshot)
+      and result.grid.range == range
+      and result.grid.step == query.step
+      and result.grid.offset == query.offset
+      and result.aggregates == query.aggregates
+      and result.fill == query.fill
+      and result.position.group == 0
+      and result.position.time == range.start
+  }
+
   groups = storage.read(snapshot, state => state.groups(query.selector, query.keys))
   Cursor {
     snapshot,
@@ -54,17 +113,54 @@ pub fn Cursor.new(take snapshot: Frozen<State>, query: Query, range: Span) -> Cu
   }
 }
 
-pub fn Cursor.is_done(self) -> Bool { @position.group == @groups.size }
+pub fn Cursor.is_done(self) -> Bool {
+  claim result == (@position.group >= @groups.size)
+
+  @position.group == @groups.size
+}
 
 // Returns the next rows. If this fails, the cursor hasn't moved.
 pub fn Cursor.fetch(edit self, size: PageSize) -> Page {
+  claim never uses saved_state.Store
+  claim if fails { identical(self, old self) }
+  claim if succeeds {
+    (old self).goes_on_with(result.rows)
+      and @position.group == (old self).group_after(result.rows)
+      and @position.time == (old self).time_after(result.rows)
+  }
+
+  // A page is full unless it's the last.
+  claim if succeeds {
+    result.rows.size == size or (result.rows.size < size and @is_done())
+  }
+
   var page = Page {}, position = copy @position
   while page.rows.size < size and position.group < @groups.size {
+    invariant @goes_on_with(page.rows) and page.rows.size <= size
+    invariant position.group == @group_after(page.rows) and position.time == @time_after(page.rows)
+    invariant 0 <= position.group <= @groups.size and @grid.range.has(position.time)
+
     group = @groups[position.group]
     part = @grid.part(position.time, size - page.rows.size)
-    for index, totals in read_group(@snapshot, group, part, edit page.effort) {
+    buckets = read_group(@snapshot, group, part, edit page.effort)
+    spec first = page.rows.size
+    proof parts_keep_the_buckets(@grid, part, 0)
+    for index, totals in buckets {
+      invariant @goes_on_with(page.rows) and page.rows.size == first + index
+      invariant if index == buckets.size and part.range.end == @grid.range.end {
+        @group_after(page.rows) == position.group + 1
+          and @time_after(page.rows) == @grid.range.start
+      } else {
+        @group_after(page.rows) == position.group and @time_after(page.rows) == part.edge(index)
+      }
+
+      invariant (part.edge(index) == part.range.end) == (index == buckets.size)
+
       cell = Cell(@aggregates, totals, @fill, position.earlier)
-      page.rows.push(Row { group: group.name, bucket: part.bucket(index), cell })
+      row = Row { group: group.name, bucket: part.bucket(index), cell }
+      proof parts_keep_the_buckets(@grid, part, index)
+      prove @is_row_at(row, position.group, part.edge(index))
+      page.rows.push(row)
       if totals is not none { position.earlier = totals }
     }
 

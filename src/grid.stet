@@ -66,6 +66,24 @@ pub fn Grid.part(self, start: Time, count: Int) -> Grid {
   Grid { ..self, range: Span { start, end: last.end } }
 }
 
+// Where the bucket that has this time ends: at the next aligned time, or the end of the range.
+pub spec fn Grid.end_of_bucket(self, time: Int) -> Int {
+  opaque
+
+  min(time - (time - @offset).floor_mod(@step) + @step, @range.end)
+}
+
+// A part's buckets are those of the whole grid, so paging doesn't move their edges.
+pub proof fn parts_keep_the_buckets(whole: Grid, part: Grid, index: Int) {
+  require part.step == whole.step, part.offset == whole.offset, part.range.end <= whole.range.end
+  require part.range.end == whole.range.end
+    or (part.range.end - whole.offset).floor_mod(whole.step) == 0
+  require 0 <= index < part.bucket_count()
+  claim part.edge(index + 1) == whole.end_of_bucket(part.edge(index))
+  claim part.edge(0) == part.range.start
+  claim (part.edge(index + 1) == part.range.end) == (index + 1 == part.bucket_count())
+}
+
 // Where a run of points lies.
 pub type Place = before | inside(index: Int) | after | straddles
 
