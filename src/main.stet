@@ -9,7 +9,11 @@ import server/listener
 import server/saved_state
 import server/saved_state_disk
 import ./state { database }
+import ./storage
 import ./talk
+
+// The claims about what a session saves name `storage.commit`, so there's no way around it.
+claim never uses saved_state.Database.change except [storage.commit]
 
 data Options is cli.Cli {
   listen: net.Address,  // where clients connect

@@ -327,6 +327,36 @@ test "whatever fails, a backfill happens whole or not at all, and a confirmed on
   })
 }
 
+test "whatever fails, a write to several series happens whole or not at all" {
+  set_time_limit(120s)
+  with_server(() => {
+    write_old_days()
+    reply = simulate(() => send("a", "WRITE cpu,host=a 0:3 cpu,host=c 90000:5"))
+
+    days = two_days("reader")
+    is_saved = days == ["cpu 0 86400 measured 2 4", "cpu 86400 172800 measured 3 7"]
+    expect is_saved or days == old_days
+    if not (reply.is_empty() or reply.starts_with("ERR unsure ")) {
+      expect is_saved == reply.starts_with("OK")
+    }
+  })
+}
+
+test "when backfills of one stretch race, the later commit wins, and they're never mixed" {
+  set_time_limit(120s)
+  with_server(() => {
+    for n in 0..3 {
+      run("writer-{n}", "BEGIN\nREPLACE cpu 0 172800\nPOINTS {n}:{n} {90_000 + n}:{n}")
+    }
+
+    receipts = simulate(only: [], () => tasks.map_index(3, n => send("writer-{n}", "COMMIT")))
+    expect receipts.sorted() == List.filled_by(3, n => "OK version={n + 1} hours=2 days=2")
+    last = receipts.find("OK version=3 hours=2 days=2") else panic("no commit was last")
+    expect two_days("reader")
+      == ["cpu 0 86400 measured 1 {last}", "cpu 86400 172800 measured 1 {last}"]
+  })
+}
+
 test "clients that backfill, write and read at once each see whole commits" {
   set_time_limit(120s)
   with_server(() => {

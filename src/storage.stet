@@ -3,6 +3,7 @@ import error
 import tasks
 import server/marks
 import server/rules
+import server/saved_state
 import server/store
 import ./edits { Edit }
 import ./rejection { Rejection }
@@ -10,6 +11,10 @@ import ./state { Receipt, State, database }
 
 // Saves all of the edits or none of them, and returns once they're on disk.
 pub fn commit(edits: [Edit]) -> Receipt fails Rejection {
+  claim saved_state.Database.change.calls.size <= 1
+  claim if succeeds { saved_state.Database.change returned _ }
+  claim before State.commit(_, saved) { saved == edits }
+
   database.change(rules.no_caller(), (state, _) => state.commit(edits)) catch error.Error(failure) {
     Log.line("can't save a write: {failure}")
     if not failure.had_no_effect() { fail Rejection.unsure }
