@@ -163,6 +163,14 @@ test "a write is refused while the disk is full" {
   })
 }
 
+test "a write whose sync fails is neither confirmed nor said to have changed nothing" {
+  with_server(() => {
+    run("writer", "WRITE cpu 10:1")
+    set_disk_fault(:error)
+    expect send("writer", "WRITE cpu 20:1").starts_with("ERR unsure ")
+  })
+}
+
 test "a shutdown waits for a write that has begun" {
   with_server(() => {
     run("writer", "WRITE cpu 10:1")
