@@ -74,7 +74,7 @@ pub fn read_group(
 
   var buckets: List<Totals?> = List.filled(grid.bucket_count(), none)
   for at, series in group.members {
-    invariant buckets.size == grid.bucket_count()
+    // The buckets are right for the series so far.
     invariant if history.is_valid() { are_buckets_of(buckets, grid, history, group.members[..at]) }
 
     scan = read_series(snapshot, series, grid)
@@ -84,7 +84,6 @@ pub fn read_group(
     add_shares(edit buckets, scan.shares)
     proof if history.is_valid() {
       adding_a_series(before, buckets, scan.shares, grid, history, group.members[..at], series)
-      prove group.members[..at] + [series] == group.members[..at + 1]
     }
   }
 
@@ -103,10 +102,7 @@ fn add_shares(edit buckets: List<Totals?>, shares: [Share]) {
   claim buckets.size == old buckets.size
   claim if are_in_order(shares) { have_gained(old buckets, buckets, shares) }
 
-  for at, share in shares {
-    invariant buckets.size == old buckets.size
-    invariant if are_in_order(shares) { have_gained(old buckets, buckets, shares[..at]) }
-
+  for share in shares {
     own = Totals.of(share.summary, share.previous)
     buckets[share.bucket] = if buckets[share.bucket] is some(others) {
       others.plus(own)

@@ -138,23 +138,17 @@ pub fn Cursor.fetch(edit self, size: PageSize) -> Page {
   while page.rows.size < size and position.group < @groups.size {
     invariant @goes_on_with(page.rows) and page.rows.size <= size
     invariant position.group == @group_after(page.rows) and position.time == @time_after(page.rows)
-    invariant 0 <= position.group <= @groups.size and @grid.range.has(position.time)
 
     group = @groups[position.group]
     part = @grid.part(position.time, size - page.rows.size)
     buckets = read_group(@snapshot, group, part, edit page.effort)
-    spec first = page.rows.size
-    proof parts_keep_the_buckets(@grid, part, 0)
     for index, totals in buckets {
-      invariant @goes_on_with(page.rows) and page.rows.size == first + index
       invariant if index == buckets.size and part.range.end == @grid.range.end {
         @group_after(page.rows) == position.group + 1
           and @time_after(page.rows) == @grid.range.start
       } else {
         @group_after(page.rows) == position.group and @time_after(page.rows) == part.edge(index)
       }
-
-      invariant (part.edge(index) == part.range.end) == (index == buckets.size)
 
       cell = Cell(@aggregates, totals, @fill, position.earlier)
       row = Row { group: group.name, bucket: part.bucket(index), cell }

@@ -205,6 +205,7 @@ fn History.patch_blocks(edit self, patch: Patch, edit budget: Budget, edit chang
 
   touched = @touched_hours(patch, budget.hours)
   for start, added in touched {
+    // So if `touched` was cut short, the budget runs out before the loop ends.
     invariant budget.hours == old budget.hours - (touched.size - _rest.size())
     invariant if are_sound(old @blocks) { are_sound(@blocks) }
     invariant every key: Key {
@@ -254,10 +255,6 @@ fn History.touched_hours(self, patch: Patch, limit: Int) -> Map<Int, List<Point>
     stored = @blocks.all().from(first).before((patch.series, patch.cleared.end))
     keys = stored.limit(limit + 1).keys()
     prove every key in keys { key.0 == patch.series }
-    prove every i in 0..keys.size {
-      every j in i + 1..keys.size { keys[i].1 < keys[j].1 }
-    }
-
     for at, (_, start) in keys {
       invariant touched.size == at
       invariant every other, _ in touched {
@@ -281,10 +278,7 @@ fn History.touched_hours(self, patch: Patch, limit: Int) -> Map<Int, List<Point>
     any run in runs { run.has(point) }
   }
 
-  prove every i in 1..runs.size {
-    start_of(hour, runs[i - 1][0].time) < start_of(hour, runs[i][0].time)
-  }
-
+  // The points ascend, so no run overwrites another of the same hour.
   prove every j in 0..runs.size {
     every i in 0..j {
       start_of(hour, runs[i][0].time) < start_of(hour, runs[j][0].time)
@@ -294,10 +288,6 @@ fn History.touched_hours(self, patch: Patch, limit: Int) -> Map<Int, List<Point>
   for at, run in runs {
     invariant touched.size >= cleared_hours.size
       and every start, _ in cleared_hours { touched.has(start) }
-    invariant every _, added in touched {
-      every point in added { patch.points.has(point) }
-    }
-
     invariant every i in 0..at {
       every point in runs[i] { is_filed(touched, point) }
     }
@@ -334,6 +324,7 @@ fn History.rebuild(edit self, changed_hours: Set<Key>, earlier: ProofOnly<Histor
     @rebuild_hour(key)
   }
 
+  // No other day's summary has gone out of date.
   prove every key: Key {
     if not changed_days.has(key) {
       points_in_day(@blocks, key) == points_in_day(earlier.blocks, key)
@@ -418,10 +409,9 @@ pub fn History.scan(self, series: SeriesId, grid: Grid) -> Scan {
 
   first_day = (series, start_of(day, grid.range.start))
   var scan = Scan(grid, @last_point_before(first_day))
-  spec var done = first_day.1
+  spec var done = first_day.1  // The scan has read every point before this time, and no other.
   proof if @is_valid() { joined_hours_ascend(@blocks, (series, 0), done) }
   for day_row in @days.all().from(first_day).before((series, grid.range.end)) {
-    invariant scan.grid == grid
     invariant if @is_valid() {
       done % day == 0 and first_day.1 <= done < grid.range.end + day and done <= end_of_time
     }
@@ -433,8 +423,6 @@ pub fn History.scan(self, series: SeriesId, grid: Grid) -> Scan {
     invariant if @is_valid() { scan.has_read(points_before(@blocks, series, done)) }
 
     key = day_row.key()
-    prove key.0 == series and @days.row(key) is not none
-    prove if @is_valid() { done <= key.1 and has_no_rows(@days, series, done, key.1) }
     proof if @is_valid() { next_day(self, done, key) }
     if not scan.add_summary(day_row.value()) { @scan_hours(edit scan, key) }
     spec done = key.1 + day
@@ -456,7 +444,6 @@ fn History.scan_hours(self, edit scan: Scan, day_key: Key) {
 
   spec var done = start
   for hour_row in @hours_of_day(day_key) {
-    invariant scan.grid == old scan.grid
     invariant if is_ready { done % hour == 0 and start <= done <= start + day }
     invariant if is_ready {
       are_left(_rest.rows_left(), @hours, series, done, start + day)
@@ -466,7 +453,6 @@ fn History.scan_hours(self, edit scan: Scan, day_key: Key) {
 
     key = hour_row.key()
     prove key.0 == series and @hours.row(key) is not none
-    prove if is_ready { done <= key.1 and has_no_rows(@hours, series, done, key.1) }
     proof if is_ready { next_hour(self, done, key) }
     if not scan.add_summary(hour_row.value()) { scan.add_points(@raw_points(key)) }
     spec done = key.1 + hour

@@ -103,9 +103,7 @@ pub fn State.commit(edit self, edits: [Edit]) -> Receipt {
 
   var patches = List<Patch>()
   for at, change in edits {
-    invariant patches.size == at and @next_id >= old @next_id
     invariant if was_valid { has_distinct_ids(@catalog, @next_id) }
-    invariant only_adds(old @catalog, @catalog, old @next_id)
     invariant every i in 0..at { is_patch_for(patches[i], edits[i], @catalog) }
 
     series = @find_or_add(change.series)

@@ -89,11 +89,6 @@ proof fn adding_a_series(
     (start, end) = (grid.edge(index), grid.edge(index + 1))
     (others, increase) =
       (group_points(history, members, start, end), group_increase(history, members, start, end))
-    prove group_points(history, members + [series], start, end)
-      == others + between(points, start, end)
-    prove group_increase(history, members + [series], start, end)
-      == increase + counted_between(points, start, end)
-    prove are_totals_of(before[index], others, increase)
     if shares.first_where(share => share.bucket == index) is some(share) {
       adding_a_share(before[index], after[index], others, increase, share, grid, points)
     } else {

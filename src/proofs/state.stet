@@ -7,13 +7,6 @@ spec fn is_patch_for(patch: Patch, change: Edit, catalog: Catalog) -> Bool {
     and patch.points == change.points
 }
 
-spec fn only_adds(before: Catalog, after: Catalog, first_id: SeriesId) -> Bool {
-  every name: FullName {
-    identical(after.row(name), before.row(name))
-      or (before.row(name) is none and after.row(name) is some(listing) and listing.id >= first_id)
-  }
-}
-
 spec fn hold_the_same(one: State, other: State) -> Bool {
   every name: FullName, point: Point { one.holds(name, point) == other.holds(name, point) }
 }
@@ -36,10 +29,6 @@ proof fn patches_do_the_edits(edits: [Edit], patches: [Patch], before: State, af
       }
   } by {
     if before.catalog.row(name) is some(listing) {
-      prove every i in 0..edits.size {
-        covers(edits[i], name, point.time) == patches[i].covers(listing.id, point.time)
-      }
-
       prove edits.find_last_where(change => covers(change, name, point.time))
         == patches.find_last_where(patch => patch.covers(listing.id, point.time))
     }
