@@ -96,26 +96,45 @@ used and how many raw points it read.
 | A cursor | 30 minutes |
 
 ## What's proved
-These are about the functions that do the arithmetic and make the decisions.
-- **Summaries are exact.** A summary has the count, sum, extremes and increase of its raw points, and
-  joining two gives the summary of all their points. Adding series together keeps the count, sum and
-  extremes exact.
-- **An increase is never negative,** and splitting a counter's points between two buckets neither
-  loses nor adds any.
-- **Buckets are aligned, and every time in the range is in exactly one.** A run of points is only
-  placed whole in a bucket if its first and last times are both in it.
-- **A bucket is marked as measured exactly when it has totals.** Otherwise it's empty if no filling
-  was asked for, and any value that's filled in is marked.
-- **Patching an hour's points** keeps them in order, writes every new one, removes the old ones in the
-  stretch, and loses no other unless it's overwritten. A staged point always lies in its stretch, and
-  a backfill that has been marked as spoiled refuses to finish.
+- **A commit does just what it was given.** The last write or stretch that covers a time in a series
+  says what's there, and every other point of every series is kept.
+- **The summaries match the raw points after every commit,** whatever code makes it. Each stored hour
+  is in order of time, each hour and day with points has their exact summary, and no other has one.
+- **A chart from summaries equals one from raw points.** Each measured row has the count, sum and
+  extremes of just its group's points in its bucket, in the order that the query lists them. Its
+  increase is how much more those counters had counted by the bucket's end than by its start, and is
+  never negative.
+- **A cursor gives each bucket of each group once, in order,** whatever the size of its pages. The
+  buckets are aligned, and every time in the range is in exactly one.
+- **A row is marked as measured exactly when its bucket has points.** Otherwise it's empty, unless
+  filling was asked for, and any value that's filled in is marked.
+- **A cursor reads only the snapshot that it was opened on,** and doesn't move if a fetch fails.
+- **Any rejected request spoils an open backfill, for good, and a spoiled one is never saved.** One
+  that isn't spoiled holds every stretch and point that was accepted for it, and its COMMIT saves
+  just those, in one change. Nothing else is saved from that connection while it's open. A staged
+  point always lies in its stretch.
+- **A write is confirmed only after the store has reported it saved.**
+
+### Where the proofs stop
+- They start from a parsed request and a list of each group's series, and end at the rows, before
+  those are printed. Of the parser, it's only proved that the points it accepts ascend.
+- They take the store's word for its tables, its snapshots and its saving.
+- They suppose that the data folder began empty and only this server has written it. Nothing compares
+  the summaries with the raw points as the server runs.
+- They say what a request does if it succeeds. They don't say that a valid one succeeds, or rule out a
+  panic, which drops its connection.
 
 ## What's only tested
-- That the right summaries are rebuilt, found and joined, and that selecting, grouping, paging, parsing
-  and printing are right. Rows are compared with a slow model's after random writes and backfills.
-- That a cursor's snapshot is fixed, and that any rejected request spoils a backfill.
-- That a commit is whole, and a confirmed one is kept, through simulated crashes, power losses, disk
-  faults and concurrent clients.
+- That parsing, naming, selecting and grouping series, and printing are right, that `FILL` puts in
+  the right values, and that OPEN and FETCH use the right query, snapshot and cursor. Rows are compared
+  with a slow model's for random selectors, groupings and aggregates, after random writes and
+  backfills. That's also done through the whole server, with cursors held open across commits, and
+  after a power loss.
+- That valid requests are accepted, that the limits are kept, and that a connection which ends
+  discards its backfill.
+- That a commit is whole, a confirmed one is kept and a doubtful one gets `ERR unsure`, through
+  simulated crashes, power losses, disk faults and concurrent clients.
+- That only the summaries whose points changed are rebuilt, and raw points are only read at the edges.
 - Size. test/run.py runs the built server on four months of 20 series at a point a minute, and on the
   largest writes and the most series. Charting those months by day takes a few milliseconds, and the
-  largest writes take under a second, during which other writers wait.
+  largest writes take a second or so, during which other writers wait.
