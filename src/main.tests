@@ -154,6 +154,15 @@ test "a confirmed write survives a power failure" {
   })
 }
 
+test "an hour fits in a write that names its series before each point" {
+  set_time_limit(120s)
+  with_server(() => {
+    readings = List.filled_by(3600, time => "cpu {time}:1").join(" ")
+    expect send("writer", "WRITE {readings}") == "OK version=1 hours=1 days=1"
+    expect chart("reader", "count cpu STEP 1h", "0 3600") == ["cpu 0 3600 measured 3600"]
+  })
+}
+
 test "a write is refused while the disk is full" {
   with_server(() => {
     set_disk_fault(:full)
@@ -223,6 +232,17 @@ test "a backfill replaces its stretches, all at once when it's committed" {
     expect send("a", "COMMIT") == "OK version=2 hours=3 days=2"
     expect two_days("reader") == new_days
     expect fetch("reader", "1 9") == old_days
+  })
+}
+
+test "an hour fits in a backfill that replaces many stretches of it" {
+  set_time_limit(120s)
+  with_server(() => {
+    run("a", "WRITE cpu {words_of(List.filled_by(3600, time => (time, 1)))}")
+    stretches = List.filled_by(1800, n => "REPLACE cpu {2 * n} {2 * n + 1}").join("\n")
+    run("a", "BEGIN\n{stretches}")
+    expect send("a", "COMMIT") == "OK version=2 hours=1 days=1"
+    expect chart("reader", "count cpu STEP 1h", "0 3600") == ["cpu 0 3600 measured 1800"]
   })
 }
 
