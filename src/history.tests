@@ -1,3 +1,4 @@
+import random
 import ./scan { Effort }
 
 fn History.write(edit self, series: SeriesId, pairs: [(Int, Int)]) -> Rebuilt {
@@ -74,6 +75,43 @@ test "a write that's over its budget is refused, and never cut short" {
   draft = copy history
   expect draft.apply([clearing(2, day)], Budget { points: 1 }) fails :large
   expect history.apply([clearing(2, day)], Budget { hours: 3, points: 2 }).hours == 2
+}
+
+// Returns some of nine times, three in each of the first three hours.
+fn some_times(edit rng: random.Rng) -> List<Int> {
+  List.filled_by(9, at => at * 1200).filter(_ => rng.below(2) == 0)
+}
+
+test "a write needs each hour once, with the most points that a patch leaves there" (seed: u64) {
+  var rng = random.new(seed), history = History()
+  var times = some_times(edit rng)
+  _ = history.write(1, times.map(time => (time, 0)))
+
+  additions = List.filled_by(1 + rng.below(4), _ => some_times(edit rng)
+    .map(time => Point { time, value: 1 }))
+  var patches = List<Patch>(), fullest = Map<Int, Int>()
+  for points in additions {
+    start = rng.below(3) * hour
+    cleared = Span { start, end: start + rng.below(3) * hour }
+    patches.push(Patch { series: 1, cleared, points })
+
+    added = points.map(point => Int(point.time))
+    reached = times.filter(time => cleared.has(time)) + added
+    times = times.filter(time => not reached.has(time)) + added
+    for index in reached.map(time => time / hour) {
+      fullest[index] = max(fullest.get(index) else 0, times.count(time => time / hour == index))
+    }
+  }
+
+  (hours, points) = (fullest.size, fullest.values().sum())
+  if hours > 0 {
+    for too_small in [Budget { hours: hours - 1, points }, Budget { hours, points: points - 1 }] {
+      var draft = copy history
+      expect draft.apply(patches, too_small) fails :large
+    }
+  }
+
+  _ = history.apply(patches, Budget { hours, points })
 }
 
 fn grid_of(start: Int, end: Int, step: Int) -> Grid {
