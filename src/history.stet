@@ -162,10 +162,15 @@ pub data Rebuilt { hours: Int, days: Int }
 // the hours that it touches.
 pub data Budget { hours: Size = 50_000, points: Int = 4_000_000 }
 
-fn Budget.spend_on_block(edit self, point_count: Int) {
-  if @hours == 0 or point_count > @points { fail Rejection.large }
-  @hours -= 1
-  @points -= point_count
+// What a write has used so far. Each hour counts once, with the most points that it was left with.
+type Spending { allowed: Budget, hours: Map<Key, Int> = Map(), points: Int = 0 }
+
+fn Spending.add_block(edit self, key: Key, point_count: Int) {
+  counted = @hours.get(key) else 0
+  fullest = max(counted, point_count)
+  @hours[key] = fullest
+  @points += fullest - counted
+  if @hours.size > @allowed.hours or @points > @allowed.points { fail Rejection.large }
 }
 
 // Applies the patches in order. If this fails, discard the History.
@@ -174,19 +179,19 @@ pub fn History.apply(edit self, patches: [Patch], allowed: Budget = Budget {}) -
   claim if succeeds and (old self).is_valid() { @is_valid() }
   claim if succeeds and (old self).is_valid() { are_applied(patches, old self, self) }
 
-  var changed_hours = Set<Key>(), budget = allowed
+  var changed_hours = Set<Key>(), spending = Spending { allowed }
   for at, patch in patches {
     invariant if are_sound(old @blocks) {
       are_sound(@blocks) and are_applied(patches[..at], old self, self)
     }
 
-    @patch_blocks(patch, edit budget, edit changed_hours)
+    @patch_blocks(patch, edit spending, edit changed_hours)
   }
 
   @rebuild(changed_hours, proof_only(old self))
 }
 
-fn History.patch_blocks(edit self, patch: Patch, edit budget: Budget, edit changed: Set<Key>) {
+fn History.patch_blocks(edit self, patch: Patch, edit spending: Spending, edit changed: Set<Key>) {
   proved require ascends(patch.points)
   claim if are_sound(old @blocks) { are_sound(@blocks) }
   claim differ_only_in(@blocks, old @blocks, changed)
@@ -203,10 +208,10 @@ fn History.patch_blocks(edit self, patch: Patch, edit budget: Budget, edit chang
     }
   }
 
-  touched = @touched_hours(patch, budget.hours)
+  touched = @touched_hours(patch, spending.allowed.hours)
+  if touched.size > spending.allowed.hours { fail Rejection.large }  // It may have been cut short.
+
   for start, added in touched {
-    // So if `touched` was cut short, the budget runs out before the loop ends.
-    invariant budget.hours == old budget.hours - (touched.size - _rest.size())
     invariant if are_sound(old @blocks) { are_sound(@blocks) }
     invariant every key: Key {
       if key.0 == patch.series and touched.has(key.1) and not _rest.has(key.1) {
@@ -226,7 +231,7 @@ fn History.patch_blocks(edit self, patch: Patch, edit budget: Budget, edit chang
     key = (patch.series, start)
     before = @raw_points(key)
     after = patched(before, patch.cleared, added)
-    budget.spend_on_block(after.size)
+    spending.add_block(key, after.size)
     if after == before { continue }
 
     changed.add(key)

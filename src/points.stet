@@ -59,6 +59,25 @@ pub spec fn has_time(points: [Point], time: Int) -> Bool {
   any point in points { point.time == time }
 }
 
+// Puts the points in order of time. Of those that share a time, it keeps the last.
+pub fn last_at_each_time(points: [Point]) -> List<Point> {
+  claim ascends(result)
+  claim every point: Point {
+    result.has(point) == (points.last_where(other => other.time == point.time) == point)
+  }
+
+  var latest = Map<Int, Point>()
+  for at, point in points {
+    invariant every time: Int {
+      latest.get(time) == points[..at].last_where(other => other.time == time)
+    }
+
+    latest[point.time] = point
+  }
+
+  latest.keys().sorted().map(time => latest[time])
+}
+
 // Merges two ascending lists. Where both have a point at one time, the newer one wins.
 fn overlay(older: [Point], newer: [Point]) -> List<Point> {
   spec are_in_order = ascends(older) and ascends(newer)

@@ -4,7 +4,7 @@ import ./cursor { PageSize, Query }
 import ./edits { Edit }
 import ./grid { Step }
 import ./labels { Name, Series, parse_name, parse_series }
-import ./points { Point, Span, Time, ascends, end_of_time }
+import ./points { Point, Span, Time, ascends, end_of_time, last_at_each_time }
 import ./rejection { Rejection }
 import ./totals { Aggregate }
 
@@ -94,19 +94,20 @@ fn parse_page_size(word: Str) -> PageSize {
 
 // ## Points
 
-// Parses one or more series, each followed by its points.
+// Parses one or more series, each followed by its points. A series gets one edit however often it's
+// named, since each edit rewrites every hour that it reaches.
 fn parse_edits(words: [Str]) -> List<Edit> {
-  var edits = List<Edit>(), at = 0
+  var sent = Map<Series, List<Point>>(), at = 0
   while at < words.size {
     rest = words[at + 1..]
     point_count = rest.find_where(word => word[0].is_letter()) else rest.size
     series = parse_series(words[at])
-    edits.push(Edit(series, points: parse_points(rest[..point_count])))
+    sent.get_or_insert(series, []).append(parse_points(rest[..point_count]))
     at += 1 + point_count
   }
 
-  if edits.is_empty() { fail Rejection.syntax }
-  edits
+  if sent.is_empty() { fail Rejection.syntax }
+  sent.map((series, points) => Edit(series, points: last_at_each_time(points)))
 }
 
 // Parses one or more points, which have to ascend.

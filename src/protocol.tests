@@ -27,6 +27,11 @@ test "a write has one or more series, each with ascending points" {
   }
 }
 
+test "a series that's named again gets one edit, in which the later value wins" {
+  expect parse("WRITE cpu,a=1,b=2 5:1 9:1 mem 5:7 cpu,b=2,a=1 2:2 5:2 cpu,a=1,b=2 5:3")
+    == parse("WRITE cpu,a=1,b=2 2:2 5:3 9:1 mem 5:7")
+}
+
 test "a query's options come in any order, once each" {
   :prepare(_, query) =
     parse("PREPARE q max,sum cpu STEP 2d OFFSET 90m BY dc,host") else panic("it isn't a query")

@@ -146,6 +146,9 @@ def largest_writes(client):
     rows, _ = client.chart("sum dense STEP 999d", 0, 4_000_000)
     assert rows == [f"dense 0 4000000 measured {-2**63 * 4_000_000 + 1000}"]
 
+    with timed("name a series 80,000 times in a full hour"):
+        assert client.run("WRITE" + " dense 5:1" * 80_000)["hours"] == "1"
+
     daily = [f"{n * DAY}:1" for n in range(50_001)]
     assert client.ask("WRITE sparse " + " ".join(daily)).startswith("ERR large ")
     assert client.chart("count sparse STEP 1d BY host", 0, DAY)[0] == []
