@@ -188,6 +188,13 @@ def most_series(client):
     assert rows == [f"up {START} {START + DAY} measured {count}"]
 
 
+def backfills_at_the_most_series(client):
+    client.run("BEGIN")
+    client.stage(f"up,id={0:0480}", START, END, [])
+    client.stage("spare,id=0", 0, 1, [(0, 1)])
+    client.run("COMMIT")
+
+
 def many_clients():
     def write(n):
         Client().run(f"WRITE dense {9_000_000 + n}:1")
@@ -208,6 +215,7 @@ with running_server():
     check_host_3(first_client, counter(3))
     corrected = backfill_under_a_cursor(first_client)
     most_series(first_client)
+    backfills_at_the_most_series(first_client)
     many_clients()
     assert first_client.ask("WRITE " + "x" * (1 << 20)).startswith("ERR long ")
 
