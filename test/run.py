@@ -5,6 +5,7 @@ The test runner sets PROGRAM and PORT, and starts this in an empty folder.
 """
 import contextlib
 import os
+import random
 import socket
 import subprocess
 import threading
@@ -189,10 +190,29 @@ def most_series(client):
 
 
 def backfills_at_the_most_series(client):
+    """A backfill is refused just if it would leave too many series."""
     client.run("BEGIN")
     client.stage(f"up,id={0:0480}", START, END, [])
     client.stage("spare,id=0", 0, 1, [(0, 1)])
     client.run("COMMIT")
+
+    # There's now room for one spare series.
+    spares, rng = {"spare,id=0"}, random.Random(0)
+    for _ in range(200):
+        stretches = [(f"spare,id={rng.randrange(3)}", rng.choice([[], [(0, 1)]]))
+                     for _ in range(rng.randint(1, 4))]
+        client.run("BEGIN")
+        left = set(spares)
+        for name, points in stretches:
+            client.stage(name, 0, 1, points)
+            left = left | {name} if points else left - {name}
+
+        reply = client.ask("COMMIT")
+        assert reply.startswith("OK " if len(left) <= 1 else "ERR full "), (spares, stretches, reply)
+        if len(left) <= 1:
+            spares = left
+        rows, _ = client.chart("count spare STEP 1s BY id", 0, 1)
+        assert rows == [f"{name} 0 1 measured 1" for name in spares]
 
 
 def many_clients():
