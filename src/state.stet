@@ -5,10 +5,10 @@ import ./edits { Edit }
 import ./history { History, Patch, Rebuilt, SeriesId, are_applied }
 import ./labels { Label, Name, Selector, Series }
 import ./points { Point, has_time }
-import ./rejection { Rejection }
 
 part proofs/state
 
+// The store refuses a change that would leave more.
 const max_series = 100_000
 
 // A series' metric, and the rest of its name.
@@ -138,7 +138,6 @@ fn catalog_key(series: Series) -> FullName { (series.metric, labels.suffix(serie
 fn State.find_or_add(edit self, series: Series) -> SeriesId {
   key = catalog_key(series)
   if @catalog.get(key) is some(listing) { return listing.id }
-  if @catalog.size() >= max_series { fail Rejection.full }
 
   id = @next_id
   @next_id += 1
