@@ -142,6 +142,27 @@ test "a cursor expires after half an hour, even if it's in use" {
   })
 }
 
+// Holds a cursor for 28 minutes, while each point that it has yet to give is corrected.
+fn hold_through_corrections(round: Int) {
+  (reader, writer) = ("reader-{round}", "writer-{round}")
+  run(writer, "WRITE cpu {words_of(List.filled_by(7, time => (time, round)))}")
+  id = open(reader, "sum cpu STEP 1s", "0 7")
+  for time in 0..7 {
+    run(writer, "WRITE cpu {time}:-1")
+    wait(4m, jumps: 2)
+    expect fetch(reader, "{id} 1") == ["cpu {time} {time + 1} measured {round}"]
+  }
+}
+
+test "a cursor outlasts the end of the server's seventh hour" {
+  set_time_limit(120s)
+  with_server(() => {
+    hold_through_corrections(0)
+    wait(6h + 15m, jumps: 10)
+    hold_through_corrections(1)
+  })
+}
+
 // ## Writes
 
 test "a confirmed write survives a power failure" {
