@@ -163,6 +163,13 @@ test "a cursor outlasts the end of the server's seventh hour" {
   })
 }
 
+test "on a quiet server, a cursor outlasts its corrections at any time of day" {
+  set_time_limit(120s)
+  with_server(() => {
+    for round in 0..52 { hold_through_corrections(round) }
+  })
+}
+
 // ## Writes
 
 test "a confirmed write survives a power failure" {
