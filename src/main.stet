@@ -20,6 +20,10 @@ data Options is cli.Cli {
   data: cli.File?,      // the folder that holds the measurements (data by default)
 }
 
+// By default, the store rewrites all of its files three times a day, to erase what was removed.
+// That would end every open cursor. Its merges still free the space.
+const store_options = saved_state.Options { erase_within: forever }
+
 fn run_listener(address: net.Address) {
   has_listened = listener.serve(
     address.host,
@@ -36,7 +40,7 @@ fn main() {
   system.private_file_modes()  // so that this machine's other users can't read what it saves
   options = cli.read<Options>("range-reader")
   folder: Path = options.data?.path() else "data"
-  with saved_state.Store = saved_state_disk.open_in(database, folder) {
+  with saved_state.Store = saved_state_disk.open_in(database, folder, store_options) {
     database.upkeep().run(() => run_listener(options.listen))
   }
 }
