@@ -1,4 +1,5 @@
 // These tests use the store directly, to do what no request can be sure to.
+import random
 import system { FakeDisk }
 import tasks
 import server/saved_state
@@ -25,5 +26,61 @@ test "a cursor ends if the store drops its snapshot" {
     replace_files()
     expect session.respond("FETCH 1 1") fails :cursor
     expect session.leases.is_empty()
+  }
+}
+
+test "on a sound disk, a FETCH gives its snapshot's next row, or else its cursor has ended" {
+  set_time_limit(120s)
+  seed = u64(each(0..20))
+  with saved_state.Store = saved_state_disk.open_in(database, "data") {
+    var rng = random.new(seed), session = Session(), value = 0
+    var held = Map<Int, (Int, Int)>()  // Each cursor's value, and the time of its next row.
+    session.accept("WRITE gone 0:0 cpu 0:0\nPREPARE q sum cpu STEP 1s FILL previous")
+    session.accept("BEGIN\nREPLACE gone 0 1\nCOMMIT")
+    for _ in 0..12 {
+      match rng.below(3) {
+        0 => replace_files()
+        1 => {
+          value += 1
+          session.accept("WRITE cpu 0:{value}")
+        }
+        else => {
+          session.accept("OPEN q 0 99")
+          held[session.last_cursor_id] = (value, 0)
+        }
+      }
+
+      for id, (seen, time) in copy held {
+        reply = session.respond("FETCH {id} 1") catch reason {
+          expect reason == :cursor
+          expect time > 0  // A new cursor always works.
+          held.swap_remove(id)
+          continue
+        }
+
+        expect reply.contains("\ncpu {time} ") and reply.ends_with(" {seen}\n")
+        held[id] = (seen, time + 1)
+      }
+
+      expect session.leases.keys().sorted() == held.keys().sorted()
+    }
+  }
+}
+
+test "a cursor stays open while the disk can't be read" {
+  with saved_state.Store = saved_state_disk.open_in(database, "data") {
+    var writer = Session()
+    writer.accept("WRITE cpu 0:1")
+    replace_files()
+    saved_state_disk.close_engine()
+  }
+
+  var opened = saved_state_disk.open_in(database, "data")
+  opened.fail_reads("\u{0}")  // Every key here has a zero byte.
+  with saved_state.Store = edit opened {
+    var session = Session()
+    session.accept("PREPARE q sum cpu STEP 1s\nOPEN q 0 9")
+    expect session.respond("FETCH 1 1") fails :down
+    session.accept("CLOSE 1")
   }
 }
