@@ -38,3 +38,16 @@ pub fn read<T: Copy + Owned>(
     fail Rejection.down
   }
 }
+
+// Whether the snapshot is gone for good. Once the store has merged a snapshot's files, it keeps
+// them for a minute at most. A read then fails just as on a slow disk, but one of the latest state
+// works.
+pub fn has_dropped(snapshot: Frozen<State>) -> Bool {
+  not can_read(snapshot) and can_read(database.state())
+}
+
+// Any read of a table on disk would do.
+fn can_read(snapshot: Frozen<State>) -> Bool {
+  _ = store.read_state(snapshot, state => state.history.has_points(0)) catch _ { return false }
+  true
+}
