@@ -74,7 +74,8 @@ spec fn Cursor.is_row_at(self, row: Row, group: Int, time: Int) -> Bool {
     and if @snapshot.history.is_valid() { @is_true_of(row, @groups[group]) }
 }
 
-// The row says what the group's raw points in the snapshot do. It leaves out a filled row's values.
+// The row says what the group's raw points in the snapshot do. It leaves out which values
+// `FILL previous` repeats.
 spec fn Cursor.is_true_of(self, row: Row, group: Group) -> Bool {
   points = group_points(@snapshot.history, group.members, row.bucket.start, row.bucket.end)
   increase = group_increase(@snapshot.history, group.members, row.bucket.start, row.bucket.end)
@@ -82,8 +83,11 @@ spec fn Cursor.is_true_of(self, row: Row, group: Group) -> Bool {
     :measured(values) => any totals: Totals {
       are_totals_of(totals, points, increase) and shows(values, @aggregates, totals)
     }
-    :filled(_) => points.size == 0 and @fill is not none
-    :empty => points.size == 0
+    :filled(values) => points.size == 0
+      and @fill is not none
+      and values.size == @aggregates.size
+      and if @fill is some(:zero) { values.all(value => value == 0) }
+    :empty => points.size == 0 and @fill is not some(:zero)
   }
 }
 

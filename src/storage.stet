@@ -14,6 +14,9 @@ pub fn commit(edits: [Edit]) -> Receipt fails Rejection {
   claim saved_state.Database.change.calls.size <= 1
   claim if succeeds { saved_state.Database.change returned _ }
   claim before State.commit(_, saved) { saved == edits }
+  claim if succeeds {
+    any State.commit(_, _) returned receipt { receipt == result }
+  }
 
   database.change(rules.no_caller(), (state, _) => state.commit(edits)) catch error.Error(failure) {
     Log.line("can't save a write: {failure}")
