@@ -1,6 +1,12 @@
 # Notes
 
 ## Open questions
+- **Must a cursor outlast heavy writes?** It doesn't: the store drops a snapshot within a minute of
+  merging its files, and the cursor then ends. To keep it, every write would have to save what it
+  replaces, or OPEN would have to work out and keep all of its rows.
+- **Should one request's time be limited?** It isn't. Clearing years of a point a second holds up other
+  writers for up to 30 seconds. An OPEN with thousands of label tests, over 100,000 series of 100
+  labels, runs for two minutes, though others are still served. A limit would refuse such requests.
 - **Who may connect?** SPEC.md names no users, so there's no sign-in and no TLS. Whoever can reach
   the port can read and replace all history.
 - **Are whole seconds fine enough?** SPEC.md gives no unit of time. A series holds at most one point
@@ -33,6 +39,11 @@
 - A query that matches no series gives empty buckets, or no rows if it has `BY`.
 - A series exists for as long as it has a point at any time. Nothing expires by age.
 - A backfill's stretches are applied in the order that they were sent, so the later wins an overlap.
+- A WRITE may name a series more than once, and the later value at a time wins.
+- An hour counts once toward a write's limits, with the most points that any stretch leaves in it. Its
+  summary is rebuilt if any stretch changes it, even if a later one changes it back.
+- The limit on series applies to what a commit leaves, so one can be renamed at the limit.
+- A replaced point stays in the data folder's files until the store merges them, with no deadline.
 - During a backfill, queries see only committed data, and WRITE is rejected.
 - Every commit gets a new version, even if it changes no point.
 - Preparing a name again replaces the query, but not in the cursors that are open.

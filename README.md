@@ -39,7 +39,8 @@ The cursor was opened before the backfill, so it still shows the gap.
 
 ## The protocol
 A request is one line of words. Its reply is `OK …` or `ERR reason explanation`, and requests may be
-sent without waiting for replies. A line that isn't a command, or is too long, closes the connection.
+sent without waiting for replies. A line that isn't a command, isn't UTF-8 or is too long closes the
+connection.
 
 - A **time** is whole seconds since 1970, in UTC. A range includes its start but not its end.
 - A **point** is `TIME:VALUE`, with a 64-bit integer value. Sums and increases are exact beyond that.
@@ -83,6 +84,11 @@ Rows come group by group in order of name, and then in order of time. Each is `g
 then `measured values…`, `filled values…` or `empty`. A FETCH also says how many stored summaries it
 used and how many raw points it read.
 
+**Read a cursor promptly on a busy server.** As data is written, the store merges its files, and keeps
+the old ones for a minute at most, or as little as a second during a large merge or on a disk that's
+nearly full. A cursor that needs them then ends, and its next FETCH gets `ERR cursor`. Open another and
+start again, since the new one sees newer data.
+
 ### Limits
 | What | At most |
 |-|-|
@@ -93,7 +99,7 @@ used and how many raw points it read.
 | A backfill | 10,000 stretches and 1,000,000 points |
 | A WRITE or a COMMIT | 50,000 hours of its series, left with 4,000,000 points. 1,000 hours always fit |
 | A connection | 100 queries, 16 cursors, 5 minutes of silence, and 512 MiB, past which it's dropped |
-| A cursor | 30 minutes |
+| A cursor | 30 minutes, or until the store drops its snapshot |
 
 ## What's proved
 - **A commit does just what it was given.** The last write or stretch that covers a time in a series
@@ -107,17 +113,19 @@ used and how many raw points it read.
 - **A cursor gives each bucket of each group once, in order,** whatever the size of its pages. The
   buckets are aligned, and every time in the range is in exactly one.
 - **A row is marked as measured exactly when its bucket has points.** Otherwise it's empty, unless
-  filling was asked for, and any value that's filled in is marked.
+  filling was asked for, and any value that's filled in is marked. `FILL zero` fills every empty
+  bucket with zeros.
 - **A cursor reads only the snapshot that it was opened on,** and doesn't move if a fetch fails.
 - **Any rejected request spoils an open backfill, for good, and a spoiled one is never saved.** One
   that isn't spoiled holds every stretch and point that was accepted for it, and its COMMIT saves
   just those, in one change. Nothing else is saved from that connection while it's open. A staged
   point always lies in its stretch.
-- **A write is confirmed only after the store has reported it saved.**
+- **A write is confirmed only after its commit has run, and the store has reported it saved.**
 
 ### Where the proofs stop
 - They start from a parsed request and a list of each group's series, and end at the rows, before
-  those are printed. Of the parser, it's only proved that the points it accepts ascend.
+  those are printed. Of the parser, it's only proved that the points it accepts ascend, and that the
+  last value at each time is kept, of those that it gathered for a series.
 - They take the store's word for its tables, its snapshots and its saving.
 - They suppose that the data folder began empty and only this server has written it. Nothing compares
   the summaries with the raw points as the server runs.
@@ -125,16 +133,18 @@ used and how many raw points it read.
   panic, which drops its connection.
 
 ## What's only tested
-- That parsing, naming, selecting and grouping series, and printing are right, that `FILL` puts in
-  the right values, and that OPEN and FETCH use the right query, snapshot and cursor. Rows are compared
-  with a slow model's for random selectors, groupings and aggregates, after random writes and
+- That parsing, naming, selecting and grouping series, and printing are right, that `FILL previous`
+  puts in the right values, and that OPEN and FETCH use the right query, snapshot and cursor. Rows are
+  compared with a slow model's for random selectors, groupings and aggregates, after random writes and
   backfills. That's also done through the whole server, with cursors held open across commits, and
   after a power loss.
 - That valid requests are accepted, that the limits are kept, and that a connection which ends
   discards its backfill.
+- That a cursor lasts on a quiet server, and ends if the store drops its snapshot.
 - That a commit is whole, a confirmed one is kept and a doubtful one gets `ERR unsure`, through
   simulated crashes, power losses, disk faults and concurrent clients.
 - That only the summaries whose points changed are rebuilt, and raw points are only read at the edges.
 - Size. test/run.py runs the built server on four months of 20 series at a point a minute, and on the
   largest writes and the most series. Charting those months by day takes a few milliseconds, and the
-  largest writes take a second or so, during which other writers wait.
+  largest writes there take a second or so, during which other writers wait. Removing points has no
+  limit but that on hours: by hand, clearing 50,000 full hours took about 30 seconds.
