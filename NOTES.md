@@ -5,7 +5,7 @@
   merging its files, and the cursor then ends. To keep it, every write would have to save what it
   replaces, or OPEN would have to work out and keep all of its rows.
 - **Should one request's time be limited?** It isn't. Clearing years of a point a second holds up other
-  writers for up to 30 seconds. An OPEN with thousands of label tests, over 100,000 series of 100
+  writers for half a minute. An OPEN with thousands of label tests, over 100,000 series of 100
   labels, runs for two minutes, though others are still served. A limit would refuse such requests.
 - **Who may connect?** SPEC.md names no users, so there's no sign-in and no TLS. Whoever can reach
   the port can read and replace all history.

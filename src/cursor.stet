@@ -157,6 +157,8 @@ pub fn Cursor.fetch(edit self, size: PageSize) -> Page {
       cell = Cell(@aggregates, totals, @fill, position.earlier)
       row = Row { group: group.name, bucket: part.bucket(index), cell }
       proof parts_keep_the_buckets(@grid, part, index)
+
+      // So this is the row that comes next in the whole grid.
       prove @is_row_at(row, position.group, part.edge(index))
       page.rows.push(row)
       if totals is not none { position.earlier = totals }

@@ -104,6 +104,8 @@ pub fn State.commit(edit self, edits: [Edit]) -> Receipt {
   var patches = List<Patch>()
   for at, change in edits {
     invariant if was_valid { has_distinct_ids(@catalog, @next_id) }
+
+    // Adding a series leaves the earlier patches' ids as they were.
     invariant every i in 0..at { is_patch_for(patches[i], edits[i], @catalog) }
 
     series = @find_or_add(change.series)
