@@ -44,6 +44,8 @@
   summary is rebuilt if any stretch changes it, even if a later one changes it back.
 - The limit on series applies to what a commit leaves, so one can be renamed at the limit.
 - A replaced point stays in the data folder's files until the store merges them, with no deadline.
+- If a data file is damaged, a FETCH that needs it gets `ERR down`. A write that needs it saves nothing,
+  and its connection is dropped.
 - During a backfill, queries see only committed data, and WRITE is rejected.
 - Every commit gets a new version, even if it changes no point.
 - Preparing a name again replaces the query, but not in the cursors that are open.

@@ -31,6 +31,9 @@ test "a cursor ends if the store drops its snapshot" {
 
 test "on a sound disk, a FETCH gives its snapshot's next row, or else its cursor has ended" {
   set_time_limit(120s)
+
+  // If a write meets a damaged file, the store stops its task, which is this test.
+  run_as_written()
   seed = u64(each(0..20))
   with saved_state.Store = saved_state_disk.open_in(database, "data") {
     var rng = random.new(seed), session = Session(), value = 0
