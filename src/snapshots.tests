@@ -1,9 +1,11 @@
 // A cursor keeps giving the data that it was opened on. These tests use the store directly, to have
 // it replace its files, which would otherwise take heavy writes.
+import random
 import system { FakeDisk }
 import tasks
 import server/saved_state
 import server/saved_state_disk
+import ./model { Model, pick, some_change, some_question }
 import ./session { Session }
 import ./state { database }
 
@@ -114,4 +116,47 @@ test "a cursor of a billion buckets is streamed through heavy writes" {
   reply = client.respond("FETCH 2 2")
   expect reply.starts_with("OK rows=2 more ")
   expect reply.ends_with("\nhits 0 1 measured 100\nhits 1 2 empty\n")
+}
+
+// ## Against the model
+
+fn change_at_random(edit rng: random.Rng, edit model: Model) {
+  var writer = Session()
+  is_backfill = rng.below(2) == 0
+  if is_backfill { writer.accept("BEGIN") }
+  for _ in 0..=rng.below(6) {
+    change = some_change(edit rng, is_backfill)
+    points = change.pairs.map(((time, value)) => "{time}:{value}").join(" ")
+    if change.cleared is some((start, end)) {
+      writer.accept("REPLACE {change.series()} {start} {end}")
+      if not points.is_empty() { writer.accept("POINTS {points}") }
+    } else {
+      writer.accept("WRITE {change.series()} {points}")
+    }
+
+    model.apply(change)
+  }
+
+  if is_backfill { writer.accept("COMMIT") }
+}
+
+test "whatever is written, and whenever files are replaced, a cursor gives all of its rows" {
+  set_time_limit(120s)
+  run_as_written()
+  var rng = random.new(u64(each(0..40))), model = Model(), client = Session()
+  var held = Map<Int, List<Text>>()  // The rows that each cursor has yet to give.
+  for id in 1..=10 {
+    question = some_question(edit rng)
+    client.accept("PREPARE q {question.query()}\nOPEN q {question.start} {question.end}")
+    held[id] = model.rows(question)
+
+    change_at_random(edit rng, edit model)
+    if rng.below(3) == 0 { heavy_writes() }
+
+    size = if id == 10 { 10_000 } else { pick(edit rng, [1, 1, 3, 20]) }
+    for open, rows in copy held {
+      expect client.rows("{open} {size}") == rows.first_items(size)
+      if rows.size <= size { held.swap_remove(open) } else { held[open] = copy rows[size..] }
+    }
+  }
 }
