@@ -8,6 +8,7 @@ import ./points {
 import ./rejection { Rejection }
 import ./scan { Scan, are_shares_of, later_points_change_nothing }
 import ./summary { Summary, combine, describe_in_turn, describes, summarize }
+import ./undo { UndoLog }
 
 part proofs/history
 
@@ -17,16 +18,17 @@ const day = 24 * hour
 pub type SeriesId = Int
 
 // A series, and the start of an hour or a day.
-type Key = (SeriesId, Int)
+pub type Key = (SeriesId, Int)
 
 // One hour of a series' raw points, in order of time.
-data Block { points: List<Point> }
+pub data Block { points: List<Point> }
 
 // An hour or a day with no points has no row in any table.
 pub type History {
   blocks: store.Table<Key, Block, store.OnDisk> = store.Table(),
   hours: store.Table<Key, Summary, store.OnDisk> = store.Table(),
   days: store.Table<Key, Summary, store.OnDisk> = store.Table(),
+  pub readonly log: UndoLog = UndoLog(),
 }
 
 pub History is store.Tables
@@ -235,8 +237,22 @@ fn History.patch_blocks(edit self, patch: Patch, edit spending: Spending, edit c
     if after == before { continue }
 
     changed.add(key)
-    if after.is_empty() { @blocks.remove(key) } else { @blocks.put(key, Block { points: after }) }
+    if after.is_empty() {
+      removed = @remove_block(key, before)
+      @log.record_removal(key, removed)
+    } else {
+      @log.record_change(key, before, after)
+      @blocks.put(key, Block { points: after })
+    }
   }
+}
+
+// Returns the store's own copy of the block, which it holds until the change ends. Another copy
+// would double the memory that a large removal takes.
+fn History.remove_block(edit self, key: Key, points: [Point]) -> Frozen<Block> {
+  rows = @blocks.remove_range(:exactly(key))
+  if rows.size != 1 or rows[0].1.points != points { panic("the block isn't the one that was read") }
+  rows[0].1
 }
 
 // Returns the start of each hour that a patch may change, with the points that it adds there. If
