@@ -95,7 +95,7 @@ fn read_series(snapshot: Frozen<State>, series: SeriesId, grid: Grid) -> Scan {
     are_shares_of(result.shares, grid, snapshot.history.points_of(series))
   }
 
-  storage.read(snapshot, state => state.history.scan(series, grid))
+  storage.read(snapshot, state => state.history.scan(series, grid, state.history.log.mark))
 }
 
 fn add_shares(edit buckets: List<Totals?>, shares: [Share]) {

@@ -8,7 +8,7 @@ import ./points {
 import ./rejection { Rejection }
 import ./scan { Scan, are_shares_of, later_points_change_nothing }
 import ./summary { Summary, combine, describe_in_turn, describes, summarize }
-import ./undo { UndoLog }
+import ./undo { Mark, UndoLog }
 
 part proofs/history
 
@@ -42,11 +42,6 @@ fn History.raw_points(self, key: Key) -> List<Point> {
 
   block = @blocks.get(key) else return []
   block.points
-}
-
-fn History.hours_of_day(self, key: Key) -> store.Iter<Key, Summary, store.OnDisk> {
-  (series, start) = key
-  @hours.all().from(key).before((series, start + day))
 }
 
 // ## What the tables mean
@@ -387,7 +382,7 @@ fn History.rebuild_day(edit self, key: Key) {
     summarizes(@days.row(key), points_in_day(@blocks, key))
   }
 
-  rows = @hours_of_day(key).to_list()
+  rows = @hours.all().from(key).before((key.0, key.1 + day)).to_list()
   prove are_rows_from(rows, @hours, key, key.1 + day)
   prove if hours_are_right and key.1 % day == 0 {
     describe_in_turn(rows.map(row => row.1), points_in_day(@blocks, key))
@@ -422,83 +417,65 @@ pub fn History.has_points(self, series: SeriesId) -> Bool {
   not @days.all().under(series).limit(1).keys().is_empty()
 }
 
-// Uses each day's summary if its points all fall in one bucket, or else does the same for each of
-// its hours. Raw points are only read for an hour that a bucket's edge runs through.
-pub fn History.scan(self, series: SeriesId, grid: Grid) -> Scan {
-  claim result.grid == grid
-  claim if @is_valid() { are_shares_of(result.shares, grid, @points_of(series)) }
-
-  first_day = (series, start_of(day, grid.range.start))
-  var scan = Scan(grid, @last_point_before(first_day))
-  spec var done = first_day.1  // The scan has read every point before this time, and no other.
-  proof if @is_valid() { joined_hours_ascend(@blocks, (series, 0), done) }
-  for day_row in @days.all().from(first_day).before((series, grid.range.end)) {
-    invariant if @is_valid() {
-      done % day == 0 and first_day.1 <= done < grid.range.end + day and done <= end_of_time
-    }
-
-    invariant if @is_valid() {
-      are_left(_rest.rows_left(), @days, series, done, grid.range.end)
-    }
-
-    invariant if @is_valid() { scan.has_read(points_before(@blocks, series, done)) }
-
-    key = day_row.key()
-    proof if @is_valid() { next_day(self, done, key) }
-    if not scan.add_summary(day_row.value()) { @scan_hours(edit scan, key) }
-    spec done = key.1 + day
+// Reads the series as it was at `mark`. An hour that has changed since then is rewound from its raw
+// points, and the stretches between such hours are read as they're stored.
+pub fn History.scan(self, series: SeriesId, grid: Grid, mark: Mark) -> Scan {
+  first_day = start_of(day, grid.range.start)
+  var scan = Scan(grid, @last_point_before(series, first_day, mark))
+  var done = first_day  // The scan has read every point before this time, and no other.
+  for start in @log.changed_hours(series, first_day, grid.range.end, mark) {
+    @scan_days(edit scan, series, done, start)
+    scan.add_points(@points_at((series, start), mark))
+    done = start + hour
   }
 
-  proof if @is_valid() { scan_is_complete(self, scan, series, done) }
+  @scan_days(edit scan, series, done, end_of_time)
   scan
 }
 
-fn History.scan_hours(self, edit scan: Scan, day_key: Key) {
-  spec series = day_key.0
-  spec start = day_key.1
-  spec is_ready = @is_valid()
-    and @days.row(day_key) is not none
-    and (old scan).has_read(points_before(@blocks, series, start))
-
-  claim scan.grid == old scan.grid
-  claim if is_ready { scan.has_read(points_before(@blocks, series, start + day)) }
-
-  spec var done = start
-  for hour_row in @hours_of_day(day_key) {
-    invariant if is_ready { done % hour == 0 and start <= done <= start + day }
-    invariant if is_ready {
-      are_left(_rest.rows_left(), @hours, series, done, start + day)
-    }
-
-    invariant if is_ready { scan.has_read(points_before(@blocks, series, done)) }
-
-    key = hour_row.key()
-    prove key.0 == series and @hours.row(key) is not none
-    proof if is_ready { next_hour(self, done, key) }
-    if not scan.add_summary(hour_row.value()) { scan.add_points(@raw_points(key)) }
-    spec done = key.1 + hour
-  }
-
-  proof if is_ready { skipping_hours(self, series, done, start + day) }
+fn History.points_at(self, key: Key, mark: Mark) -> List<Point> {
+  @log.rewind(key, @raw_points(key), mark)
 }
 
-fn History.last_point_before(self, day_key: Key) -> Point? {
-  claim if @is_valid() and day_key.1 % day == 0 and 0 <= day_key.1 <= end_of_time {
-    result == points_before(@blocks, day_key.0, day_key.1).last()
-  }
+// Adds the stored hours from `start` up to `end`. It uses each day's summary if its points all fall
+// in one bucket, or else does the same for each of its hours. Raw points are only read for an hour
+// that a bucket's edge runs through.
+fn History.scan_days(self, edit scan: Scan, series: SeriesId, start: Int, end: Int) {
+  if start == end { return }
 
-  spec is_ready = @is_valid() and day_key.1 % day == 0 and 0 <= day_key.1 <= end_of_time
-  var earlier_days = @days.all().under(day_key.0).before(day_key).reversed()
-  latest = earlier_days.next() else {
-    proof if is_ready { skipping_days(self, day_key.0, 0, day_key.1) }
-    return none
+  first_day = (series, start_of(day, start))
+  for day_row in @days.all().from(first_day).before((series, min(end, scan.grid.range.end))) {
+    (key, summary) = (day_row.key(), day_row.value())
+    is_whole = start <= key.1 and key.1 + day <= end
+    if not (is_whole and scan.add_summary(summary)) {
+      @scan_hours(edit scan, series, max(start, key.1), min(end, key.1 + day))
+    }
   }
+}
 
-  spec key = latest.key()
-  proof if is_ready {
-    next_day(self, key.1, key)
-    skipping_days(self, key.0, key.1 + day, day_key.1)
+fn History.scan_hours(self, edit scan: Scan, series: SeriesId, start: Int, end: Int) {
+  for hour_row in @hours.all().from((series, start)).before((series, end)) {
+    key = hour_row.key()
+    if not scan.add_summary(hour_row.value()) { scan.add_points(@raw_points(key)) }
   }
+}
 
+// Returns the last point that the series had at `mark`, of those before the hour that starts at
+// `end`.
+fn History.last_point_before(self, series: SeriesId, end: Int, mark: Mark) -> Point? {
+  var gap = end  // It had no points from this time up to `end`.
+  loop {
+    stored = @last_stored_before((series, gap))
+    changed = @log.last_changed_hour(series, gap, mark) else return stored
+    if stored is some(point) and point.time >= changed + hour { return point }
+    if @points_at((series, changed), mark).last() is some(point) { return point }
+    gap = changed
+  }
+}
+
+fn History.last_stored_before(self, key: Key) -> Point? {
+  summaries = if key.1 % day == 0 { @days } else { @hours }
+  var earlier = summaries.all().under(key.0).before(key).reversed()
+  latest = try earlier.next()
   latest.value().last
 }

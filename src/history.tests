@@ -118,16 +118,18 @@ fn grid_of(start: Int, end: Int, step: Int) -> Grid {
   Grid { range: Span { start, end }, step, offset: 0 }
 }
 
+fn History.scan_now(self, series: SeriesId, grid: Grid) -> Scan { @scan(series, grid, @log.mark) }
+
 test "a scan reads summaries, and raw points only at the edges" {
   var history = History()
   _ = history.write(1, List.filled_by(10 * 24 * 60, minute => (minute * 60, 1)))
 
-  whole_days = history.scan(1, grid_of(day, 9 * day, 2 * day))
+  whole_days = history.scan_now(1, grid_of(day, 9 * day, 2 * day))
   expect whole_days.shares.map(share => share.summary.count) == [1440, 2880, 2880, 2880, 1440]
   expect whole_days.effort == Effort { summaries: 8, points: 0 }
 
   // Half an hour, 23 hours, 7 days, 2 hours and 10 minutes.
-  ragged = history.scan(1, grid_of(day + 1800, 9 * day + 2 * hour + 600, 30 * day))
+  ragged = history.scan_now(1, grid_of(day + 1800, 9 * day + 2 * hour + 600, 30 * day))
   expect ragged.shares.map(share => share.summary.count) == [30 + 23 * 60 + 7 * 1440 + 130]
   expect ragged.effort == Effort { summaries: 23 + 7 + 2, points: 2 * 60 }
 }
@@ -138,7 +140,7 @@ test "a scan finds the point before its range, wherever that is" {
   var history = History()
   _ = history.write(1, [(before, 5), (start, 6)])
 
-  shares = history.scan(1, grid_of(start, start + 60, 60)).shares
+  shares = history.scan_now(1, grid_of(start, start + 60, 60)).shares
   expect shares.map(share => share.previous) == [some(Point { time: before, value: 5 })]
 }
 
@@ -146,6 +148,30 @@ test "a scan doesn't see its neighbors in the tables" {
   var history = History()
   for series in 1..=3 { _ = history.write(series, [(series * day, series)]) }
 
-  shares = history.scan(2, grid_of(2 * day, 9 * day, 100 * day)).shares
+  shares = history.scan_now(2, grid_of(2 * day, 9 * day, 100 * day)).shares
   expect shares.map(share => (share.summary.count, share.previous is none)) == [(1, true)]
+}
+
+test "a scan of an earlier mark reads raw points only for the hours that have changed" {
+  var history = History()
+  _ = history.write(1, List.filled_by(3 * 48, at => (at * 1800, 1)))
+  mark = history.log.mark
+  _ = history.write(1, [(day + hour, 5), (day + hour + 1, 5)])
+
+  earlier = history.scan(1, grid_of(0, 3 * day, day), mark)
+  expect earlier.shares.map(share => share.summary.sum) == [48, 48, 48]
+  expect earlier.effort == Effort { summaries: 2 + 23, points: 2 }
+}
+
+test "a scan of an earlier mark finds the point that was then before its range" {
+  times = [0, 1, hour, day - 1, day, 2 * day]
+  (before, late) = (each(times), each(times))
+  var history = History()
+  _ = history.write(1, [(before, 5), (2 * day + hour, 6)])
+  mark = history.log.mark
+  if each(false, true) { _ = history.apply([clearing(0, 3 * day)]) }
+  _ = history.write(1, [(late, 9)])
+
+  shares = history.scan(1, grid_of(2 * day + hour, 3 * day, day), mark).shares
+  expect shares.map(share => share.previous) == [some(Point { time: before, value: 5 })]
 }

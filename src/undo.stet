@@ -84,6 +84,18 @@ pub fn UndoLog.changed_hours(
   hours
 }
 
+// Returns the start of the series' last hour before `end` that has changed since `mark`.
+pub fn UndoLog.last_changed_hour(self, series: SeriesId, end: Int, mark: Mark) -> Int? {
+  if mark == @mark { return none }
+
+  for row in @undos.all().under(series).before((series, end)).reversed() {
+    (_, start, made) = row.key()
+    if made >= mark { return start }
+  }
+
+  none
+}
+
 // Returns the points that an hour had at `mark`, given those that it has now.
 pub fn UndoLog.rewind(self, key: Key, now: [Point], mark: Mark) -> List<Point> {
   var points = Map.of(now, point => (Int(point.time), point))
