@@ -3,7 +3,7 @@ import ./grid { Grid }
 import ./history { History, SeriesId, held_points_are_listed }
 import ./points { Point, ascends, between }
 import ./scan { Effort, Scan, Share, are_shares_of, is_share_of }
-import ./state { Group, State }
+import ./state { Group, Snapshot }
 import ./storage
 import ./summary { counted, counted_across, counted_since }
 import ./totals { Totals, adds_up }
@@ -62,7 +62,7 @@ pub spec fn are_buckets_of(
 
 // Returns each bucket's totals, or none if it has no points.
 pub fn read_group(
-  snapshot: Frozen<State>,
+  snapshot: Snapshot,
   group: Group,
   grid: Grid,
   edit effort: Effort,
@@ -90,12 +90,12 @@ pub fn read_group(
   buckets
 }
 
-fn read_series(snapshot: Frozen<State>, series: SeriesId, grid: Grid) -> Scan {
+fn read_series(snapshot: Snapshot, series: SeriesId, grid: Grid) -> Scan {
   claim if succeeds and snapshot.history.is_valid() {
     are_shares_of(result.shares, grid, snapshot.history.points_of(series))
   }
 
-  storage.read(snapshot, state => state.history.scan(series, grid, state.history.log.mark))
+  storage.read_latest(state => state.history.scan(series, grid, snapshot.mark))
 }
 
 fn add_shares(edit buckets: List<Totals?>, shares: [Share]) {

@@ -1,13 +1,12 @@
 // Streams a query's buckets from one snapshot: each group in turn, and its buckets in order of
 // time.
-import server/saved_state
 import ./buckets { are_totals_of, group_increase, group_points, read_group }
 import ./cells { Cell, Fill, shows }
 import ./grid { Grid, Step, parts_keep_the_buckets }
 import ./labels { Name, Selector }
 import ./points { Span, Time }
 import ./scan { Effort }
-import ./state { Group, State }
+import ./state { Group, Snapshot, State }
 import ./storage
 import ./totals { Aggregate, Totals }
 
@@ -34,7 +33,7 @@ data Position {
 }
 
 pub type Cursor {
-  pub readonly snapshot: Frozen<State>,
+  pub readonly snapshot: Snapshot,
   pub readonly groups: List<Group>,
   pub readonly grid: Grid,
   aggregates: List<Aggregate>,
@@ -94,9 +93,9 @@ spec fn Cursor.is_true_of(self, row: Row, group: Group) -> Bool {
 // ## Reading
 
 // The range can't be empty.
-pub fn Cursor.new(take snapshot: Frozen<State>, query: Query, range: Span) -> Cursor {
+pub fn Cursor.new(opened: Frozen<State>, query: Query, range: Span) -> Cursor {
   claim if succeeds {
-    identical(result.snapshot, old snapshot)
+    identical(result.snapshot, opened.snapshot())
       and result.grid.range == range
       and result.grid.step == query.step
       and result.grid.offset == query.offset
@@ -106,9 +105,9 @@ pub fn Cursor.new(take snapshot: Frozen<State>, query: Query, range: Span) -> Cu
       and result.position.time == range.start
   }
 
-  groups = storage.read(snapshot, state => state.groups(query.selector, query.keys))
+  groups = storage.read(opened, state => state.groups(query.selector, query.keys))
   Cursor {
-    snapshot,
+    snapshot: opened.snapshot(),
     groups,
     grid: Grid { range, step: query.step, offset: query.offset },
     aggregates: query.aggregates,
@@ -125,7 +124,6 @@ pub fn Cursor.is_done(self) -> Bool {
 
 // Returns the next rows. If this fails, the cursor hasn't moved.
 pub fn Cursor.fetch(edit self, size: PageSize) -> Page {
-  claim never uses saved_state.Store
   claim if fails { identical(self, old self) }
   claim if succeeds {
     (old self).goes_on_with(result.rows)

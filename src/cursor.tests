@@ -1,4 +1,6 @@
+import ./model { Fixed }
 import ./protocol
+import ./storage { Latest }
 
 fn snapshot_of(arguments: Str) -> Frozen<State> {
   :write(edits) = protocol.parse("WRITE {arguments}") else panic("it isn't a write")
@@ -7,7 +9,7 @@ fn snapshot_of(arguments: Str) -> Frozen<State> {
   Frozen.of(state)
 }
 
-fn sums_by_host(snapshot: Frozen<State>) -> Cursor {
+fn sums_by_host() -> Cursor {
   query = Query {
     aggregates: [:sum],
     selector: labels.parse_selector("m"),
@@ -15,12 +17,13 @@ fn sums_by_host(snapshot: Frozen<State>) -> Cursor {
     step: 10,
   }
 
-  Cursor(snapshot, query, Span { start: 5, end: 25 })
+  Cursor(Latest.state(), query, Span { start: 5, end: 25 })
 }
 
-test "a cursor gives the same rows whatever the size of its pages" {
+test "a cursor gives the same rows whatever the size of its pages"
+    with Latest = Fixed { held: snapshot_of("m,host=b 10:1 19:2 25:9 m,host=a 4:9 5:4 24:5") } {
   size = each(1..8)
-  var cursor = sums_by_host(snapshot_of("m,host=b 10:1 19:2 25:9 m,host=a 4:9 5:4 24:5"))
+  var cursor = sums_by_host()
   var rows = List<Row>()
   while not cursor.is_done() {
     page = cursor.fetch(size)
@@ -38,8 +41,9 @@ test "a cursor gives the same rows whatever the size of its pages" {
   ]
 }
 
-test "a cursor with no groups is done at once" {
-  var cursor = sums_by_host(snapshot_of("other 10:1"))
+test "a cursor with no groups is done at once"
+    with Latest = Fixed { held: snapshot_of("other 10:1") } {
+  var cursor = sums_by_host()
   expect cursor.is_done()
   expect cursor.fetch(5).rows.is_empty()
 }

@@ -40,7 +40,8 @@ fn main() {
   system.private_file_modes()  // so that this machine's other users can't read what it saves
   options = cli.read<Options>("range-reader")
   folder: Path = options.data?.path() else "data"
-  with saved_state.Store = saved_state_disk.open_in(database, folder, store_options) {
+  with saved_state.Store = saved_state_disk.open_in(database, folder, store_options),
+      storage.Latest = storage.FromStore {} {
     database.upkeep().run(() => run_listener(options.listen))
   }
 }

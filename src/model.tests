@@ -8,6 +8,7 @@ import ./points { Point, Span }
 import ./protocol
 import ./replies
 import ./state { State }
+import ./storage { Latest }
 
 // A series' labels are in order of key.
 data Source { metric: Text, labels: List<(Text, Text)> }
@@ -151,6 +152,13 @@ fn Model.group_rows(self, question: Question, name: Str, readings: [Reading]) ->
 
 // ## The real code
 
+// Stands in for the store.
+pub data Fixed { held: Frozen<State> }
+
+pub Fixed is Latest {
+  fn state(self) -> Frozen<State> { @held }
+}
+
 fn real_edit(change: Change) -> Edit {
   (start, end) = change.cleared else (0, 0)
   points = change.pairs.map(((time, value)) => Point { time, value })
@@ -160,11 +168,12 @@ fn real_edit(change: Change) -> Edit {
 fn real_rows(state: State, question: Question, page_size: Int) -> List<Text> {
   :prepare(_, query) = protocol.parse("PREPARE q {question.query()}") else panic("it isn't a query")
 
-  var reader =
-    Cursor(Frozen.of(copy state), query, Span { start: question.start, end: question.end })
+  opened = Frozen.of(copy state)
+  var reader = Cursor(opened, query, Span { start: question.start, end: question.end })
   var rows = List<Text>()
   while not reader.is_done() {
-    reply = replies.fetched(reader.fetch(page_size), false)
+    page = with Latest = Fixed { held: opened } { reader.fetch(page_size) }
+    reply = replies.fetched(page, false)
     for line in reply.lines()[1..] { rows.push(line) }
   }
 

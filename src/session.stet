@@ -139,12 +139,7 @@ fn Session.open(edit self, name: Name, range: Span, now: MonotonicTime) -> Text 
 
 fn Session.fetch(edit self, id: Int, size: PageSize) -> Text {
   edit lease = @leases.get(id) else fail Rejection.cursor
-  page = lease.cursor.fetch(size) catch reason {
-    if not storage.has_dropped(lease.cursor.snapshot) { fail reason }
-    @leases.swap_remove(id)
-    fail Rejection.cursor
-  }
-
+  page = lease.cursor.fetch(size)
   is_done = lease.cursor.is_done()
   if is_done { @leases.swap_remove(id) }
   replies.fetched(page, is_done)

@@ -17,25 +17,26 @@ fn replace_files() {
   _ = tasks.sleep(1m)
 }
 
-test "a cursor ends if the store drops its snapshot" {
-  with saved_state.Store = saved_state_disk.open_in(database, "data") {
+test "a cursor outlasts the files that it was opened on" {
+  with saved_state.Store = saved_state_disk.open_in(database, "data"),
+      storage.Latest = storage.FromStore {} {
     var session = Session()
     session.accept("WRITE cpu 0:1")
     replace_files()
     session.accept("PREPARE q sum cpu STEP 1s\nOPEN q 0 9\nWRITE cpu 0:2")
     replace_files()
-    expect session.respond("FETCH 1 1") fails :cursor
-    expect session.leases.is_empty()
+    expect session.respond("FETCH 1 1").ends_with("\ncpu 0 1 measured 1\n")
   }
 }
 
-test "on a sound disk, a FETCH gives its snapshot's next row, or else its cursor has ended" {
+test "on a sound disk, a FETCH gives its snapshot's next row" {
   set_time_limit(120s)
 
   // If a write meets a damaged file, the store stops its task, which is this test.
   run_as_written()
   seed = u64(each(0..20))
-  with saved_state.Store = saved_state_disk.open_in(database, "data") {
+  with saved_state.Store = saved_state_disk.open_in(database, "data"),
+      storage.Latest = storage.FromStore {} {
     var rng = random.new(seed), session = Session(), value = 0
     var held = Map<Int, (Int, Int)>()  // Each cursor's value, and the time of its next row.
     session.accept("WRITE gone 0:0 cpu 0:0\nPREPARE q sum cpu STEP 1s FILL previous")
@@ -54,13 +55,7 @@ test "on a sound disk, a FETCH gives its snapshot's next row, or else its cursor
       }
 
       for id, (seen, time) in copy held {
-        reply = session.respond("FETCH {id} 1") catch reason {
-          expect reason == :cursor
-          expect time > 0  // A new cursor always works.
-          held.swap_remove(id)
-          continue
-        }
-
+        reply = session.respond("FETCH {id} 1")
         expect reply.contains("\ncpu {time} ") and reply.ends_with(" {seen}\n")
         held[id] = (seen, time + 1)
       }
@@ -71,7 +66,8 @@ test "on a sound disk, a FETCH gives its snapshot's next row, or else its cursor
 }
 
 test "a cursor stays open while the disk can't be read" {
-  with saved_state.Store = saved_state_disk.open_in(database, "data") {
+  with saved_state.Store = saved_state_disk.open_in(database, "data"),
+      storage.Latest = storage.FromStore {} {
     var writer = Session()
     writer.accept("WRITE cpu 0:1")
     replace_files()
@@ -80,7 +76,7 @@ test "a cursor stays open while the disk can't be read" {
 
   var opened = saved_state_disk.open_in(database, "data")
   opened.fail_reads("\u{0}")  // Every key here has a zero byte.
-  with saved_state.Store = edit opened {
+  with saved_state.Store = edit opened, storage.Latest = storage.FromStore {} {
     var session = Session()
     session.accept("PREPARE q sum cpu STEP 1s\nOPEN q 0 9")
     expect session.respond("FETCH 1 1") fails :down

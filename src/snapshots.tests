@@ -8,9 +8,11 @@ import server/saved_state_disk
 import ./model { Model, pick, some_change, some_question }
 import ./session { Session }
 import ./state { database }
+import ./storage
 
 with Fs, Disk, FileInfo, FileControl = FakeDisk.new()
 with saved_state.Store = saved_state_disk.open_in(database, "data")
+with storage.Latest = storage.FromStore {}
 
 fn Session.accept(edit self, requests: Str) {
   for line in requests.lines() { _ = @respond(line) }
@@ -116,6 +118,14 @@ test "a cursor of a billion buckets is streamed through heavy writes" {
   reply = client.respond("FETCH 2 2")
   expect reply.starts_with("OK rows=2 more ")
   expect reply.ends_with("\nhits 0 1 measured 100\nhits 1 2 empty\n")
+}
+
+test "a FETCH goes on if the state that it's reading is dropped" {
+  var client = reading_hits()
+  dropped = database.state()
+  heavy_writes()
+  storage.Latest.state.answer_next(dropped)
+  expect client.rows("1 100") == hits_rows
 }
 
 // ## Against the model

@@ -5,6 +5,7 @@ import ./edits { Edit }
 import ./history { History, Patch, Rebuilt, SeriesId, are_applied }
 import ./labels { Label, Name, Selector, Series }
 import ./points { Point, has_time }
+import ./undo { Mark }
 
 part proofs/state
 
@@ -148,6 +149,13 @@ fn State.find_or_add(edit self, series: Series) -> SeriesId {
 }
 
 // ## Reading
+
+// Stands for the data as it once was. It holds none of it, and is read through any later State.
+pub data Snapshot { version: Int, mark: Mark, history: ProofOnly<History> }
+
+pub fn State.snapshot(self) -> Snapshot {
+  Snapshot { version: @version, mark: @history.log.mark, history: proof_only(@history) }
+}
 
 // A group is named like a series, but with only the labels that it's grouped by.
 pub data Group { name: Text, members: List<SeriesId> }

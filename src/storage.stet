@@ -29,28 +29,49 @@ pub fn commit(edits: [Edit]) -> Receipt fails Rejection {
   }
 }
 
-// Runs `look` on a snapshot. Other clients get a turn first, since a request may make many reads.
+// Where cursors get the state that they read.
+pub port Latest {
+  state() readonly -> Frozen<State>
+}
+
+pub data FromStore {}
+
+pub FromStore is Latest {
+  fn state(self) -> Frozen<State> { database.state() }
+}
+
+// Runs `look` on a state. Other clients get a turn first, since a request may make many reads.
 pub fn read<T: Copy + Owned>(
-  snapshot: Frozen<State>,
+  held: Frozen<State>,
   look: pure fn(State) -> T allowing marks.Rows,
 ) -> T fails Rejection {
   if not tasks.yield_now() { fail Rejection.down }
 
-  store.read_state(snapshot, state => look(state)) catch failure {
+  store.read_state(held, state => look(state)) catch failure {
     Log.line("can't read a snapshot: {failure}")
     fail Rejection.down
   }
 }
 
-// Whether the snapshot is gone for good. Once the store has merged a snapshot's files, it keeps
-// them for a minute at most. A read then fails just as on a slow disk, but one of the latest state
-// works.
-pub fn has_dropped(snapshot: Frozen<State>) -> Bool {
-  not can_read(snapshot) and can_read(database.state())
+// Runs `look` on the latest state, and starts again if the store drops that one meanwhile.
+pub fn read_latest<T: Copy + Owned>(look: pure fn(State) -> T allowing marks.Rows) -> T
+    fails Rejection {
+  loop {
+    latest = Latest.state()
+    return read(latest, look) catch reason {
+      if has_dropped(latest) { continue }
+      fail reason
+    }
+  }
 }
 
+// Whether the state is gone for good. Once the store has merged a state's files, it keeps them for
+// as little as a second. A read then fails just as on a slow disk, but one of the latest state
+// works.
+fn has_dropped(held: Frozen<State>) -> Bool { not can_read(held) and can_read(Latest.state()) }
+
 // Any read of a table on disk would do.
-fn can_read(snapshot: Frozen<State>) -> Bool {
-  _ = store.read_state(snapshot, state => state.history.has_points(0)) catch _ { return false }
+fn can_read(held: Frozen<State>) -> Bool {
+  _ = store.read_state(held, state => state.history.has_points(0)) catch _ { return false }
   true
 }
