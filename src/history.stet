@@ -8,7 +8,7 @@ import ./points {
 import ./rejection { Rejection }
 import ./scan { Scan, are_shares_of, later_points_change_nothing }
 import ./summary { Summary, combine, describe_in_turn, describes, summarize }
-import ./undo { Mark, UndoLog }
+import ./undo { Mark, Trim, UndoLog }
 
 part proofs/history
 
@@ -397,6 +397,8 @@ fn History.rebuild_day(edit self, key: Key) {
     none => @days.remove(key)
   }
 }
+
+pub fn History.trim_log(edit self, trims: [Trim]) { @log.trim(trims) }
 
 // ## Reading
 

@@ -8,12 +8,15 @@ import tasks
 import server/listener
 import server/saved_state
 import server/saved_state_disk
+import ./pins { Board, Pins }
 import ./state { database }
 import ./storage
+import ./sweeper
 import ./talk
 
 // The claims about what a session saves name `storage.commit`, so there's no way around it.
-claim never uses saved_state.Database.change except [storage.commit]
+// The sweeper only trims the undo log.
+claim never uses saved_state.Database.change except [storage.commit, sweeper.run]
 
 data Options is cli.Cli {
   listen: net.Address,  // where clients connect
@@ -21,7 +24,7 @@ data Options is cli.Cli {
 }
 
 // By default, the store rewrites all of its files three times a day, to erase what was removed.
-// That would end every open cursor. Its merges still free the space.
+// Nothing here has to be erased, and its merges still free the space.
 const store_options = saved_state.Options { erase_within: forever }
 
 fn run_listener(address: net.Address) {
@@ -32,6 +35,7 @@ fn run_listener(address: net.Address) {
     port => Console.line("listening on {address.line_with_port(port)}"),
     connection => talk.handle_connection(edit connection),
     talk.send_goodbye,
+    background: sweeper.run,
   )
   if not has_listened { tasks.quit(1) }
 }
@@ -41,7 +45,8 @@ fn main() {
   options = cli.read<Options>("range-reader")
   folder: Path = options.data?.path() else "data"
   with saved_state.Store = saved_state_disk.open_in(database, folder, store_options),
-      storage.Latest = storage.FromStore {} {
+      storage.Latest = storage.FromStore {},
+      Pins = Board() {
     database.upkeep().run(() => run_listener(options.listen))
   }
 }

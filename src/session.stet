@@ -1,22 +1,25 @@
 // Carries out one connection's requests, and holds what it has prepared, opened and staged.
 import server/config
+import server/saved_state
 import ./backfill { Backfill, adds_points, begins_stretch }
 import ./cursor { Cursor, PageSize, Query }
 import ./labels { Name }
+import ./pins { Pin }
 import ./points { Span, ascends }
 import ./protocol { Request }
 import ./rejection { Rejection }
 import ./replies
 import ./state { database }
 import ./storage
+import ./undo { Need }
 
 const max_queries = 100
 const max_cursors = 16
 
-// A snapshot keeps replaced data in memory and on disk, so it can't be held forever.
+// A cursor keeps replaced points in memory, so it can't be held forever.
 const cursor_lifetime = 30m
 
-data Lease { cursor: Cursor, ends: MonotonicTime }
+type Lease { cursor: Cursor, pin: Pin }
 
 pub type Session {
   queries: Map<Name, Query> = Map(),
@@ -35,13 +38,15 @@ pub fn Session.respond(edit self, line: [u8]) -> Text fails Rejection {
   claim if fails { not @can_commit() }
   claim if old @backfill is some(backfill) and backfill.is_spoiled { not @can_commit() }
 
+  claim never uses saved_state.Database.change except [storage.commit]
+
   // While a backfill is open, all that can be saved is the whole of it, if it isn't spoiled.
   claim before storage.commit(edits) {
     if old @backfill is some(backfill) { not backfill.is_spoiled and edits == backfill.edits }
   }
 
   now = Clock.monotonic()
-  @leases.retain((_, lease) => now < lease.ends)
+  @leases.retain((_, lease) => now < lease.pin.expires)
 
   @run(protocol.parse(line), now) catch reason {
     if edit @backfill is some(backfill) { backfill.spoil() }
@@ -130,17 +135,29 @@ fn Session.open(edit self, name: Name, range: Span, now: MonotonicTime) -> Text 
   if @leases.size >= max_cursors { fail Rejection.many }
   check_memory()
 
-  cursor = Cursor(database.state(), query, range)
+  // Selecting the series lets a sweep run, so the pin has to come first.
+  latest = database.state()
+  pin = Pin(Need { mark: latest.snapshot().mark, end: range.end }, now + cursor_lifetime)
+  cursor = Cursor(latest, query, range)
+  pin.narrow(Set.of(cursor.groups.flat_map(group => copy group.members)))
+
   @last_cursor_id += 1
   reply = replies.opened(@last_cursor_id, cursor)
-  @leases[@last_cursor_id] = Lease { cursor, ends: now + cursor_lifetime }
+  @leases[@last_cursor_id] = Lease { cursor, pin }
   reply
 }
 
 fn Session.fetch(edit self, id: Int, size: PageSize) -> Text {
   edit lease = @leases.get(id) else fail Rejection.cursor
   page = lease.cursor.fetch(size)
+
+  // This has to follow the read, since a sweep may have freed what it needed partway through.
+  if not lease.pin.is_held() {
+    _ = @leases.swap_remove(id)
+    fail Rejection.cursor
+  }
+
   is_done = lease.cursor.is_done()
-  if is_done { @leases.swap_remove(id) }
+  if is_done { _ = @leases.swap_remove(id) }
   replies.fetched(page, is_done)
 }

@@ -4,8 +4,10 @@ import system { FakeDisk }
 import tasks
 import server/saved_state
 import server/saved_state_disk
+import ./pins { Board, Pins }
 
 with Fs, Disk, FileInfo, FileControl = FakeDisk.new()
+with Pins = Board()
 
 fn Session.accept(edit self, requests: Str) {
   for line in requests.lines() { _ = @respond(line) }

@@ -6,13 +6,15 @@ import tasks
 import server/saved_state
 import server/saved_state_disk
 import ./model { Model, pick, some_change, some_question }
+import ./pins { Board, Pins }
 import ./session { Session }
 import ./state { database }
 import ./storage
+import ./sweeper
 
 with Fs, Disk, FileInfo, FileControl = FakeDisk.new()
 with saved_state.Store = saved_state_disk.open_in(database, "data")
-with storage.Latest = storage.FromStore {}
+with storage.Latest = storage.FromStore {}, Pins = Board()
 
 fn Session.accept(edit self, requests: Str) {
   for line in requests.lines() { _ = @respond(line) }
@@ -24,10 +26,11 @@ fn Session.rows(edit self, cursor_and_size: Str) -> List<Text> {
 }
 
 // Does to the store what heavy writes to another metric do: it replaces its files, and deletes the
-// old ones.
+// old ones. The sweeper runs too.
 fn heavy_writes() {
   var writer = Session()
   writer.accept("WRITE other 0:{database.state().version}")
+  sweeper.sweep()
   database.erase_removed_data()
   _ = tasks.sleep(70s)
 }
@@ -126,6 +129,79 @@ test "a FETCH goes on if the state that it's reading is dropped" {
   heavy_writes()
   storage.Latest.state.answer_next(dropped)
   expect client.rows("1 100") == hits_rows
+}
+
+test "cursors keep their rows while others write and the log is swept, all at once" {
+  set_time_limit(120s)
+  _ = reading_hits()
+  _ = simulate(
+    only: [],
+    () => tasks.all(
+      () => tasks.map_index(2, n => {
+        var writer = Session()
+        for round in 0..3 {
+          // Each write leaves the hosts' total as it was.
+          moved = 1 + 10 * n + round
+          writer.accept("WRITE hits,host=a 60:{130 - moved} hits,host=b 180:{9 + moved}")
+        }
+      }),
+      () => tasks.map_index(3, _ => {
+        var reader = Session()
+        reader.accept("PREPARE d sum hits STEP 1d")
+        for id in 1..=6 {
+          reader.accept("OPEN d 0 86400")
+          expect reader.rows("{id} 1") == ["hits 0 86400 measured 260"]
+        }
+      }),
+      () => for _ in 0..12 {
+        sweeper.sweep()
+        _ = tasks.yield_now()
+      },
+    ),
+  )
+}
+
+// ## What's kept
+
+// Sweeps, and returns how many changes to an hour are left in the log.
+fn kept(allowed: Int = 100) -> Int {
+  sweeper.sweep(allowed)
+  database.state().history.log.size()
+}
+
+test "nothing is kept for other series, or from the end of the range on, and they don't count" {
+  var client = reading_hits()
+  client.accept("WRITE other 0:-1 hits,host=c 60:1 hits,host=a 300:1 301:1 9000:1")
+  expect kept(allowed: 0) == 0
+  expect client.rows("1 100") == hits_rows
+}
+
+test "what's kept is freed once its cursor is done, closed, dropped or expired" {
+  var client = reading_hits()
+  client.accept("WRITE hits,host=a 60:1\nOPEN q 60 300")
+  expect kept() == 1
+  match each(0..4) {
+    0 => client.accept("FETCH 1 100")
+    1 => client.accept("CLOSE 1")
+    2 => client = Session()
+    else => _ = tasks.sleep(30m)
+  }
+
+  expect kept() == 0
+  expect client.respond("FETCH 1 1") fails :cursor
+}
+
+test "a cursor ends once too many of its points have changed, and a later one goes on" {
+  var client = reading_hits()
+  client.accept("BEGIN\nREPLACE hits,host=a 0 1000\nPOINTS 0:100 30:1 60:1 240:10 300:1\nCOMMIT")
+  expect kept(allowed: 3) == 1
+  expect client.rows("1 2") == hits_rows[..2]
+
+  client.accept("OPEN q 60 300\nWRITE hits,host=a 60:2")
+  expect kept(allowed: 3) == 1
+  expect client.respond("FETCH 1 1") fails :cursor
+  expect client.respond("CLOSE 1") fails :cursor
+  expect client.rows("2 1") == ["hits,host=a 60 120 measured 1 0"]
 }
 
 // ## Against the model

@@ -5,7 +5,7 @@ import ./edits { Edit }
 import ./history { History, Patch, Rebuilt, SeriesId, are_applied }
 import ./labels { Label, Name, Selector, Series }
 import ./points { Point, has_time }
-import ./undo { Mark }
+import ./undo { Mark, Trim }
 
 part proofs/state
 
@@ -147,6 +147,8 @@ fn State.find_or_add(edit self, series: Series) -> SeriesId {
   @catalog.insert(key, Listing { id, labels: series.labels })
   id
 }
+
+pub fn State.trim_log(edit self, trims: [Trim]) { @history.trim_log(trims) }
 
 // ## Reading
 

@@ -8,6 +8,7 @@ import server/store
 import ./edits { Edit }
 import ./rejection { Rejection }
 import ./state { Receipt, State, database }
+import ./undo { Trim }
 
 // Saves all of the edits or none of them, and returns once they're on disk.
 pub fn commit(edits: [Edit]) -> Receipt fails Rejection {
@@ -27,6 +28,10 @@ pub fn commit(edits: [Edit]) -> Receipt fails Rejection {
       else => Rejection.down
     }
   }
+}
+
+pub fn trim_log(trims: [Trim]) {
+  database.change(rules.no_caller(), (state, _) => state.trim_log(trims))
 }
 
 // Where cursors get the state that they read.

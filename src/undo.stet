@@ -106,3 +106,86 @@ pub fn UndoLog.rewind(self, key: Key, now: [Point], mark: Mark) -> List<Point> {
 
   points.keys().sorted().map(time => points[time])
 }
+
+// ## Freeing
+
+// A cursor needs its series' points before `end`, as they were at `mark`. Until it has selected its
+// series, it may need any.
+pub data Need { mark: Mark, end: Time, series: Frozen<Set<SeriesId>>? = none }
+
+fn Need.may_read(self, id: SeriesId) -> Bool {
+  series = @series else return true
+  series.has(id)
+}
+
+// Cuts an undo down to the times before `end`.
+pub type Trim { key: UndoKey, end: Time }
+
+pub fn UndoLog.size(self) -> Int { @undos.size() }
+
+fn Undo.size_before(self, end: Int) -> Int {
+  @replaced.points.partition_point(point => point.time < end)
+    + @added.partition_point(time => time < end)
+}
+
+// Returns how often the points that each is known to need have been added, changed or removed.
+pub fn UndoLog.count_changes(self, needs: [Need]) -> List<Int> {
+  var counts = List.filled(needs.size, 0)
+  keys = @undos.all().keys()
+  for run in keys.chunks_by(key => key.0) {
+    readers =
+      List.filled_by(needs.size, at => at).filter(at => needs[at].series?.has(run[0].0) == true)
+    if readers.is_empty() { continue }
+
+    for key in run {
+      _ = @undos.read(key, undo => {
+        for at in readers {
+          if needs[at].mark <= key.2 { counts[at] += undo.size_before(needs[at].end) }
+        }
+      })
+    }
+  }
+
+  counts
+}
+
+// Returns the trims that would leave just what's needed.
+pub fn UndoLog.unneeded(self, needs: [Need]) -> List<Trim> {
+  var trims = List<Trim>()
+  keys = @undos.all().keys()
+  for run in keys.chunks_by(key => key.0) {
+    readers = needs.filter(need => need.may_read(run[0].0))
+    for key in run {
+      end = needed_until(readers, key.2)
+      if @undos.read(key, undo => undo.size_before(end) < undo.size()) == true {
+        trims.push(Trim { key, end })
+      }
+    }
+  }
+
+  trims
+}
+
+// Returns the time from which nobody needs to undo a change that was made at `mark`.
+fn needed_until(needs: [Need], mark: Mark) -> Time {
+  var end: Time = 0
+  for need in needs {
+    if need.mark <= mark { end = max(end, need.end) }
+  }
+
+  end
+}
+
+pub fn UndoLog.trim(edit self, trims: [Trim]) {
+  for trim in trims {
+    kept = @undos.read(trim.key, undo => undo.before(trim.end)) else continue
+    if kept.size() == 0 { @undos.remove(trim.key) } else { @undos.put(trim.key, kept) }
+  }
+}
+
+fn Undo.before(self, end: Int) -> Undo {
+  Undo {
+    replaced: Frozen.of(Block { points: @replaced.points.filter(point => point.time < end) }),
+    added: @added.filter(time => time < end),
+  }
+}

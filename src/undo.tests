@@ -35,3 +35,22 @@ test "the hours that changed since a mark are listed once each, in order" {
   expect log.changed_hours(1, 3600, 10_801, 0) == [3600, 7200, 10_800]
   expect log.changed_hours(1, 0, 10_801, log.mark).is_empty()
 }
+
+test "a need that hasn't selected its series keeps them all, and none counts against it" {
+  var log = UndoLog()
+  log.record_change((1, 0), [], points_of([(0, 1)]))
+  needs = [Need { mark: 0, end: 9 }]
+  expect log.count_changes(needs) == [0]
+  expect log.unneeded(needs).is_empty()
+}
+
+test "an undo is cut off at the latest end of those that need it" {
+  var log = UndoLog()
+  log.record_change((1, 0), points_of([(0, 1), (2, 1)]), points_of([(1, 1), (3, 1)]))
+  log.trim(log.unneeded([
+    Need { mark: 0, end: 2 },
+    Need { mark: 0, end: 1 },
+    Need { mark: log.mark, end: 9 },
+  ]))
+  expect log.undos.all().values().map(undo => undo.size()) == [2]
+}

@@ -1,0 +1,44 @@
+// Frees the parts of the undo log that no cursor needs. A write can't leave those out itself, since
+// a cursor may open while it's being saved.
+import tasks
+import server/store
+import ./pins { Pins }
+import ./state { database }
+import ./storage
+import ./undo { Need }
+
+// A cursor ends once more of the points that it needs have changed than this.
+const max_changes = 100_000
+
+const longest_pause = 5s
+
+// Other writers wait for each batch.
+const batch_size = 10_000
+
+// Sweeps until it's canceled.
+pub fn run() {
+  while not tasks.is_canceled() {
+    swept = database.state().history.log.mark
+    tasks.isolated(() => sweep()) catch _ { Log.line("can't free what cursors no longer need") }
+
+    // A sweep goes through the whole log, so a long one waits for more to be written.
+    due = swept + 100_000 + 10 * database.state().history.log.size()
+    _ = store.on_sync.wait_until(longest_pause, () => database.state().history.log.mark >= due)
+  }
+}
+
+pub fn sweep(allowed: Int = max_changes) {
+  // A cursor that opens later needs nothing that's in this state's log.
+  latest = database.state()
+  pinned = Pins.unexpired(Clock.monotonic())
+  if latest.history.log.size() == 0 { return }
+
+  counts = storage.read(latest, state => state.history.log.count_changes(pinned.map(pin => pin.1)))
+  var needs = List<Need>()
+  for at, (id, need) in pinned {
+    if counts[at] > allowed { Pins.remove(id) } else { needs.push(need) }
+  }
+
+  trims = storage.read(latest, state => state.history.log.unneeded(needs))
+  for batch in trims.chunks(batch_size) { storage.trim_log(batch) }
+}
