@@ -2,6 +2,7 @@
 import ./grid { Grid }
 import ./history { History, SeriesId, held_points_are_listed }
 import ./points { Point, ascends, between }
+import ./rejection { Rejection }
 import ./scan { Effort, Scan, Share, are_shares_of, is_share_of }
 import ./state { Group, Snapshot }
 import ./storage
@@ -96,6 +97,7 @@ fn read_series(snapshot: Snapshot, series: SeriesId, grid: Grid) -> Scan {
   }
 
   storage.read_latest(state => state.history.scan(series, grid, snapshot.mark))
+    else fail Rejection.cursor
 }
 
 fn add_shares(edit buckets: List<Totals?>, shares: [Share]) {

@@ -400,6 +400,8 @@ fn History.rebuild_day(edit self, key: Key) {
 
 pub fn History.trim_log(edit self, trims: [Trim]) { @log.trim(trims) }
 
+pub fn History.abandon_log(edit self, mark: Mark) { @log.abandon(mark) }
+
 // ## Reading
 
 pub fn History.has_points(self, series: SeriesId) -> Bool {
@@ -420,8 +422,11 @@ pub fn History.has_points(self, series: SeriesId) -> Bool {
 }
 
 // Reads the series as it was at `mark`. An hour that has changed since then is rewound from its raw
-// points, and the stretches between such hours are read as they're stored.
-pub fn History.scan(self, series: SeriesId, grid: Grid, mark: Mark) -> Scan {
+// points, and the stretches between such hours are read as they're stored. Returns none if the log
+// doesn't go back that far.
+pub fn History.scan(self, series: SeriesId, grid: Grid, mark: Mark) -> Scan? {
+  if mark < @log.oldest_mark { return none }
+
   first_day = start_of(day, grid.range.start)
   var scan = Scan(grid, @last_point_before(series, first_day, mark))
   var done = first_day  // The scan has read every point before this time, and no other.

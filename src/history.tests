@@ -118,7 +118,13 @@ fn grid_of(start: Int, end: Int, step: Int) -> Grid {
   Grid { range: Span { start, end }, step, offset: 0 }
 }
 
-fn History.scan_now(self, series: SeriesId, grid: Grid) -> Scan { @scan(series, grid, @log.mark) }
+fn History.scan_at(self, series: SeriesId, grid: Grid, mark: Mark) -> Scan {
+  @scan(series, grid, mark) else panic("the log was abandoned")
+}
+
+fn History.scan_now(self, series: SeriesId, grid: Grid) -> Scan {
+  @scan_at(series, grid, @log.mark)
+}
 
 test "a scan reads summaries, and raw points only at the edges" {
   var history = History()
@@ -158,7 +164,7 @@ test "a scan of an earlier mark reads raw points only for the hours that have ch
   mark = history.log.mark
   _ = history.write(1, [(day + hour, 5), (day + hour + 1, 5)])
 
-  earlier = history.scan(1, grid_of(0, 3 * day, day), mark)
+  earlier = history.scan_at(1, grid_of(0, 3 * day, day), mark)
   expect earlier.shares.map(share => share.summary.sum) == [48, 48, 48]
   expect earlier.effort == Effort { summaries: 2 + 23, points: 2 }
 }
@@ -172,6 +178,6 @@ test "a scan of an earlier mark finds the point that was then before its range" 
   if each(false, true) { _ = history.apply([clearing(0, 3 * day)]) }
   _ = history.write(1, [(late, 9)])
 
-  shares = history.scan(1, grid_of(2 * day + hour, 3 * day, day), mark).shares
+  shares = history.scan_at(1, grid_of(2 * day + hour, 3 * day, day), mark).shares
   expect shares.map(share => share.previous) == [some(Point { time: before, value: 5 })]
 }

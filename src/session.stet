@@ -2,7 +2,7 @@
 import server/config
 import server/saved_state
 import ./backfill { Backfill, adds_points, begins_stretch }
-import ./cursor { Cursor, PageSize, Query }
+import ./cursor { Cursor, Page, PageSize, Query }
 import ./labels { Name }
 import ./pins { Pin }
 import ./points { Span, ascends }
@@ -149,15 +149,20 @@ fn Session.open(edit self, name: Name, range: Span, now: MonotonicTime) -> Text 
 
 fn Session.fetch(edit self, id: Int, size: PageSize) -> Text {
   edit lease = @leases.get(id) else fail Rejection.cursor
-  page = lease.cursor.fetch(size)
-
-  // This has to follow the read, since a sweep may have freed what it needed partway through.
-  if not lease.pin.is_held() {
-    _ = @leases.swap_remove(id)
-    fail Rejection.cursor
+  page = lease.fetch(size) catch reason {
+    if reason is :cursor { _ = @leases.swap_remove(id) }
+    fail reason
   }
 
   is_done = lease.cursor.is_done()
   if is_done { _ = @leases.swap_remove(id) }
   replies.fetched(page, is_done)
+}
+
+fn Lease.fetch(edit self, size: PageSize) -> Page {
+  page = @cursor.fetch(size)
+
+  // This has to follow the read, since a sweep may have freed what it needed partway through.
+  if not @pin.is_held() { fail Rejection.cursor }
+  page
 }

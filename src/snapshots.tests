@@ -1,6 +1,7 @@
 // A cursor keeps giving the data that it was opened on. These tests use the store directly, to have
 // it replace its files, which would otherwise take heavy writes.
 import random
+import runtime
 import system { FakeDisk }
 import tasks
 import server/saved_state
@@ -202,6 +203,24 @@ test "a cursor ends once too many of its points have changed, and a later one go
   expect client.respond("FETCH 1 1") fails :cursor
   expect client.respond("CLOSE 1") fails :cursor
   expect client.rows("2 1") == ["hits,host=a 60 120 measured 1 0"]
+}
+
+test "when memory is nearly full, a write is still saved, and the cursors that were open end" {
+  var client = reading_hits()
+  client.accept("WRITE hits,host=a 60:131")
+  runtime.simulate_memory_shortage(true)
+  expect client.rows("1 1") == hits_rows[..1]
+  expect client.respond("WRITE hits,host=new 60:1") fails :full
+  expect client.rows("1 1") == hits_rows[1..2]
+
+  expect client.respond("WRITE hits,host=a 60:132") == "OK version=4 hours=1 days=1\n"
+  if each(false, true) { expect kept() == 0 }
+  expect client.respond("FETCH 1 1") fails :cursor
+  expect client.respond("CLOSE 1") fails :cursor
+
+  runtime.simulate_memory_shortage(false)
+  client.accept("OPEN q 60 300\nWRITE hits,host=a 60:133")
+  expect client.rows("2 1") == ["hits,host=a 60 120 measured 132 32"]
 }
 
 // ## Against the model

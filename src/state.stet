@@ -136,6 +136,19 @@ pub fn State.commit(edit self, edits: [Edit]) -> Receipt {
   Receipt { version: @version, rebuilt }
 }
 
+// Like `commit`, but it adds nothing to the undo log, so earlier snapshots can no longer be read.
+pub fn State.commit_unlogged(edit self, edits: [Edit]) -> Receipt {
+  spec was_valid = (old self).is_valid()
+
+  claim if succeeds { @version == old @version + 1 and result.version == @version }
+  claim if succeeds and was_valid { @is_valid() and are_committed(edits, old self, self) }
+
+  mark = @history.log.mark
+  receipt = @commit(edits)
+  @history.abandon_log(mark)
+  receipt
+}
+
 fn catalog_key(series: Series) -> FullName { (series.metric, labels.suffix(series.labels)) }
 
 fn State.find_or_add(edit self, series: Series) -> SeriesId {

@@ -19,7 +19,7 @@ pub fn commit(edits: [Edit]) -> Receipt fails Rejection {
     any State.commit(_, _) returned receipt { receipt == result }
   }
 
-  database.change(rules.no_caller(), (state, _) => state.commit(edits)) catch error.Error(failure) {
+  save(edits) catch error.Error(failure) {
     Log.line("can't save a write: {failure}")
     if not failure.had_no_effect() { fail Rejection.unsure }
     fail match failure.status {
@@ -27,6 +27,15 @@ pub fn commit(edits: [Edit]) -> Receipt fails Rejection {
       507 => Rejection.full
       else => Rejection.down
     }
+  }
+}
+
+// When memory is nearly full, the store won't let the undo log grow. The write then comes before
+// the open cursors.
+fn save(edits: [Edit]) -> Receipt {
+  database.change(rules.no_caller(), (state, _) => state.commit(edits)) catch error.Error(failure) {
+    if not (failure.cause is :no_memory and failure.had_no_effect()) { fail failure }
+    database.change(rules.no_caller(), (state, _) => state.commit_unlogged(edits))
   }
 }
 

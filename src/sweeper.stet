@@ -36,7 +36,8 @@ pub fn sweep(allowed: Int = max_changes) {
   counts = storage.read(latest, state => state.history.log.count_changes(pinned.map(pin => pin.1)))
   var needs = List<Need>()
   for at, (id, need) in pinned {
-    if counts[at] > allowed { Pins.remove(id) } else { needs.push(need) }
+    has_ended = counts[at] > allowed or need.mark < latest.history.log.oldest_mark
+    if has_ended { Pins.remove(id) } else { needs.push(need) }
   }
 
   trims = storage.read(latest, state => state.history.log.unneeded(needs))

@@ -18,6 +18,7 @@ type UndoKey = (SeriesId, Int, Mark)
 
 pub type UndoLog {
   pub readonly mark: Mark = 0,
+  pub readonly oldest_mark: Mark = 0,  // Nothing can be rewound further than this.
   undos: store.Table<UndoKey, Undo, store.Unsaved> = store.Table(),
 }
 
@@ -181,6 +182,15 @@ pub fn UndoLog.trim(edit self, trims: [Trim]) {
     kept = @undos.read(trim.key, undo => undo.before(trim.end)) else continue
     if kept.size() == 0 { @undos.remove(trim.key) } else { @undos.put(trim.key, kept) }
   }
+}
+
+// Drops what was recorded since `mark`, which leaves no way back from the present.
+pub fn UndoLog.abandon(edit self, mark: Mark) {
+  for key in @undos.all().keys() {
+    if key.2 >= mark { @undos.remove(key) }
+  }
+
+  @oldest_mark = @mark
 }
 
 fn Undo.before(self, end: Int) -> Undo {
