@@ -8,7 +8,7 @@ import ./points {
 import ./rejection { Rejection }
 import ./scan { Scan, are_shares_of, later_points_change_nothing }
 import ./summary { Summary, combine, describe_in_turn, describes, summarize }
-import ./undo { Mark, Trim, UndoLog }
+import ./undo { Mark, Trim, UndoLog, spare }
 
 part proofs/history
 
@@ -50,7 +50,9 @@ type Blocks = store.Table<Key, Block, store.OnDisk>
 
 // Every block is in order and in its own hour, and the summaries are just those of the raw points.
 pub spec fn History.is_valid(self) -> Bool {
-  @has_right_hours() and every key: Key { summarizes(@days.row(key), points_in_day(@blocks, key)) }
+  @log.is_sound()
+    and @has_right_hours()
+    and every key: Key { summarizes(@days.row(key), points_in_day(@blocks, key)) }
 }
 
 // All of a series' raw points.
@@ -78,6 +80,41 @@ pub proof fn held_points_are_listed(history: History, series: SeriesId) {
   joined_hours_ascend(history.blocks, (series, 0), end_of_time)
 }
 
+// Whether the series had this point at `mark`, going by the log.
+spec fn History.held_at(self, series: SeriesId, point: Point, mark: Mark) -> Bool {
+  @log.recall((series, point.time - point.time % hour), point, mark) else @holds(series, point)
+}
+
+// The log takes the series' points before `end` back to just what they were in `earlier`, or else
+// says that it doesn't go back that far.
+pub spec fn History.recalls(self, earlier: History, series: SeriesId, end: Int) -> Bool {
+  mark = earlier.log.mark
+  @is_valid()
+    and mark <= @log.mark
+    and (mark < @log.oldest_mark or every point: Point {
+      if point.time < end {
+        @held_at(series, point, mark) == earlier.holds(series, point)
+      }
+    })
+}
+
+pub proof fn a_history_recalls_itself(history: History, series: SeriesId, end: Int) {
+  require history.is_valid()
+  claim history.recalls(history, series, end)
+}
+
+// Each mark up to `before`'s still stands for the same points.
+pub spec fn keeps_the_past(before: History, after: History) -> Bool {
+  after.log.is_sound()
+    and after.log.mark >= before.log.mark
+    and after.log.oldest_mark == before.log.oldest_mark
+    and every series: SeriesId, point: Point, mark: Mark {
+      if mark <= before.log.mark {
+        after.held_at(series, point, mark) == before.held_at(series, point, mark)
+      }
+    }
+}
+
 spec fn is_stored(blocks: Blocks, series: SeriesId, point: Point) -> Bool {
   Int.min_value() <= series <= Int.max_value()
     and points_in_hour(blocks, (series, point.time - point.time % hour)).has(point)
@@ -94,7 +131,7 @@ spec fn are_sound(blocks: Blocks) -> Bool {
   }
 }
 
-spec fn fit_hour(points: [Point], start: Int) -> Bool {
+pub spec fn fit_hour(points: [Point], start: Int) -> Bool {
   0 <= start < end_of_time
     and start % hour == 0
     and ascends(points)
@@ -175,12 +212,15 @@ pub fn History.apply(edit self, patches: [Patch], allowed: Budget = Budget {}) -
   proved require every patch in patches { ascends(patch.points) }
   claim if succeeds and (old self).is_valid() { @is_valid() }
   claim if succeeds and (old self).is_valid() { are_applied(patches, old self, self) }
+  claim if succeeds and (old self).is_valid() { keeps_the_past(old self, self) }
 
   var changed_hours = Set<Key>(), spending = Spending { allowed }
   for at, patch in patches {
     invariant if are_sound(old @blocks) {
       are_sound(@blocks) and are_applied(patches[..at], old self, self)
     }
+
+    invariant if (old self).is_valid() { keeps_the_past(old self, self) }
 
     @patch_blocks(patch, edit spending, edit changed_hours)
   }
@@ -205,11 +245,14 @@ fn History.patch_blocks(edit self, patch: Patch, edit spending: Spending, edit c
     }
   }
 
+  claim if are_sound(old @blocks) and (old @log).is_sound() { keeps_the_past(old self, self) }
+
   touched = @touched_hours(patch, spending.allowed.hours)
   if touched.size > spending.allowed.hours { fail Rejection.large }  // It may have been cut short.
 
   for start, added in touched {
     invariant if are_sound(old @blocks) { are_sound(@blocks) }
+    invariant if are_sound(old @blocks) and (old @log).is_sound() { keeps_the_past(old self, self) }
     invariant every key: Key {
       if key.0 == patch.series and touched.has(key.1) and not _rest.has(key.1) {
         if are_sound(old @blocks) {
@@ -232,19 +275,40 @@ fn History.patch_blocks(edit self, patch: Patch, edit spending: Spending, edit c
     if after == before { continue }
 
     changed.add(key)
-    if after.is_empty() {
-      removed = @remove_block(key, before)
-      @log.record_removal(key, removed)
-    } else {
-      @log.record_change(key, before, after)
-      @blocks.put(key, Block { points: after })
-    }
+    @replace_block(key, before, after)
+  }
+}
+
+fn History.replace_block(edit self, key: Key, before: [Point], take after: List<Point>) {
+  proved require before == points_in_hour(@blocks, key)
+  claim every other: Key {
+    other == key or identical(@blocks.row(other), (old @blocks).row(other))
+  }
+
+  claim points_in_hour(@blocks, key) == old after
+    and (@blocks.row(key) is none) == (old after).is_empty()
+  claim if (old @log).is_sound() and fit_hour(before, key.1) and ascends(old after) {
+    keeps_the_past(old self, self)
+  }
+
+  if after.is_empty() {
+    removed = @remove_block(key, before)
+    @log.record_removal(key, removed)
+  } else {
+    @log.record_change(key, before, after)
+    @blocks.put(key, Block { points: after })
   }
 }
 
 // Returns the store's own copy of the block, which it holds until the change ends. Another copy
 // would double the memory that a large removal takes.
 fn History.remove_block(edit self, key: Key, points: [Point]) -> Frozen<Block> {
+  claim every other: Key {
+    other == key or identical(@blocks.row(other), (old @blocks).row(other))
+  }
+
+  claim @blocks.row(key) is none
+
   rows = @blocks.remove_range(:exactly(key))
   if rows.size != 1 or rows[0].1.points != points { panic("the block isn't the one that was read") }
   rows[0].1
@@ -321,7 +385,7 @@ fn History.touched_hours(self, patch: Patch, limit: Int) -> Map<Int, List<Point>
 
 // Rebuilds the summaries above the blocks that have changed since `earlier`.
 fn History.rebuild(edit self, changed_hours: Set<Key>, earlier: ProofOnly<History>) -> Rebuilt {
-  spec was_valid = earlier.is_valid() and are_sound(old @blocks)
+  spec was_valid = earlier.is_valid() and are_sound(old @blocks) and (old @log).is_sound()
 
   proved require identical(@hours, earlier.hours) and identical(@days, earlier.days)
   proved require differ_only_in(@blocks, earlier.blocks, changed_hours)
@@ -398,9 +462,25 @@ fn History.rebuild_day(edit self, key: Key) {
   }
 }
 
-pub fn History.trim_log(edit self, trims: [Trim]) { @log.trim(trims) }
+pub fn History.trim_log(edit self, trims: [Trim]) {
+  claim if (old self).is_valid() { @is_valid() }
+  claim every earlier: History, series: SeriesId, end: Int {
+    if (old self).recalls(earlier, series, end) and spare(trims, series, earlier.log.mark, end) {
+      @recalls(earlier, series, end)
+    }
+  }
 
-pub fn History.abandon_log(edit self, mark: Mark) { @log.abandon(mark) }
+  @log.trim(trims)
+}
+
+pub fn History.abandon_log(edit self, mark: Mark) {
+  claim if (old self).is_valid() { @is_valid() }
+  claim every earlier: History, series: SeriesId, end: Int {
+    if (old self).recalls(earlier, series, end) { @recalls(earlier, series, end) }
+  }
+
+  @log.abandon(mark)
+}
 
 // ## Reading
 
@@ -428,9 +508,12 @@ pub fn History.scan(self, series: SeriesId, grid: Grid, mark: Mark) -> Scan? {
   if mark < @log.oldest_mark { return none }
 
   first_day = start_of(day, grid.range.start)
-  var scan = Scan(grid, @last_point_before(series, first_day, mark))
+  changed = @log.changed_hours(series, mark)
+  var scan = Scan(grid, @last_point_before((series, first_day), changed, mark))
   var done = first_day  // The scan has read every point before this time, and no other.
-  for start in @log.changed_hours(series, first_day, grid.range.end, mark) {
+  for start in changed {
+    if not first_day <= start < grid.range.end { continue }
+
     @scan_days(edit scan, series, done, start)
     scan.add_points(@points_at((series, start), mark))
     done = start + hour
@@ -467,17 +550,22 @@ fn History.scan_hours(self, edit scan: Scan, series: SeriesId, start: Int, end: 
   }
 }
 
-// Returns the last point that the series had at `mark`, of those before the hour that starts at
-// `end`.
-fn History.last_point_before(self, series: SeriesId, end: Int, mark: Mark) -> Point? {
+// Returns the last point that the series had at `mark`, of those before this hour.
+fn History.last_point_before(self, key: Key, changed: [Int], mark: Mark) -> Point? {
+  (series, end) = key
   var gap = end  // It had no points from this time up to `end`.
-  loop {
-    stored = @last_stored_before((series, gap))
-    changed = @log.last_changed_hour(series, gap, mark) else return stored
-    if stored is some(point) and point.time >= changed + hour { return point }
-    if @points_at((series, changed), mark).last() is some(point) { return point }
-    gap = changed
+  for start in reverse changed {
+    if start >= end { continue }
+
+    if @last_stored_before((series, gap)) is some(point) and point.time >= start + hour {
+      return point
+    }
+
+    if @points_at((series, start), mark).last() is some(point) { return point }
+    gap = start
   }
+
+  @last_stored_before((series, gap))
 }
 
 fn History.last_stored_before(self, key: Key) -> Point? {

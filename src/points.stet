@@ -67,15 +67,32 @@ pub fn last_at_each_time(points: [Point]) -> List<Point> {
   }
 
   var latest = Map<Int, Point>()
-  for at, point in points {
-    invariant every time: Int {
-      latest.get(time) == points[..at].last_where(other => other.time == time)
-    }
+  put_points(edit latest, points)
+  in_order(latest)
+}
 
-    latest[point.time] = point
+// Files each point under its time, in place of any that's there.
+pub fn put_points(edit filed: Map<Int, Point>, points: [Point]) {
+  claim every time: Int {
+    filed.get(time) == (points.last_where(point => point.time == time) else (old filed).get(time))
   }
 
-  latest.keys().sorted().map(time => latest[time])
+  for at, point in points {
+    invariant every time: Int {
+      filed.get(time)
+        == (points[..at].last_where(other => other.time == time) else (old filed).get(time))
+    }
+
+    filed[point.time] = point
+  }
+}
+
+pub fn in_order(filed: Map<Int, Point>) -> List<Point> {
+  claim if every time, point in filed { point.time == time } {
+    ascends(result) and every point: Point { result.has(point) == (filed.get(point.time) == point) }
+  }
+
+  filed.keys().sorted().map(time => filed[time])
 }
 
 // Merges two ascending lists. Where both have a point at one time, the newer one wins.

@@ -93,6 +93,13 @@ spec fn covers(change: Edit, name: FullName, time: Int) -> Bool {
     and (change.cleared.start <= time < change.cleared.end or has_time(change.points, time))
 }
 
+// Whatever a cursor could read before, it still reads the same, or else is told that it can't.
+spec fn misleads_no_cursor(before: State, after: State) -> Bool {
+  every opened: History, series: SeriesId, end: Int {
+    if before.history.recalls(opened, series, end) { after.history.recalls(opened, series, end) }
+  }
+}
+
 // If this fails, discard the State, as the store does.
 pub fn State.commit(edit self, edits: [Edit]) -> Receipt {
   spec was_valid = (old self).is_valid()
@@ -101,6 +108,8 @@ pub fn State.commit(edit self, edits: [Edit]) -> Receipt {
   claim if succeeds and was_valid { @is_valid() }
 
   claim if succeeds and was_valid { are_committed(edits, old self, self) }
+  claim if succeeds { misleads_no_cursor(old self, self) }
+  claim if succeeds { @history.log.oldest_mark == old @history.log.oldest_mark }
 
   var patches = List<Patch>()
   for at, change in edits {
@@ -142,6 +151,7 @@ pub fn State.commit_unlogged(edit self, edits: [Edit]) -> Receipt {
 
   claim if succeeds { @version == old @version + 1 and result.version == @version }
   claim if succeeds and was_valid { @is_valid() and are_committed(edits, old self, self) }
+  claim if succeeds { misleads_no_cursor(old self, self) }
 
   mark = @history.log.mark
   receipt = @commit(edits)
@@ -161,7 +171,12 @@ fn State.find_or_add(edit self, series: Series) -> SeriesId {
   id
 }
 
-pub fn State.trim_log(edit self, trims: [Trim]) { @history.trim_log(trims) }
+pub fn State.trim_log(edit self, trims: [Trim]) {
+  claim if (old self).is_valid() { @is_valid() }
+  claim @version == old @version and hold_the_same(self, old self)
+
+  @history.trim_log(trims)
+}
 
 // ## Reading
 

@@ -12,7 +12,9 @@ import ./undo { Trim }
 
 // Saves all of the edits or none of them, and returns once they're on disk.
 pub fn commit(edits: [Edit]) -> Receipt fails Rejection {
-  claim saved_state.Database.change.calls.size <= 1
+  // It's only tried again if the first try saved nothing.
+  claim saved_state.Database.change.calls.size <= 2
+  claim before saved_state.Database.change { saved_state.Database.change never returned _ }
   claim if succeeds { saved_state.Database.change returned _ }
   claim before State.commit(_, saved) { saved == edits }
   claim if succeeds {

@@ -1,8 +1,10 @@
 // What recent writes replaced, so that an hour can be read as it was when a cursor opened. It's
 // kept in memory and not saved, since no cursor outlives the process.
 import server/store
-import ./history { Block, Key, SeriesId }
-import ./points { Point, Time }
+import ./history { Block, Key, SeriesId, fit_hour }
+import ./points { Point, Time, ascends, has_time, in_order, put_points }
+
+part proofs/undo
 
 // A moment in the history: how many points had been added, changed or removed by then.
 pub type Mark = Int
@@ -26,30 +28,118 @@ pub UndoLog is store.Tables
 
 pub fn UndoLog.new() -> UndoLog { UndoLog {} }
 
+// ## What the log means
+
+pub spec fn UndoLog.is_sound(self) -> Bool {
+  opaque
+
+  @oldest_mark <= @mark and every key: UndoKey {
+    if @undos.row(key) is some(undo) { key.2 < @mark and fit_hour(undo.replaced.points, key.1) }
+  }
+}
+
+// Whether an hour had this point at `mark`, or none if that time hasn't changed since.
+pub spec fn UndoLog.recall(self, key: Key, point: Point, mark: Mark) -> Bool? {
+  opaque
+
+  claim if mark >= @mark { result is none }
+
+  @first_verdict(key, point, mark, @mark)
+}
+
+// The hour went from `before` to `after`, and the log makes up for that at every earlier mark.
+pub spec fn has_recorded(
+  was: UndoLog,
+  now: UndoLog,
+  key: Key,
+  before: [Point],
+  after: [Point],
+) -> Bool {
+  now.is_sound() and now.mark >= was.mark and every other: Key, point: Point, mark: Mark {
+    if other != key {
+      now.recall(other, point, mark) == was.recall(other, point, mark)
+    } else if mark <= was.mark {
+      (now.recall(key, point, mark) else after.has(point))
+        == (was.recall(key, point, mark) else before.has(point))
+    } else {
+      true
+    }
+  }
+}
+
+// These are starts of hours, in order, and none of the series' others has changed since `mark`.
+pub spec fn UndoLog.has_changed_only(self, hours: [Int], series: SeriesId, mark: Mark) -> Bool {
+  every i in 0..hours.size {
+    every j in i + 1..hours.size { hours[i] < hours[j] }
+  }
+    and every start in hours { fit_hour([], start) }
+    and every key: Key, point: Point {
+      if key.0 == series and not hours.has(key.1) { @recall(key, point, mark) is none }
+    }
+}
+
 // ## Recording
 
 pub fn UndoLog.record_change(edit self, key: Key, before: [Point], after: [Point]) {
+  claim if (old self).is_sound() and fit_hour(before, key.1) and ascends(after) {
+    has_recorded(old self, self, key, before, after)
+  }
+
   @record(key, difference(before, after))
 }
 
 pub fn UndoLog.record_removal(edit self, key: Key, take removed: Frozen<Block>) {
+  claim if (old self).is_sound() and fit_hour((old removed).points, key.1) {
+    has_recorded(old self, self, key, (old removed).points, [])
+  }
+
   @record(key, Undo { replaced: removed, added: [] })
 }
 
 fn UndoLog.record(edit self, key: Key, take undo: Undo) {
   require undo.size() > 0
+  claim if (old self).is_sound() and fit_hour((old undo).replaced.points, key.1) {
+    has_appended(old self, self, key, old undo)
+  }
 
   mark = @mark
   @mark += undo.size()
   @undos.put((key.0, key.1, mark), undo)
+  proof if (old self).is_sound() and fit_hour((old undo).replaced.points, key.1) {
+    appending(old self, self, key, old undo)
+  }
 }
 
 fn Undo.size(self) -> Int { @replaced.points.size + @added.size }
 
 // Compares two ascending lists.
 fn difference(before: [Point], after: [Point]) -> Undo {
+  spec are_in_order = ascends(before) and ascends(after)
+
+  claim if are_in_order { ascends(result.replaced.points) }
+  claim every point in result.replaced.points { before.has(point) }
+  claim if are_in_order {
+    every point: Point {
+      (result.verdict(point) else after.has(point)) == before.has(point)
+    }
+  }
+
   var replaced = List<Point>(), added = List<Time>(), old_at = 0, new_at = 0
   while old_at < before.size or new_at < after.size {
+    invariant every point in replaced { before[..old_at].has(point) }
+    invariant if are_in_order {
+      ascends(replaced) and are_level(before, old_at, after, new_at)
+    }
+
+    invariant if are_in_order {
+      every time in added { not has_time(before, time) }
+    }
+
+    invariant every point in before[..old_at] { replaced.has(point) or after.has(point) }
+    invariant every point in after[..new_at] {
+      before.has(point) or added.has(point.time) or has_time(replaced, point.time)
+    }
+
     if new_at == after.size or (old_at < before.size and before[old_at].time < after[new_at].time) {
       replaced.push(before[old_at])
       old_at += 1
@@ -68,44 +158,87 @@ fn difference(before: [Point], after: [Point]) -> Undo {
 
 // ## Reading
 
-// Returns the start of each of a series' hours that has changed since `mark`, in order, from
-// `start` up to `end`.
-pub fn UndoLog.changed_hours(
-  self,
-  series: SeriesId,
-  start: Int,
-  end: Int,
-  mark: Mark,
-) -> List<Int> {
-  if mark == @mark { return [] }
+// Returns the start of each of a series' hours that has changed since `mark`, in order.
+pub fn UndoLog.changed_hours(self, series: SeriesId, mark: Mark) -> List<Int> {
+  claim if @is_sound() { @has_changed_only(result, series, mark) }
 
-  keys = @undos.all().from((series, start)).before((series, end)).keys()
-  var hours = keys.filter(key => key.2 >= mark).map(key => key.1)
-  hours.dedup()
-  hours
-}
+  var hours = List<Int>()
+  if mark < @mark {
+    keys = @undos.all().under(series).keys()
+    hours = keys.filter(key => key.2 >= mark).map(key => key.1)
+    prove every i in 0..keys.size {
+      every j in i + 1..keys.size { keys[i].1 <= keys[j].1 }
+    }
 
-// Returns the start of the series' last hour before `end` that has changed since `mark`.
-pub fn UndoLog.last_changed_hour(self, series: SeriesId, end: Int, mark: Mark) -> Int? {
-  if mark == @mark { return none }
-
-  for row in @undos.all().under(series).before((series, end)).reversed() {
-    (_, start, made) = row.key()
-    if made >= mark { return start }
+    prove hours.is_sorted()
+    hours.dedup()
   }
 
-  none
+  prove every key: Key, point: Point {
+    if key.0 == series and not hours.has(key.1) { @recall(key, point, mark) is none }
+  } by {
+    unchanged_hour(self, key, point, mark)
+  }
+
+  hours
 }
 
 // Returns the points that an hour had at `mark`, given those that it has now.
 pub fn UndoLog.rewind(self, key: Key, now: [Point], mark: Mark) -> List<Point> {
-  var points = Map.of(now, point => (Int(point.time), point))
-  for undo in reverse @undos.all().under(key).from((key.0, key.1, mark)).values() {
-    for time in undo.added { points.swap_remove(time) }
-    for point in undo.replaced.points { points[point.time] = point }
+  spec is_ready = @is_sound() and fit_hour(now, key.1)
+
+  claim if is_ready { fit_hour(result, key.1) }
+  claim if is_ready {
+    every point: Point {
+      result.has(point) == (@recall(key, point, mark) else now.has(point))
+    }
   }
 
-  points.keys().sorted().map(time => points[time])
+  var points = Map<Int, Point>()
+  put_points(edit points, now)
+  logged = @undos.all().under(key).to_list()
+  prove are_undos_since(logged, self, key, Int.min_value())
+  rows = logged[logged.partition_point(row => row.0.2 < mark)..]
+  prove are_undos_since(rows, self, key, mark)
+  proof if is_ready { rewinding(self, rows, rows.size, key, mark) }
+  for at, (_, undo) in reverse rows {
+    invariant if is_ready { are_filed(points, key.1) }
+    invariant if is_ready {
+      every point: Point {
+        (points.get(point.time) == point)
+          == (@recall(key, point, mark_before(rows, at, mark)) else now.has(point))
+      }
+    }
+
+    undo.apply(edit points)
+    proof if is_ready { rewinding(self, rows, at, key, mark) }
+  }
+
+  in_order(points)
+}
+
+fn Undo.apply(self, edit points: Map<Int, Point>) {
+  claim every time, point in points {
+    (old points).get(time) == point or (time == point.time and @replaced.points.has(point))
+  }
+
+  claim if ascends(@replaced.points) {
+    every point: Point {
+      (points.get(point.time) == point)
+        == (@verdict(point) else ((old points).get(point.time) == point))
+    }
+  }
+
+  for at, time in @added {
+    invariant every other: Int {
+      points.get(other)
+        == if @added[..at].any(gone => gone == other) { none } else { (old points).get(other) }
+    }
+
+    points.swap_remove(time)
+  }
+
+  put_points(edit points, @replaced.points)
 }
 
 // ## Freeing
@@ -114,13 +247,20 @@ pub fn UndoLog.rewind(self, key: Key, now: [Point], mark: Mark) -> List<Point> {
 // series, it may need any.
 pub data Need { mark: Mark, end: Time, series: Frozen<Set<SeriesId>>? = none }
 
-fn Need.may_read(self, id: SeriesId) -> Bool {
+pub fn Need.may_read(self, id: SeriesId) -> Bool {
   series = @series else return true
   series.has(id)
 }
 
 // Cuts an undo down to the times before `end`.
 pub type Trim { key: UndoKey, end: Time }
+
+// No trim takes away an undo of this series since `mark`, at a time before `end`.
+pub spec fn spare(trims: [Trim], series: SeriesId, mark: Mark, end: Int) -> Bool {
+  every trim in trims {
+    if trim.key.0 == series and trim.key.2 >= mark { trim.end >= end }
+  }
+}
 
 pub fn UndoLog.size(self) -> Int { @undos.size() }
 
@@ -152,11 +292,26 @@ pub fn UndoLog.count_changes(self, needs: [Need]) -> List<Int> {
 
 // Returns the trims that would leave just what's needed.
 pub fn UndoLog.unneeded(self, needs: [Need]) -> List<Trim> {
+  claim every need in needs {
+    every series: SeriesId {
+      if need.may_read(series) { spare(result, series, need.mark, need.end) }
+    }
+  }
+
+  // Nor do they take anything from a cursor that opens later.
+  claim every series: SeriesId, mark: Mark, end: Int {
+    if @is_sound() and mark >= @mark { spare(result, series, mark, end) }
+  }
+
   var trims = List<Trim>()
   keys = @undos.all().keys()
   for run in keys.chunks_by(key => key.0) {
+    invariant every trim in trims { @is_safe(trim, needs) }
+
     readers = needs.filter(need => need.may_read(run[0].0))
     for key in run {
+      invariant every trim in trims { @is_safe(trim, needs) }
+
       end = needed_until(readers, key.2)
       if @undos.read(key, undo => undo.size_before(end) < undo.size()) == true {
         trims.push(Trim { key, end })
@@ -169,6 +324,10 @@ pub fn UndoLog.unneeded(self, needs: [Need]) -> List<Trim> {
 
 // Returns the time from which nobody needs to undo a change that was made at `mark`.
 fn needed_until(needs: [Need], mark: Mark) -> Time {
+  claim every need in needs {
+    if need.mark <= mark { need.end <= result }
+  }
+
   var end: Time = 0
   for need in needs {
     if need.mark <= mark { end = max(end, need.end) }
@@ -178,7 +337,25 @@ fn needed_until(needs: [Need], mark: Mark) -> Time {
 }
 
 pub fn UndoLog.trim(edit self, trims: [Trim]) {
+  claim if (old self).is_sound() { @is_sound() }
+  claim every key: Key, point: Point, mark: Mark {
+    if spare(trims, key.0, mark, point.time + 1) {
+      @recall(key, point, mark) == (old self).recall(key, point, mark)
+    }
+  } by {
+    if spare(trims, key.0, mark, point.time + 1) {
+      same_verdicts(self, old self, key, point, mark, @mark)
+    }
+  }
+
   for trim in trims {
+    invariant if (old self).is_sound() { @is_sound() }
+    invariant every key: Key, point: Point, mark: Mark {
+      if spare(trims, key.0, mark, point.time + 1) {
+        @verdict(key, point, mark) == (old self).verdict(key, point, mark)
+      }
+    }
+
     kept = @undos.read(trim.key, undo => undo.before(trim.end)) else continue
     if kept.size() == 0 { @undos.remove(trim.key) } else { @undos.put(trim.key, kept) }
   }
@@ -186,7 +363,12 @@ pub fn UndoLog.trim(edit self, trims: [Trim]) {
 
 // Drops what was recorded since `mark`, which leaves no way back from the present.
 pub fn UndoLog.abandon(edit self, mark: Mark) {
+  claim if (old self).is_sound() { @is_sound() }
+  claim @oldest_mark == @mark == old @mark
+
   for key in @undos.all().keys() {
+    invariant if (old self).is_sound() { @is_sound() }
+
     if key.2 >= mark { @undos.remove(key) }
   }
 
@@ -194,6 +376,14 @@ pub fn UndoLog.abandon(edit self, mark: Mark) {
 }
 
 fn Undo.before(self, end: Int) -> Undo {
+  claim every point: Point {
+    if point.time < end { result.verdict(point) == @verdict(point) }
+  }
+
+  claim every start: Int {
+    if fit_hour(@replaced.points, start) { fit_hour(result.replaced.points, start) }
+  }
+
   Undo {
     replaced: Frozen.of(Block { points: @replaced.points.filter(point => point.time < end) }),
     added: @added.filter(time => time < end),

@@ -31,9 +31,9 @@ test "the hours that changed since a mark are listed once each, in order" {
     log.record_change(key, [], points_of([(key.1, 1)]))
   }
 
-  expect log.changed_hours(1, 0, 10_800, 1) == [0, 7200]
-  expect log.changed_hours(1, 3600, 10_801, 0) == [3600, 7200, 10_800]
-  expect log.changed_hours(1, 0, 10_801, log.mark).is_empty()
+  expect log.changed_hours(1, 1) == [0, 7200, 10_800]
+  expect log.changed_hours(1, 0) == [0, 3600, 7200, 10_800]
+  expect log.changed_hours(1, log.mark).is_empty()
 }
 
 test "a need that hasn't selected its series keeps them all, and none counts against it" {

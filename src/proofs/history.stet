@@ -8,6 +8,7 @@ type Summaries = store.Table<Key, Summary, store.OnDisk>
 pub proof fn a_new_history_is_valid() {
   claim History().is_valid()
 
+  undo.a_new_log_is_sound()
   blocks = History().blocks
   prove every key: Key { points_in_day(blocks, key).size == 0 } by {
     empty_hours_join_to_nothing(blocks, key, key.1 + day)
