@@ -1,10 +1,10 @@
 // Adds up a group's series in each bucket of a grid.
 import ./grid { Grid }
-import ./history { History, SeriesId, held_points_are_listed }
+import ./history { History, Past, SeriesId, held_points_are_listed }
 import ./points { Point, ascends, between }
 import ./rejection { Rejection }
 import ./scan { Effort, Scan, Share, are_shares_of, is_share_of }
-import ./state { Group, Snapshot }
+import ./state { Group, State }
 import ./storage
 import ./summary { counted, counted_across, counted_since }
 import ./totals { Totals, adds_up }
@@ -61,29 +61,36 @@ pub spec fn are_buckets_of(
 
 // ## Reading
 
+// Each state that has been read had kept what takes these series' points before `end` back to
+// `opened`.
+pub spec fn were_kept(opened: History, members: [SeriesId], end: Int) -> Bool {
+  opened.is_valid() and every storage.Latest.state returned latest {
+    every series in members { latest.history.recalls(opened, series, end) }
+  }
+}
+
 // Returns each bucket's totals, or none if it has no points.
-pub fn read_group(
-  snapshot: Snapshot,
-  group: Group,
-  grid: Grid,
-  edit effort: Effort,
-) -> List<Totals?> {
+pub fn read_group(snapshot: Past, group: Group, grid: Grid, edit effort: Effort) -> List<Totals?> {
   spec history = snapshot.history
 
   claim if succeeds { result.size == grid.bucket_count() }
-  claim if succeeds and history.is_valid() { are_buckets_of(result, grid, history, group.members) }
+  claim if succeeds and were_kept(history, group.members, grid.range.end) {
+    are_buckets_of(result, grid, history, group.members)
+  }
 
   var buckets: List<Totals?> = List.filled(grid.bucket_count(), none)
   for at, series in group.members {
     // The buckets are right for the series so far.
-    invariant if history.is_valid() { are_buckets_of(buckets, grid, history, group.members[..at]) }
+    invariant if were_kept(history, group.members, grid.range.end) {
+      are_buckets_of(buckets, grid, history, group.members[..at])
+    }
 
     scan = read_series(snapshot, series, grid)
     effort.summaries += scan.effort.summaries
     effort.points += scan.effort.points
     spec before = buckets
     add_shares(edit buckets, scan.shares)
-    proof if history.is_valid() {
+    proof if were_kept(history, group.members, grid.range.end) {
       adding_a_series(before, buckets, scan.shares, grid, history, group.members[..at], series)
     }
   }
@@ -91,13 +98,33 @@ pub fn read_group(
   buckets
 }
 
-fn read_series(snapshot: Snapshot, series: SeriesId, grid: Grid) -> Scan {
-  claim if succeeds and snapshot.history.is_valid() {
+// The store soon drops a state that has been written over. So each series is read through the
+// latest one, and read again if even that is dropped meanwhile.
+fn read_series(snapshot: Past, series: SeriesId, grid: Grid) -> Scan {
+  claim if succeeds and were_kept(snapshot.history, [series], grid.range.end) {
     are_shares_of(result.shares, grid, snapshot.history.points_of(series))
   }
 
-  storage.read_latest(state => state.history.scan(series, grid, snapshot.mark))
-    else fail Rejection.cursor
+  loop {
+    latest = storage.Latest.state()
+    return read_through(latest, snapshot, series, grid) catch reason {
+      if storage.has_dropped(latest) { continue }
+      fail reason
+    }
+  }
+}
+
+fn read_through(latest: Frozen<State>, snapshot: Past, series: SeriesId, grid: Grid) -> Scan {
+  spec opened = snapshot.history
+
+  claim if succeeds
+      and opened.is_valid()
+      and latest.history.recalls(opened, series, grid.range.end) {
+    are_shares_of(result.shares, grid, opened.points_of(series))
+  }
+
+  scan = storage.read(latest, state => state.history.scan(series, grid, snapshot))
+  scan else fail Rejection.cursor
 }
 
 fn add_shares(edit buckets: List<Totals?>, shares: [Share]) {

@@ -1,12 +1,13 @@
 // Streams a query's buckets from one snapshot: each group in turn, and its buckets in order of
 // time.
-import ./buckets { are_totals_of, group_increase, group_points, read_group }
+import ./buckets { are_totals_of, group_increase, group_points, read_group, were_kept }
 import ./cells { Cell, Fill, shows }
 import ./grid { Grid, Step, parts_keep_the_buckets }
+import ./history { Past }
 import ./labels { Name, Selector }
 import ./points { Span, Time }
 import ./scan { Effort }
-import ./state { Group, Snapshot, State }
+import ./state { Group, State }
 import ./storage
 import ./totals { Aggregate, Totals }
 
@@ -33,7 +34,8 @@ data Position {
 }
 
 pub type Cursor {
-  pub readonly snapshot: Snapshot,
+  pub readonly version: Int,
+  snapshot: Past,
   pub readonly groups: List<Group>,
   pub readonly grid: Grid,
   aggregates: List<Aggregate>,
@@ -70,12 +72,26 @@ spec fn Cursor.is_row_at(self, row: Row, group: Int, time: Int) -> Bool {
     and row.group == @groups[group].name
     and row.bucket.start == time
     and row.bucket.end == @grid.end_of_bucket(time)
-    and if @snapshot.history.is_valid() { @is_true_of(row, @groups[group]) }
+}
+
+// The log had kept what this cursor needs, in each state that has been read.
+spec fn Cursor.was_kept(self) -> Bool {
+  every group in @groups { were_kept(@snapshot.history, group.members, @grid.range.end) }
+}
+
+spec fn Cursor.are_true(self, rows: [Row]) -> Bool {
+  last = rows.last() else return true
+  earlier = rows[..rows.size - 1]
+  @are_true(earlier)
+    and @groups.get(@group_after(earlier)) is some(group)
+    and @is_true_of(last, group)
 }
 
 // The row says what the group's raw points in the snapshot do. It leaves out which values
 // `FILL previous` repeats.
 spec fn Cursor.is_true_of(self, row: Row, group: Group) -> Bool {
+  opaque
+
   points = group_points(@snapshot.history, group.members, row.bucket.start, row.bucket.end)
   increase = group_increase(@snapshot.history, group.members, row.bucket.start, row.bucket.end)
   match row.cell {
@@ -95,7 +111,8 @@ spec fn Cursor.is_true_of(self, row: Row, group: Group) -> Bool {
 // The range can't be empty.
 pub fn Cursor.new(opened: Frozen<State>, query: Query, range: Span) -> Cursor {
   claim if succeeds {
-    identical(result.snapshot, opened.snapshot())
+    identical(result.snapshot.history, opened.history)
+      and result.version == opened.version
       and result.grid.range == range
       and result.grid.step == query.step
       and result.grid.offset == query.offset
@@ -107,7 +124,8 @@ pub fn Cursor.new(opened: Frozen<State>, query: Query, range: Span) -> Cursor {
 
   groups = storage.read(opened, state => state.groups(query.selector, query.keys))
   Cursor {
-    snapshot: opened.snapshot(),
+    version: opened.version,
+    snapshot: opened.history.as_past(),
     groups,
     grid: Grid { range, step: query.step, offset: query.offset },
     aggregates: query.aggregates,
@@ -131,6 +149,8 @@ pub fn Cursor.fetch(edit self, size: PageSize) -> Page {
       and @position.time == (old self).time_after(result.rows)
   }
 
+  claim if succeeds and (old self).was_kept() { (old self).are_true(result.rows) }
+
   // A page is full unless it's the last.
   claim if succeeds {
     result.rows.size == size or (result.rows.size < size and @is_done())
@@ -140,6 +160,7 @@ pub fn Cursor.fetch(edit self, size: PageSize) -> Page {
   while page.rows.size < size and position.group < @groups.size {
     invariant @goes_on_with(page.rows) and page.rows.size <= size
     invariant position.group == @group_after(page.rows) and position.time == @time_after(page.rows)
+    invariant if @was_kept() { @are_true(page.rows) }
 
     group = @groups[position.group]
     part = @grid.part(position.time, size - page.rows.size)
@@ -152,12 +173,15 @@ pub fn Cursor.fetch(edit self, size: PageSize) -> Page {
         @group_after(page.rows) == position.group and @time_after(page.rows) == part.edge(index)
       }
 
+      invariant if @was_kept() { @are_true(page.rows) }
+
       cell = Cell(@aggregates, totals, @fill, position.earlier)
       row = Row { group: group.name, bucket: part.bucket(index), cell }
       proof parts_keep_the_buckets(@grid, part, index)
 
       // So this is the row that comes next in the whole grid.
       prove @is_row_at(row, position.group, part.edge(index))
+      prove if @was_kept() { @is_true_of(row, group) }
       page.rows.push(row)
       if totals is not none { position.earlier = totals }
     }

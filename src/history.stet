@@ -6,11 +6,14 @@ import ./points {
   Point, Span, ascending_points_are_few, ascends, end_of_time, has_time, no_time, patched,
 }
 import ./rejection { Rejection }
-import ./scan { Scan, are_shares_of, later_points_change_nothing }
+import ./scan {
+  Scan, are_shares_of, finishing, has_read_on, is_last_before, is_run_of, passing_a_run,
+  skipping_a_gap, starting,
+}
 import ./summary { Summary, combine, describe_in_turn, describes, summarize }
 import ./undo { Mark, Trim, UndoLog, spare }
 
-part proofs/history
+part reading, proofs/history
 
 const hour = 3600
 const day = 24 * hour
@@ -88,6 +91,8 @@ spec fn History.held_at(self, series: SeriesId, point: Point, mark: Mark) -> Boo
 // The log takes the series' points before `end` back to just what they were in `earlier`, or else
 // says that it doesn't go back that far.
 pub spec fn History.recalls(self, earlier: History, series: SeriesId, end: Int) -> Bool {
+  opaque
+
   mark = earlier.log.mark
   @is_valid()
     and mark <= @log.mark
@@ -499,78 +504,4 @@ pub fn History.has_points(self, series: SeriesId) -> Bool {
   }
 
   not @days.all().under(series).limit(1).keys().is_empty()
-}
-
-// Reads the series as it was at `mark`. An hour that has changed since then is rewound from its raw
-// points, and the stretches between such hours are read as they're stored. Returns none if the log
-// doesn't go back that far.
-pub fn History.scan(self, series: SeriesId, grid: Grid, mark: Mark) -> Scan? {
-  if mark < @log.oldest_mark { return none }
-
-  first_day = start_of(day, grid.range.start)
-  changed = @log.changed_hours(series, mark)
-  var scan = Scan(grid, @last_point_before((series, first_day), changed, mark))
-  var done = first_day  // The scan has read every point before this time, and no other.
-  for start in changed {
-    if not first_day <= start < grid.range.end { continue }
-
-    @scan_days(edit scan, series, done, start)
-    scan.add_points(@points_at((series, start), mark))
-    done = start + hour
-  }
-
-  @scan_days(edit scan, series, done, end_of_time)
-  scan
-}
-
-fn History.points_at(self, key: Key, mark: Mark) -> List<Point> {
-  @log.rewind(key, @raw_points(key), mark)
-}
-
-// Adds the stored hours from `start` up to `end`. It uses each day's summary if its points all fall
-// in one bucket, or else does the same for each of its hours. Raw points are only read for an hour
-// that a bucket's edge runs through.
-fn History.scan_days(self, edit scan: Scan, series: SeriesId, start: Int, end: Int) {
-  if start == end { return }
-
-  first_day = (series, start_of(day, start))
-  for day_row in @days.all().from(first_day).before((series, min(end, scan.grid.range.end))) {
-    (key, summary) = (day_row.key(), day_row.value())
-    is_whole = start <= key.1 and key.1 + day <= end
-    if not (is_whole and scan.add_summary(summary)) {
-      @scan_hours(edit scan, series, max(start, key.1), min(end, key.1 + day))
-    }
-  }
-}
-
-fn History.scan_hours(self, edit scan: Scan, series: SeriesId, start: Int, end: Int) {
-  for hour_row in @hours.all().from((series, start)).before((series, end)) {
-    key = hour_row.key()
-    if not scan.add_summary(hour_row.value()) { scan.add_points(@raw_points(key)) }
-  }
-}
-
-// Returns the last point that the series had at `mark`, of those before this hour.
-fn History.last_point_before(self, key: Key, changed: [Int], mark: Mark) -> Point? {
-  (series, end) = key
-  var gap = end  // It had no points from this time up to `end`.
-  for start in reverse changed {
-    if start >= end { continue }
-
-    if @last_stored_before((series, gap)) is some(point) and point.time >= start + hour {
-      return point
-    }
-
-    if @points_at((series, start), mark).last() is some(point) { return point }
-    gap = start
-  }
-
-  @last_stored_before((series, gap))
-}
-
-fn History.last_stored_before(self, key: Key) -> Point? {
-  summaries = if key.1 % day == 0 { @days } else { @hours }
-  var earlier = summaries.all().under(key.0).before(key).reversed()
-  latest = try earlier.next()
-  latest.value().last
 }

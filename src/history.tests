@@ -118,12 +118,12 @@ fn grid_of(start: Int, end: Int, step: Int) -> Grid {
   Grid { range: Span { start, end }, step, offset: 0 }
 }
 
-fn History.scan_at(self, series: SeriesId, grid: Grid, mark: Mark) -> Scan {
-  @scan(series, grid, mark) else panic("the log was abandoned")
+fn History.scan_at(self, series: SeriesId, grid: Grid, past: Past) -> Scan {
+  @scan(series, grid, past) else panic("the log was abandoned")
 }
 
 fn History.scan_now(self, series: SeriesId, grid: Grid) -> Scan {
-  @scan_at(series, grid, @log.mark)
+  @scan_at(series, grid, @as_past())
 }
 
 test "a scan reads summaries, and raw points only at the edges" {
@@ -161,10 +161,10 @@ test "a scan doesn't see its neighbors in the tables" {
 test "a scan of an earlier mark reads raw points only for the hours that have changed" {
   var history = History()
   _ = history.write(1, List.filled_by(3 * 48, at => (at * 1800, 1)))
-  mark = history.log.mark
+  past = history.as_past()
   _ = history.write(1, [(day + hour, 5), (day + hour + 1, 5)])
 
-  earlier = history.scan_at(1, grid_of(0, 3 * day, day), mark)
+  earlier = history.scan_at(1, grid_of(0, 3 * day, day), past)
   expect earlier.shares.map(share => share.summary.sum) == [48, 48, 48]
   expect earlier.effort == Effort { summaries: 2 + 23, points: 2 }
 }
@@ -174,10 +174,10 @@ test "a scan of an earlier mark finds the point that was then before its range" 
   (before, late) = (each(times), each(times))
   var history = History()
   _ = history.write(1, [(before, 5), (2 * day + hour, 6)])
-  mark = history.log.mark
+  past = history.as_past()
   if each(false, true) { _ = history.apply([clearing(0, 3 * day)]) }
   _ = history.write(1, [(late, 9)])
 
-  shares = history.scan_at(1, grid_of(2 * day + hour, 3 * day, day), mark).shares
+  shares = history.scan_at(1, grid_of(2 * day + hour, 3 * day, day), past).shares
   expect shares.map(share => share.previous) == [some(Point { time: before, value: 5 })]
 }

@@ -14,7 +14,7 @@ pub fn committed(receipt: Receipt) -> Text {
 
 pub fn opened(id: Int, cursor: Cursor) -> Text {
   shape = "groups={cursor.groups.size} buckets={cursor.grid.bucket_count()}"
-  "OK cursor={id} version={cursor.snapshot.version} {shape}\n"
+  "OK cursor={id} version={cursor.version} {shape}\n"
 }
 
 pub fn fetched(page: Page, is_done: Bool) -> Text {

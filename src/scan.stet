@@ -1,6 +1,6 @@
 // Sorts one series' summaries and points into a grid's buckets, as they're read in order of time.
 import ./grid { Grid, Place }
-import ./points { Point, ascends, between }
+import ./points { Point, ascending_points_are_few, ascends, between, end_of_time }
 import ./summary { Summary, describes, is_join, join_describes }
 
 part proofs/scan
@@ -52,12 +52,49 @@ pub spec fn Scan.has_read(self, points: [Point]) -> Bool {
   are_shares_of(@shares, @grid, points) and @latest == between(points, 0, @grid.range.end).last()
 }
 
-// So there's no need to read past the range.
-pub proof fn later_points_change_nothing(scan: Scan, seen: [Point], later: [Point]) {
-  require scan.has_read(seen), later.all(point => point.time >= scan.grid.range.end)
-  claim are_shares_of(scan.shares, scan.grid, seen + later)
+// The scan has read just those of the points that come before `time`, or its range's end if that's
+// sooner.
+pub spec fn Scan.has_reached(self, points: [Point], time: Int) -> Bool {
+  opaque
 
-  skipping_later(scan, scan, seen, later)
+  claim if result { points.size <= end_of_time } by {
+    if result { ascending_points_are_few(points) }
+  }
+
+  ascends(points) and @has_read(between(points, 0, min(time, @grid.range.end)))
+}
+
+// The run has just those of the points from `start` up to `end`, though from `limit` on it may have
+// any.
+pub spec fn is_run_of(run: [Point], points: [Point], start: Int, end: Int, limit: Int) -> Bool {
+  opaque
+
+  start <= end
+    and ascends(run)
+    and every point in run { start <= point.time < end }
+    and every point: Point {
+      if start <= point.time < min(end, limit) { run.has(point) == points.has(point) }
+    }
+}
+
+// If the run is what came next, the scan has reached its end.
+pub spec fn has_read_on(before: Scan, after: Scan, run: [Point]) -> Bool {
+  opaque
+
+  every points: [Point], start: Int, end: Int {
+    if before.has_reached(points, start)
+        and is_run_of(run, points, start, end, before.grid.range.end) {
+      after.has_reached(points, end)
+    }
+  }
+}
+
+// This is the last of the points that come before `end`, or none if none does.
+pub spec fn is_last_before(last: Point?, points: [Point], end: Int) -> Bool {
+  found = last else return every point in points { point.time >= end }
+  points.has(found)
+    and found.time < end
+    and every point in points { not found.time < point.time < end }
 }
 
 // ## Scanning
@@ -79,10 +116,10 @@ pub fn Scan.new(grid: Grid, latest: Point?) -> Scan {
 pub fn Scan.add_summary(edit self, summary: Summary) -> Bool {
   claim if not result { identical(self, old self) }
   claim @grid == old @grid
-  claim every seen: [Point], run: [Point] {
-    if result and (old self).has_read(seen) and describes(summary, run) and ascends(seen + run) {
-      @has_read(seen + run)
-    }
+  claim every run: [Point] {
+    if result and describes(summary, run) { has_read_on(old self, self, run) }
+  } by {
+    if result and describes(summary, run) { reading_on(old self, self, run) }
   }
 
   place = @grid.place(summary.first.time, summary.last.time)
@@ -109,9 +146,7 @@ pub fn Scan.add_summary(edit self, summary: Summary) -> Bool {
 
 pub fn Scan.add_points(edit self, points: [Point]) {
   claim @grid == old @grid
-  claim every seen: [Point] {
-    if (old self).has_read(seen) and ascends(seen + points) { @has_read(seen + points) }
-  }
+  claim has_read_on(old self, self, points) by { reading_on(old self, self, points) }
 
   @effort.points += points.size
   for at, point in points {

@@ -137,7 +137,7 @@ fn Session.open(edit self, name: Name, range: Span, now: MonotonicTime) -> Text 
 
   // Selecting the series lets a sweep run, so the pin has to come first.
   latest = database.state()
-  pin = Pin(Need { mark: latest.snapshot().mark, end: range.end }, now + cursor_lifetime)
+  pin = Pin(Need { mark: latest.history.log.mark, end: range.end }, now + cursor_lifetime)
   cursor = Cursor(latest, query, range)
   pin.narrow(Set.of(cursor.groups.flat_map(group => copy group.members)))
 

@@ -5,7 +5,7 @@ import ./edits { Edit }
 import ./history { History, Patch, Rebuilt, SeriesId, are_applied }
 import ./labels { Label, Name, Selector, Series }
 import ./points { Point, has_time }
-import ./undo { Mark, Trim }
+import ./undo { Trim }
 
 part proofs/state
 
@@ -179,13 +179,6 @@ pub fn State.trim_log(edit self, trims: [Trim]) {
 }
 
 // ## Reading
-
-// Stands for the data as it once was. It holds none of it, and is read through any later State.
-pub data Snapshot { version: Int, mark: Mark, history: ProofOnly<History> }
-
-pub fn State.snapshot(self) -> Snapshot {
-  Snapshot { version: @version, mark: @history.log.mark, history: proof_only(@history) }
-}
 
 // A group is named like a series, but with only the labels that it's grouped by.
 pub data Group { name: Text, members: List<SeriesId> }

@@ -69,22 +69,10 @@ pub fn read<T: Copy + Owned>(
   }
 }
 
-// Runs `look` on the latest state, and starts again if the store drops that one meanwhile.
-pub fn read_latest<T: Copy + Owned>(look: pure fn(State) -> T allowing marks.Rows) -> T
-    fails Rejection {
-  loop {
-    latest = Latest.state()
-    return read(latest, look) catch reason {
-      if has_dropped(latest) { continue }
-      fail reason
-    }
-  }
-}
-
 // Whether the state is gone for good. Once the store has merged a state's files, it keeps them for
 // as little as a second. A read then fails just as on a slow disk, but one of the latest state
 // works.
-fn has_dropped(held: Frozen<State>) -> Bool { not can_read(held) and can_read(Latest.state()) }
+pub fn has_dropped(held: Frozen<State>) -> Bool { not can_read(held) and can_read(Latest.state()) }
 
 // Any read of a table on disk would do.
 fn can_read(held: Frozen<State>) -> Bool {

@@ -72,6 +72,134 @@ proof fn empty_hours_join_to_nothing(blocks: Blocks, first: Key, end: Int) {
   if end >= first.1 + hour { empty_hours_join_to_nothing(blocks, first, end - hour) }
 }
 
+proof fn next_hour(
+  history: History,
+  before: Scan,
+  after: Scan,
+  opened: History,
+  key: Key,
+  done: Int,
+  end: Int,
+) {
+  spec run = points_in_hour(history.blocks, key)
+
+  require history.can_scan(before, opened, key.0, done, end), history.hours.row(key) is not none
+  require done <= key.1 < end, has_no_rows(history.hours, key.0, done, key.1)
+  require after.grid == before.grid
+  require if summarizes(history.hours.row(key), run) { has_read_on(before, after, run) }
+
+  claim has_no_rows(history.hours, key.0, key.1 + 1, key.1 + hour)
+  claim history.can_scan(after, opened, key.0, key.1 + hour, end)
+
+  stored_hour(history, key)
+  skipping_hours(history, key.0, done, key.1)
+  passing_a_run(before, after, run, opened.points_of(key.0), done, key.1 + hour)
+  scanning_on(history, before, after, opened, (key.0, done), key.1 + hour, end)
+}
+
+proof fn no_more_hours(
+  history: History,
+  scan: Scan,
+  opened: History,
+  series: SeriesId,
+  done: Int,
+  end: Int,
+) {
+  spec points = opened.points_of(series)
+
+  require history.can_scan(scan, opened, series, done, end),
+    has_no_rows(history.hours, series, done, end)
+
+  claim scan.has_reached(points, end)
+
+  skipping_hours(history, series, done, end)
+  skipping_a_gap(scan, points, done, end)
+}
+
+proof fn next_day(
+  history: History,
+  scan: Scan,
+  opened: History,
+  key: Key,
+  unread: Int,
+  start: Int,
+  end: Int,
+) {
+  spec points = opened.points_of(key.0)
+
+  require history.can_scan(scan, opened, key.0, max(start, unread), end),
+    history.days.row(key) is not none
+  require start - day < unread <= key.1 < end,
+    unread % day == 0,
+    has_no_rows(history.days, key.0, unread, key.1)
+
+  claim key.1 % day == 0 and has_no_rows(history.days, key.0, key.1 + 1, key.1 + day)
+  claim min(end, key.1 + day) % hour == 0
+  claim history.can_scan(scan, opened, key.0, max(start, key.1), min(end, key.1 + day))
+
+  stored_day(history, key)
+  skipping_days(history, key.0, unread, key.1)
+  skipping_a_gap(scan, points, max(start, unread), max(start, key.1))
+}
+
+proof fn whole_day(
+  history: History,
+  before: Scan,
+  after: Scan,
+  opened: History,
+  key: Key,
+  summary: Summary,
+) {
+  require history.can_scan(before, opened, key.0, key.1, key.1 + day),
+    history.days.row(key) == summary
+  require every run: [Point] {
+    if describes(summary, run) { has_read_on(before, after, run) }
+  }
+
+  claim after.has_reached(opened.points_of(key.0), key.1 + day)
+
+  stored_day(history, key)
+  run = points_in_day(history.blocks, key)
+  passing_a_run(before, after, run, opened.points_of(key.0), key.1, key.1 + day)
+}
+
+proof fn no_more_days(
+  history: History,
+  scan: Scan,
+  opened: History,
+  unread: Key,
+  start: Int,
+  end: Int,
+) {
+  spec points = opened.points_of(unread.0)
+  spec done = min(max(start, unread.1), end)
+
+  require history.can_scan(scan, opened, unread.0, done, end), unread.1 % day == 0
+  require has_no_rows(history.days, unread.0, unread.1, min(end, scan.grid.range.end))
+
+  claim scan.has_reached(points, end)
+
+  skipping_days(history, unread.0, unread.1, min(end, scan.grid.range.end))
+  skipping_a_gap(scan, points, done, end)
+}
+
+proof fn scanning_on(
+  history: History,
+  before: Scan,
+  after: Scan,
+  opened: History,
+  first: Key,
+  done: Int,
+  end: Int,
+) {
+  spec points = opened.points_of(first.0)
+
+  require history.can_scan(before, opened, first.0, first.1, end), after.grid == before.grid
+  require first.1 <= done <= end, done % hour == 0, after.has_reached(points, done)
+
+  claim history.can_scan(after, opened, first.0, done, end)
+}
+
 proof fn unchanged_hours_join_alike(now: Blocks, earlier: Blocks, first: Key, end: Int) {
   require every key: Key {
     if key.0 == first.0 and 0 <= first.1 <= key.1 < end {
@@ -149,116 +277,143 @@ spec fn are_left(
   }
 }
 
-proof fn splitting_hours(blocks: Blocks, middle: Key, end: Int) {
-  require 0 <= middle.1 <= end <= end_of_time, middle.1 % hour == 0, end % hour == 0
-  decreases end - middle.1
-  claim points_before(blocks, middle.0, end)
-    == points_before(blocks, middle.0, middle.1) + points_in_hours(blocks, middle, end)
-
-  if end > middle.1 { splitting_hours(blocks, middle, end - hour) }
+spec fn is_after(point: Point, other: Point?) -> Bool {
+  earlier = other else return true
+  earlier.time < point.time
 }
 
-proof fn skipping_hours(history: History, series: SeriesId, start: Int, end: Int) {
-  require history.is_valid(), has_no_rows(history.hours, series, start, end)
-  require Int.min_value() <= series <= Int.max_value()
-  require 0 <= start <= end <= end_of_time, start % hour == 0, end % hour == 0
-  decreases end - start
-  claim points_before(history.blocks, series, end) == points_before(history.blocks, series, start)
+// Before `end`, the series had just the same points at `mark` as it has in `opened`.
+spec fn History.had(self, opened: History, series: SeriesId, mark: Mark, end: Int) -> Bool {
+  opaque
 
-  if end > start { skipping_hours(history, series, start, end - hour) }
-}
-
-proof fn skipping_days(history: History, series: SeriesId, start: Int, end: Int) {
-  require history.is_valid(), has_no_rows(history.days, series, start, end)
-  require Int.min_value() <= series <= Int.max_value()
-  require 0 <= start <= end <= end_of_time, start % day == 0, end % day == 0
-  decreases end - start
-  claim points_before(history.blocks, series, end) == points_before(history.blocks, series, start)
-
-  if end > start {
-    splitting_hours(history.blocks, (series, end - day), end)
-    skipping_days(history, series, start, end - day)
+  @is_valid() and every point: Point {
+    if point.time < end {
+      opened.points_of(series).has(point) == @held_at(series, point, mark)
+    }
   }
 }
 
-// The row describes just the points that come between `done` and `end`.
-spec fn comes_next(
-  blocks: Blocks,
+// From `start` up to `end`, the series' stored points are just these.
+spec fn History.stores(self, points: [Point], series: SeriesId, start: Int, end: Int) -> Bool {
+  every point: Point {
+    if start <= point.time < end { points.has(point) == @holds(series, point) }
+  }
+}
+
+// The scan has reached `start`, and the points that it's to read up to `end` are the stored ones.
+spec fn History.can_scan(
+  self,
+  scan: Scan,
+  opened: History,
   series: SeriesId,
-  done: Int,
+  start: Int,
   end: Int,
-  row: Summary?,
-  run: [Point],
 ) -> Bool {
-  seen = points_before(blocks, series, done)
+  opaque
+
+  claim if result { 0 <= start <= end and start % hour == 0 }
+
+  @is_valid()
+    and 0 <= start <= end
+    and start % hour == 0
+    and end % hour == 0
+    and scan.has_reached(opened.points_of(series), start)
+    and @stores(opened.points_of(series), series, start, min(end, scan.grid.range.end))
+}
+
+// Of the hours from `start` up to `end`, just those in `hours[..at]` come before `done`.
+spec fn are_done(hours: [Int], at: Int, start: Int, done: Int, end: Int) -> Bool {
+  every i, other in hours {
+    if start <= other < end { (i < at) == (other < done) }
+  }
+}
+
+// The row describes the run, which is all that the series stores from `key` up to `end`.
+spec fn History.is_summed_up(self, row: Summary?, run: [Point], key: Key, end: Int) -> Bool {
   row is some(summary)
     and describes(summary, run)
-    and points_before(blocks, series, end) == seen + run
-    and ascends(seen + run)
-    and (seen + run).size <= end_of_time
+    and ascends(run)
+    and run.size <= end_of_time
+    and every point in run { key.1 <= point.time < end }
+    and @stores(run, key.0, key.1, end)
 }
 
-proof fn next_hour(history: History, done: Int, key: Key) {
-  spec blocks = history.blocks
-
+proof fn stored_hour(history: History, key: Key) {
   require history.is_valid(), history.hours.row(key) is not none
-  require 0 <= done <= key.1, done % hour == 0, has_no_rows(history.hours, key.0, done, key.1)
-
-  claim key.1 % hour == 0 and key.1 + hour <= end_of_time
-  claim comes_next(
-    blocks,
-    key.0,
-    done,
-    key.1 + hour,
+  claim key.1 % hour == 0
+  claim history.is_summed_up(
     history.hours.row(key),
-    points_in_hour(blocks, key),
+    points_in_hour(history.blocks, key),
+    key,
+    key.1 + hour,
   )
 
-  skipping_hours(history, key.0, done, key.1)
-  joined_hours_ascend(blocks, (key.0, 0), key.1 + hour)
+  ascending_points_are_few(points_in_hour(history.blocks, key))
 }
 
-proof fn next_day(history: History, done: Int, key: Key) {
-  spec blocks = history.blocks
+proof fn stored_day(history: History, key: Key) {
+  spec run = points_in_day(history.blocks, key)
 
   require history.is_valid(), history.days.row(key) is not none
-  require 0 <= done <= key.1, done % day == 0, has_no_rows(history.days, key.0, done, key.1)
 
-  claim key.1 % day == 0 and key.1 + day <= end_of_time
-  claim points_before(blocks, key.0, key.1) == points_before(blocks, key.0, done)
-  claim comes_next(
-    blocks,
-    key.0,
-    done,
-    key.1 + day,
-    history.days.row(key),
-    points_in_day(blocks, key),
-  )
+  claim key.1 % day == 0
+  claim history.is_summed_up(history.days.row(key), run, key, key.1 + day)
 
-  skipping_days(history, key.0, done, key.1)
-  splitting_hours(blocks, key, key.1 + day)
-  joined_hours_ascend(blocks, (key.0, 0), key.1 + day)
+  joined_hours_ascend(history.blocks, key, key.1 + day)
+  prove every point: Point {
+    if key.1 <= point.time < key.1 + day { run.has(point) == history.holds(key.0, point) }
+  } by {
+    joining_keeps_points(history.blocks, key, key.1 + day, point)
+  }
 }
 
-proof fn scan_is_complete(history: History, scan: Scan, series: SeriesId, done: Int) {
-  spec range_end = scan.grid.range.end
+proof fn skipping_hours(history: History, series: SeriesId, start: Int, end: Int) {
+  require history.is_valid(), has_no_rows(history.hours, series, start, end), start % hour == 0
+  claim history.stores([], series, start, end)
+}
 
-  require history.is_valid(), scan.has_read(points_before(history.blocks, series, done))
-  require Int.min_value() <= series <= Int.max_value()
-  require 0 <= done < range_end + day,
-    done % day == 0,
-    has_no_rows(history.days, series, done, range_end)
+proof fn skipping_days(history: History, series: SeriesId, start: Int, end: Int) {
+  require history.is_valid(), has_no_rows(history.days, series, start, end), start % day == 0
+  claim history.stores([], series, start, end)
 
-  claim are_shares_of(scan.shares, scan.grid, history.points_of(series))
+  prove every point: Point {
+    if history.holds(series, point) {
+      history.days.row((series, point.time - point.time % day)) is not none
+    }
+  } by {
+    first = point.time - point.time % day
+    joining_keeps_points(history.blocks, (series, first), first + day, point)
+  }
+}
 
-  end = (range_end + day - 1) / day * day
+proof fn unchanged_hours(history: History, changed: [Int], first: Key, end: Int, mark: Mark) {
+  require history.log.has_changed_only(changed, first.0, mark), first.1 % hour == 0
+  require every start in changed { not first.1 <= start < end }
+  claim every point: Point {
+    if first.1 <= point.time < end {
+      history.held_at(first.0, point, mark) == history.holds(first.0, point)
+    }
+  }
+}
 
-  skipping_days(history, series, done, end)
-  splitting_hours(history.blocks, (series, end), end_of_time)
-  joined_hours_ascend(history.blocks, (series, end), end_of_time)
-  later_points_change_nothing(
-    scan,
-    points_before(history.blocks, series, done),
-    points_in_hours(history.blocks, (series, end), end_of_time),
-  )
+proof fn unchanged_stretch(
+  history: History,
+  scan: Scan,
+  opened: History,
+  changed: [Int],
+  first: Key,
+  end: Int,
+  mark: Mark,
+) {
+  spec points = opened.points_of(first.0)
+  spec limit = scan.grid.range.end
+
+  require history.had(opened, first.0, mark, limit), scan.has_reached(points, first.1)
+  require 0 <= first.1 <= end, first.1 % hour == 0, end % hour == 0
+  require history.log.has_changed_only(changed, first.0, mark)
+  require every start in changed { not first.1 <= start < min(end, limit) }
+
+  claim history.can_scan(scan, opened, first.0, first.1, end)
+
+  unchanged_hours(history, changed, first, min(end, limit), mark)
 }

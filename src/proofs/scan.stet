@@ -149,3 +149,110 @@ proof fn adding(
     }
   }
 }
+
+// ## Reaching the end of the range
+
+pub proof fn starting(scan: Scan, points: [Point], start: Int, latest: Point?) {
+  require ascends(points), is_last_before(latest, points, start), start <= scan.grid.range.start
+  require identical(scan, Scan(scan.grid, latest))
+  claim scan.has_reached(points, start)
+
+  earlier = between(points, 0, start)
+  prove ascends(earlier)
+  prove if latest is some(point) { earlier.has(point) }
+  prove latest == earlier.last()
+}
+
+proof fn reading_on(before: Scan, after: Scan, run: [Point]) {
+  spec limit = before.grid.range.end
+
+  require after.grid == before.grid
+  require every seen: [Point] {
+    if before.has_read(seen) and ascends(seen + run) { after.has_read(seen + run) }
+  }
+
+  claim has_read_on(before, after, run)
+
+  prove every points: [Point], start: Int, end: Int {
+    if before.has_reached(points, start) and is_run_of(run, points, start, end, limit) {
+      after.has_reached(points, end)
+    }
+  } by {
+    earlier = between(points, 0, min(start, limit))
+    prove ascends(earlier + run)
+    joining_a_run(points, start, end, limit, run)
+    ignoring_later(after, earlier + run)
+  }
+}
+
+pub proof fn passing_a_run(
+  before: Scan,
+  after: Scan,
+  run: [Point],
+  points: [Point],
+  start: Int,
+  end: Int,
+) {
+  require has_read_on(before, after, run), before.has_reached(points, start)
+  require is_run_of(run, points, start, end, before.grid.range.end)
+  claim after.has_reached(points, end)
+}
+
+pub proof fn skipping_a_gap(scan: Scan, points: [Point], start: Int, end: Int) {
+  require scan.has_reached(points, start), start <= end
+  require every point in points { not start <= point.time < min(end, scan.grid.range.end) }
+  claim scan.has_reached(points, end)
+
+  reading_on(scan, scan, [])
+  prove is_run_of([], points, start, end, scan.grid.range.end)
+}
+
+pub proof fn finishing(scan: Scan, points: [Point], end: Int) {
+  require scan.has_reached(points, end), end >= scan.grid.range.end
+  claim are_shares_of(scan.shares, scan.grid, points)
+
+  ignoring_later(scan, points)
+}
+
+proof fn joining_a_run(points: [Point], start: Int, end: Int, limit: Int, run: [Point]) {
+  spec joined = between(points, 0, min(start, limit)) + run
+  spec reached = between(points, 0, min(end, limit))
+
+  require ascends(points), ascends(joined), is_run_of(run, points, start, end, limit)
+
+  claim between(joined, 0, limit) == reached
+
+  prove every point: Point { between(joined, 0, limit).has(point) == reached.has(point) }
+  same_points(between(joined, 0, limit), reached)
+}
+
+proof fn same_points(one: [Point], other: [Point]) {
+  require ascends(one), ascends(other), every point: Point { one.has(point) == other.has(point) }
+  claim one == other
+
+  same_members_sorted(one, other, (early, late) => early.time < late.time)
+}
+
+proof fn ignoring_later(scan: Scan, points: [Point]) {
+  spec limit = scan.grid.range.end
+
+  claim scan.has_read(points) == scan.has_read(between(points, 0, limit))
+
+  prove every start: Int, end: Int {
+    if end <= limit {
+      between(between(points, 0, limit), start, end) == between(points, start, end)
+    }
+  } by {
+    narrowing_twice(points, start, end, limit)
+  }
+}
+
+proof fn narrowing_twice(points: [Point], start: Int, end: Int, limit: Int) {
+  claim if end <= limit {
+    between(between(points, 0, limit), start, end) == between(points, start, end)
+  }
+
+  if points.size > 0 {
+    narrowing_twice(points[..points.size - 1], start, end, limit)
+  }
+}
