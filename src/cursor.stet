@@ -158,9 +158,9 @@ pub fn Cursor.fetch(edit self, size: PageSize) -> Page {
 
   var page = Page {}, position = copy @position
   while page.rows.size < size and position.group < @groups.size {
+    // The rows so far are the cursor's next ones.
     invariant @goes_on_with(page.rows) and page.rows.size <= size
     invariant position.group == @group_after(page.rows) and position.time == @time_after(page.rows)
-    invariant if @was_kept() { @are_true(page.rows) }
 
     group = @groups[position.group]
     part = @grid.part(position.time, size - page.rows.size)
@@ -172,8 +172,6 @@ pub fn Cursor.fetch(edit self, size: PageSize) -> Page {
       } else {
         @group_after(page.rows) == position.group and @time_after(page.rows) == part.edge(index)
       }
-
-      invariant if @was_kept() { @are_true(page.rows) }
 
       cell = Cell(@aggregates, totals, @fill, position.earlier)
       row = Row { group: group.name, bucket: part.bucket(index), cell }

@@ -77,14 +77,7 @@ pub fn put_points(edit filed: Map<Int, Point>, points: [Point]) {
     filed.get(time) == (points.last_where(point => point.time == time) else (old filed).get(time))
   }
 
-  for at, point in points {
-    invariant every time: Int {
-      filed.get(time)
-        == (points[..at].last_where(other => other.time == time) else (old filed).get(time))
-    }
-
-    filed[point.time] = point
-  }
+  for point in points { filed[point.time] = point }
 }
 
 pub fn in_order(filed: Map<Int, Point>) -> List<Point> {

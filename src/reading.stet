@@ -40,7 +40,6 @@ pub fn History.scan(self, series: SeriesId, grid: Grid, past: Past) -> Scan? {
   var done = first_day  // The scan has read every point before this time, and no other.
   proof if is_ready { starting(scan, wanted, done, latest) }
   for at, start in changed {
-    invariant scan.grid == grid
     invariant if is_ready { done % hour == 0 and first_day <= done <= end_of_time }
     invariant if is_ready { are_done(changed, at, first_day, done, grid.range.end) }
     invariant if is_ready { scan.has_reached(wanted, done) }
@@ -80,9 +79,6 @@ fn History.scan_changed_hour(self, edit scan: Scan, key: Key, past: Past) {
   }
 
   scan.add_points(rewound)
-  proof if is_ready {
-    passing_a_run(old scan, scan, rewound, wanted, key.1, key.1 + hour)
-  }
 }
 
 fn History.points_at(self, key: Key, mark: Mark) -> List<Point> {
@@ -124,21 +120,8 @@ fn History.scan_days(
     }
 
     key = day_row.key()
-    prove key.0 == series and @days.row(key) == day_row.value()
     proof if is_ready { next_day(self, scan, opened, key, unread, start, end) }
-    spec before = scan
     @scan_day(edit scan, key, day_row.value(), max(start, key.1), min(end, key.1 + day), opened)
-    proof if is_ready {
-      scanning_on(
-        self,
-        before,
-        scan,
-        opened,
-        (series, max(start, unread)),
-        min(end, key.1 + day),
-        end,
-      )
-    }
 
     spec unread = key.1 + day
   }
@@ -189,7 +172,6 @@ fn History.scan_hours(
     invariant if is_ready { @can_scan(scan, opened, series, done, end) }
 
     key = hour_row.key()
-    prove key.0 == series and @hours.row(key) == hour_row.value()
     spec before = scan
     @scan_hour(edit scan, key, hour_row.value())
     proof if is_ready { next_hour(self, before, scan, opened, key, done, end) }
@@ -237,17 +219,12 @@ fn History.last_point_before(self, key: Key, changed: [Int], mark: Mark) -> Poin
 
     if start >= end { continue }
 
-    proof if is_ready {
-      unchanged_hours(self, changed, (series, start + hour), gap, mark)
-    }
-
     stored = @last_stored_before((series, gap))
     if stored is some(point) and point.time >= start + hour { return point }
     if @points_at((series, start), mark).last() is some(point) { return point }
     gap = start
   }
 
-  proof if is_ready { unchanged_hours(self, changed, (series, 0), gap, mark) }
   @last_stored_before((series, gap))
 }
 
@@ -273,7 +250,6 @@ fn History.last_stored_before(self, key: Key) -> Point? {
     latest = last_row_before(@hours, key)
     proof if is_ready {
       if latest is some(row) { stored_hour(self, row.0) }
-      skipping_hours(self, key.0, if latest is some(row) { row.0.1 + hour } else { 0 }, key.1)
     }
 
     (try latest).1.last

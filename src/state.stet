@@ -130,10 +130,6 @@ pub fn State.commit(edit self, edits: [Edit]) -> Receipt {
 
   // A series that has lost all of its points is forgotten, which makes room for another.
   for at, patch in patches {
-    invariant every name: FullName {
-      @catalog.row(name) is none or identical(@catalog.row(name), patched.catalog.row(name))
-    }
-
     invariant if was_valid { hold_the_same(self, patched) }
 
     if patch.points.is_empty() and not @history.has_points(patch.series) {

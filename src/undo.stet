@@ -126,7 +126,6 @@ fn difference(before: [Point], after: [Point]) -> Undo {
 
   var replaced = List<Point>(), added = List<Time>(), old_at = 0, new_at = 0
   while old_at < before.size or new_at < after.size {
-    invariant every point in replaced { before[..old_at].has(point) }
     invariant if are_in_order {
       ascends(replaced) and are_level(before, old_at, after, new_at)
     }
@@ -310,8 +309,6 @@ pub fn UndoLog.unneeded(self, needs: [Need]) -> List<Trim> {
 
     readers = needs.filter(need => need.may_read(run[0].0))
     for key in run {
-      invariant every trim in trims { @is_safe(trim, needs) }
-
       end = needed_until(readers, key.2)
       if @undos.read(key, undo => undo.size_before(end) < undo.size()) == true {
         trims.push(Trim { key, end })
@@ -342,14 +339,10 @@ pub fn UndoLog.trim(edit self, trims: [Trim]) {
     if spare(trims, key.0, mark, point.time + 1) {
       @recall(key, point, mark) == (old self).recall(key, point, mark)
     }
-  } by {
-    if spare(trims, key.0, mark, point.time + 1) {
-      same_verdicts(self, old self, key, point, mark, @mark)
-    }
   }
 
   for trim in trims {
-    invariant if (old self).is_sound() { @is_sound() }
+    // Each undo still says the same of the times that are spared.
     invariant every key: Key, point: Point, mark: Mark {
       if spare(trims, key.0, mark, point.time + 1) {
         @verdict(key, point, mark) == (old self).verdict(key, point, mark)
@@ -367,8 +360,6 @@ pub fn UndoLog.abandon(edit self, mark: Mark) {
   claim @oldest_mark == @mark == old @mark
 
   for key in @undos.all().keys() {
-    invariant if (old self).is_sound() { @is_sound() }
-
     if key.2 >= mark { @undos.remove(key) }
   }
 

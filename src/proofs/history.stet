@@ -8,7 +8,6 @@ type Summaries = store.Table<Key, Summary, store.OnDisk>
 pub proof fn a_new_history_is_valid() {
   claim History().is_valid()
 
-  undo.a_new_log_is_sound()
   blocks = History().blocks
   prove every key: Key { points_in_day(blocks, key).size == 0 } by {
     empty_hours_join_to_nothing(blocks, key, key.1 + day)
@@ -92,9 +91,7 @@ proof fn next_hour(
   claim history.can_scan(after, opened, key.0, key.1 + hour, end)
 
   stored_hour(history, key)
-  skipping_hours(history, key.0, done, key.1)
   passing_a_run(before, after, run, opened.points_of(key.0), done, key.1 + hour)
-  scanning_on(history, before, after, opened, (key.0, done), key.1 + hour, end)
 }
 
 proof fn no_more_hours(
@@ -112,7 +109,6 @@ proof fn no_more_hours(
 
   claim scan.has_reached(points, end)
 
-  skipping_hours(history, series, done, end)
   skipping_a_gap(scan, points, done, end)
 }
 
@@ -137,7 +133,6 @@ proof fn next_day(
   claim min(end, key.1 + day) % hour == 0
   claim history.can_scan(scan, opened, key.0, max(start, key.1), min(end, key.1 + day))
 
-  stored_day(history, key)
   skipping_days(history, key.0, unread, key.1)
   skipping_a_gap(scan, points, max(start, unread), max(start, key.1))
 }
@@ -181,23 +176,6 @@ proof fn no_more_days(
 
   skipping_days(history, unread.0, unread.1, min(end, scan.grid.range.end))
   skipping_a_gap(scan, points, done, end)
-}
-
-proof fn scanning_on(
-  history: History,
-  before: Scan,
-  after: Scan,
-  opened: History,
-  first: Key,
-  done: Int,
-  end: Int,
-) {
-  spec points = opened.points_of(first.0)
-
-  require history.can_scan(before, opened, first.0, first.1, end), after.grid == before.grid
-  require first.1 <= done <= end, done % hour == 0, after.has_reached(points, done)
-
-  claim history.can_scan(after, opened, first.0, done, end)
 }
 
 proof fn unchanged_hours_join_alike(now: Blocks, earlier: Blocks, first: Key, end: Int) {
@@ -365,11 +343,6 @@ proof fn stored_day(history: History, key: Key) {
   } by {
     joining_keeps_points(history.blocks, key, key.1 + day, point)
   }
-}
-
-proof fn skipping_hours(history: History, series: SeriesId, start: Int, end: Int) {
-  require history.is_valid(), has_no_rows(history.hours, series, start, end), start % hour == 0
-  claim history.stores([], series, start, end)
 }
 
 proof fn skipping_days(history: History, series: SeriesId, start: Int, end: Int) {

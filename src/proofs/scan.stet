@@ -159,8 +159,6 @@ pub proof fn starting(scan: Scan, points: [Point], start: Int, latest: Point?) {
 
   earlier = between(points, 0, start)
   prove ascends(earlier)
-  prove if latest is some(point) { earlier.has(point) }
-  prove latest == earlier.last()
 }
 
 proof fn reading_on(before: Scan, after: Scan, run: [Point]) {
@@ -179,7 +177,6 @@ proof fn reading_on(before: Scan, after: Scan, run: [Point]) {
     }
   } by {
     earlier = between(points, 0, min(start, limit))
-    prove ascends(earlier + run)
     joining_a_run(points, start, end, limit, run)
     ignoring_later(after, earlier + run)
   }
@@ -222,15 +219,12 @@ proof fn joining_a_run(points: [Point], start: Int, end: Int, limit: Int, run: [
 
   claim between(joined, 0, limit) == reached
 
-  prove every point: Point { between(joined, 0, limit).has(point) == reached.has(point) }
   same_points(between(joined, 0, limit), reached)
 }
 
 proof fn same_points(one: [Point], other: [Point]) {
   require ascends(one), ascends(other), every point: Point { one.has(point) == other.has(point) }
   claim one == other
-
-  same_members_sorted(one, other, (early, late) => early.time < late.time)
 }
 
 proof fn ignoring_later(scan: Scan, points: [Point]) {

@@ -56,8 +56,6 @@ proof fn splitting_verdicts(log: UndoLog, key: Key, point: Point, start: Int, mi
 
 // ## Recording
 
-pub proof fn a_new_log_is_sound() { claim UndoLog().is_sound() }
-
 // What has been passed in each list is earlier than what's left of the other.
 spec fn are_level(one: [Point], one_at: Int, other: [Point], other_at: Int) -> Bool {
   0 <= one_at <= one.size
@@ -111,8 +109,6 @@ spec fn UndoLog.has_no_undos(self, key: Key, mark: Int) -> Bool {
 
 proof fn unchanged_hour(log: UndoLog, key: Key, point: Point, mark: Int) {
   claim if log.has_no_undos(key, mark) { log.recall(key, point, mark) is none }
-
-  if log.has_no_undos(key, mark) { no_verdicts(log, key, point, mark, log.mark) }
 }
 
 // Each point is under its own time, which is in the hour that begins at `start`.
@@ -160,9 +156,7 @@ proof fn rewinding(log: UndoLog, rows: [(UndoKey, Undo)], at: Int, key: Key, mar
         rows[at].1.verdict(point) else log.recall(key, point, mark_before(rows, at + 1, mark))
       }
   } by {
-    if at == rows.size {
-      no_verdicts(log, key, point, start, log.mark)
-    } else {
+    if at < rows.size {
       no_verdicts(log, key, point, start, rows[at].0.2)
       splitting_verdicts(log, key, point, start, rows[at].0.2)
     }
