@@ -6,6 +6,7 @@ import system { FakeDisk }
 import tasks
 import server/saved_state
 import server/saved_state_disk
+import ./labels
 import ./model { Model, pick, some_change, some_question }
 import ./pins { Board, Pins }
 import ./session { Session }
@@ -132,6 +133,14 @@ test "a FETCH goes on if the state that it's reading is dropped" {
   expect client.rows("1 100") == hits_rows
 }
 
+test "an OPEN goes on if its state is dropped while it selects its series" {
+  _ = reading_hits()
+  dropped = database.state()
+  heavy_writes()
+  groups = storage.read(dropped, state => state.groups(labels.parse_selector("hits"), ["host"]))
+  expect groups.size == 2
+}
+
 test "cursors keep their rows while others write and the log is swept, all at once" {
   set_time_limit(120s)
   _ = reading_hits()
@@ -190,6 +199,14 @@ test "what's kept is freed once its cursor is done, closed, dropped or expired" 
 
   expect kept() == 0
   expect client.respond("FETCH 1 1") fails :cursor
+}
+
+test "what's kept is freed even when memory is nearly full, or the disk is" {
+  var client = reading_hits()
+  client.accept("WRITE hits,host=a 60:1 300:1 other 1:1")
+  if each(false, true) { runtime.simulate_memory_shortage(true) } else { Fs.fullness = :full }
+  expect kept() == 1
+  expect client.rows("1 100") == hits_rows
 }
 
 test "a cursor ends once too many of its points have changed, and a later one goes on" {

@@ -5,15 +5,15 @@ import server/store
 import ./pins { Pins }
 import ./state { database }
 import ./storage
-import ./undo { Need }
+import ./undo { Need, Trim }
 
 // A cursor ends once more of the points that it needs have changed than this.
 const max_changes = 100_000
 
 const longest_pause = 5s
 
-// Other writers wait for each batch.
-const batch_size = 10_000
+// Every writer gets a turn between two batches, so with small ones the sweeps would fall behind.
+const batch_size = 1_000_000
 
 // Sweeps until it's canceled.
 pub fn run() {
@@ -28,10 +28,16 @@ pub fn run() {
 }
 
 pub fn sweep(allowed: Int = max_changes) {
+  trims = plan(allowed)
+  for batch in trims.chunks(batch_size) { storage.trim_log(batch) }
+}
+
+// Ends the cursors that need too much, and returns the trims that leave what the others need.
+fn plan(allowed: Int) -> List<Trim> {
   // A cursor that opens later needs nothing that's in this state's log.
   latest = database.state()
   pinned = Pins.unexpired(Clock.monotonic())
-  if latest.history.log.size() == 0 { return }
+  if latest.history.log.size() == 0 { return [] }
 
   counts = storage.read(latest, state => state.history.log.count_changes(pinned.map(pin => pin.1)))
   var needs = List<Need>()
@@ -40,6 +46,5 @@ pub fn sweep(allowed: Int = max_changes) {
     if has_ended { Pins.remove(id) } else { needs.push(need) }
   }
 
-  trims = storage.read(latest, state => state.history.log.unneeded(needs))
-  for batch in trims.chunks(batch_size) { storage.trim_log(batch) }
+  storage.read(latest, state => state.history.log.unneeded(needs))
 }

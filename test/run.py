@@ -3,76 +3,14 @@
 
 The test runner sets PROGRAM and PORT, and starts this in an empty folder.
 """
-import contextlib
-import os
 import random
-import socket
-import subprocess
 import threading
-import time
 
-PORT = int(os.environ["PORT"])
-HOUR, DAY = 3600, 86400
+from harness import DAY, HOUR, Client, running_server, timed
+
 START = 20_000 * DAY
 HOSTS, DAYS = 20, 120
 END = START + DAYS * DAY
-
-
-class Client:
-    def __init__(self):
-        self.socket = socket.create_connection(("127.0.0.1", PORT), timeout=120)
-        self.replies = self.socket.makefile(encoding="utf-8")
-
-    def ask(self, request):
-        self.socket.sendall(request.encode() + b"\n")
-        return self.replies.readline().strip()
-
-    def run(self, request):
-        """Returns the fields of a reply, which has to be OK."""
-        words = self.ask(request).split()
-        assert words[:1] == ["OK"], (request[:80], words)
-        return dict(word.partition("=")[::2] for word in words[1:])
-
-    def stage(self, series, start, end, points):
-        self.run(f"REPLACE {series} {start} {end}")
-        for at in range(0, len(points), 20_000):
-            self.run("POINTS " + " ".join(f"{t}:{v}" for t, v in points[at:at + 20_000]))
-
-    def open(self, query, start, end):
-        self.run(f"PREPARE q {query}")
-        return self.run(f"OPEN q {start} {end}")["cursor"]
-
-    def drain(self, cursor):
-        """Returns a cursor's rows, and how many raw points were read for them."""
-        rows, points = [], 0
-        while True:
-            head = self.run(f"FETCH {cursor} 10000")
-            rows += [self.replies.readline().strip() for _ in range(int(head["rows"]))]
-            points += int(head["points"])
-            if "done" in head:
-                return rows, points
-
-    def chart(self, query, start, end):
-        return self.drain(self.open(query, start, end))
-
-
-@contextlib.contextmanager
-def running_server():
-    command = [os.environ["PROGRAM"], "--listen", f"127.0.0.1:{PORT}", "--data", "data"]
-    server = subprocess.Popen(command, stdout=subprocess.PIPE)
-    try:
-        assert server.stdout.readline().startswith(b"listening")
-        yield server
-    finally:
-        server.kill()
-        server.wait()
-
-
-@contextlib.contextmanager
-def timed(name):
-    began = time.monotonic()
-    yield
-    print(f"{time.monotonic() - began:7.3f} s  {name}", flush=True)
 
 
 def counter(host):

@@ -1,0 +1,88 @@
+"""Starts the built server and talks to it, for the scripts. They need PROGRAM and PORT."""
+import contextlib
+import functools
+import os
+import random
+import socket
+import subprocess
+import time
+
+PORT = int(os.environ["PORT"])
+HOUR, DAY = 3600, 86400
+
+
+class Client:
+    def __init__(self, address="127.0.0.1"):
+        self.socket = socket.create_connection(("127.0.0.1", PORT), 120, (address, 0))
+        self.replies = self.socket.makefile(encoding="utf-8")
+
+    def ask(self, request):
+        self.socket.sendall(request.encode() + b"\n")
+        return self.replies.readline().strip()
+
+    def run(self, request):
+        """Returns the fields of a reply, which has to be OK."""
+        words = self.ask(request).split()
+        assert words[:1] == ["OK"], (request[:80], words)
+        return dict(word.partition("=")[::2] for word in words[1:])
+
+    def stage(self, series, start, end, points):
+        self.run(f"REPLACE {series} {start} {end}")
+        for at in range(0, len(points), 20_000):
+            self.run("POINTS " + " ".join(f"{t}:{v}" for t, v in points[at:at + 20_000]))
+
+    def open(self, query, start, end):
+        self.run(f"PREPARE q {query}")
+        return self.run(f"OPEN q {start} {end}")["cursor"]
+
+    def drain(self, cursor):
+        """Returns a cursor's rows, and how many raw points were read for them."""
+        rows, points = [], 0
+        while True:
+            head = self.run(f"FETCH {cursor} 10000")
+            rows += [self.replies.readline().strip() for _ in range(int(head["rows"]))]
+            points += int(head["points"])
+            if "done" in head:
+                return rows, points
+
+    def chart(self, query, start, end):
+        return self.drain(self.open(query, start, end))
+
+
+@contextlib.contextmanager
+def running_server(**settings):
+    command = [os.environ["PROGRAM"], "--listen", f"127.0.0.1:{PORT}", "--data", "data"]
+    server = subprocess.Popen(command, stdout=subprocess.PIPE, env=os.environ | settings)
+    try:
+        assert server.stdout.readline().startswith(b"listening")
+        yield server
+    finally:
+        server.kill()
+        server.wait()
+
+
+@contextlib.contextmanager
+def timed(name):
+    began = time.monotonic()
+    yield
+    print(f"{time.monotonic() - began:7.3f} s  {name}", flush=True)
+
+
+@functools.cache
+def random_month(seed):
+    """Returns requests that stage a 62-bit value a minute."""
+    rng = random.Random(seed)
+    halves = [range(0, 15 * DAY, 60), range(15 * DAY, 30 * DAY, 60)]
+    return ["POINTS " + " ".join(f"{t}:{rng.getrandbits(62)}" for t in half) for half in halves]
+
+
+def heavy_writes(seeds, address="127.0.0.1"):
+    """For each seed, replaces a month of 20 series in one backfill."""
+    client = Client(address)
+    for seed in seeds:
+        client.run("BEGIN")
+        for host in range(20):
+            client.run(f"REPLACE other,h={host} 0 {30 * DAY}")
+            for request in random_month(seed):
+                client.run(request)
+        client.run("COMMIT")
