@@ -1,22 +1,7 @@
 # Notes
 
 ## Open questions
-- **Must a cursor outlast heavy writes?** It doesn't: the store drops a snapshot within a minute of
-  merging its files, and the cursor then ends. To keep it, every write would have to save what it
-  replaces, or OPEN would have to work out and keep all of its rows.
-- **Should one request's time be limited?** It isn't. Clearing years of a point a second holds up other
-  writers for half a minute. An OPEN with thousands of label tests, over 100,000 series of 100
-  labels, runs for two minutes, though others are still served. A limit would refuse such requests.
-- **Who may connect?** SPEC.md names no users, so there's no sign-in and no TLS. Whoever can reach
-  the port can read and replace all history.
-- **Are whole seconds fine enough?** SPEC.md gives no unit of time. A series holds at most one point
-  a second.
-- **What does a counter's drop mean?** Any drop is taken as a restart from zero, and never as a
-  wraparound. A restart that climbs past the old reading between two points can't be seen.
-- **Where does a counter's increase across a gap belong?** All of it goes to the bucket of the first
-  point after the gap, however long the gap was. Nothing is spread or extrapolated.
-- **Should a backfill fail if its stretch was written to meanwhile?** It doesn't: the later commit
-  wins.
+None.
 
 ## Rules that must always hold
 1. My chart shows the same counts, sums and extremes whether they came from summaries or from the
@@ -28,8 +13,15 @@
 5. What my cursor returns doesn't change, whatever is written while I read it.
 6. A backfill happens whole or not at all, and leaves everything outside its stretches alone.
 7. A write that was confirmed is never lost.
+8. Within the bound that README.md gives, nobody's writes can end my cursor.
 
 ## Other rules
+- One request's time isn't limited.
+- There's no sign-in or TLS. Whoever can reach the port can read and replace all history.
+- Times are whole seconds, so a series holds at most one point a second.
+- Any drop in a counter is a restart from zero, and never a wraparound.
+- An increase across a gap goes to the bucket of the first point after it, however long the gap was.
+- When a backfill's stretch was written to meanwhile, the later commit wins.
 - A series' first point adds no increase, and nor does a drop to a value below zero.
 - `FILL previous` repeats the group's latest measured bucket in the range. Buckets before the first
   one stay empty.
@@ -50,3 +42,9 @@
 - Every commit gets a new version, even if it changes no point.
 - Preparing a name again replaces the query, but not in the cursors that are open.
 - A FETCH that's rejected doesn't move its cursor.
+- A point counts toward a cursor's bound each time that it's added, changed or removed. Writing the value
+  that it already has doesn't count.
+- What's kept for cursors is freed within seconds once none could need it. The bound is checked as often,
+  so a cursor that's over it may give a few more right rows first.
+- When memory is nearly full, a write comes before the open cursors. It's saved, and they all end,
+  whichever series they read.

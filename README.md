@@ -84,10 +84,16 @@ Rows come group by group in order of name, and then in order of time. Each is `g
 then `measured values…`, `filled values…` or `empty`. A FETCH also says how many stored summaries it
 used and how many raw points it read.
 
-**Read a cursor promptly on a busy server.** As data is written, the store merges its files, and keeps
-the old ones for a minute at most, or as little as a second during a large merge or on a disk that's
-nearly full. A cursor that needs them then ends, and its next FETCH gets `ERR cursor`. Open another and
-start again, since the new one sees newer data.
+**A cursor outlasts other clients' writes.** It lasts until it's done or closed, its connection ends or
+its 30 minutes are up, and gives just the rows that it would have given at once. For that, the server
+keeps in memory the points that writes have replaced. An hour that has changed since OPEN is read from
+its raw points, which shows in `points=`. A cursor may end early for two reasons alone:
+- More than 100,000 points of the series that it selected, at times before the end of its range, have
+  been written or removed since OPEN.
+- Something was written while three quarters of the server's memory was in use. The limit is
+  `STET_MEMORY`, or else the machine's.
+
+Its FETCH then gets `ERR cursor`, and never a row from newer data.
 
 ### Limits
 | What | At most |
@@ -99,7 +105,7 @@ start again, since the new one sees newer data.
 | A backfill | 10,000 stretches and 1,000,000 points |
 | A WRITE or a COMMIT | 50,000 hours of its series, left with 4,000,000 points. 1,000 hours always fit |
 | A connection | 100 queries, 16 cursors, 5 minutes of silence, and 512 MiB, past which it's dropped |
-| A cursor | 30 minutes, or until the store drops its snapshot |
+| A cursor | 30 minutes, and 100,000 changes to its own points |
 
 ## What's proved
 - **A commit does just what it was given.** The last write or stretch that covers a time in a series
@@ -115,7 +121,10 @@ start again, since the new one sees newer data.
 - **A row is marked as measured exactly when its bucket has points.** Otherwise it's empty, unless
   filling was asked for, and any value that's filled in is marked. `FILL zero` fills every empty
   bucket with zeros.
-- **A cursor reads only the snapshot that it was opened on,** and doesn't move if a fetch fails.
+- **A cursor's rows are those of the data at OPEN, so long as what it needs hasn't been freed.** No
+  commit changes them, and the plan for freeing memory spares all that the cursors it's given need. That
+  every open cursor is among those, or else gets `ERR cursor`, is only tested. A cursor doesn't move if a
+  fetch fails.
 - **Any rejected request spoils an open backfill, for good, and a spoiled one is never saved.** One
   that isn't spoiled holds every stretch and point that was accepted for it, and its COMMIT saves
   just those, in one change. Nothing else is saved from that connection while it's open. A staged
@@ -140,10 +149,13 @@ start again, since the new one sees newer data.
   after a power loss.
 - That valid requests are accepted, that the limits are kept, and that a connection which ends
   discards its backfill.
-- That a cursor lasts on a quiet server, and ends if the store drops its snapshot.
+- That a cursor lasts through writes and the store's merges, that it ends early only for the two reasons
+  above, and that what was kept for it is freed. test/cursors.py tries the bound at its real size.
+  slow/heavy_writes.py, which is run by hand, waits for real merges.
 - That a commit is whole, a confirmed one is kept and a doubtful one gets `ERR unsure`, through
   simulated crashes, power losses, disk faults and concurrent clients.
-- That only the summaries whose points changed are rebuilt, and raw points are only read at the edges.
+- That only the summaries whose points changed are rebuilt, and raw points are only read at the edges
+  and in hours that have changed since OPEN.
 - Size. test/run.py runs the built server on four months of 20 series at a point a minute, and on the
   largest writes and the most series. Charting those months by day takes a few milliseconds, and the
   largest writes there take a second or so, during which other writers wait. Removing points has no

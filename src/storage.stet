@@ -12,7 +12,7 @@ import ./undo { Trim }
 
 // Saves all of the edits or none of them, and returns once they're on disk.
 pub fn commit(edits: [Edit]) -> Receipt fails Rejection {
-  // It's only tried again if the first try saved nothing.
+  // It's tried twice at most, and never again once it has been saved.
   claim saved_state.Database.change.calls.size <= 2
   claim before saved_state.Database.change { saved_state.Database.change never returned _ }
   claim if succeeds { saved_state.Database.change returned _ }
