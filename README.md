@@ -88,7 +88,7 @@ used and how many raw points it read.
 its 30 minutes are up, and gives just the rows that it would have given at once. For that, the server
 keeps in memory the points that writes have replaced. An hour that has changed since OPEN is read from
 its raw points, which shows in `points=`. A cursor may end early for two reasons alone:
-- More than 100,000 points of the series that it selected, at times before the end of its range, have
+- More than 200,000 points of the series that it selected, at times before the end of its range, have
   been written or removed since OPEN.
 - Something was written while three quarters of the server's memory was in use. The limit is
   `STET_MEMORY`, or else the machine's.
@@ -105,7 +105,7 @@ Its FETCH then gets `ERR cursor`, and never a row from newer data.
 | A backfill | 10,000 stretches and 1,000,000 points |
 | A WRITE or a COMMIT | 50,000 hours of its series, left with 4,000,000 points. 1,000 hours always fit |
 | A connection | 100 queries, 16 cursors, 5 minutes of silence, and 512 MiB, past which it's dropped |
-| A cursor | 30 minutes, and 100,000 changes to its own points |
+| A cursor | 30 minutes, and 200,000 changes to its own points |
 
 ## What's proved
 - **A commit does just what it was given.** The last write or stretch that covers a time in a series

@@ -7,8 +7,9 @@ import ./state { database }
 import ./storage
 import ./undo { Need, Trim }
 
-// A cursor ends once more of the points that it needs have changed than this.
-const max_changes = 100_000
+// A cursor ends once more of the points that it needs have changed than this. It leaves room to
+// replace a month of a point a minute with twice as many.
+const max_changes = 200_000
 
 const longest_pause = 5s
 

@@ -5,7 +5,7 @@ import time
 
 from harness import HOUR, Client, heavy_writes, running_server, timed
 
-BOUND = 100_000
+BOUND = 200_000
 
 
 def first_row(client, cursor):
@@ -21,8 +21,8 @@ with running_server(STET_MEMORY="768M"):
 
     # With an hour each, these points take the most memory to undo.
     with timed("write just as many of the cursors' points as the bound allows"):
-        for first in [0, BOUND // 2]:
-            hours = range(first, first + BOUND // 2)
+        for first in range(0, BOUND, 50_000):
+            hours = range(first, first + 50_000)
             writer.run("WRITE own " + " ".join(f"{n * HOUR}:1" for n in hours))
     writer.run(f"WRITE own {BOUND * HOUR}:1")
 
@@ -30,7 +30,7 @@ with running_server(STET_MEMORY="768M"):
         with concurrent.futures.ThreadPoolExecutor() as pool:
             list(pool.map(heavy_writes, [[n, n + 4] * 6 for n in range(4)]))
 
-    with timed("rewind 100,000 hours"):
+    with timed(f"rewind {BOUND:,} hours"):
         assert first_row(reader, kept) == f"own 0 {BOUND * HOUR} measured 1 7"
 
     # One more point is over the bound, which the next sweep finds.
