@@ -156,6 +156,7 @@ Its FETCH then gets `ERR cursor`, and never a row from newer data.
   simulated crashes, power losses, disk faults and concurrent clients.
 - That only the summaries whose points changed are rebuilt, and raw points are only read at the edges
   and in hours that have changed since OPEN.
+- That a chart isn't slowed by what's kept for older cursors, which test/charts.py times.
 - Size. test/run.py runs the built server on four months of 20 series at a point a minute, and on the
   largest writes and the most series. Charting those months by day takes a few milliseconds, and the
   largest writes there take a second or so, during which other writers wait. Removing points has no

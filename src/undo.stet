@@ -18,10 +18,17 @@ data Undo {
 // The series and the hour that were changed, and the mark just before that.
 type UndoKey = (SeriesId, Int, Mark)
 
+// Finds a series' undos since a mark, without passing those that are kept for older cursors.
+data UndoIndexes { by_mark: store.Index<(SeriesId, Mark)> }
+
+UndoIndexes is store.Indexes<UndoKey, Undo> {
+  fn add_keys(edit self, key: UndoKey, _undo: Undo) { @by_mark.add((key.0, key.2)) }
+}
+
 pub type UndoLog {
   pub readonly mark: Mark = 0,
   pub readonly oldest_mark: Mark = 0,  // Nothing can be rewound further than this.
-  undos: store.Table<UndoKey, Undo, store.Unsaved> = store.Table(),
+  undos: store.Table<UndoKey, Undo, store.Unsaved, UndoIndexes> = store.Table(),
 }
 
 pub UndoLog is store.Tables
@@ -163,13 +170,8 @@ pub fn UndoLog.changed_hours(self, series: SeriesId, mark: Mark) -> List<Int> {
 
   var hours = List<Int>()
   if mark < @mark {
-    keys = @undos.all().under(series).keys()
-    hours = keys.filter(key => key.2 >= mark).map(key => key.1)
-    prove every i in 0..keys.size {
-      every j in i + 1..keys.size { keys[i].1 <= keys[j].1 }
-    }
-
-    prove hours.is_sorted()
+    hours = @keys_since(series, mark).map(key => key.1)
+    hours.sort()
     hours.dedup()
   }
 
@@ -180,6 +182,15 @@ pub fn UndoLog.changed_hours(self, series: SeriesId, mark: Mark) -> List<Int> {
   }
 
   hours
+}
+
+fn UndoLog.keys_since(self, series: SeriesId, mark: Mark) -> List<UndoKey> {
+  claim every key in result { @undos.row(key) is not none }
+  claim every key: UndoKey {
+    if @undos.row(key) is not none and key.0 == series and key.2 >= mark { result.has(key) }
+  }
+
+  @undos.all_by(it => it.by_mark).under(series).from((series, mark)).keys()
 }
 
 // Returns the points that an hour had at `mark`, given those that it has now.
@@ -195,24 +206,24 @@ pub fn UndoLog.rewind(self, key: Key, now: [Point], mark: Mark) -> List<Point> {
 
   var points = Map<Int, Point>()
   put_points(edit points, now)
-  logged = @undos.all().under(key).to_list()
-  prove are_undos_since(logged, self, key, Int.min_value())
-  rows = logged[logged.partition_point(row => row.0.2 < mark)..]
-  prove are_undos_since(rows, self, key, mark)
-  proof if is_ready { rewinding(self, rows, rows.size, key, mark) }
-  for at, (_, undo) in reverse rows {
-    invariant if is_ready { are_filed(points, key.1) }
+  spec var reached = max(mark, @mark)  // The points are now those of this mark.
+  for row in @undos.all().under(key).reversed() {
+    invariant if is_ready { mark <= reached and are_filed(points, key.1) }
+    invariant if is_ready { are_undos_before(_rest.rows_left(), self, key, reached) }
     invariant if is_ready {
       every point: Point {
-        (points.get(point.time) == point)
-          == (@recall(key, point, mark_before(rows, at, mark)) else now.has(point))
+        (points.get(point.time) == point) == (@recall(key, point, reached) else now.has(point))
       }
     }
 
-    undo.apply(edit points)
-    proof if is_ready { rewinding(self, rows, at, key, mark) }
+    made_at = row.key().2
+    if made_at < mark { break }
+    proof if is_ready { rewinding(self, key, made_at, reached, row.value()) }
+    row.value().apply(edit points)
+    spec reached = made_at
   }
 
+  proof if is_ready { skipping_marks(self, key, mark, reached) }
   in_order(points)
 }
 

@@ -116,51 +116,43 @@ spec fn are_filed(points: Map<Int, Point>, start: Int) -> Bool {
   every time, point in points { point.time == time and start <= time < start + 3600 }
 }
 
-// `rows` are all of the hour's undos since `mark`, in order.
-spec fn are_undos_since(rows: [(UndoKey, Undo)], log: UndoLog, key: Key, mark: Int) -> Bool {
-  every row in rows {
-    row.0.0 == key.0
-      and row.0.1 == key.1
-      and row.0.2 >= mark
-      and identical(log.undos.row(row.0), some(row.1))
+// `left` has just the hour's undos from before `mark`.
+spec fn are_undos_before(left: SpecMap<UndoKey, Undo>, log: UndoLog, key: Key, mark: Int) -> Bool {
+  every other: UndoKey {
+    left.has(other)
+      == (other.0 == key.0
+        and other.1 == key.1
+        and other.2 < mark
+        and log.undos.row(other) is not none)
   }
-    and every i in 0..rows.size {
-      every j in i + 1..rows.size { rows[i].0.2 < rows[j].0.2 }
-    }
-    and every other: UndoKey {
-      if other.0 == key.0
-          and other.1 == key.1
-          and other.2 >= mark
-          and log.undos.row(other) is not none {
-        rows.any(row => row.0 == other)
-      }
-    }
 }
 
-// The earliest mark, from `mark` on, whose undos are just `rows[at..]`.
-spec fn mark_before(rows: [(UndoKey, Undo)], at: Int, mark: Int) -> Int {
-  if 0 < at <= rows.size { rows[at - 1].0.2 + 1 } else { mark }
+spec fn UndoLog.has_none_between(self, key: Key, start: Int, end: Int) -> Bool {
+  every other: UndoKey {
+    if other.0 == key.0 and other.1 == key.1 and start <= other.2 < end {
+      @undos.row(other) is none
+    }
+  }
 }
 
-proof fn rewinding(log: UndoLog, rows: [(UndoKey, Undo)], at: Int, key: Key, mark: Int) {
-  spec start = mark_before(rows, at, mark)
+proof fn skipping_marks(log: UndoLog, key: Key, start: Int, end: Int) {
+  require start <= end, log.has_none_between(key, start, end)
+  claim every point: Point { log.recall(key, point, start) == log.recall(key, point, end) } by {
+    no_verdicts(log, key, point, start, min(end, log.mark))
+    if end <= log.mark { splitting_verdicts(log, key, point, start, end) }
+  }
+}
 
-  require log.is_sound(), are_undos_since(rows, log, key, mark), 0 <= at <= rows.size
-
-  claim if at < rows.size { fit_hour(rows[at].1.replaced.points, key.1) }
+// The undo at `start` is the hour's last before `end`.
+proof fn rewinding(log: UndoLog, key: Key, start: Mark, end: Int, undo: Undo) {
+  require log.is_sound(), start < end, log.has_none_between(key, start + 1, end)
+  require identical(log.undos.row((key.0, key.1, start)), some(undo))
+  claim fit_hour(undo.replaced.points, key.1)
   claim every point: Point {
-    log.recall(key, point, start)
-      == if at == rows.size {
-        none
-      } else {
-        rows[at].1.verdict(point) else log.recall(key, point, mark_before(rows, at + 1, mark))
-      }
-  } by {
-    if at < rows.size {
-      no_verdicts(log, key, point, start, rows[at].0.2)
-      splitting_verdicts(log, key, point, start, rows[at].0.2)
-    }
+    log.recall(key, point, start) == (undo.verdict(point) else log.recall(key, point, end))
   }
+
+  skipping_marks(log, key, start + 1, end)
 }
 
 // ## Freeing
