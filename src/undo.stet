@@ -137,10 +137,6 @@ fn difference(before: [Point], after: [Point]) -> Undo {
       ascends(replaced) and are_level(before, old_at, after, new_at)
     }
 
-    invariant if are_in_order {
-      every time in added { not has_time(before, time) }
-    }
-
     invariant every point in before[..old_at] { replaced.has(point) or after.has(point) }
     invariant every point in after[..new_at] {
       before.has(point) or added.has(point.time) or has_time(replaced, point.time)

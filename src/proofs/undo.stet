@@ -138,7 +138,6 @@ spec fn UndoLog.has_none_between(self, key: Key, start: Int, end: Int) -> Bool {
 proof fn skipping_marks(log: UndoLog, key: Key, start: Int, end: Int) {
   require start <= end, log.has_none_between(key, start, end)
   claim every point: Point { log.recall(key, point, start) == log.recall(key, point, end) } by {
-    no_verdicts(log, key, point, start, min(end, log.mark))
     if end <= log.mark { splitting_verdicts(log, key, point, start, end) }
   }
 }
@@ -151,8 +150,6 @@ proof fn rewinding(log: UndoLog, key: Key, start: Mark, end: Int, undo: Undo) {
   claim every point: Point {
     log.recall(key, point, start) == (undo.verdict(point) else log.recall(key, point, end))
   }
-
-  skipping_marks(log, key, start + 1, end)
 }
 
 // ## Freeing
