@@ -7,13 +7,17 @@ None.
 1. My chart shows the same counts, sums and extremes whether they came from summaries or from the
    raw points, even after a correction.
 2. A counter that restarts never shows a negative increase.
-3. A bucket with no points is shown as empty unless I asked for filling, and a filled value is never
-   passed off as a measured one.
+3. A bucket with no points is shown as empty unless I asked for filling or holding, and a filled value
+   is never passed off as a measured one.
 4. Every point in my range is counted in exactly one bucket, and no point outside it is.
-5. What my cursor returns doesn't change, whatever is written while I read it.
+5. What my cursor returns, held values included, doesn't change, whatever is written while I read it.
 6. A backfill happens whole or not at all, and leaves everything outside its stretches alone.
 7. A write that was confirmed is never lost.
 8. Within the bound that README.md gives, nobody's writes can end my cursor.
+9. An ACROSS row without held series is exactly what I'd get by charting each of its series alone,
+   unfilled, and combining the printed values.
+10. A held value is never older than I allowed, and never passed off as measured.
+11. Only a write or a backfill changes stored points.
 
 ## Other rules
 - One request's time isn't limited.
@@ -25,7 +29,11 @@ None.
 - A series' first point adds no increase, and nor does a drop to a value below zero.
 - `FILL previous` repeats the group's latest measured bucket in the range. Buckets before the first
   one stay empty.
-- A bucket is measured if any series of its group has a point in it.
+- A bucket is measured if any series of its group has a point in it, and none is held.
+- A held point's age is counted to the row's start as it's printed, so in a first bucket that's cut off,
+  to the start of the range. A point in the part that's cut off can be held.
+- `HOLD 0s` is refused wherever a longer HOLD is, though it holds nothing.
+- A PREPARE with both a bad duration and options that don't go together gets `ERR duration`.
 - A series that lacks a label fails a test with `=`, passes one with `!=`, and is grouped under a name
   without that label.
 - A query that matches no series gives empty buckets, or no rows if it has `BY`.
