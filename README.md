@@ -123,8 +123,8 @@ Its FETCH then gets `ERR cursor`, and never a row from newer data.
   bucket with zeros.
 - **A cursor's rows are those of the data at OPEN, so long as what it needs hasn't been freed.** No
   commit changes them, and the plan for freeing memory spares all that the cursors it's given need. That
-  every open cursor is among those, or else gets `ERR cursor`, is only tested. A cursor doesn't move if a
-  fetch fails.
+  every open cursor is among those, or else has been ended, is only tested. A FETCH gives rows only if
+  its cursor still hadn't been ended after they were read. A cursor doesn't move if a fetch fails.
 - **Any rejected request spoils an open backfill, for good, and a spoiled one is never saved.** One
   that isn't spoiled holds every stretch and point that was accepted for it, and its COMMIT saves
   just those, in one change. Nothing else is saved from that connection while it's open. A staged

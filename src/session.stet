@@ -160,9 +160,12 @@ fn Session.fetch(edit self, id: Int, size: PageSize) -> Text {
 }
 
 fn Lease.fetch(edit self, size: PageSize) -> Page {
-  page = @cursor.fetch(size)
+  // The check has to follow the read, since a sweep may have freed what it needed partway through.
+  claim if succeeds {
+    after Cursor.fetch returned _ { Pin.is_held returned true }
+  }
 
-  // This has to follow the read, since a sweep may have freed what it needed partway through.
+  page = @cursor.fetch(size)
   if not @pin.is_held() { fail Rejection.cursor }
   page
 }

@@ -222,6 +222,23 @@ test "a cursor ends once too many of its points have changed, and a later one go
   expect client.rows("2 1") == ["hits,host=a 60 120 measured 1 0"]
 }
 
+test "a cursor that's ended in the middle of a FETCH gives no rows from newer data" {
+  var client = Session()
+  client.accept("WRITE" + List.filled_by(200, host => " m,h={host.zero_pad(3)} 0:1").join(""))
+  client.accept("PREPARE q max m STEP 2h OFFSET 1s BY h\nOPEN q 0 320000")
+  Session().accept("WRITE m,h=199 0:2")
+
+  // The FETCH gives way before each series, so the sweep is over before it comes to the last.
+  _ = tasks.all(
+    () => { expect client.rows("1 10000") fails :cursor },
+    () => {
+      while storage.Latest.state.calls.is_empty() { _ = tasks.yield_now() }
+      expect kept(allowed: 0) == 0
+      expect storage.Latest.state.calls.size < 200
+    },
+  )
+}
+
 test "when memory is nearly full, a write is still saved, and the cursors that were open end" {
   var client = reading_hits()
   client.accept("WRITE hits,host=a 60:131")
