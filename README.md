@@ -110,6 +110,8 @@ Its FETCH then gets `ERR cursor`, and never a row from newer data.
 ## What's proved
 - **A commit does just what it was given.** The last write or stretch that covers a time in a series
   says what's there, and every other point of every series is kept.
+- **Only a write or a backfill changes stored points.** The one other change that the server makes,
+  which frees what was kept for cursors, keeps every point of every series.
 - **The summaries match the raw points after every commit,** whatever code makes it. Each stored hour
   is in order of time, each hour and day with points has their exact summary, and no other has one.
 - **A chart from summaries equals one from raw points.** Each measured row has the count, sum and

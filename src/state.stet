@@ -34,6 +34,9 @@ pub State is saved_state.Stored {
   fn rules(before: State, after: State, edit _tx: saved_state.Tx) {
     // No change, by any code, leaves a summary that disagrees with the raw points, or mixes series.
     proved require if before.is_valid() { after.is_valid() }
+
+    // A change that isn't counted as a commit keeps every point.
+    proved require after.version == before.version + 1 or hold_the_same(after, before)
   }
 }
 
@@ -62,6 +65,10 @@ spec fn has_distinct_ids(catalog: Catalog, next_id: SeriesId) -> Bool {
 // Whether the series with this name has this point.
 spec fn State.holds(self, name: FullName, point: Point) -> Bool {
   @catalog.row(name) is some(listing) and @history.holds(listing.id, point)
+}
+
+pub spec fn hold_the_same(one: State, other: State) -> Bool {
+  every name: FullName, point: Point { one.holds(name, point) == other.holds(name, point) }
 }
 
 pub proof fn a_new_state_is_valid() {

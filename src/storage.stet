@@ -7,7 +7,7 @@ import server/saved_state
 import server/store
 import ./edits { Edit }
 import ./rejection { Rejection }
-import ./state { Receipt, State, database }
+import ./state { Receipt, State, database, hold_the_same }
 import ./undo { Trim }
 
 // Saves all of the edits or none of them, and returns once they're on disk.
@@ -42,7 +42,14 @@ fn save(edits: [Edit]) -> Receipt {
 }
 
 pub fn trim_log(trims: [Trim]) {
-  database.change(rules.no_caller(), (state, _) => state.trim_log(trims))
+  // It makes just this change, which keeps every point of every series.
+  claim saved_state.Database.change.calls.size <= 1
+
+  database.change(rules.no_caller(), (state, _) => {
+    claim hold_the_same(state, old state)
+
+    state.trim_log(trims)
+  })
 }
 
 // Where cursors get the state that they read.

@@ -7,10 +7,6 @@ spec fn is_patch_for(patch: Patch, change: Edit, catalog: Catalog) -> Bool {
     and patch.points == change.points
 }
 
-spec fn hold_the_same(one: State, other: State) -> Bool {
-  every name: FullName, point: Point { one.holds(name, point) == other.holds(name, point) }
-}
-
 proof fn patches_do_the_edits(edits: [Edit], patches: [Patch], before: State, after: State) {
   require before.is_valid(),
     after.history.is_valid(),
