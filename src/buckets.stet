@@ -7,7 +7,7 @@ import ./scan { Effort, Scan, Share, are_shares_of, is_share_of }
 import ./state { Group, State }
 import ./storage
 import ./summary { counted, counted_across, counted_since }
-import ./totals { Totals, adds_up }
+import ./totals { Totals, adds_up, is_latest, later }
 
 part proofs/buckets
 
@@ -31,7 +31,7 @@ pub spec fn are_totals_of(totals: Totals?, points: [Point], increase: Int) -> Bo
   opaque
 
   found = totals else return points.size == 0 and increase == 0
-  adds_up(found, points) and found.increase == increase
+  adds_up(found, points) and is_latest(found.last, points) and found.increase == increase
 }
 
 pub spec fn is_bucket_of(

@@ -51,6 +51,7 @@ pub spec fn shows(values: [i128], aggregates: [Aggregate], totals: Totals) -> Bo
       :min => values[at] == totals.min
       :max => values[at] == totals.max
       :increase => values[at] == totals.increase
+      :last => values[at] == totals.last.value
     }
   }
 }

@@ -170,6 +170,34 @@ test "on a quiet server, a cursor outlasts its corrections at any time of day" {
   })
 }
 
+// ## Gauges
+
+fn with_fleet(scenario: fn()) {
+  with_server(() => {
+    east =
+      "mem,dc=e,host=a 0:100 15:100 30:100 45:104 60:110 200:120 mem,dc=e,host=b 10:200 130:210"
+    run("a", "WRITE {east} mem,dc=w,host=c 45:50 50:51 55:51")
+    scenario()
+  })
+}
+
+// Returns all of a query's rows, which have to be the same when they're fetched one at a time.
+fn gauges(query: Str, range: Str) -> List<Text> {
+  rows = chart("a", query, range)
+  id = open("a", query, range)
+  for row in rows { expect fetch("a", "{id} 1") == [row] }
+  rows
+}
+
+test "the last value is the latest point's, or the greatest of those that tie" {
+  with_fleet(() => {
+    expect gauges("last mem STEP 1m", "0 60") == ["mem 0 60 measured 51"]
+    expect gauges("last mem STEP 1m", "0 46") == ["mem 0 46 measured 104"]
+    run("a", "WRITE mem,dc=w,host=c 45:105")
+    expect gauges("last mem STEP 1m", "0 46") == ["mem 0 46 measured 105"]
+  })
+}
+
 // ## Writes
 
 test "a confirmed write survives a power failure" {

@@ -92,12 +92,15 @@ fn Model.values(self, aggregates: [Text], inside: [Reading]) -> Text? {
   }
 
   (least, most) = (try values.min(), try values.max())
+  latest = try inside.map(reading => reading.time).max()
+  last = try inside.filter(reading => reading.time == latest).map(reading => reading.value).max()
   aggregates
     .map(aggregate => match aggregate {
       "count" => "{inside.size}"
       "sum" => "{sum}"
       "min" => "{least}"
       "max" => "{most}"
+      "last" => "{last}"
       else => "{increase}"
     })
     .join(" ")
@@ -228,11 +231,13 @@ fn some_label_test(edit rng: random.Rng) -> LabelTest {
   }
 }
 
+const aggregate_names: List<Text> = ["count", "sum", "min", "max", "increase", "last"]
+
 pub fn some_question(edit rng: random.Rng) -> Question {
   (start, end) = some_range(edit rng)
-  aggregate_count = pick(edit rng, [1, 3, 5, 5, 5])
+  aggregate_count = pick(edit rng, [1, 3, 6, 6, 6])
   Question {
-    aggregates: some_of(edit rng, ["count", "sum", "min", "max", "increase"], aggregate_count),
+    aggregates: some_of(edit rng, aggregate_names, aggregate_count),
     metric: if rng.below(8) > 0 { "m" } else { "m2" },
     tests: List.filled_by(pick(edit rng, [0, 0, 1, 2]), _ => some_label_test(edit rng)),
     keys: some_of(edit rng, ["dc", "host", "rack"], rng.below(4)),

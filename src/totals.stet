@@ -1,11 +1,11 @@
 // What a group of series adds up to in one bucket.
-import ./points { Point }
+import ./points { Point, ascends }
 import ./summary { Increase, Summary, counted_since, describes, rise }
 
-pub type Aggregate = count | sum | min | max | increase
+pub type Aggregate = count | sum | min | max | increase | last
 
 // Totals always stand for at least one point.
-pub data Totals { count: Int, sum: i128, min: Int, max: Int, increase: Increase }
+pub data Totals { count: Int, sum: i128, min: Int, max: Int, increase: Increase, last: Point }
 
 pub spec fn adds_up(totals: Totals, points: [Point]) -> Bool {
   totals.count == points.size
@@ -15,11 +15,22 @@ pub spec fn adds_up(totals: Totals, points: [Point]) -> Bool {
     and any point in points { point.value == totals.max }
 }
 
+// None of the points is later, and none at the same time is greater.
+pub spec fn is_latest(last: Point, points: [Point]) -> Bool {
+  points.has(last) and every point in points {
+    point.time < last.time or (point.time == last.time and point.value <= last.value)
+  }
+}
+
 // The totals of one series. What it counted since its `previous` point belongs to this bucket, so
 // that nothing is lost between buckets.
 pub fn Totals.of(summary: Summary, previous: Point?) -> Totals {
   claim every points: [Point] {
     if describes(summary, points) { adds_up(result, points) }
+  }
+
+  claim every points: [Point] {
+    if describes(summary, points) and ascends(points) { is_latest(result.last, points) }
   }
 
   claim result.increase >= summary.increase
@@ -32,6 +43,7 @@ pub fn Totals.of(summary: Summary, previous: Point?) -> Totals {
     min: summary.min,
     max: summary.max,
     increase: summary.increase + carried,
+    last: summary.last,
   }
 }
 
@@ -42,6 +54,12 @@ pub fn Totals.plus(self, other: Totals) -> Totals {
     if adds_up(self, mine) and adds_up(other, theirs) { adds_up(result, mine + theirs) }
   }
 
+  claim every mine: [Point], theirs: [Point] {
+    if is_latest(@last, mine) and is_latest(other.last, theirs) {
+      is_latest(result.last, mine + theirs)
+    }
+  }
+
   claim result.increase == @increase + other.increase
 
   Totals {
@@ -50,7 +68,13 @@ pub fn Totals.plus(self, other: Totals) -> Totals {
     min: min(@min, other.min),
     max: max(@max, other.max),
     increase: @increase + other.increase,
+    last: later(@last, other.last),
   }
+}
+
+// Of two points at one time, it returns the greater.
+pub fn later(one: Point, other: Point) -> Point {
+  if (one.time, one.value) < (other.time, other.value) { other } else { one }
 }
 
 pub fn Totals.value(self, aggregate: Aggregate) -> i128 {
@@ -65,6 +89,7 @@ pub fn Totals.value(self, aggregate: Aggregate) -> i128 {
         :max =>
           points.all(point => point.value <= result) and points.any(point => point.value == result)
         :increase => result == @increase
+        :last => result == @last.value
       }
     }
   }
@@ -77,6 +102,7 @@ pub fn Totals.value(self, aggregate: Aggregate) -> i128 {
     :min => @min
     :max => @max
     :increase => @increase
+    :last => @last.value
   }
 }
 

@@ -26,6 +26,7 @@ spec fn has_gained(before: Totals?, after: Totals?, share: Share) -> Bool {
     and totals.sum == (before?.sum else 0) + own.sum
     and totals.min == min(before?.min else own.min, own.min)
     and totals.max == max(before?.max else own.max, own.max)
+    and totals.last == later(before?.last else own.last, own.last)
     and totals.increase
       == (before?.increase else 0) + counted_since(share.previous, own.first) + own.increase
 }
