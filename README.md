@@ -70,8 +70,10 @@ write saves nothing, except that after `ERR unsure`, or no reply, it may have be
 | `FETCH cursor rows` | Returns up to that many rows. The cursor ends when the reply says `done` in place of `more`. |
 | `CLOSE cursor` | Ends a cursor early. |
 
-The aggregates are any of `count,sum,min,max,increase,last`, and cover all of a group's points in a bucket.
-`last` is the latest point's value, or the greatest of those that tie for latest.
+The aggregates are any of `count,sum,min,max,increase,avg,last`, and cover all of a group's points in a
+bucket. `avg` is the sum divided by the count. Every average is rounded to the nearest thousandth, with
+halves away from zero, and printed with three decimals. `last` is the latest point's value, or the
+greatest of those that tie for latest.
 `increase` treats each series as a counter. Each point adds its rise from the point before it, even if
 that's outside the bucket or the range, and a drop is a restart from zero.
 

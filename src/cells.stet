@@ -1,4 +1,5 @@
 // Decides what's reported for a bucket, whether or not it has points.
+import ./averages { rounded }
 import ./totals { Aggregate, Totals }
 
 // What the caller wants in place of an empty bucket.
@@ -51,6 +52,7 @@ pub spec fn shows(values: [i128], aggregates: [Aggregate], totals: Totals) -> Bo
       :min => values[at] == totals.min
       :max => values[at] == totals.max
       :increase => values[at] == totals.increase
+      :avg => values[at] == rounded(1000 * totals.sum, totals.count)
       :last => values[at] == totals.last.value
     }
   }

@@ -24,7 +24,11 @@ pub data Query {
 
 pub data Row { group: Text, bucket: Span, cell: Cell }
 
-pub data Page { rows: List<Row> = [], effort: Effort = Effort {} }
+pub data Page {
+  in_thousandths: List<Bool>,  // For each of a row's values. The others are whole.
+  rows: List<Row> = [],
+  effort: Effort = Effort {},
+}
 
 // Where the next row is.
 data Position {
@@ -156,7 +160,8 @@ pub fn Cursor.fetch(edit self, size: PageSize) -> Page {
     result.rows.size == size or (result.rows.size < size and @is_done())
   }
 
-  var page = Page {}, position = copy @position
+  var page = Page { in_thousandths: @aggregates.map(aggregate => aggregate is :avg) }
+  var position = copy @position
   while page.rows.size < size and position.group < @groups.size {
     // The rows so far are the cursor's next ones.
     invariant @goes_on_with(page.rows) and page.rows.size <= size

@@ -198,6 +198,24 @@ test "the last value is the latest point's, or the greatest of those that tie" {
   })
 }
 
+test "an average covers all of a group's points, and has three decimals even when it's filled" {
+  with_fleet(() => {
+    expect gauges("avg,last,count mem STEP 1m", "0 60") == ["mem 0 60 measured 94.500 51 8"]
+    expect gauges("avg,last mem STEP 1m FILL zero", "240 300") == ["mem 240 300 filled 0.000 0"]
+    expect gauges("avg,last mem STEP 1m FILL previous", "180 300")
+      == ["mem 180 240 measured 120.000 120", "mem 240 300 filled 120.000 120"]
+  })
+}
+
+test "an average's half rounds away from zero, it's never -0.000, and it comes from summaries" {
+  with_server(() => {
+    run("a", "WRITE z 0:-1 {words_of(List.filled_by(3599, at => (at + 1, 0)))}")
+    expect gauges("avg z STEP 1h", "0 16") == ["z 0 16 measured -0.063"]
+    expect send("a", "FETCH {open("a", "avg z STEP 1h", "0 3600")} 1")
+      == "OK rows=1 done summaries=1 points=0\nz 0 3600 measured 0.000"
+  })
+}
+
 // ## Writes
 
 test "a confirmed write survives a power failure" {

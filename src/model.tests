@@ -83,6 +83,16 @@ fn Model.increase_at(self, reading: Reading) -> i128 {
   if reading.value > 0 { reading.value } else { 0 }
 }
 
+// Prints a fraction to the nearest thousandth.
+fn decimal(above: i128, below: Int) -> Text {
+  var thousandths = above.abs() * 1000 / below
+  if above.abs() * 1000 % below * 2 >= below { thousandths += 1 }
+
+  digits = thousandths.text().pad_start(4, '0')
+  sign = if above < 0 and thousandths > 0 { "-" } else { "" }
+  "{sign}{digits[..digits.size - 3]}.{digits[digits.size - 3..]}"
+}
+
 fn Model.values(self, aggregates: [Text], inside: [Reading]) -> Text? {
   values = inside.map(reading => reading.value)
   var sum: i128 = 0, increase: i128 = 0
@@ -100,6 +110,7 @@ fn Model.values(self, aggregates: [Text], inside: [Reading]) -> Text? {
       "sum" => "{sum}"
       "min" => "{least}"
       "max" => "{most}"
+      "avg" => decimal(sum, inside.size)
       "last" => "{last}"
       else => "{increase}"
     })
@@ -131,7 +142,9 @@ pub fn Model.rows(self, question: Question) -> List<Text> {
 
 fn Model.group_rows(self, question: Question, name: Str, readings: [Reading]) -> List<Text> {
   var rows = List<Text>(), filler: Text? = none
-  if question.fill == "FILL zero" { filler = question.aggregates.map(_ => "0").join(" ") }
+  if question.fill == "FILL zero" {
+    filler = question.aggregates.map(it => if it == "avg" { "0.000" } else { "0" }).join(" ")
+  }
 
   var edge = question.offset - 100 * question.step
   while edge < question.end {
@@ -231,11 +244,11 @@ fn some_label_test(edit rng: random.Rng) -> LabelTest {
   }
 }
 
-const aggregate_names: List<Text> = ["count", "sum", "min", "max", "increase", "last"]
+const aggregate_names: List<Text> = ["count", "sum", "min", "max", "increase", "avg", "last"]
 
 pub fn some_question(edit rng: random.Rng) -> Question {
   (start, end) = some_range(edit rng)
-  aggregate_count = pick(edit rng, [1, 3, 6, 6, 6])
+  aggregate_count = pick(edit rng, [1, 3, 7, 7, 7])
   Question {
     aggregates: some_of(edit rng, aggregate_names, aggregate_count),
     metric: if rng.below(8) > 0 { "m" } else { "m2" },

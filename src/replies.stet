@@ -1,4 +1,5 @@
 // The text that the server sends. README.md describes it.
+import ./averages { thousandths_text }
 import ./cells { Cell }
 import ./cursor { Cursor, Page }
 import ./rejection { Rejection }
@@ -21,18 +22,27 @@ pub fn fetched(page: Page, is_done: Bool) -> Text {
   effort = "summaries={page.effort.summaries} points={page.effort.points}"
   var reply = "OK rows={page.rows.size} {if is_done { "done" } else { "more" }} {effort}\n"
   for row in page.rows {
-    reply.add("{row.group} {row.bucket.start} {row.bucket.end} {cell_text(row.cell)}\n")
+    cell = cell_text(row.cell, page.in_thousandths)
+    reply.add("{row.group} {row.bucket.start} {row.bucket.end} {cell}\n")
   }
 
   reply
 }
 
-fn cell_text(cell: Cell) -> Text {
+fn cell_text(cell: Cell, in_thousandths: [Bool]) -> Text {
   match cell {
     :empty => "empty"
-    :measured(values) => "measured {values_text(values)}"
-    :filled(values) => "filled {values_text(values)}"
+    :measured(values) => "measured {values_text(values, in_thousandths)}"
+    :filled(values) => "filled {values_text(values, in_thousandths)}"
   }
 }
 
-fn values_text(values: [i128]) -> Text { values.map(value => value.text()).join(" ") }
+fn values_text(values: [i128], in_thousandths: [Bool]) -> Text {
+  List
+    .filled_by(values.size, at => if in_thousandths[at] {
+      thousandths_text(values[at])
+    } else {
+      values[at].text()
+    })
+    .join(" ")
+}

@@ -1,8 +1,9 @@
 // What a group of series adds up to in one bucket.
+import ./averages { average, rounded }
 import ./points { Point, ascends }
 import ./summary { Increase, Summary, counted_since, describes, rise }
 
-pub type Aggregate = count | sum | min | max | increase | last
+pub type Aggregate = count | sum | min | max | increase | avg | last
 
 // Totals always stand for at least one point.
 pub data Totals { count: Int, sum: i128, min: Int, max: Int, increase: Increase, last: Point }
@@ -77,6 +78,7 @@ pub fn later(one: Point, other: Point) -> Point {
   if (one.time, one.value) < (other.time, other.value) { other } else { one }
 }
 
+// An average is in thousandths.
 pub fn Totals.value(self, aggregate: Aggregate) -> i128 {
   // Each aggregate means what its name says of the raw points.
   claim every points: [Point] {
@@ -89,6 +91,7 @@ pub fn Totals.value(self, aggregate: Aggregate) -> i128 {
         :max =>
           points.all(point => point.value <= result) and points.any(point => point.value == result)
         :increase => result == @increase
+        :avg => result == rounded(1000 * points.sum(point => point.value), points.size)
         :last => result == @last.value
       }
     }
@@ -102,6 +105,7 @@ pub fn Totals.value(self, aggregate: Aggregate) -> i128 {
     :min => @min
     :max => @max
     :increase => @increase
+    :avg => average(1000 * @sum, @count)
     :last => @last.value
   }
 }

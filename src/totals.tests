@@ -12,5 +12,5 @@ test "an increase is counted from the point before the bucket" {
 
 test "one counter's restart doesn't cancel another's growth" {
   both = totals_of(1_000, [2, 3]).plus(totals_of(10, [15]))
-  expect Aggregate.all.map(aggregate => both.value(aggregate)) == [3, 20, 2, 15, 8, 3]
+  expect Aggregate.all.map(aggregate => both.value(aggregate)) == [3, 20, 2, 15, 8, 6_667, 3]
 }
