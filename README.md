@@ -82,10 +82,14 @@ A selector is a metric and any tests of labels, as in `cpu,dc=east|west,host!=a`
 - `OFFSET duration` moves the buckets' edges, which are otherwise multiples of the step since 1970.
   The first and last buckets are cut off at the ends of the range.
 - `FILL zero` or `FILL previous` fills empty buckets.
+- `ACROSS sum`, `avg`, `min` or `max` works out each aggregate for each series that has a point in the
+  bucket, as if it were charted alone, and then combines those values in that way. With `ACROSS avg`,
+  every value has three decimals.
 
 Rows come group by group in order of name, and then in order of time. Each is `group start end`, and
-then `measured values…`, `filled values…` or `empty`. A FETCH also says how many stored summaries it
-used and how many raw points it read.
+then `measured values…`, `filled values…` or `empty`. With ACROSS, the values are followed by
+`series=M held=H`, where M series had a point in the bucket and H were held. A FETCH also says how many
+stored summaries it used and how many raw points it read.
 
 **A cursor outlasts other clients' writes.** It lasts until it's done or closed, its connection ends or
 its 30 minutes are up, and gives just the rows that it would have given at once. For that, the server

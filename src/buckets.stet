@@ -86,8 +86,7 @@ pub fn read_group(snapshot: Past, group: Group, grid: Grid, edit effort: Effort)
     }
 
     scan = read_series(snapshot, series, grid)
-    effort.summaries += scan.effort.summaries
-    effort.points += scan.effort.points
+    effort.add(scan.effort)
     spec before = buckets
     add_shares(edit buckets, scan.shares)
     proof if were_kept(history, group.members, grid.range.end) {
@@ -100,7 +99,7 @@ pub fn read_group(snapshot: Past, group: Group, grid: Grid, edit effort: Effort)
 
 // The store soon drops a state that has been written over. So each series is read through the
 // latest one, and read again if even that is dropped meanwhile.
-fn read_series(snapshot: Past, series: SeriesId, grid: Grid) -> Scan {
+pub fn read_series(snapshot: Past, series: SeriesId, grid: Grid) -> Scan {
   claim if succeeds and were_kept(snapshot.history, [series], grid.range.end) {
     are_shares_of(result.shares, grid, snapshot.history.points_of(series))
   }

@@ -8,38 +8,47 @@ pub type Fill = zero | previous
 // The values are in the order of the query's aggregates.
 pub type Cell = empty | measured(List<i128>) | filled(List<i128>)
 
-// `own` is none if the bucket has no points. `earlier` is from the group's latest bucket that had
-// some.
-pub fn Cell.new(aggregates: [Aggregate], own: Totals?, fill: Fill?, earlier: Totals?) -> Cell {
-  // A bucket is reported as measured exactly when it has points, so no filled value passes for one.
-  claim (result is :measured(_)) == (own is not none)
-  claim if own is some(totals) {
-    result is :measured(values) and shows(values, aggregates, totals)
+// How many of a group's series had a point in a bucket, and how many were held there.
+pub data Turnout { measured: Int, held: Int }
+
+// What a group's series give in a bucket, before any filling. Only ACROSS has a turnout.
+pub data Figures { values: List<i128>?, turnout: Turnout? = none }
+
+// `totals` is none if the bucket has no points.
+pub fn Figures.of(aggregates: [Aggregate], totals: Totals?) -> Figures {
+  claim result.turnout is none
+  claim if totals is some(found) {
+    result.values is some(values) and shows(values, aggregates, found)
+  } else {
+    result.values is none
   }
+
+  Figures { values: totals.map(found => aggregates.map(aggregate => found.value(aggregate))) }
+}
+
+// `width` is the number of aggregates. `earlier` is from the group's latest bucket that had values.
+pub fn Cell.new(take own: Figures, width: Size, fill: Fill?, earlier: List<i128>?) -> Cell {
+  // A bucket is reported as measured exactly when it has points, so no filled value passes for one.
+  claim (result is :measured(_)) == (own.values is not none)
+  claim if own.values is some(values) { result == :measured(values) }
 
   // Nothing is filled unless the caller asked, and then a bucket is only left empty if there's
   // nothing to fill it with.
-  claim if own is none {
+  claim if own.values is none {
     match (fill, earlier) {
       (none, _) | (some(:previous), none) => result is :empty
-      (some(:previous), some(totals)) =>
-        result is :filled(values) and shows(values, aggregates, totals)
-      (some(:zero), _) => result is :filled(values)
-        and values.size == aggregates.size
-        and values.all(value => value == 0)
+      (some(:previous), some(values)) => result == :filled(values)
+      (some(:zero), _) =>
+        result is :filled(values) and values.size == width and values.all(value => value == 0)
     }
   }
 
-  if own is some(totals) { return :measured(values_of(aggregates, totals)) }
+  if take own.values is some(values) { return :measured(values) }
 
   match fill {
     none => :empty
-    some(:zero) => :filled(List.filled(aggregates.size, i128(0)))
-    some(:previous) => if earlier is some(totals) {
-      :filled(values_of(aggregates, totals))
-    } else {
-      :empty
-    }
+    some(:zero) => :filled(List.filled(width, i128(0)))
+    some(:previous) => if earlier is some(values) { :filled(values) } else { :empty }
   }
 }
 
@@ -56,8 +65,4 @@ pub spec fn shows(values: [i128], aggregates: [Aggregate], totals: Totals) -> Bo
       :last => values[at] == totals.last.value
     }
   }
-}
-
-fn values_of(aggregates: [Aggregate], totals: Totals) -> List<i128> {
-  aggregates.map(aggregate => totals.value(aggregate))
 }

@@ -1,7 +1,8 @@
 // Streams a query's buckets from one snapshot: each group in turn, and its buckets in order of
 // time.
+import ./across { read_across }
 import ./buckets { are_totals_of, group_increase, group_points, read_group, were_kept }
-import ./cells { Cell, Fill, shows }
+import ./cells { Cell, Figures, Fill, Turnout, shows }
 import ./grid { Grid, Step, parts_keep_the_buckets }
 import ./history { Past }
 import ./labels { Name, Selector }
@@ -9,6 +10,7 @@ import ./points { Span, Time }
 import ./scan { Effort }
 import ./state { Group, State }
 import ./storage
+import ./tallies { Across, is_in_thousandths }
 import ./totals { Aggregate, Totals }
 
 pub type PageSize = Int where 1 <= it <= 10_000
@@ -20,9 +22,10 @@ pub data Query {
   step: Step,
   offset: Time = 0,
   fill: Fill? = none,
+  across: Across? = none,
 }
 
-pub data Row { group: Text, bucket: Span, cell: Cell }
+pub data Row { group: Text, bucket: Span, cell: Cell, turnout: Turnout? }
 
 pub data Page {
   in_thousandths: List<Bool>,  // For each of a row's values. The others are whole.
@@ -34,7 +37,7 @@ pub data Page {
 data Position {
   group: Int,
   time: Time,
-  earlier: Totals? = none,  // From this group's latest bucket with points, for filling.
+  earlier: List<i128>? = none,  // This group's latest values, if they're for filling.
 }
 
 pub type Cursor {
@@ -44,6 +47,7 @@ pub type Cursor {
   pub readonly grid: Grid,
   aggregates: List<Aggregate>,
   fill: Fill?,
+  across: Across?,
   position: Position,
 }
   claim 0 <= @position.group <= @groups.size and @grid.range.has(@position.time)
@@ -122,6 +126,7 @@ pub fn Cursor.new(opened: Frozen<State>, query: Query, range: Span) -> Cursor {
       and result.grid.offset == query.offset
       and result.aggregates == query.aggregates
       and result.fill == query.fill
+      and result.across == query.across
       and result.position.group == 0
       and result.position.time == range.start
   }
@@ -134,6 +139,7 @@ pub fn Cursor.new(opened: Frozen<State>, query: Query, range: Span) -> Cursor {
     grid: Grid { range, step: query.step, offset: query.offset },
     aggregates: query.aggregates,
     fill: query.fill,
+    across: query.across,
     position: Position { group: 0, time: range.start },
   }
 }
@@ -160,7 +166,10 @@ pub fn Cursor.fetch(edit self, size: PageSize) -> Page {
     result.rows.size == size or (result.rows.size < size and @is_done())
   }
 
-  var page = Page { in_thousandths: @aggregates.map(aggregate => aggregate is :avg) }
+  var page = Page {
+    in_thousandths: @aggregates.map(aggregate => is_in_thousandths(aggregate, @across)),
+  }
+
   var position = copy @position
   while page.rows.size < size and position.group < @groups.size {
     // The rows so far are the cursor's next ones.
@@ -169,24 +178,25 @@ pub fn Cursor.fetch(edit self, size: PageSize) -> Page {
 
     group = @groups[position.group]
     part = @grid.part(position.time, size - page.rows.size)
-    buckets = read_group(@snapshot, group, part, edit page.effort)
-    for index, totals in buckets {
-      invariant if index == buckets.size and part.range.end == @grid.range.end {
+    buckets = @read(group, part, edit page.effort)
+    for index, own in take buckets {
+      invariant if index == part.bucket_count() and part.range.end == @grid.range.end {
         @group_after(page.rows) == position.group + 1
           and @time_after(page.rows) == @grid.range.start
       } else {
         @group_after(page.rows) == position.group and @time_after(page.rows) == part.edge(index)
       }
 
-      cell = Cell(@aggregates, totals, @fill, position.earlier)
-      row = Row { group: group.name, bucket: part.bucket(index), cell }
+      if @fill is some(:previous) and own.values is not none { position.earlier = own.values }
+      turnout = own.turnout
+      cell = Cell(own, @aggregates.size, @fill, position.earlier)
+      row = Row { group: group.name, bucket: part.bucket(index), cell, turnout }
       proof parts_keep_the_buckets(@grid, part, index)
 
       // So this is the row that comes next in the whole grid.
       prove @is_row_at(row, position.group, part.edge(index))
       prove if @was_kept() { @is_true_of(row, group) }
       page.rows.push(row)
-      if totals is not none { position.earlier = totals }
     }
 
     position = if part.range.end < @grid.range.end {
@@ -198,4 +208,12 @@ pub fn Cursor.fetch(edit self, size: PageSize) -> Page {
 
   @position = position
   page
+}
+
+fn Cursor.read(self, group: Group, part: Grid, edit effort: Effort) -> List<Figures> {
+  if @across is some(across) {
+    read_across(@snapshot, group, part, @aggregates, across, edit effort)
+  } else {
+    read_group(@snapshot, group, part, edit effort).map(totals => Figures.of(@aggregates, totals))
+  }
 }

@@ -216,6 +216,55 @@ test "an average's half rounds away from zero, it's never -0.000, and it comes f
   })
 }
 
+test "ACROSS combines what each series gives alone, and a series with no point takes no part" {
+  with_fleet(() => {
+    expect gauges("avg,last,count mem STEP 1m ACROSS sum", "0 300") == [
+      "mem 0 60 measured 351.667 355 8 series=3 held=0",
+      "mem 60 120 measured 110.000 110 1 series=1 held=0",
+      "mem 120 180 measured 210.000 210 1 series=1 held=0",
+      "mem 180 240 measured 120.000 120 1 series=1 held=0",
+      "mem 240 300 empty",
+    ]
+    for (across, values) in [
+      ("avg", "117.222 118.333"),
+      ("min", "50.667 51"),
+      ("max", "200.000 200"),
+    ] {
+      expect gauges("avg,max mem STEP 1m ACROSS {across}", "0 60")
+        == ["mem 0 60 measured {values} series=3 held=0"]
+    }
+  })
+}
+
+test "ACROSS combines values that are already rounded, and stays exact beyond 64 bits" {
+  most = Int.max_value()
+  with_server(() => {
+    run("a", "WRITE t,h=a 0:1 1:0 2:0 t,h=b 0:1 1:0 2:0 r,h=a 0:-1 1:0 2:0 r,h=b 0:0")
+    run("a", "WRITE big,h=a 0:{most} 1:{most - 1} big,h=b 0:{most}")
+    run("a", "WRITE hits,h=a 0:100 30:130 40:4 hits,h=b 0:7 50:9")
+    for (aggregates, metric, across, values) in [
+      ("avg", "t", "sum", "0.666"),
+      ("avg", "r", "avg", "-0.167"),
+      ("avg,last", "big", "sum", "18446744073709551613.500 18446744073709551613"),
+      ("increase", "hits", "max", "34"),
+    ] {
+      expect gauges("{aggregates} {metric} STEP 1m ACROSS {across}", "0 60")
+        == ["{metric} 0 60 measured {values} series=2 held=0"]
+    }
+  })
+}
+
+test "with ACROSS, a row from FILL counts no series" {
+  with_fleet(() => {
+    expect gauges("avg,last mem STEP 1m ACROSS sum FILL zero", "240 300")
+      == ["mem 240 300 filled 0.000 0 series=0 held=0"]
+    expect gauges("last mem STEP 1m ACROSS avg FILL zero", "240 300")
+      == ["mem 240 300 filled 0.000 series=0 held=0"]
+    expect gauges("last mem STEP 1m ACROSS sum FILL previous", "180 300")
+      == ["mem 180 240 measured 120 series=1 held=0", "mem 240 300 filled 120 series=0 held=0"]
+  })
+}
+
 // ## Writes
 
 test "a confirmed write survives a power failure" {

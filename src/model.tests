@@ -47,13 +47,15 @@ pub data Question {
   step: Int,
   offset: Int,
   fill: Text,
+  across: Text?,
 }
 
 // What follows the name in a PREPARE.
 pub fn Question.query(self) -> Text {
   selector = @metric + @tests.map(it => ",{it.key}{it.operator}{it.values.join("|")}").join("")
   grouping = if @keys.is_empty() { "" } else { "BY {@keys.join(",")}" }
-  "{@aggregates.join(",")} {selector} STEP {@step}s OFFSET {@offset}s {grouping} {@fill}"
+  across = @across.map(way => "ACROSS {way}") else ""
+  "{@aggregates.join(",")} {selector} STEP {@step}s OFFSET {@offset}s {across} {grouping} {@fill}"
 }
 
 // ## The model
@@ -93,29 +95,62 @@ fn decimal(above: i128, below: Int) -> Text {
   "{sign}{digits[..digits.size - 3]}.{digits[digits.size - 3..]}"
 }
 
-fn Model.values(self, aggregates: [Text], inside: [Reading]) -> Text? {
+// Returns an aggregate's value as it's printed, or none if there are no readings.
+fn Model.value(self, aggregate: Str, inside: [Reading]) -> Text? {
   values = inside.map(reading => reading.value)
-  var sum: i128 = 0, increase: i128 = 0
-  for reading in inside {
-    sum += reading.value
-    increase += @increase_at(reading)
+  var sum: i128 = 0
+  for value in values { sum += value }
+
+  latest = try inside.map(reading => reading.time).max()
+  match aggregate {
+    "count" => "{inside.size}"
+    "sum" => "{sum}"
+    "min" => "{try values.min()}"
+    "max" => "{try values.max()}"
+    "avg" => decimal(sum, inside.size)
+    "last" => "{try inside.filter(it => it.time == latest).map(it => it.value).max()}"
+    else => {
+      var increase: i128 = 0
+      for reading in inside { increase += @increase_at(reading) }
+      "{increase}"
+    }
+  }
+}
+
+// Combines printed values, as someone would by hand.
+fn combine(across: Str, printed: [Text]) -> Text? {
+  unit = if (try printed.first()).contains(".") { 1000 } else { 1 }
+  numbers = printed.map(text => i128.parse(text.replace(".", "")) catch _ { panic("not a number") })
+  var sum: i128 = 0
+  for number in numbers { sum += number }
+
+  combined = match across {
+    "avg" => return decimal(sum, unit * numbers.size)
+    "min" => try numbers.min()
+    "max" => try numbers.max()
+    else => sum
   }
 
-  (least, most) = (try values.min(), try values.max())
-  latest = try inside.map(reading => reading.time).max()
-  last = try inside.filter(reading => reading.time == latest).map(reading => reading.value).max()
-  aggregates
-    .map(aggregate => match aggregate {
-      "count" => "{inside.size}"
-      "sum" => "{sum}"
-      "min" => "{least}"
-      "max" => "{most}"
-      "avg" => decimal(sum, inside.size)
-      "last" => "{last}"
-      else => "{increase}"
-    })
-    .join(" ")
+  if unit == 1 { "{combined}" } else { decimal(combined, unit) }
 }
+
+// Returns a bucket's values as they're printed, or none if it has no readings.
+fn Model.values(self, question: Question, inside: [Reading]) -> Text? {
+  var values = List<Text>()
+  for aggregate in question.aggregates {
+    if question.across is some(across) {
+      alone = sources_in(inside)
+        .filter_map(source => @value(aggregate, inside.filter(it => it.source == source)))
+      values.push(try combine(across, alone))
+    } else {
+      values.push(try @value(aggregate, inside))
+    }
+  }
+
+  values.join(" ")
+}
+
+fn sources_in(readings: [Reading]) -> List<Int> { Set.of(readings.map(it => it.source)).keys() }
 
 // Returns the name of the series' group, or none if the series isn't selected.
 fn Question.group_of(self, source: Source) -> Text? {
@@ -143,7 +178,9 @@ pub fn Model.rows(self, question: Question) -> List<Text> {
 fn Model.group_rows(self, question: Question, name: Str, readings: [Reading]) -> List<Text> {
   var rows = List<Text>(), filler: Text? = none
   if question.fill == "FILL zero" {
-    filler = question.aggregates.map(it => if it == "avg" { "0.000" } else { "0" }).join(" ")
+    filler = question.aggregates
+      .map(it => if it == "avg" or question.across == "avg" { "0.000" } else { "0" })
+      .join(" ")
   }
 
   var edge = question.offset - 100 * question.step
@@ -153,11 +190,12 @@ fn Model.group_rows(self, question: Question, name: Str, readings: [Reading]) ->
     if start >= end { continue }
 
     inside = readings.filter(reading => start <= reading.time < end)
-    if @values(question.aggregates, inside) is some(values) {
-      rows.push("{name} {start} {end} measured {values}")
+    turnout = if question.across is none { "" } else { " series={sources_in(inside).size} held=0" }
+    if @values(question, inside) is some(values) {
+      rows.push("{name} {start} {end} measured {values}{turnout}")
       if question.fill == "FILL previous" { filler = values }
     } else if filler is some(values) {
-      rows.push("{name} {start} {end} filled {values}")
+      rows.push("{name} {start} {end} filled {values}{turnout}")
     } else {
       rows.push("{name} {start} {end} empty")
     }
@@ -259,6 +297,7 @@ pub fn some_question(edit rng: random.Rng) -> Question {
     step: pick(edit rng, [1_000, 1_800, 3_600, 7_200, 40_000, 86_400, 172_800, 999_999]),
     offset: pick(edit rng, [0, 0, 1, 1_800, 3_600]),
     fill: ["", "FILL zero", "FILL previous"][rng.below(3)],
+    across: if rng.below(2) == 0 { none } else { ["sum", "avg", "min", "max"][rng.below(4)] },
   }
 }
 

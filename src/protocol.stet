@@ -6,6 +6,7 @@ import ./grid { Step }
 import ./labels { Name, Series, parse_name, parse_series }
 import ./points { Point, Span, Time, ascends, end_of_time, last_at_each_time }
 import ./rejection { Rejection }
+import ./tallies { Across }
 import ./totals { Aggregate }
 
 const max_group_keys = 64
@@ -58,6 +59,7 @@ fn parse_query(aggregates: Str, selector: Str, step: Str, options: [Str]) -> Que
   for option in options.chunks(2) {
     if not seen.add(option[0]) { fail Rejection.syntax }
     match option {
+      ["ACROSS", across] => query.across = Across.from_name(across) else fail Rejection.syntax
       ["BY", keys] => query.keys = parse_keys(keys)
       ["FILL", fill] => query.fill = Fill.from_name(fill) else fail Rejection.syntax
       ["OFFSET", offset] => query.offset = parse_duration(offset)

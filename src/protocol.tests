@@ -50,6 +50,10 @@ test "a malformed query is told why" {
     ("PREPARE q sum cpu STEP 1s BY dc BY host", "syntax"),
     ("PREPARE q sum cpu STEP 1s BY dc,", "name"),
     ("PREPARE q sum cpu STEP 1s FILL linear", "syntax"),
+    ("PREPARE q last mem STEP 1m ACROSS avg FILL previous", "accepted"),
+    ("PREPARE q last mem STEP 1m ACROSS", "syntax"),
+    ("PREPARE q last mem STEP 1m ACROSS last", "syntax"),
+    ("PREPARE q last mem STEP 1m ACROSS sum ACROSS sum", "syntax"),
     ("PREPARE 1 sum cpu STEP 1s", "name"),
     ("PREPARE q sum cpu STEP 0s", "duration"),
     ("PREPARE q sum cpu STEP 60", "duration"),

@@ -23,7 +23,12 @@ pub fn fetched(page: Page, is_done: Bool) -> Text {
   var reply = "OK rows={page.rows.size} {if is_done { "done" } else { "more" }} {effort}\n"
   for row in page.rows {
     cell = cell_text(row.cell, page.in_thousandths)
-    reply.add("{row.group} {row.bucket.start} {row.bucket.end} {cell}\n")
+    reply.add("{row.group} {row.bucket.start} {row.bucket.end} {cell}")
+    if row.turnout is some(turnout) and row.cell is not :empty {
+      reply.add(" series={turnout.measured} held={turnout.held}")
+    }
+
+    reply.add("\n")
   }
 
   reply

@@ -11,6 +11,11 @@ pub data Share { bucket: Int, summary: Summary, previous: Point? }
 // How many stored summaries went into an answer, and how many raw points were read for it.
 pub data Effort { summaries: Int = 0, points: Int = 0 }
 
+pub fn Effort.add(edit self, other: Effort) {
+  @summaries += other.summaries
+  @points += other.points
+}
+
 pub type Scan {
   pub readonly grid: Grid,
   // One for each bucket in which the series has points.

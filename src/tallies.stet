@@ -1,0 +1,54 @@
+// Combines one aggregate's values over a group's series, in each bucket of a grid.
+import ./averages { average }
+import ./cells { Turnout }
+import ./totals { Aggregate }
+
+// How the series' values are combined.
+pub type Across = sum | avg | min | max
+
+// Whether a query's values for this aggregate are in thousandths, and not whole.
+pub fn is_in_thousandths(aggregate: Aggregate, across: Across?) -> Bool {
+  aggregate is :avg or across is some(:avg)
+}
+
+// By default it's of no values, and adding it changes nothing.
+data Tally {
+  count: Int = 0,
+  sum: i128 = 0,
+  min: i128 = i128.max_value(),
+  max: i128 = i128.min_value(),
+}
+
+fn Tally.plus(self, other: Tally) -> Tally {
+  Tally {
+    count: @count + other.count,
+    sum: @sum + other.sum,
+    min: min(@min, other.min),
+    max: max(@max, other.max),
+  }
+}
+
+pub type Tallies { pub readonly aggregate: Aggregate, buckets: List<Tally> }
+
+pub fn Tallies.new(aggregate: Aggregate, size: Size) -> Tallies {
+  Tallies { aggregate, buckets: List.filled(size, Tally {}) }
+}
+
+pub fn Tallies.add_measured(edit self, bucket: Int, value: i128) {
+  @buckets[bucket] = @buckets[bucket].plus(Tally { count: 1, sum: value, min: value, max: value })
+}
+
+pub fn Tallies.turnout(self, bucket: Int) -> Turnout {
+  Turnout { measured: @buckets[bucket].count, held: 0 }
+}
+
+// The bucket has to have a value.
+pub fn Tallies.combined(self, bucket: Int, across: Across) -> i128 {
+  tally = @buckets[bucket]
+  match across {
+    :sum => tally.sum
+    :avg => average(if @aggregate is :avg { tally.sum } else { 1000 * tally.sum }, tally.count)
+    :min => tally.min
+    :max => tally.max
+  }
+}
