@@ -37,6 +37,21 @@ Host a's counter restarts at second 70, and nothing was recorded in the third mi
 
 The cursor was opened before the backfill, so it still shows the gap.
 
+For a gauge, such as memory in use, chart each host alone and add them up. Host a is sampled more often
+than host b, which misses the second minute. Its last value is held there, and the row says so.
+
+    > WRITE mem,host=a 0:100 20:100 40:104 60:110 mem,host=b 10:200
+    OK version=3 hours=2 days=2
+    > PREPARE used avg,last mem STEP 1m ACROSS sum HOLD 50s
+    OK
+    > OPEN used 0 180
+    OK cursor=2 version=3 groups=1 buckets=3
+    > FETCH 2 100
+    OK rows=3 done summaries=1 points=4
+    mem 0 60 measured 301.333 304 series=2 held=0
+    mem 60 120 filled 310.000 310 series=1 held=1
+    mem 120 180 empty
+
 ## The protocol
 A request is one line of words. Its reply is `OK …` or `ERR reason explanation`, and requests may be
 sent without waiting for replies. A line that isn't a command, isn't UTF-8 or is too long closes the
@@ -85,6 +100,10 @@ A selector is a metric and any tests of labels, as in `cpu,dc=east|west,host!=a`
 - `ACROSS sum`, `avg`, `min` or `max` works out each aggregate for each series that has a point in the
   bucket, as if it were charted alone, and then combines those values in that way. With `ACROSS avg`,
   every value has three decimals.
+- `HOLD duration` bridges missed samples. A series with no point in a bucket is held there if its
+  latest earlier point, even one before the range, is at most that long before the row's start. That
+  point's value stands for it, and the row is marked `filled`. FILL applies only where no series is
+  measured or held. HOLD needs ACROSS, and is refused with `count`, `sum`, `increase` or `FILL previous`.
 
 Rows come group by group in order of name, and then in order of time. Each is `group start end`, and
 then `measured values…`, `filled values…` or `empty`. With ACROSS, the values are followed by

@@ -14,6 +14,8 @@ pub data Turnout { measured: Int, held: Int }
 // What a group's series give in a bucket, before any filling. Only ACROSS has a turnout.
 pub data Figures { values: List<i128>?, turnout: Turnout? = none }
 
+pub fn Figures.has_held(self) -> Bool { @turnout is some(turnout) and turnout.held > 0 }
+
 // `totals` is none if the bucket has no points.
 pub fn Figures.of(aggregates: [Aggregate], totals: Totals?) -> Figures {
   claim result.turnout is none
@@ -28,11 +30,12 @@ pub fn Figures.of(aggregates: [Aggregate], totals: Totals?) -> Figures {
 
 // `width` is the number of aggregates. `earlier` is from the group's latest bucket that had values.
 pub fn Cell.new(take own: Figures, width: Size, fill: Fill?, earlier: List<i128>?) -> Cell {
-  // A bucket is reported as measured exactly when it has points, so no filled value passes for one.
-  claim (result is :measured(_)) == (own.values is not none)
-  claim if own.values is some(values) { result == :measured(values) }
+  // A bucket is reported as measured exactly when its values are all from its own points, so no
+  // held or filled value passes for one.
+  claim (result is :measured(_)) == (own.values is not none and not own.has_held())
+  claim if own.values is some(values) { result == :measured(values) or result == :filled(values) }
 
-  // Nothing is filled unless the caller asked, and then a bucket is only left empty if there's
+  // Nothing else is filled unless the caller asked, and then a bucket is only left empty if there's
   // nothing to fill it with.
   claim if own.values is none {
     match (fill, earlier) {
@@ -43,7 +46,10 @@ pub fn Cell.new(take own: Figures, width: Size, fill: Fill?, earlier: List<i128>
     }
   }
 
-  if take own.values is some(values) { return :measured(values) }
+  has_held = own.has_held()
+  if take own.values is some(values) {
+    return if has_held { :filled(values) } else { :measured(values) }
+  }
 
   match fill {
     none => :empty

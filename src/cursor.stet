@@ -23,6 +23,7 @@ pub data Query {
   offset: Time = 0,
   fill: Fill? = none,
   across: Across? = none,
+  hold: Time = 0,  // In seconds. Only ACROSS holds anything.
 }
 
 pub data Row { group: Text, bucket: Span, cell: Cell, turnout: Turnout? }
@@ -48,6 +49,7 @@ pub type Cursor {
   aggregates: List<Aggregate>,
   fill: Fill?,
   across: Across?,
+  hold: Time,
   position: Position,
 }
   claim 0 <= @position.group <= @groups.size and @grid.range.has(@position.time)
@@ -127,6 +129,7 @@ pub fn Cursor.new(opened: Frozen<State>, query: Query, range: Span) -> Cursor {
       and result.aggregates == query.aggregates
       and result.fill == query.fill
       and result.across == query.across
+      and result.hold == query.hold
       and result.position.group == 0
       and result.position.time == range.start
   }
@@ -140,6 +143,7 @@ pub fn Cursor.new(opened: Frozen<State>, query: Query, range: Span) -> Cursor {
     aggregates: query.aggregates,
     fill: query.fill,
     across: query.across,
+    hold: query.hold,
     position: Position { group: 0, time: range.start },
   }
 }
@@ -212,7 +216,7 @@ pub fn Cursor.fetch(edit self, size: PageSize) -> Page {
 
 fn Cursor.read(self, group: Group, part: Grid, edit effort: Effort) -> List<Figures> {
   if @across is some(across) {
-    read_across(@snapshot, group, part, @aggregates, across, edit effort)
+    read_across(@snapshot, group, part, @aggregates, across, @hold, edit effort)
   } else {
     read_group(@snapshot, group, part, edit effort).map(totals => Figures.of(@aggregates, totals))
   }

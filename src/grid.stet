@@ -43,6 +43,14 @@ pub fn Grid.bucket(self, index: Int) -> Span {
   Span { start: max(start, @range.start), end: min(start + @step, @range.end) }
 }
 
+// How many buckets start at this time or before it.
+pub fn Grid.count_started(self, time: Int) -> Int {
+  claim 0 <= result <= @bucket_count()
+  claim every index in 0..@bucket_count() { (index < result) == (@edge(index) <= time) }
+
+  if time < @range.start { 0 } else { @index_of(min(time, @range.end - 1)) + 1 }
+}
+
 // Every time in the range is in exactly one bucket, and no other time is in any.
 pub proof fn buckets_tile_the_range(grid: Grid, time: Time, index: Int) {
   claim if grid.range.has(time) { 0 <= grid.index_of(time) < grid.bucket_count() }

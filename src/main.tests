@@ -265,6 +265,73 @@ test "with ACROSS, a row from FILL counts no series" {
   })
 }
 
+test "HOLD bridges a gap for just as long as it was asked to, and marks the row" {
+  with_fleet(() => {
+    (fill, blank) = each(("", "empty"), ("FILL zero", "filled 0 series=0 held=0"))
+    expect gauges("last mem STEP 1m HOLD 50s BY dc ACROSS sum {fill}", "0 360") == [
+      "mem,dc=e 0 60 measured 304 series=2 held=0",
+      "mem,dc=e 60 120 filled 310 series=1 held=1",
+      "mem,dc=e 120 180 measured 210 series=1 held=0",
+      "mem,dc=e 180 240 filled 330 series=1 held=1",
+      "mem,dc=e 240 300 filled 120 series=0 held=1",
+      "mem,dc=e 300 360 {blank}",
+      "mem,dc=w 0 60 measured 51 series=1 held=0",
+      "mem,dc=w 60 120 filled 51 series=0 held=1",
+      "mem,dc=w 120 180 {blank}",
+      "mem,dc=w 180 240 {blank}",
+      "mem,dc=w 240 300 {blank}",
+      "mem,dc=w 300 360 {blank}",
+    ]
+  })
+}
+
+test "a held point may be before the range, and its age is counted to the row's start" {
+  with_fleet(() => {
+    expect gauges("last mem STEP 1m ACROSS sum HOLD 50s", "61 120")
+      == ["mem 61 120 filled 161 series=0 held=2"]
+    expect gauges("last mem STEP 1m ACROSS sum HOLD 0s", "61 120") == ["mem 61 120 empty"]
+    expect gauges("avg,last mem STEP 1m ACROSS avg HOLD 1d", "240 300")
+      == ["mem 240 300 filled 127.000 127.000 series=0 held=3"]
+
+    // This is as far as times and durations go.
+    expect gauges("min mem STEP 1m ACROSS sum HOLD 253402300800s", "253402300799 253402300800")
+      == ["mem 253402300799 253402300800 filled 381 series=0 held=3"]
+  })
+}
+
+test "a row is marked even if its held value makes no difference" {
+  with_fleet(() => {
+    expect gauges("max mem STEP 1m ACROSS max HOLD 5m", "120 180")
+      == ["mem 120 180 filled 210 series=1 held=2"]
+  })
+}
+
+test "a cursor holds the points that there were when it opened" {
+  with_fleet(() => {
+    query = "last mem STEP 1m ACROSS sum HOLD 5m"
+    id = open("reader", query, "120 240")
+    run("a", "WRITE mem,dc=w,host=c 100:70 mem,dc=e,host=a 60:111")
+    for request in ["BEGIN", "REPLACE mem,dc=e,host=b 0 1000", "COMMIT"] { run("a", request) }
+
+    expect fetch("reader", "{id} 1") == ["mem 120 180 filled 371 series=1 held=2"]
+    wait(10s)  // for a sweep
+    expect fetch("reader", "{id} 1") == ["mem 180 240 filled 381 series=1 held=2"]
+    expect gauges(query, "120 240")
+      == ["mem 120 180 filled 181 series=0 held=2", "mem 180 240 filled 190 series=1 held=1"]
+  })
+}
+
+test "a chart of gauges reads just what one of sums does, however long its HOLD" {
+  with_server(() => {
+    run("a", "WRITE mem {words_of(List.filled_by(480, at => (1800 * at, at)))}")
+    options = ["", "ACROSS avg", "ACROSS sum HOLD 1s", "ACROSS sum HOLD 999d"]
+    for query in ["sum mem STEP 1d"] + options.map(it => "avg,last mem STEP 1d {it}") {
+      reply = send("a", "FETCH {open("a", query, "691200 950400")} 3")
+      expect reply.lines()[0] == "OK rows=3 done summaries=2 points=0"
+    }
+  })
+}
+
 // ## Writes
 
 test "a confirmed write survives a power failure" {

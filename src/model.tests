@@ -48,6 +48,7 @@ pub data Question {
   offset: Int,
   fill: Text,
   across: Text?,
+  hold: Int?,
 }
 
 // What follows the name in a PREPARE.
@@ -55,7 +56,9 @@ pub fn Question.query(self) -> Text {
   selector = @metric + @tests.map(it => ",{it.key}{it.operator}{it.values.join("|")}").join("")
   grouping = if @keys.is_empty() { "" } else { "BY {@keys.join(",")}" }
   across = @across.map(way => "ACROSS {way}") else ""
-  "{@aggregates.join(",")} {selector} STEP {@step}s OFFSET {@offset}s {across} {grouping} {@fill}"
+  hold = @hold.map(seconds => "HOLD {seconds}s") else ""
+  options = "OFFSET {@offset}s {hold} {grouping} {across} {@fill}"
+  "{@aggregates.join(",")} {selector} STEP {@step}s {options}"
 }
 
 // ## The model
@@ -152,6 +155,17 @@ fn Model.values(self, question: Question, inside: [Reading]) -> Text? {
 
 fn sources_in(readings: [Reading]) -> List<Int> { Set.of(readings.map(it => it.source)).keys() }
 
+// Returns the latest earlier reading of each series that has none inside, if it's recent enough.
+fn held_at(start: Int, hold: Int?, readings: [Reading], inside: [Reading]) -> List<Reading> {
+  allowed = hold else return []
+  sources_in(readings)
+    .filter(source => not sources_in(inside).has(source))
+    .filter_map(
+      source => readings.filter(it => it.source == source and it.time < start).max_by(it => it.time)
+    )
+    .filter(reading => start - reading.time <= allowed)
+}
+
 // Returns the name of the series' group, or none if the series isn't selected.
 fn Question.group_of(self, source: Source) -> Text? {
   if source.metric != @metric { return none }
@@ -190,9 +204,12 @@ fn Model.group_rows(self, question: Question, name: Str, readings: [Reading]) ->
     if start >= end { continue }
 
     inside = readings.filter(reading => start <= reading.time < end)
-    turnout = if question.across is none { "" } else { " series={sources_in(inside).size} held=0" }
-    if @values(question, inside) is some(values) {
-      rows.push("{name} {start} {end} measured {values}{turnout}")
+    held = held_at(start, question.hold, readings, inside)
+    counts = " series={sources_in(inside).size} held={held.size}"
+    turnout = if question.across is none { "" } else { counts }
+    if @values(question, inside + held) is some(values) {
+      mark = if held.is_empty() { "measured" } else { "filled" }
+      rows.push("{name} {start} {end} {mark} {values}{turnout}")
       if question.fill == "FILL previous" { filler = values }
     } else if filler is some(values) {
       rows.push("{name} {start} {end} filled {values}{turnout}")
@@ -287,7 +304,7 @@ const aggregate_names: List<Text> = ["count", "sum", "min", "max", "increase", "
 pub fn some_question(edit rng: random.Rng) -> Question {
   (start, end) = some_range(edit rng)
   aggregate_count = pick(edit rng, [1, 3, 7, 7, 7])
-  Question {
+  question = Question {
     aggregates: some_of(edit rng, aggregate_names, aggregate_count),
     metric: if rng.below(8) > 0 { "m" } else { "m2" },
     tests: List.filled_by(pick(edit rng, [0, 0, 1, 2]), _ => some_label_test(edit rng)),
@@ -297,7 +314,21 @@ pub fn some_question(edit rng: random.Rng) -> Question {
     step: pick(edit rng, [1_000, 1_800, 3_600, 7_200, 40_000, 86_400, 172_800, 999_999]),
     offset: pick(edit rng, [0, 0, 1, 1_800, 3_600]),
     fill: ["", "FILL zero", "FILL previous"][rng.below(3)],
-    across: if rng.below(2) == 0 { none } else { ["sum", "avg", "min", "max"][rng.below(4)] },
+    across: none,
+    hold: none,
+  }
+
+  across = ["sum", "avg", "min", "max"][rng.below(4)]
+  match rng.below(4) {
+    0 => Question { ..question, across }
+    1 => Question {
+      ..question,
+      aggregates: some_of(edit rng, ["avg", "last", "min", "max"], pick(edit rng, [1, 4, 4])),
+      fill: ["", "FILL zero"][rng.below(2)],
+      across,
+      hold: pick(edit rng, [0, 1, 899, 900, 1_800, 3_599, 3_600, 40_000, 86_400, 999_999]),
+    }
+    else => question
   }
 }
 

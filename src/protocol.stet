@@ -62,12 +62,21 @@ fn parse_query(aggregates: Str, selector: Str, step: Str, options: [Str]) -> Que
       ["ACROSS", across] => query.across = Across.from_name(across) else fail Rejection.syntax
       ["BY", keys] => query.keys = parse_keys(keys)
       ["FILL", fill] => query.fill = Fill.from_name(fill) else fail Rejection.syntax
+      ["HOLD", hold] => query.hold = parse_duration(hold)
       ["OFFSET", offset] => query.offset = parse_duration(offset)
       else => fail Rejection.syntax
     }
   }
 
+  if seen.has("HOLD") and not can_hold(query) { fail Rejection.syntax }
   query
+}
+
+// A held point stands for a gauge's level. `FILL previous` would repeat it after it's too old.
+fn can_hold(query: Query) -> Bool {
+  query.across is not none
+    and query.aggregates.all(aggregate => aggregate is :avg | :last | :min | :max)
+    and query.fill is not some(:previous)
 }
 
 fn parse_aggregates(word: Str) -> List<Aggregate> {

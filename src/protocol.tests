@@ -54,6 +54,17 @@ test "a malformed query is told why" {
     ("PREPARE q last mem STEP 1m ACROSS", "syntax"),
     ("PREPARE q last mem STEP 1m ACROSS last", "syntax"),
     ("PREPARE q last mem STEP 1m ACROSS sum ACROSS sum", "syntax"),
+    ("PREPARE q avg,last,min,max mem STEP 1m HOLD 0s FILL zero ACROSS min", "accepted"),
+    ("PREPARE q last mem STEP 1m HOLD 5m", "syntax"),
+    ("PREPARE q last mem STEP 1m HOLD 0s", "syntax"),
+    ("PREPARE q last,count mem STEP 1m ACROSS sum HOLD 5m", "syntax"),
+    ("PREPARE q sum mem STEP 1m ACROSS sum HOLD 0s", "syntax"),
+    ("PREPARE q increase mem STEP 1m ACROSS sum HOLD 5m", "syntax"),
+    ("PREPARE q last mem STEP 1m ACROSS sum HOLD 5m FILL previous", "syntax"),
+    ("PREPARE q last mem STEP 1m FILL previous HOLD 0s ACROSS sum", "syntax"),
+    ("PREPARE q last mem STEP 1m ACROSS sum HOLD 5m HOLD 5m", "syntax"),
+    ("PREPARE q last mem STEP 1m ACROSS sum HOLD 5", "duration"),
+    ("PREPARE q last mem STEP 1m HOLD 5", "duration"),
     ("PREPARE 1 sum cpu STEP 1s", "name"),
     ("PREPARE q sum cpu STEP 0s", "duration"),
     ("PREPARE q sum cpu STEP 60", "duration"),

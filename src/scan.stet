@@ -21,7 +21,8 @@ pub type Scan {
   // One for each bucket in which the series has points.
   pub readonly shares: List<Share> = [],
   pub readonly effort: Effort = Effort {},
-  latest: Point?,
+  // The last point that has been read, of those before the range's end.
+  pub readonly latest: Point?,
 }
 
 // ## What a scan means

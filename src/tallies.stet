@@ -13,7 +13,8 @@ pub fn is_in_thousandths(aggregate: Aggregate, across: Across?) -> Bool {
 
 // By default it's of no values, and adding it changes nothing.
 data Tally {
-  count: Int = 0,
+  measured: Int = 0,
+  held: Int = 0,
   sum: i128 = 0,
   min: i128 = i128.max_value(),
   max: i128 = i128.min_value(),
@@ -21,7 +22,8 @@ data Tally {
 
 fn Tally.plus(self, other: Tally) -> Tally {
   Tally {
-    count: @count + other.count,
+    measured: @measured + other.measured,
+    held: @held + other.held,
     sum: @sum + other.sum,
     min: min(@min, other.min),
     max: max(@max, other.max),
@@ -35,19 +37,29 @@ pub fn Tallies.new(aggregate: Aggregate, size: Size) -> Tallies {
 }
 
 pub fn Tallies.add_measured(edit self, bucket: Int, value: i128) {
-  @buckets[bucket] = @buckets[bucket].plus(Tally { count: 1, sum: value, min: value, max: value })
+  @add(bucket, bucket + 1, Tally { measured: 1, sum: value, min: value, max: value })
+}
+
+// Adds the value to each bucket from `start` up to `end`.
+pub fn Tallies.add_held(edit self, start: Int, end: Int, value: i128) {
+  @add(start, end, Tally { held: 1, sum: value, min: value, max: value })
+}
+
+fn Tallies.add(edit self, start: Int, end: Int, tally: Tally) {
+  for bucket in start..end { @buckets[bucket] = @buckets[bucket].plus(tally) }
 }
 
 pub fn Tallies.turnout(self, bucket: Int) -> Turnout {
-  Turnout { measured: @buckets[bucket].count, held: 0 }
+  Turnout { measured: @buckets[bucket].measured, held: @buckets[bucket].held }
 }
 
 // The bucket has to have a value.
 pub fn Tallies.combined(self, bucket: Int, across: Across) -> i128 {
   tally = @buckets[bucket]
+  count = tally.measured + tally.held
   match across {
     :sum => tally.sum
-    :avg => average(if @aggregate is :avg { tally.sum } else { 1000 * tally.sum }, tally.count)
+    :avg => average(if @aggregate is :avg { tally.sum } else { 1000 * tally.sum }, count)
     :min => tally.min
     :max => tally.max
   }
