@@ -30,10 +30,18 @@ fn Tally.plus(self, other: Tally) -> Tally {
   }
 }
 
-pub type Tallies { pub readonly aggregate: Aggregate, buckets: List<Tally> }
+// The square root of the largest page, which makes for the fewest steps.
+const block_size = 100
+
+// A value that's held through a whole block of buckets is added just once, to the block.
+pub type Tallies { pub readonly aggregate: Aggregate, buckets: List<Tally>, blocks: List<Tally> }
 
 pub fn Tallies.new(aggregate: Aggregate, size: Size) -> Tallies {
-  Tallies { aggregate, buckets: List.filled(size, Tally {}) }
+  Tallies {
+    aggregate,
+    buckets: List.filled(size, Tally {}),
+    blocks: List.filled(size.ceil_div(block_size), Tally {}),
+  }
 }
 
 pub fn Tallies.add_measured(edit self, bucket: Int, value: i128) {
@@ -46,16 +54,28 @@ pub fn Tallies.add_held(edit self, start: Int, end: Int, value: i128) {
 }
 
 fn Tallies.add(edit self, start: Int, end: Int, tally: Tally) {
-  for bucket in start..end { @buckets[bucket] = @buckets[bucket].plus(tally) }
+  var next = start
+  while next < end {
+    if next % block_size == 0 and next + block_size <= end {
+      @blocks[next / block_size] = @blocks[next / block_size].plus(tally)
+      next += block_size
+    } else {
+      @buckets[next] = @buckets[next].plus(tally)
+      next += 1
+    }
+  }
 }
 
+fn Tallies.tally(self, bucket: Int) -> Tally { @buckets[bucket].plus(@blocks[bucket / block_size]) }
+
 pub fn Tallies.turnout(self, bucket: Int) -> Turnout {
-  Turnout { measured: @buckets[bucket].measured, held: @buckets[bucket].held }
+  tally = @tally(bucket)
+  Turnout { measured: tally.measured, held: tally.held }
 }
 
 // The bucket has to have a value.
 pub fn Tallies.combined(self, bucket: Int, across: Across) -> i128 {
-  tally = @buckets[bucket]
+  tally = @tally(bucket)
   count = tally.measured + tally.held
   match across {
     :sum => tally.sum
