@@ -1,6 +1,5 @@
 // The text that the server sends. README.md describes it.
 import ./averages { thousandths_text }
-import ./cells { Cell }
 import ./cursor { Cursor, Page }
 import ./rejection { Rejection }
 import ./state { Receipt }
@@ -22,10 +21,12 @@ pub fn fetched(page: Page, is_done: Bool) -> Text {
   effort = "summaries={page.effort.summaries} points={page.effort.points}"
   var reply = "OK rows={page.rows.size} {if is_done { "done" } else { "more" }} {effort}\n"
   for row in page.rows {
-    cell = cell_text(row.cell, page.in_thousandths)
-    reply.add("{row.group} {row.bucket.start} {row.bucket.end} {cell}")
-    if row.turnout is some(turnout) and row.cell is not :empty {
-      reply.add(" series={turnout.measured} held={turnout.held}")
+    reply.add("{row.group} {row.bucket.start} {row.bucket.end} {row.cell.name}")
+    if row.cell is :measured(values) | :filled(values) {
+      add_values(edit reply, values, page.in_thousandths)
+      if row.turnout is some(turnout) {
+        reply.add(" series={turnout.measured} held={turnout.held}")
+      }
     }
 
     reply.add("\n")
@@ -34,20 +35,9 @@ pub fn fetched(page: Page, is_done: Bool) -> Text {
   reply
 }
 
-fn cell_text(cell: Cell, in_thousandths: [Bool]) -> Text {
-  match cell {
-    :empty => "empty"
-    :measured(values) => "measured {values_text(values, in_thousandths)}"
-    :filled(values) => "filled {values_text(values, in_thousandths)}"
+fn add_values(edit reply: Text, values: [i128], in_thousandths: [Bool]) {
+  for at, value in values {
+    reply.add(" ")
+    reply.add(if in_thousandths[at] { thousandths_text(value) } else { value.text() })
   }
-}
-
-fn values_text(values: [i128], in_thousandths: [Bool]) -> Text {
-  List
-    .filled_by(values.size, at => if in_thousandths[at] {
-      thousandths_text(values[at])
-    } else {
-      values[at].text()
-    })
-    .join(" ")
 }
