@@ -85,10 +85,11 @@ write saves nothing, except that after `ERR unsure`, or no reply, it may have be
 | `FETCH cursor rows` | Returns up to that many rows. The cursor ends when the reply says `done` in place of `more`. |
 | `CLOSE cursor` | Ends a cursor early. |
 
-The aggregates are any of `count,sum,min,max,increase,avg,last`, and cover all of a group's points in a
-bucket. `avg` is the sum divided by the count. Every average is rounded to the nearest thousandth, with
-halves away from zero, and printed with three decimals. `last` is the latest point's value, or the
-greatest of those that tie for latest.
+The aggregates are any of `count,sum,min,max,increase,avg,last`. Without ACROSS, they cover all of a
+group's points in a bucket. `avg` is the sum divided by the count. Every average is rounded to the
+nearest thousandth, with halves away from zero, and printed with three decimals. `last` is the latest
+point's value, or the greatest of those that tie for latest.
+
 `increase` treats each series as a counter. Each point adds its rise from the point before it, even if
 that's outside the bucket or the range, and a drop is a restart from zero.
 
@@ -140,19 +141,25 @@ Its FETCH then gets `ERR cursor`, and never a row from newer data.
   which frees what was kept for cursors, keeps every point of every series.
 - **The summaries match the raw points after every commit,** whatever code makes it. Each stored hour
   is in order of time, each hour and day with points has their exact summary, and no other has one.
-- **A chart from summaries equals one from raw points.** Each measured row has the count, sum and
-  extremes of just its group's points in its bucket, in the order that the query lists them. Its
-  increase is how much more those counters had counted by the bucket's end than by its start, and is
-  never negative.
+- **A chart from summaries equals one from raw points.** Without ACROSS, each measured row has the
+  count, sum, extremes, rounded average and last value of just its group's points in its bucket, in the
+  order that the query lists them. Its increase is how much more those counters had counted by the
+  bucket's end than by its start, and is never negative.
+- **An ACROSS row combines what each series gives alone.** Each series with a point in the bucket counts
+  once, with the value that its own chart has there, rounding included. Each held series counts once,
+  with its held value. No other takes part, and `series=` and `held=` count just those.
+- **A held value is never too old.** A series is held exactly when it has no point in the bucket, and its
+  latest earlier point is within HOLD of the row's start. The value is that point's.
 - **A cursor gives each bucket of each group once, in order,** whatever the size of its pages. The
   buckets are aligned, and every time in the range is in exactly one.
-- **A row is marked as measured exactly when its bucket has points.** Otherwise it's empty, unless
-  filling was asked for, and any value that's filled in is marked. `FILL zero` fills every empty
-  bucket with zeros.
-- **A cursor's rows are those of the data at OPEN, so long as what it needs hasn't been freed.** No
-  commit changes them, and the plan for freeing memory spares all that the cursors it's given need. That
-  every open cursor is among those, or else has been ended, is only tested. A FETCH gives rows only if
-  its cursor still hadn't been ended after they were read. A cursor doesn't move if a fetch fails.
+- **A row is marked as measured exactly when its bucket has points and no series is held.** One with a
+  held series is marked as filled. Any other is empty, unless filling was asked for, and any value
+  that's filled in is marked. `FILL zero` fills every empty bucket with zeros.
+- **A cursor's rows are those of the data at OPEN, so long as what it needs hasn't been freed.** That
+  includes held values. No commit changes them, and the plan for freeing memory spares all that the
+  cursors it's given need. That every open cursor is among those, or else has been ended, is only
+  tested. A FETCH gives rows only if its cursor still hadn't been ended after they were read. A cursor
+  doesn't move if a fetch fails.
 - **Any rejected request spoils an open backfill, for good, and a spoiled one is never saved.** One
   that isn't spoiled holds every stretch and point that was accepted for it, and its COMMIT saves
   just those, in one change. Nothing else is saved from that connection while it's open. A staged
@@ -160,9 +167,10 @@ Its FETCH then gets `ERR cursor`, and never a row from newer data.
 - **A write is confirmed only after its commit has run, and the store has reported it saved.**
 
 ### Where the proofs stop
-- They start from a parsed request and a list of each group's series, and end at the rows, before
-  those are printed. Of the parser, it's only proved that the points it accepts ascend, and that the
-  last value at each time is kept, of those that it gathered for a series.
+- They start from a parsed request and a list of each group's series, and end at the rows, before those
+  are printed. An average is then a whole number of thousandths. Of the parser, it's only proved that
+  the points it accepts ascend, and that the last value at each time is kept, of those that it gathered
+  for a series.
 - They take the store's word for its tables, its snapshots and its saving.
 - They suppose that the data folder began empty and only this server has written it. Nothing compares
   the summaries with the raw points as the server runs.
@@ -170,11 +178,12 @@ Its FETCH then gets `ERR cursor`, and never a row from newer data.
   panic, which drops its connection.
 
 ## What's only tested
-- That parsing, naming, selecting and grouping series, and printing are right, that `FILL previous`
-  puts in the right values, and that OPEN and FETCH use the right query, snapshot and cursor. Rows are
-  compared with a slow model's for random selectors, groupings and aggregates, after random writes and
-  backfills. That's also done through the whole server, with cursors held open across commits, and
-  after a power loss.
+- That parsing, naming, selecting and grouping series, and printing are right. That includes which
+  options HOLD is refused with, and which values get decimals. Also that `FILL previous` puts in the
+  right values, and that OPEN and FETCH use the right query, snapshot and cursor. Rows are compared with
+  a slow model's for random selectors, groupings and aggregates, after random writes and backfills.
+  That's also done through the whole server, with cursors held open across commits, and after a power
+  loss.
 - That valid requests are accepted, that the limits are kept, and that a connection which ends
   discards its backfill.
 - That a cursor lasts through writes and the store's merges, that it ends early only for the two reasons
@@ -183,9 +192,10 @@ Its FETCH then gets `ERR cursor`, and never a row from newer data.
 - That a commit is whole, a confirmed one is kept and a doubtful one gets `ERR unsure`, through
   simulated crashes, power losses, disk faults and concurrent clients.
 - That only the summaries whose points changed are rebuilt, and raw points are only read at the edges
-  and in hours that have changed since OPEN.
+  and in hours that have changed since OPEN, however long a HOLD is.
 - That a chart isn't slowed by what's kept for older cursors, which test/charts.py times.
 - Size. test/run.py runs the built server on four months of 20 series at a point a minute, and on the
   largest writes and the most series. Charting those months by day takes a few milliseconds, and the
   largest writes there take a second or so, during which other writers wait. Removing points has no
   limit but that on hours: by hand, clearing 50,000 full hours took about 30 seconds.
+  test/gauges.py holds 100,000 series through 10,000 rows, which takes about a second.

@@ -23,7 +23,7 @@ pub spec fn group_increase(history: History, members: [SeriesId], start: Int, en
   members.sum(series => counted_between(history.points_of(series), start, end))
 }
 
-spec fn counted_between(points: [Point], start: Int, end: Int) -> Int {
+pub spec fn counted_between(points: [Point], start: Int, end: Int) -> Int {
   counted(between(points, 0, end)) - counted(between(points, 0, start))
 }
 
@@ -101,7 +101,7 @@ pub fn read_group(snapshot: Past, group: Group, grid: Grid, edit effort: Effort)
 // latest one, and read again if even that is dropped meanwhile.
 pub fn read_series(snapshot: Past, series: SeriesId, grid: Grid) -> Scan {
   claim if succeeds and were_kept(snapshot.history, [series], grid.range.end) {
-    are_shares_of(result.shares, grid, snapshot.history.points_of(series))
+    result.grid == grid and result.has_read(snapshot.history.points_of(series))
   }
 
   loop {
@@ -119,7 +119,7 @@ fn read_through(latest: Frozen<State>, snapshot: Past, series: SeriesId, grid: G
   claim if succeeds
       and opened.is_valid()
       and latest.history.recalls(opened, series, grid.range.end) {
-    are_shares_of(result.shares, grid, opened.points_of(series))
+    result.grid == grid and result.has_read(opened.points_of(series))
   }
 
   scan = storage.read(latest, state => state.history.scan(series, grid, snapshot))

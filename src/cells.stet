@@ -14,6 +14,10 @@ pub data Turnout { measured: Int, held: Int }
 // What a group's series give in a bucket, before any filling. Only ACROSS has a turnout.
 pub data Figures { values: List<i128>?, turnout: Turnout? = none }
 
+pub spec fn Figures.fits(self, aggregates: [Aggregate]) -> Bool {
+  if @values is some(values) { values.size == aggregates.size }
+}
+
 pub fn Figures.has_held(self) -> Bool { @turnout is some(turnout) and turnout.held > 0 }
 
 // `totals` is none if the bucket has no points.
@@ -58,17 +62,20 @@ pub fn Cell.new(take own: Figures, width: Size, fill: Fill?, earlier: List<i128>
   }
 }
 
-// This doesn't call `Totals.value`, or a slip there would be in the claims too.
 pub spec fn shows(values: [i128], aggregates: [Aggregate], totals: Totals) -> Bool {
-  values.size == aggregates.size and every at, aggregate in aggregates {
-    match aggregate {
-      :count => values[at] == totals.count
-      :sum => values[at] == totals.sum
-      :min => values[at] == totals.min
-      :max => values[at] == totals.max
-      :increase => values[at] == totals.increase
-      :avg => values[at] == rounded(1000 * totals.sum, totals.count)
-      :last => values[at] == totals.last.value
-    }
+  values.size == aggregates.size
+    and every at, aggregate in aggregates { is_shown(values[at], aggregate, totals) }
+}
+
+// This doesn't call `Totals.value`, or a slip there would be in the claims too.
+pub spec fn is_shown(value: i128, aggregate: Aggregate, totals: Totals) -> Bool {
+  match aggregate {
+    :count => value == totals.count
+    :sum => value == totals.sum
+    :min => value == totals.min
+    :max => value == totals.max
+    :increase => value == totals.increase
+    :avg => value == rounded(1000 * totals.sum, totals.count)
+    :last => value == totals.last.value
   }
 }

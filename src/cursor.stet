@@ -1,8 +1,9 @@
 // Streams a query's buckets from one snapshot: each group in turn, and its buckets in order of
 // time.
-import ./across { read_across }
+import ./across { are_figures_of, read_across }
 import ./buckets { are_totals_of, group_increase, group_points, read_group, were_kept }
 import ./cells { Cell, Figures, Fill, Turnout, shows }
+import ./fleet { Fleet }
 import ./grid { Grid, Step, parts_keep_the_buckets }
 import ./history { Past }
 import ./labels { Name, Selector }
@@ -53,6 +54,7 @@ pub type Cursor {
   position: Position,
 }
   claim 0 <= @position.group <= @groups.size and @grid.range.has(@position.time)
+  claim if @position.earlier is some(values) { values.size == @aggregates.size }
 
   // Nothing about it changes but its position.
   claim every method { identical(self, Cursor { ..old self, position: @position }) }
@@ -97,23 +99,71 @@ spec fn Cursor.are_true(self, rows: [Row]) -> Bool {
     and @is_true_of(last, group)
 }
 
-// The row says what the group's raw points in the snapshot do. It leaves out which values
-// `FILL previous` repeats.
+// The row says what the group's raw points in the snapshot do.
 spec fn Cursor.is_true_of(self, row: Row, group: Group) -> Bool {
   opaque
 
+  if @across is some(across) { return @is_true_across(row, group, across) }
+
   points = group_points(@snapshot.history, group.members, row.bucket.start, row.bucket.end)
   increase = group_increase(@snapshot.history, group.members, row.bucket.start, row.bucket.end)
-  match row.cell {
+  row.turnout is none and match row.cell {
     :measured(values) => any totals: Totals {
       are_totals_of(totals, points, increase) and shows(values, @aggregates, totals)
     }
-    :filled(values) => points.size == 0
-      and @fill is not none
+    else => points.size == 0 and @is_blank(row.cell)
+  }
+}
+
+spec fn Cursor.is_true_across(self, row: Row, group: Group, across: Across) -> Bool {
+  (fleet, start, end) = (@fleet(group), row.bucket.start, row.bucket.end)
+  (measured, held) = (fleet.count_measured(start, end), fleet.count_held(start, end))
+  row.turnout is some(turnout)
+    and turnout.measured == measured
+    and turnout.held == held
+    and (row.cell is :measured(_)) == (measured > 0 and held == 0)
+    and if measured + held == 0 {
+      @is_blank(row.cell)
+    } else {
+      row.cell is :measured(values) | :filled(values)
+        and fleet.comes_to(values, @aggregates, across, start, end)
+    }
+}
+
+spec fn Cursor.fleet(self, group: Group) -> Fleet {
+  Fleet { history: @snapshot.history, members: group.members, hold: @hold }
+}
+
+// The cell is right for a bucket in which no series is measured or held. This leaves out which
+// values `FILL previous` repeats.
+spec fn Cursor.is_blank(self, cell: Cell) -> Bool {
+  match cell {
+    :measured(_) => false
+    :filled(values) => @fill is not none
       and values.size == @aggregates.size
       and if @fill is some(:zero) { values.all(value => value == 0) }
-    :empty => points.size == 0 and @fill is not some(:zero)
+    :empty => @fill is not some(:zero)
   }
+}
+
+// The figures are what the group's raw points in the snapshot give, before any filling.
+spec fn Cursor.are_figures_of(self, own: Figures, group: Group, start: Int, end: Int) -> Bool {
+  opaque
+
+  if @across is some(across) {
+    return are_figures_of(own, @fleet(group), @aggregates, across, start, end)
+  }
+
+  points = group_points(@snapshot.history, group.members, start, end)
+  increase = group_increase(@snapshot.history, group.members, start, end)
+  own.turnout is none
+    and if own.values is some(values) {
+      any totals: Totals {
+        are_totals_of(totals, points, increase) and shows(values, @aggregates, totals)
+      }
+    } else {
+      points.size == 0
+    }
 }
 
 // ## Reading
@@ -192,9 +242,7 @@ pub fn Cursor.fetch(edit self, size: PageSize) -> Page {
       }
 
       if @fill is some(:previous) and own.values is not none { position.earlier = own.values }
-      turnout = own.turnout
-      cell = Cell(own, @aggregates.size, @fill, position.earlier)
-      row = Row { group: group.name, bucket: part.bucket(index), cell, turnout }
+      row = @row(own, group, part.bucket(index), position.earlier)
       proof parts_keep_the_buckets(@grid, part, index)
 
       // So this is the row that comes next in the whole grid.
@@ -215,9 +263,30 @@ pub fn Cursor.fetch(edit self, size: PageSize) -> Page {
 }
 
 fn Cursor.read(self, group: Group, part: Grid, edit effort: Effort) -> List<Figures> {
+  claim if succeeds {
+    result.size == part.bucket_count() and every own in result { own.fits(@aggregates) }
+  }
+
+  claim if succeeds and were_kept(@snapshot.history, group.members, part.range.end) {
+    every index, own in result {
+      @are_figures_of(own, group, part.edge(index), part.edge(index + 1))
+    }
+  }
+
   if @across is some(across) {
     read_across(@snapshot, group, part, @aggregates, across, @hold, edit effort)
   } else {
     read_group(@snapshot, group, part, edit effort).map(totals => Figures.of(@aggregates, totals))
   }
+}
+
+fn Cursor.row(self, take own: Figures, group: Group, bucket: Span, earlier: List<i128>?) -> Row {
+  claim result.group == group.name and result.bucket == bucket
+  claim if @are_figures_of(own, group, bucket.start, bucket.end)
+      and (earlier?.size else @aggregates.size) == @aggregates.size {
+    @is_true_of(result, group)
+  }
+
+  turnout = own.turnout
+  Row { group: group.name, bucket, cell: Cell(own, @aggregates.size, @fill, earlier), turnout }
 }

@@ -21,7 +21,7 @@ pub fn History.scan(self, series: SeriesId, grid: Grid, past: Past) -> Scan? {
 
   claim (result is none) == (past.mark < @log.oldest_mark)
   claim if result is some(scan) {
-    scan.grid == grid and if is_ready { are_shares_of(scan.shares, grid, wanted) }
+    scan.grid == grid and if is_ready { scan.has_read(wanted) }
   }
 
   mark = past.mark

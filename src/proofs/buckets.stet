@@ -19,7 +19,7 @@ spec fn have_gained(before: [Totals?], after: [Totals?], shares: [Share]) -> Boo
     }
 }
 
-spec fn has_gained(before: Totals?, after: Totals?, share: Share) -> Bool {
+pub spec fn has_gained(before: Totals?, after: Totals?, share: Share) -> Bool {
   own = share.summary
   after is some(totals)
     and totals.count == (before?.count else 0) + own.count
@@ -63,6 +63,18 @@ proof fn adding_a_share(
   if between(points, 0, start).size > 0 {
     counted_across(between(points, 0, start), between(points, start, end))
   }
+}
+
+// A share's own totals are those of its series alone.
+pub proof fn sharing_alone(totals: Totals, share: Share, grid: Grid, points: [Point]) {
+  spec start = grid.edge(share.bucket)
+  spec end = grid.edge(share.bucket + 1)
+
+  require ascends(points), is_share_of(share, grid, points), has_gained(none, totals, share)
+
+  claim are_totals_of(totals, between(points, start, end), counted_between(points, start, end))
+
+  adding_a_share(none, totals, [], 0, share, grid, points)
 }
 
 proof fn adding_a_series(

@@ -206,7 +206,7 @@ pub proof fn skipping_a_gap(scan: Scan, points: [Point], start: Int, end: Int) {
 
 pub proof fn finishing(scan: Scan, points: [Point], end: Int) {
   require scan.has_reached(points, end), end >= scan.grid.range.end
-  claim are_shares_of(scan.shares, scan.grid, points)
+  claim scan.has_read(points)
 
   ignoring_later(scan, points)
 }
