@@ -1,13 +1,13 @@
 // Charts each of a group's series alone, and combines their values in each bucket.
-import ./buckets { are_totals_of, counted_between, read_series, sharing_alone, were_kept }
+import ./buckets { read_series, sharing_alone, were_kept }
 import ./cells { Figures, is_shown }
-import ./fleet { Fleet, held_point, held_value, measured_value, showing, value_of }
+import ./fleet { Fleet, held_point, held_value, measured_value, value_of }
 import ./grid { Grid }
 import ./history { Past, SeriesId, held_points_are_listed }
 import ./points { Point, Time, ascending_points_are_few, ascends, between }
 import ./scan { Effort, Scan, Share, is_share_of }
 import ./state { Group }
-import ./tallies { Across, Tallies, combining, gaining, has_gained, is_combination, is_same }
+import ./tallies { Across, Tallies, gaining, has_gained, is_combination, is_same }
 import ./totals { Aggregate, Totals }
 
 part proofs/across
@@ -91,6 +91,7 @@ fn add_series(edit column: Tallies, scan: Scan, hold: Time) {
 
   var done = 0  // It has been added to the buckets before this one.
   for at, share in scan.shares {
+    // The buckets so far have just what the series gives in each, and the rest are untouched.
     invariant done == gap_start(scan, at)
     invariant has_added_up_to(old column, column, scan, hold, done)
 

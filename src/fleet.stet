@@ -134,7 +134,7 @@ pub proof fn a_series_gives_what_it_shows_alone(
   showing(alone.history.points_of(series), start, end, totals, aggregate, shown)
 }
 
-pub proof fn showing(
+proof fn showing(
   points: [Point],
   start: Int,
   end: Int,

@@ -129,7 +129,7 @@ fn Tallies.add(edit self, start: Int, end: Int, tally: Tally) {
 
   var next = start
   while next < end {
-    invariant start <= next <= max(start, end)
+    // Each bucket so far has gained it once, either itself or through its block.
     invariant every bucket in 0..@size() {
       if start <= bucket < next {
         has_added(old self, self, bucket, tally)

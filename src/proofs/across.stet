@@ -44,9 +44,7 @@ proof fn valuing(share: Share, totals: Totals, aggregate: Aggregate, value: i128
         == value
     }
   } by {
-    (start, end) = (grid.edge(share.bucket), grid.edge(share.bucket + 1))
     sharing_alone(totals, share, grid, points)
-    showing(points, start, end, totals, aggregate, value)
   }
 }
 
@@ -213,9 +211,7 @@ proof fn measuring(
       have_taken(first, after, scan.grid, points, hold, share.bucket + 1)
     }
   } by {
-    prove have_taken(first, before, scan.grid, points, hold, share.bucket)
     prove is_share_of(share, scan.grid, points)
-    prove has_taken(first, after, share.bucket, scan.grid, points, hold)
   }
 }
 
@@ -231,7 +227,6 @@ proof fn adding_to_each(before: [Tallies], after: [Tallies], scan: Scan, fleet: 
     every i in 0..after.size { has_added(before[i], after[i], scan, fleet.hold) }
   claim every i in 0..after.size { is_column_of(after[i], scan.grid, fleet.first(at + 1)) } by {
     held_points_are_listed(fleet.history, fleet.members[at])
-    prove is_column_of(before[i], scan.grid, fleet.first(at))
     adding_a_series(before[i], after[i], scan, fleet, at)
   }
 }
@@ -246,8 +241,6 @@ proof fn adding_a_series(before: Tallies, after: Tallies, scan: Scan, fleet: Fle
   claim is_column_of(after, grid, fleet.first(at + 1))
 
   ascending_points_are_few(points)
-  prove before.size() == grid.bucket_count()
-  prove have_taken(before, after, grid, points, fleet.hold, grid.bucket_count())
   prove every bucket in 0..after.size() {
     is_bucket_of(after, bucket, grid, fleet.first(at + 1))
   } by {
@@ -256,7 +249,6 @@ proof fn adding_a_series(before: Tallies, after: Tallies, scan: Scan, fleet: Fle
     is_held = held_point(points, fleet.hold, start, end) is not none
     values = others.values(before.aggregate, start, end)
     (measured, held) = (others.count_measured(start, end), others.count_held(start, end))
-    prove has_taken(before, after, bucket, grid, points, fleet.hold)
     gaining(before, after, bucket, value, is_held, values, measured, held)
   }
 }
@@ -315,19 +307,11 @@ proof fn finishing_a_bucket(
 
   claim are_figures_of(figures, fleet, aggregates, across, start, end)
 
-  (measured, held) = (fleet.count_measured(start, end), fleet.count_held(start, end))
-  prove every at in 0..columns.size { is_bucket_of(columns[at], bucket, grid, fleet) } by {
-    prove is_column_of(columns[at], grid, fleet)
-  }
+  prove every at in 0..columns.size { is_bucket_of(columns[at], bucket, grid, fleet) }
 
-  prove columns.size > 0 and is_bucket_of(columns[0], bucket, grid, fleet)
-  prove figures.turnout is some(turnout) and turnout.measured == measured and turnout.held == held
   if figures.values is some(combined) {
     prove every at in 0..columns.size {
       is_combination(combined[at], fleet.values(aggregates[at], start, end), aggregates[at], across)
-    } by {
-      values = fleet.values(aggregates[at], start, end)
-      combining(columns[at], bucket, across, combined[at], values, measured, held)
     }
   }
 }

@@ -86,18 +86,3 @@ pub spec fn Tallies.comes_to(self, bucket: Int, across: Across, combined: i128) 
       :max => @max_at(bucket)
     }
 }
-
-pub proof fn combining(
-  column: Tallies,
-  bucket: Int,
-  across: Across,
-  combined: i128,
-  values: [Int],
-  measured: Int,
-  held: Int,
-) {
-  require column.has(bucket, values, measured, held),
-    measured + held != 0,
-    column.comes_to(bucket, across, combined)
-  claim is_combination(combined, values, column.aggregate, across)
-}
