@@ -18,6 +18,9 @@ None.
    unfilled, and combining the printed values.
 10. A held value is never older than I allowed, and never passed off as measured.
 11. Only a write or a backfill changes stored points.
+12. BRIDGE never holds a series before its first point, after its last, or in a gap longer than I allowed.
+13. With BRIDGE, a whole bucket gives the same row wherever my range starts and ends, and whatever the size
+    of my pages.
 
 ## Other rules
 - One request's time isn't limited.
@@ -30,10 +33,17 @@ None.
 - `FILL previous` repeats the group's latest measured bucket in the range. Buckets before the first
   one stay empty.
 - A bucket is measured if any series of its group has a point in it, and none is held.
-- A held point's age is counted to the row's start as it's printed, so in a first bucket that's cut off,
+- With HOLD, a held point's age is counted to the row's start as it's printed, so in a first bucket that's cut off,
   to the start of the range. A point in the part that's cut off can be held.
-- `HOLD 0s` is refused wherever a longer HOLD is, though it holds nothing.
-- A PREPARE with both a bad duration and options that don't go together gets `ERR duration`.
+- With BRIDGE, a point in the part of a bucket that's cut off can be either end of a gap.
+- `HOLD 0s` and `BRIDGE 0s` are refused wherever longer ones are, though they hold nothing.
+- A PREPARE with both a bad duration and options that don't go together gets `ERR duration`. With BRIDGE,
+  that includes an option that's given twice. Without it, a repeat gets `ERR syntax` unless the bad
+  duration comes first.
+- BRIDGE finds each series' first point from the end of the range on at OPEN, so writes there never count
+  toward the cursor's bound. That OPEN gets `ERR down` if it needs a damaged file, and `ERR full` if a
+  write ends the open cursors meanwhile.
+- `summaries=` and `points=` leave out what's only read to find a point before a page or after it.
 - A series that lacks a label fails a test with `=`, passes one with `!=`, and is grouped under a name
   without that label.
 - A query that matches no series gives empty buckets, or no rows if it has `BY`.
