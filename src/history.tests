@@ -181,3 +181,31 @@ test "a scan of an earlier mark finds the point that was then before its range" 
   shares = history.scan_at(1, grid_of(2 * day + hour, 3 * day, day), past).shares
   expect shares.map(share => share.previous) == [some(Point { time: before, value: 5 })]
 }
+
+// These are on and beside the edges of hours and days, and in the middle of an hour.
+const edgy_times: List<Int> = [0, 1, 1800, hour - 1, hour, hour + 1, day - 1, day, 9 * day]
+
+fn some_edgy_times(edit rng: random.Rng) -> List<Int> { edgy_times.filter(_ => rng.below(3) == 0) }
+
+test "the first point in a span is the one that was there at the mark" (seed: u64) {
+  var rng = random.new(seed), history = History()
+  for neighbor in [0, 2] {
+    _ = history.write(neighbor, edgy_times.map(time => (time, -1)))
+  }
+
+  points = some_edgy_times(edit rng).map(time => Point { time, value: time })
+  _ = history.apply([Patch { series: 1, points }])
+  mark = history.log.mark
+  if rng.below(2) == 0 {
+    _ = history.apply([clearing(edgy_times[rng.below(9)], 9 * day)])
+  }
+
+  _ = history.write(1, some_edgy_times(edit rng).map(time => (time, -1)))
+
+  for start in edgy_times {
+    for end in edgy_times.filter(time => time >= start) + [end_of_time] {
+      expect history.first_point_in(1, Span { start, end }, mark)
+        == points.first_where(point => start <= point.time < end)
+    }
+  }
+}

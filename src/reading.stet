@@ -256,6 +256,42 @@ fn History.last_stored_before(self, key: Key) -> Point? {
   }
 }
 
+// Returns the first point that the series had at `mark`, of those in the span. The log has to go
+// back that far.
+pub fn History.first_point_in(self, series: SeriesId, span: Span, mark: Mark) -> Point? {
+  var gap: Int = span.start  // It had no points from the span's start up to this time.
+  for start in @log.changed_hours(series, mark) {
+    if start + hour <= span.start or start >= span.end { continue }
+
+    if gap < start and @first_stored_in(series, gap, start) is some(point) { return point }
+    rewound = @points_at((series, start), mark)
+    if rewound.first_where(point => span.has(point.time)) is some(point) { return point }
+    gap = start + hour
+  }
+
+  @first_stored_in(series, gap, span.end)
+}
+
+// Raw points are only read if `start` falls among an hour's points.
+fn History.first_stored_in(self, series: SeriesId, start: Int, end: Int) -> Point? {
+  if start >= end { return none }
+
+  for row in rows_between(@hours, series, start_of(hour, start), end) {
+    summary = row.value()
+    if summary.last.time < start { continue }
+
+    first = if summary.first.time >= start {
+      summary.first
+    } else {
+      try @raw_points(row.key()).first_where(point => point.time >= start)
+    }
+
+    return if first.time < end { first } else { none }
+  }
+
+  none
+}
+
 fn rows_between(
   summaries: Summaries,
   series: SeriesId,
