@@ -52,6 +52,25 @@ than host b, which misses the second minute. Its last value is held there, and t
     mem 60 120 filled 310.000 310 series=1 held=1
     mem 120 180 empty
 
+HOLD can't tell a missed sample from a host that has gone, so it counts both a host and its replacement
+for a while. BRIDGE holds a series only between two of its points. Here host a comes back, and host b
+doesn't.
+
+    > WRITE mem,host=a 200:120
+    OK version=4 hours=1 days=1
+    > PREPARE used last mem STEP 1m ACROSS sum BRIDGE 5m
+    OK
+    > OPEN used 0 180
+    OK cursor=3 version=4 groups=1 buckets=3
+    > FETCH 3 100
+    OK rows=3 done summaries=1 points=5
+    mem 0 60 measured 304 series=2 held=0
+    mem 60 120 measured 110 series=1 held=0
+    mem 120 180 filled 110 series=0 held=1
+
+**Use BRIDGE for history, and wherever hosts come and go. Use HOLD for the live end of a chart,** where a
+late host's next point hasn't arrived, and BRIDGE would leave it out until that does.
+
 ## The protocol
 A request is one line of words. Its reply is `OK …` or `ERR reason explanation`, and requests may be
 sent without waiting for replies. A line that isn't a command, isn't UTF-8 or is too long closes the
@@ -101,10 +120,14 @@ A selector is a metric and any tests of labels, as in `cpu,dc=east|west,host!=a`
 - `ACROSS sum`, `avg`, `min` or `max` works out each aggregate for each series that has a point in the
   bucket, as if it were charted alone, and then combines those values in that way. With `ACROSS avg`,
   every value has three decimals.
-- `HOLD duration` bridges missed samples. A series with no point in a bucket is held there if its
+- `HOLD duration` covers missed samples. A series with no point in a bucket is held there if its
   latest earlier point, even one before the range, is at most that long before the row's start. That
   point's value stands for it, and the row is marked `filled`. FILL applies only where no series is
   measured or held. HOLD needs ACROSS, and is refused with `count`, `sum`, `increase` or `FILL previous`.
+- `BRIDGE duration` is used in place of HOLD. A series with no point in a bucket is held there if its latest
+  point before the row's start and its earliest at or after the row's end are at most that far apart. Both
+  have to exist, and either may be outside the range. A longer gap isn't bridged in any part. The earlier
+  point's value is held, and the rest is as for HOLD. Its OPEN looks up one point of each series.
 
 Rows come group by group in order of name, and then in order of time. Each is `group start end`, and
 then `measured values…`, `filled values…` or `empty`. With ACROSS, the values are followed by

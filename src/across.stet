@@ -1,10 +1,11 @@
 // Charts each of a group's series alone, and combines their values in each bucket.
 import ./buckets { read_series, sharing_alone, were_kept }
-import ./cells { Figures, is_shown }
-import ./fleet { Fleet, held_point, held_value, measured_value, value_of }
+import ./cells { Figures, Hold, is_shown }
+import ./fleet { Fleet, held_point, held_value, may_hold, measured_value, value_of }
 import ./grid { Grid }
 import ./history { Past, SeriesId, held_points_are_listed }
-import ./points { Point, Time, ascending_points_are_few, ascends, between }
+import ./lookahead { Lookahead }
+import ./points { Point, ascending_points_are_few, ascends, between, end_of_time }
 import ./scan { Effort, Scan, Share, is_share_of }
 import ./state { Group }
 import ./tallies { Across, Tallies, gaining, has_gained, is_combination, is_same }
@@ -31,14 +32,15 @@ pub spec fn are_figures_of(
     }
 }
 
-// There has to be an aggregate. A point is held for up to `hold` seconds.
+// There has to be an aggregate.
 pub fn read_across(
   snapshot: Past,
   group: Group,
   grid: Grid,
   aggregates: [Aggregate],
   across: Across,
-  hold: Time,
+  hold: Hold,
+  lookahead: Lookahead,
   edit effort: Effort,
 ) -> List<Figures> {
   spec fleet = Fleet { history: snapshot.history, members: group.members, hold }
@@ -64,10 +66,11 @@ pub fn read_across(
 
     scan = read_series(snapshot, series, grid)
     effort.add(scan.effort)
+    next = if hold is :bridge(_) { lookahead.next(snapshot, series, grid.range.end) } else { none }
     spec before = columns
-    add_to_each(edit columns, scan, hold)
+    add_to_each(edit columns, scan, next, hold)
     proof if were_kept(fleet.history, group.members, grid.range.end) {
-      adding_to_each(before, columns, scan, fleet, at)
+      adding_to_each(before, columns, scan, next, fleet, at)
     }
   }
 
@@ -79,35 +82,44 @@ pub fn read_across(
   buckets
 }
 
-fn add_to_each(edit columns: List<Tallies>, scan: Scan, hold: Time) {
+// `next` is the series' first point after the scan's range, which only BRIDGE needs.
+fn add_to_each(edit columns: List<Tallies>, scan: Scan, next: Point?, hold: Hold) {
   claim columns.size == old columns.size
-  claim every i in 0..columns.size { has_added((old columns)[i], columns[i], scan, hold) }
+  claim every i in 0..columns.size { has_added((old columns)[i], columns[i], scan, next, hold) }
 
-  for edit column in columns { add_series(edit column, scan, hold) }
+  for edit column in columns { add_series(edit column, scan, next, hold) }
 }
 
-fn add_series(edit column: Tallies, scan: Scan, hold: Time) {
-  claim has_added(old column, column, scan, hold)
+fn add_series(edit column: Tallies, scan: Scan, next: Point?, hold: Hold) {
+  claim has_added(old column, column, scan, next, hold)
 
   var done = 0  // It has been added to the buckets before this one.
   for at, share in scan.shares {
     // The buckets so far have just what the series gives in each, and the rest are untouched.
     invariant done == gap_start(scan, at)
-    invariant has_added_up_to(old column, column, scan, hold, done)
+    invariant has_added_up_to(old column, column, scan, next, hold, done)
 
     spec before = column
-    bridge(edit column, scan.grid, done, share.bucket, share.previous, hold)
-    proof bridging(old column, before, column, scan, hold, at)
+    gap = Gap {
+      start: done,
+      end: share.bucket,
+      previous: share.previous,
+      next: share.summary.first,
+    }
+
+    hold_in(edit column, scan.grid, gap, hold)
+    proof holding(old column, before, column, scan, next, hold, at, gap)
     spec bridged = column
     value = value_alone(share, column.aggregate)
     column.add_measured(share.bucket, value)
-    proof measuring(old column, bridged, column, scan, hold, at, value)
+    proof measuring(old column, bridged, column, scan, next, hold, at, value)
     done = share.bucket + 1
   }
 
   spec before = column
-  bridge(edit column, scan.grid, done, scan.grid.bucket_count(), scan.latest, hold)
-  proof bridging(old column, before, column, scan, hold, scan.shares.size)
+  gap = Gap { start: done, end: scan.grid.bucket_count(), previous: scan.latest, next }
+  hold_in(edit column, scan.grid, gap, hold)
+  proof holding(old column, before, column, scan, next, hold, scan.shares.size, gap)
 }
 
 fn value_alone(share: Share, aggregate: Aggregate) -> i128 {
@@ -119,14 +131,22 @@ fn value_alone(share: Share, aggregate: Aggregate) -> i128 {
   value
 }
 
-// The series has no points in the buckets from `start` up to `end`. This holds its `previous` point
-// in those that start soon enough after it.
-fn bridge(edit column: Tallies, grid: Grid, start: Int, end: Int, previous: Point?, hold: Time) {
-  claim has_bridged(old column, column, grid, start, end, previous, hold)
+// The buckets from `start` up to `end`, in which a series has no points, and those either side.
+data Gap { start: Int, end: Int, previous: Point?, next: Point? }
 
-  point = previous else return
+// Holds the previous point in as much of the gap as it may be held in.
+fn hold_in(edit column: Tallies, grid: Grid, gap: Gap, hold: Hold) {
+  claim has_held(old column, column, grid, gap, hold)
+
+  point = gap.previous else return
+  end = match hold {
+    :recent(max_age) => min(gap.end, grid.count_started(point.time + max_age))
+    :bridge(max_gap) if gap.next is some(next) and next.time - point.time <= max_gap => gap.end
+    :bridge(_) => return
+  }
+
   value = if column.aggregate is :avg { 1000 * i128(point.value) } else { point.value }
-  column.add_held(start, min(end, grid.count_started(point.time + hold)), value)
+  column.add_held(gap.start, end, value)
 }
 
 fn figures_of(columns: [Tallies], bucket: Int, across: Across) -> Figures {

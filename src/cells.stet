@@ -1,9 +1,15 @@
 // Decides what's reported for a bucket, whether or not it has points.
 import ./averages { rounded }
+import ./points { Time }
 import ./totals { Aggregate, Totals }
 
 // What the caller wants in place of an empty bucket.
 pub type Fill = zero | previous
+
+// Where a series' latest point stands for it, in a bucket where it has none. Both are in seconds.
+pub type Hold =
+  | recent(max_age: Time)  // HOLD
+  | bridge(max_gap: Time)  // BRIDGE
 
 // The values are in the order of the query's aggregates.
 pub type Cell = empty | measured(List<i128>) | filled(List<i128>)

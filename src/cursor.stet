@@ -2,14 +2,15 @@
 // time.
 import ./across { are_figures_of, read_across }
 import ./buckets { are_totals_of, group_increase, group_points, read_group, were_kept }
-import ./cells { Cell, Figures, Fill, Turnout, shows }
+import ./cells { Cell, Figures, Fill, Hold, Turnout, shows }
 import ./fleet { Fleet }
 import ./grid { Grid, Step, parts_keep_the_buckets }
 import ./history { Past }
 import ./labels { Name, Selector }
+import ./lookahead { Lookahead }
 import ./points { Span, Time }
 import ./scan { Effort }
-import ./state { Group, State }
+import ./state { Group, State, members_of }
 import ./storage
 import ./tallies { Across, is_in_thousandths }
 import ./totals { Aggregate, Totals }
@@ -24,7 +25,7 @@ pub data Query {
   offset: Time = 0,
   fill: Fill? = none,
   across: Across? = none,
-  hold: Time = 0,  // In seconds. Only ACROSS holds anything.
+  hold: Hold = :recent(0),  // Only ACROSS holds anything.
 }
 
 pub data Row { group: Text, bucket: Span, cell: Cell, turnout: Turnout? }
@@ -50,7 +51,8 @@ pub type Cursor {
   aggregates: List<Aggregate>,
   fill: Fill?,
   across: Across?,
-  hold: Time,
+  hold: Hold,
+  lookahead: Lookahead,
   position: Position,
 }
   claim 0 <= @position.group <= @groups.size and @grid.range.has(@position.time)
@@ -185,15 +187,19 @@ pub fn Cursor.new(opened: Frozen<State>, query: Query, range: Span) -> Cursor {
   }
 
   groups = storage.read(opened, state => state.groups(query.selector, query.keys))
+  snapshot = opened.history.as_past()
+  bridged = if query.hold is :bridge(_) { members_of(groups) } else { [] }
+  lookahead = Lookahead(snapshot, bridged, range.end)
   Cursor {
     version: opened.version,
-    snapshot: opened.history.as_past(),
+    snapshot,
     groups,
     grid: Grid { range, step: query.step, offset: query.offset },
     aggregates: query.aggregates,
     fill: query.fill,
     across: query.across,
     hold: query.hold,
+    lookahead,
     position: Position { group: 0, time: range.start },
   }
 }
@@ -274,7 +280,7 @@ fn Cursor.read(self, group: Group, part: Grid, edit effort: Effort) -> List<Figu
   }
 
   if @across is some(across) {
-    read_across(@snapshot, group, part, @aggregates, across, @hold, edit effort)
+    read_across(@snapshot, group, part, @aggregates, across, @hold, @lookahead, edit effort)
   } else {
     read_group(@snapshot, group, part, edit effort).map(totals => Figures.of(@aggregates, totals))
   }

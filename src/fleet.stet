@@ -1,9 +1,9 @@
-// What ACROSS and HOLD mean, in terms of raw points. Only claims use this.
+// What ACROSS, HOLD and BRIDGE mean, in terms of raw points. Only claims use this.
 import ./averages { rounded }
 import ./buckets { are_totals_of, counted_between, group_increase, group_points }
-import ./cells { is_shown }
+import ./cells { Hold, is_shown }
 import ./history { History, SeriesId, held_points_are_listed }
-import ./points { Point, ascends, between }
+import ./points { Point, ascends, between, end_of_time }
 import ./tallies { Across, is_combination }
 import ./totals { Aggregate, Totals }
 
@@ -44,20 +44,29 @@ spec fn greatest(points: [Point]) -> Int {
   max(greatest(points[..points.size - 1]), last.value)
 }
 
-// The point that stands for a series in a bucket where it has none, if that isn't too old.
-pub spec fn held_point(points: [Point], hold: Int, start: Int, end: Int) -> Point? {
+// The point that stands for a series in a bucket where it has none, if it may be held there.
+pub spec fn held_point(points: [Point], hold: Hold, start: Int, end: Int) -> Point? {
   opaque
 
   if not between(points, start, end).is_empty() { return none }
   latest = between(points, 0, start).last() else return none
-  if start - latest.time <= hold { latest } else { none }
+  next = between(points, end, end_of_time).first()
+  if may_hold(hold, latest, next, start) { latest } else { none }
+}
+
+// `previous` and `next` are the points either side of a bucket that begins at `start`.
+pub spec fn may_hold(hold: Hold, previous: Point, next: Point?, start: Int) -> Bool {
+  match hold {
+    :recent(max_age) => start - previous.time <= max_age
+    :bridge(max_gap) => next is some(point) and point.time - previous.time <= max_gap
+  }
 }
 
 // What one series gives in a bucket, whether it's measured or held.
 pub spec fn value_of(
   points: [Point],
   aggregate: Aggregate,
-  hold: Int,
+  hold: Hold,
   start: Int,
   end: Int,
 ) -> Int? {
@@ -71,8 +80,8 @@ pub spec fn held_value(point: Point, aggregate: Aggregate) -> Int {
 
 // ## A group
 
-// A group's series, whose points are held for up to `hold` seconds.
-pub spec data Fleet { history: History, members: List<SeriesId>, hold: Int }
+// A group's series, and where their points are held.
+pub spec data Fleet { history: History, members: List<SeriesId>, hold: Hold }
 
 pub spec fn Fleet.first(self, count: Int) -> Fleet {
   Fleet { ..self, members: @members[..min(max(count, 0), @members.size)] }
@@ -150,19 +159,24 @@ proof fn showing(
 }
 
 // If a series has no point in a bucket, whatever it gives there is a value that it really had, at
-// most `hold` seconds before the bucket, and that no later point had replaced.
+// most the allowed time before the bucket, and that no later point had replaced.
 pub proof fn nothing_stale_is_held(
   points: [Point],
   aggregate: Aggregate,
-  hold: Int,
+  hold: Hold,
   start: Int,
   end: Int,
 ) {
+  spec allowed = match hold {
+    :recent(seconds) | :bridge(seconds) => seconds
+  }
+
   require ascends(points), every point in points { not start <= point.time < end }
+
   claim if value_of(points, aggregate, hold, start, end) is some(value) {
     any point in points {
       value == (if aggregate is :avg { 1000 } else { 1 }) * point.value
-        and start - hold <= point.time < start
+        and start - allowed <= point.time < start
         and every other in points { not point.time < other.time < end }
     }
   }

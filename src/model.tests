@@ -240,7 +240,8 @@ fn real_rows(state: State, question: Question, page_size: Int) -> List<Text> {
   :prepare(_, query) = protocol.parse("PREPARE q {question.query()}") else panic("it isn't a query")
 
   opened = Frozen.of(copy state)
-  var reader = Cursor(opened, query, Span { start: question.start, end: question.end })
+  range = Span { start: question.start, end: question.end }
+  var reader = with Latest = Fixed { held: opened } { Cursor(opened, query, range) }
   var rows = List<Text>()
   while not reader.is_done() {
     page = with Latest = Fixed { held: opened } { reader.fetch(page_size) }

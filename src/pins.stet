@@ -1,5 +1,6 @@
 // Lists what the open cursors of every connection need from the undo log.
 import ./history { SeriesId }
+import ./points { Time }
 import ./undo { Need }
 
 pub shared port Pins = Board { add, narrow, remove, has, unexpired }
@@ -16,8 +17,8 @@ pub fn Board.add(edit self, need: Need, expires: MonotonicTime) -> Int {
   @last_id
 }
 
-pub fn Board.narrow(edit self, id: Int, series: Frozen<Set<SeriesId>>) {
-  if edit @entries.get(id) is some(entry) { entry.need.series = series }
+pub fn Board.narrow(edit self, id: Int, series: Frozen<Set<SeriesId>>, end: Time) {
+  if edit @entries.get(id) is some(entry) { entry.need = Need { ..entry.need, end, series } }
 }
 
 pub fn Board.remove(edit self, id: Int) { @entries.swap_remove(id) }
@@ -38,7 +39,9 @@ pub fn Pin.new(need: Need, expires: MonotonicTime) -> Pin {
   Pin { id: Pins.add(need, expires), expires }
 }
 
-pub fn Pin.narrow(self, take series: Set<SeriesId>) { Pins.narrow(@id, Frozen.of(series)) }
+pub fn Pin.narrow(self, take series: Set<SeriesId>, end: Time) {
+  Pins.narrow(@id, Frozen.of(series), end)
+}
 
 // Once this is false, it stays so.
 pub fn Pin.is_held(self) -> Bool { Pins.has(@id) }

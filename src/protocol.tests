@@ -84,6 +84,34 @@ test "a malformed query is told why" {
   }
 }
 
+test "BRIDGE is refused where HOLD is, and with it, but a bad duration is reported first" {
+  for (query, expected) in [
+    ("avg,last,min,max mem STEP 1m BRIDGE 0s FILL zero OFFSET 1s BY dc ACROSS min", "accepted"),
+    ("last mem STEP 1m BRIDGE 5m", "syntax"),
+    ("last mem STEP 1m BRIDGE 0s", "syntax"),
+    ("last,count mem STEP 1m ACROSS sum BRIDGE 0s", "syntax"),
+    ("sum mem STEP 1m ACROSS sum BRIDGE 5m", "syntax"),
+    ("increase mem STEP 1m ACROSS sum BRIDGE 5m", "syntax"),
+    ("last mem STEP 1m ACROSS sum BRIDGE 5m FILL previous", "syntax"),
+    ("last mem STEP 1m ACROSS sum HOLD 0s BRIDGE 5m", "syntax"),
+    ("last mem STEP 1m ACROSS sum BRIDGE 0s HOLD 5m", "syntax"),
+    ("last mem STEP 1m ACROSS sum BRIDGE 5m BRIDGE 5m", "syntax"),
+    ("last mem STEP 1m ACROSS sum ACROSS sum BRIDGE 5m", "syntax"),
+    ("last mem STEP 1m ACROSS sum BRIDGE", "syntax"),
+    ("last mem STEP 1m ACROSS sum BRIDGE 5", "duration"),
+    ("count mem STEP 1m FILL previous BRIDGE 5", "duration"),
+    ("last mem STEP 1m ACROSS sum HOLD 5m BRIDGE 5", "duration"),
+    ("last mem STEP 1m ACROSS sum BRIDGE 5m HOLD 5", "duration"),
+    ("last mem STEP 1m ACROSS sum BRIDGE 5m BRIDGE 5", "duration"),
+    ("last mem STEP 1m ACROSS sum HOLD 5m HOLD 5m BRIDGE 5", "duration"),
+    // These have no BRIDGE, so a repeat is refused at once.
+    ("last mem STEP 1m ACROSS sum HOLD 5m HOLD 5", "syntax"),
+    ("last mem STEP 1m BY BRIDGE OFFSET 5m OFFSET 5", "syntax"),
+  ] {
+    expect (query, verdict("PREPARE q {query}")) == (query, expected)
+  }
+}
+
 test "no line makes the parser panic" (words: List<Text>) {
   start =
     each("", "WRITE", "WRITE cpu", "PREPARE q sum", "PREPARE q sum cpu STEP", "OPEN q", "FETCH")

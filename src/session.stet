@@ -5,11 +5,11 @@ import ./backfill { Backfill, adds_points, begins_stretch }
 import ./cursor { Cursor, Page, PageSize, Query }
 import ./labels { Name }
 import ./pins { Pin }
-import ./points { Span, ascends }
+import ./points { Span, ascends, end_of_time }
 import ./protocol { Request }
 import ./rejection { Rejection }
 import ./replies
-import ./state { database }
+import ./state { database, members_of }
 import ./storage
 import ./undo { Need }
 
@@ -135,11 +135,16 @@ fn Session.open(edit self, name: Name, range: Span, now: MonotonicTime) -> Text 
   if @leases.size >= max_cursors { fail Rejection.many }
   check_memory()
 
-  // Selecting the series lets a sweep run, so the pin has to come first.
+  // Opening lets a sweep run, so the pin has to come first. Until it's open, the cursor may read
+  // any series at any time.
   latest = database.state()
-  pin = Pin(Need { mark: latest.history.log.mark, end: range.end }, now + cursor_lifetime)
-  cursor = Cursor(latest, query, range)
-  pin.narrow(Set.of(cursor.groups.flat_map(group => copy group.members)))
+  pin = Pin(Need { mark: latest.history.log.mark, end: end_of_time }, now + cursor_lifetime)
+  cursor = Cursor(latest, query, range) catch reason {
+    // It can only have been ended by a write while memory was nearly full.
+    fail if reason is :cursor { Rejection.full } else { reason }
+  }
+
+  pin.narrow(Set.of(members_of(cursor.groups)), range.end)
 
   @last_cursor_id += 1
   reply = replies.opened(@last_cursor_id, cursor)

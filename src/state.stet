@@ -186,6 +186,10 @@ pub fn State.trim_log(edit self, trims: [Trim]) {
 // A group is named like a series, but with only the labels that it's grouped by.
 pub data Group { name: Text, members: List<SeriesId> }
 
+pub fn members_of(groups: [Group]) -> List<SeriesId> {
+  groups.flat_map(group => copy group.members)
+}
+
 // Returns the groups in order of name. With no keys there's always one, even if it has no members,
 // so that its buckets are reported as empty.
 pub fn State.groups(self, selector: Selector, keys: [Name]) -> List<Group> {

@@ -48,22 +48,14 @@ proof fn valuing(share: Share, totals: Totals, aggregate: Aggregate, value: i128
   }
 }
 
-// What `bridge` does.
-spec fn has_bridged(
-  before: Tallies,
-  after: Tallies,
-  grid: Grid,
-  start: Int,
-  end: Int,
-  previous: Point?,
-  hold: Int,
-) -> Bool {
+// What `hold_in` does.
+spec fn has_held(before: Tallies, after: Tallies, grid: Grid, gap: Gap, hold: Hold) -> Bool {
   after.aggregate == before.aggregate
     and after.size() == before.size()
     and every bucket in 0..min(after.size(), grid.bucket_count()) {
-      if start <= bucket < end
-          and previous is some(point)
-          and grid.edge(bucket) - point.time <= hold {
+      if gap.start <= bucket < gap.end
+          and gap.previous is some(point)
+          and may_hold(hold, point, gap.next, grid.edge(bucket)) {
         has_gained(before, after, bucket, held_value(point, after.aggregate), is_held: true)
       } else {
         is_same(before, after, bucket)
@@ -78,7 +70,7 @@ spec fn has_taken(
   bucket: Int,
   grid: Grid,
   points: [Point],
-  hold: Int,
+  hold: Hold,
 ) -> Bool {
   (start, end) = (grid.edge(bucket), grid.edge(bucket + 1))
   has_gained(
@@ -96,7 +88,7 @@ spec fn have_taken(
   after: Tallies,
   grid: Grid,
   points: [Point],
-  hold: Int,
+  hold: Hold,
   done: Int,
 ) -> Bool {
   opaque
@@ -113,16 +105,32 @@ spec fn have_taken(
     }
 }
 
-spec fn has_added_up_to(before: Tallies, after: Tallies, scan: Scan, hold: Int, done: Int) -> Bool {
+// The scan is of these points, and if BRIDGE needs it, `next` is the first of them after its range.
+spec fn is_series(points: [Point], scan: Scan, next: Point?, hold: Hold) -> Bool {
+  ascends(points)
+    and scan.has_read(points)
+    and if hold is :bridge(_) {
+      next == between(points, scan.grid.range.end, end_of_time).first()
+    }
+}
+
+spec fn has_added_up_to(
+  before: Tallies,
+  after: Tallies,
+  scan: Scan,
+  next: Point?,
+  hold: Hold,
+  done: Int,
+) -> Bool {
   after.aggregate == before.aggregate and after.size() == before.size() and every points: [Point] {
-    if ascends(points) and scan.has_read(points) and before.size() == scan.grid.bucket_count() {
+    if is_series(points, scan, next, hold) and before.size() == scan.grid.bucket_count() {
       have_taken(before, after, scan.grid, points, hold, done)
     }
   }
 }
 
-spec fn has_added(before: Tallies, after: Tallies, scan: Scan, hold: Int) -> Bool {
-  has_added_up_to(before, after, scan, hold, scan.grid.bucket_count())
+spec fn has_added(before: Tallies, after: Tallies, scan: Scan, next: Point?, hold: Hold) -> Bool {
+  has_added_up_to(before, after, scan, next, hold, scan.grid.bucket_count())
 }
 
 // ## Gaps
@@ -138,6 +146,10 @@ spec fn gap_end(scan: Scan, at: Int) -> Int {
 
 spec fn point_before_gap(scan: Scan, at: Int) -> Point? {
   if scan.shares.get(at) is some(share) { share.previous } else { scan.latest }
+}
+
+spec fn point_after_gap(scan: Scan, next: Point?, at: Int) -> Point? {
+  if scan.shares.get(at) is some(share) { share.summary.first } else { next }
 }
 
 proof fn in_a_gap(scan: Scan, points: [Point], at: Int, bucket: Int) {
@@ -156,17 +168,27 @@ proof fn in_a_gap(scan: Scan, points: [Point], at: Int, bucket: Int) {
   prove between(points, 0, start) == between(points, 0, end)
 }
 
-proof fn bridging(first: Tallies, before: Tallies, after: Tallies, scan: Scan, hold: Int, at: Int) {
+proof fn holding(
+  first: Tallies,
+  before: Tallies,
+  after: Tallies,
+  scan: Scan,
+  next: Point?,
+  hold: Hold,
+  at: Int,
+  gap: Gap,
+) {
   spec start = gap_start(scan, at)
   spec end = gap_end(scan, at)
 
-  require 0 <= at <= scan.shares.size, has_added_up_to(first, before, scan, hold, start)
-  require has_bridged(before, after, scan.grid, start, end, point_before_gap(scan, at), hold)
+  require 0 <= at <= scan.shares.size, has_added_up_to(first, before, scan, next, hold, start)
+  require gap.start == start, gap.end == end, has_held(before, after, scan.grid, gap, hold)
+  require gap.previous == point_before_gap(scan, at), gap.next == point_after_gap(scan, next, at)
 
-  claim has_added_up_to(first, after, scan, hold, end)
+  claim has_added_up_to(first, after, scan, next, hold, end)
 
   prove every points: [Point] {
-    if ascends(points) and scan.has_read(points) and first.size() == scan.grid.bucket_count() {
+    if is_series(points, scan, next, hold) and first.size() == scan.grid.bucket_count() {
       have_taken(first, after, scan.grid, points, hold, end)
     }
   } by {
@@ -185,12 +207,13 @@ proof fn measuring(
   before: Tallies,
   after: Tallies,
   scan: Scan,
-  hold: Int,
+  next: Point?,
+  hold: Hold,
   at: Int,
   value: i128,
 ) {
   require 0 <= at < scan.shares.size,
-    has_added_up_to(first, before, scan, hold, scan.shares[at].bucket)
+    has_added_up_to(first, before, scan, next, hold, scan.shares[at].bucket)
   require is_value_of(value, scan.shares[at], before.aggregate)
   require after.aggregate == before.aggregate, after.size() == before.size()
   require every bucket in 0..after.size() {
@@ -203,11 +226,11 @@ proof fn measuring(
     )
   }
 
-  claim has_added_up_to(first, after, scan, hold, scan.shares[at].bucket + 1)
+  claim has_added_up_to(first, after, scan, next, hold, scan.shares[at].bucket + 1)
 
   share = scan.shares[at]
   prove every points: [Point] {
-    if ascends(points) and scan.has_read(points) and first.size() == scan.grid.bucket_count() {
+    if is_series(points, scan, next, hold) and first.size() == scan.grid.bucket_count() {
       have_taken(first, after, scan.grid, points, hold, share.bucket + 1)
     }
   } by {
@@ -217,26 +240,41 @@ proof fn measuring(
 
 // ## A group
 
-proof fn adding_to_each(before: [Tallies], after: [Tallies], scan: Scan, fleet: Fleet, at: Int) {
+proof fn adding_to_each(
+  before: [Tallies],
+  after: [Tallies],
+  scan: Scan,
+  next: Point?,
+  fleet: Fleet,
+  at: Int,
+) {
   require fleet.history.is_valid(),
     0 <= at < fleet.members.size,
     Int.min_value() <= fleet.members[at] <= Int.max_value()
   require scan.has_read(fleet.history.points_of(fleet.members[at]))
   require every column in before { is_column_of(column, scan.grid, fleet.first(at)) }
   require after.size == before.size,
-    every i in 0..after.size { has_added(before[i], after[i], scan, fleet.hold) }
+    every i in 0..after.size { has_added(before[i], after[i], scan, next, fleet.hold) }
   claim every i in 0..after.size { is_column_of(after[i], scan.grid, fleet.first(at + 1)) } by {
     held_points_are_listed(fleet.history, fleet.members[at])
-    adding_a_series(before[i], after[i], scan, fleet, at)
+    adding_a_series(before[i], after[i], scan, next, fleet, at)
   }
 }
 
-proof fn adding_a_series(before: Tallies, after: Tallies, scan: Scan, fleet: Fleet, at: Int) {
+proof fn adding_a_series(
+  before: Tallies,
+  after: Tallies,
+  scan: Scan,
+  next: Point?,
+  fleet: Fleet,
+  at: Int,
+) {
   spec grid = scan.grid
   spec points = fleet.history.points_of(fleet.members.get(at) else 0)
 
   require 0 <= at < fleet.members.size, ascends(points), scan.has_read(points)
-  require is_column_of(before, grid, fleet.first(at)), has_added(before, after, scan, fleet.hold)
+  require is_column_of(before, grid, fleet.first(at)),
+    has_added(before, after, scan, next, fleet.hold)
 
   claim is_column_of(after, grid, fleet.first(at + 1))
 
