@@ -49,6 +49,7 @@ pub data Question {
   fill: Text,
   across: Text?,
   hold: Int?,
+  bridge: Int?,
 }
 
 // What follows the name in a PREPARE.
@@ -57,7 +58,8 @@ pub fn Question.query(self) -> Text {
   grouping = if @keys.is_empty() { "" } else { "BY {@keys.join(",")}" }
   across = @across.map(way => "ACROSS {way}") else ""
   hold = @hold.map(seconds => "HOLD {seconds}s") else ""
-  options = "OFFSET {@offset}s {hold} {grouping} {across} {@fill}"
+  bridge = @bridge.map(seconds => "BRIDGE {seconds}s") else ""
+  options = "OFFSET {@offset}s {hold} {bridge} {grouping} {across} {@fill}"
   "{@aggregates.join(",")} {selector} STEP {@step}s {options}"
 }
 
@@ -166,6 +168,20 @@ fn held_at(start: Int, hold: Int?, readings: [Reading], inside: [Reading]) -> Li
     .filter(reading => start - reading.time <= allowed)
 }
 
+// Returns the latest earlier reading of each series that has none inside, if its earliest later one
+// is close enough to that.
+fn bridged_in(start: Int, end: Int, bridge: Int?, readings: [Reading]) -> List<Reading> {
+  allowed = bridge else return []
+  sources_in(readings).filter_map(source => {
+    own = readings.filter(it => it.source == source)
+    if own.any(it => start <= it.time < end) { return none }
+
+    before = try own.filter(it => it.time < start).max_by(it => it.time)
+    after = try own.filter(it => it.time >= end).min_by(it => it.time)
+    if after.time - before.time <= allowed { some(before) } else { none }
+  })
+}
+
 // Returns the name of the series' group, or none if the series isn't selected.
 fn Question.group_of(self, source: Source) -> Text? {
   if source.metric != @metric { return none }
@@ -205,6 +221,7 @@ fn Model.group_rows(self, question: Question, name: Str, readings: [Reading]) ->
 
     inside = readings.filter(reading => start <= reading.time < end)
     held = held_at(start, question.hold, readings, inside)
+      + bridged_in(start, end, question.bridge, readings)
     counts = " series={sources_in(inside).size} held={held.size}"
     turnout = if question.across is none { "" } else { counts }
     if @values(question, inside + held) is some(values) {
@@ -317,18 +334,22 @@ pub fn some_question(edit rng: random.Rng) -> Question {
     fill: ["", "FILL zero", "FILL previous"][rng.below(3)],
     across: none,
     hold: none,
+    bridge: none,
   }
 
   across = ["sum", "avg", "min", "max"][rng.below(4)]
-  match rng.below(4) {
+  of_gauges = Question {
+    ..question,
+    aggregates: some_of(edit rng, ["avg", "last", "min", "max"], pick(edit rng, [1, 4, 4])),
+    fill: ["", "FILL zero"][rng.below(2)],
+    across,
+  }
+
+  seconds = pick(edit rng, [0, 1, 899, 900, 1_800, 3_599, 3_600, 40_000, 86_400, 999_999])
+  match rng.below(5) {
     0 => Question { ..question, across }
-    1 => Question {
-      ..question,
-      aggregates: some_of(edit rng, ["avg", "last", "min", "max"], pick(edit rng, [1, 4, 4])),
-      fill: ["", "FILL zero"][rng.below(2)],
-      across,
-      hold: pick(edit rng, [0, 1, 899, 900, 1_800, 3_599, 3_600, 40_000, 86_400, 999_999]),
-    }
+    1 => Question { ..of_gauges, hold: seconds }
+    2 => Question { ..of_gauges, bridge: seconds }
     else => question
   }
 }
@@ -345,4 +366,43 @@ test "after any writes and backfills, every row is what the raw points give" (se
     page_size = pick(edit rng, [1, 3, 50, 10_000])
     expect real_rows(state, question, page_size) == model.rows(question)
   }
+}
+
+test "with BRIDGE, a whole bucket's row is the model's from any range and in any pages" (
+  seed: u64,
+) {
+  set_time_limit(120s)
+  var rng = random.new(seed), state = State(), model = Model()
+  changes = List.filled_by(4, _ => some_change(edit rng, is_backfill: false))
+  for change in changes { model.apply(change) }
+  _ = state.commit(changes.map(real_edit))
+
+  whole = Question {
+    ..some_question(edit rng),
+    aggregates: ["last"],
+    start: 0,
+    end: 4 * 86_400,
+    step: pick(edit rng, [1_800, 3_600, 40_000]),
+    fill: "",
+    across: "sum",
+    hold: none,
+    bridge: pick(edit rng, [3_600, 39_600, 40_000, 86_400, 999_999]),
+  }
+
+  all_rows = model.rows(whole)
+  for _ in 0..3 {
+    (start, end) = some_range(edit rng)
+    rows = real_rows(state, Question { ..whole, start, end }, pick(edit rng, [1, 3, 10_000]))
+    expect whole_buckets(rows, whole.step, start, end)
+      == whole_buckets(all_rows, whole.step, start, end)
+  }
+}
+
+// Returns the rows that are a whole step long, and lie from `start` up to `end`.
+fn whole_buckets(rows: [Text], step: Int, start: Int, end: Int) -> List<Text> {
+  rows.filter(row => {
+    [_, some(from), some(to), ..] =
+      row.words().map(word => word.to_int())[..] else panic("it isn't a row")
+    start <= from and to <= end and to - from == step
+  })
 }
