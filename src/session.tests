@@ -83,5 +83,9 @@ test "a cursor stays open while the disk can't be read" {
     session.accept("PREPARE q sum cpu STEP 1s\nOPEN q 0 9")
     expect session.respond("FETCH 1 1") fails :down
     session.accept("CLOSE 1")
+
+    // BRIDGE reads as it opens.
+    session.accept("PREPARE q last cpu STEP 1s ACROSS sum BRIDGE 1m")
+    expect session.respond("OPEN q 0 9") fails :down
   }
 }

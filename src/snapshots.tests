@@ -2,6 +2,7 @@
 // it replace its files, which would otherwise take heavy writes.
 import random
 import runtime
+import sim
 import system { FakeDisk }
 import tasks
 import server/saved_state
@@ -255,6 +256,101 @@ test "when memory is nearly full, a write is still saved, and the cursors that w
   runtime.simulate_memory_shortage(false)
   client.accept("OPEN q 60 300\nWRITE hits,host=a 60:133")
   expect client.rows("2 1") == ["hits,host=a 60 120 measured 132 32"]
+}
+
+// ## Bridging
+
+// Host a's gap ends after the range, host b never comes back, and host c comes back too late.
+const bridged_rows: List<Text> = [
+  "mem 60 120 filled 1001 series=0 held=2",
+  "mem 120 180 filled 2001 series=1 held=1",
+  "mem 180 240 filled 1 series=0 held=1",
+]
+
+// Returns a session whose `OPEN q 60 240` is to give `bridged_rows`.
+fn ready_to_bridge() -> Session {
+  run_as_written()
+  var client = Session()
+  client.accept("WRITE mem,host=a 0:1 7000:2 mem,host=b 0:10 mem,host=c 0:100 7201:200")
+  client.accept("WRITE mem,host=d 0:1000 130:2000")
+  client.accept("PREPARE q last mem STEP 1m ACROSS sum BRIDGE 2h")
+  client
+}
+
+test "writes after its range don't change a BRIDGE cursor, and nothing is kept or counted for them" {
+  var client = ready_to_bridge()
+  client.accept("OPEN q 60 240")
+  client.accept(
+    "WRITE mem,host=b 240:20 mem,host=c 3600:300\nBEGIN\nREPLACE mem,host=a 240 9000\nCOMMIT"
+  )
+  expect kept(allowed: 0) == 0
+  heavy_writes()
+  for row in bridged_rows { expect client.rows("1 1") == [row] }
+
+  client.accept("OPEN q 180 240")
+  expect client.rows("2 1") == ["mem 180 240 filled 110 series=0 held=2"]
+}
+
+test "a BRIDGE cursor's page ignores later writes to the rest of its range" {
+  var client = ready_to_bridge()
+  client.accept("OPEN q 60 240")
+  client.accept("WRITE mem,host=b 239:20 240:20\nBEGIN\nREPLACE mem,host=d 60 240\nCOMMIT")
+  heavy_writes()
+  for row in bridged_rows { expect client.rows("1 1") == [row] }
+}
+
+test "an OPEN with BRIDGE goes on if the state that it's reading is dropped" {
+  var client = ready_to_bridge()
+  heavy_writes()
+  dropped = database.state()
+  heavy_writes()
+  storage.Latest.state.answer_next(dropped)
+  client.accept("OPEN q 60 240")
+  expect client.rows("1 100") == bridged_rows
+}
+
+const slow_count = 400
+
+// Runs `OPEN q 0 120`, on many series with one point each. `meanwhile` runs after that has taken
+// its snapshot, and before it comes to the last series.
+fn Session.open_slowly(edit self, meanwhile: fn()) -> Text {
+  sim.set_max_delay(0ms)  // Reading takes no simulated time, so it would be over before any write.
+  @accept("WRITE" + List.filled_by(slow_count, host => " m,h={host.zero_pad(3)} 0:1").join(""))
+  @accept("PREPARE q last m STEP 1m ACROSS sum BRIDGE 1h")
+  (reply, _) = tasks.all(
+    () => @respond("OPEN q 0 120") catch reason { "ERR {reason.name}" },
+    () => {
+      while storage.Latest.state.calls.is_empty() { _ = tasks.yield_now() }
+      meanwhile()
+      expect storage.Latest.state.calls.size < slow_count
+    },
+  )
+  reply
+}
+
+test "a write and a sweep in the middle of an OPEN don't end a gap for its cursor" {
+  run_as_written()
+  var client = Session()
+  reply = client.open_slowly(() => {
+    Session().accept("WRITE m,h={slow_count - 1} 200:1")
+    expect kept(allowed: 0) == 1
+  })
+
+  expect reply.starts_with("OK cursor=1 version=1 ")
+  expect kept(allowed: 0) == 0
+  expect client.rows("1 2")[1] == "m 60 120 empty"
+}
+
+test "an OPEN with BRIDGE is refused if a write ends the open cursors meanwhile" {
+  run_as_written()
+  var client = Session()
+  reply = client.open_slowly(() => {
+    runtime.simulate_memory_shortage(true)
+    Session().accept("WRITE m,h={slow_count - 1} 200:1")
+  })
+
+  expect reply == "ERR full"
+  expect Pins.unexpired(Clock.monotonic()).is_empty()
 }
 
 // ## Against the model
