@@ -19,6 +19,12 @@ with running_server(STET_MEMORY="768M"):
     kept = reader.open("count,sum own STEP 9999d", 0, BOUND * HOUR)
     overrun = reader.open("count,sum own STEP 1s", 1, BOUND * HOUR)
 
+    # All that's written to its series is after its range, though close enough to end a gap there.
+    writer.run("WRITE live 0:7")
+    bridging = reader.open("last live STEP 1s ACROSS sum BRIDGE 9999d", 1, 2)
+    for first in range(2, 2 * BOUND, 50_000):
+        writer.run("WRITE live " + " ".join(f"{t}:1" for t in range(first, first + 50_000)))
+
     # With an hour each, these points take the most memory to undo.
     with timed("write just as many of the cursors' points as the bound allows"):
         for first in range(0, BOUND, 50_000):
@@ -42,3 +48,4 @@ with running_server(STET_MEMORY="768M"):
         time.sleep(0.5)
     assert reply.startswith("ERR cursor ")
     assert first_row(reader, later) == f"own 0 {HOUR} measured 1 1"
+    assert first_row(reader, bridging) == "live 1 2 empty"
