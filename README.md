@@ -137,7 +137,8 @@ stored summaries it used and how many raw points it read.
 **A cursor outlasts other clients' writes.** It lasts until it's done or closed, its connection ends or
 its 30 minutes are up, and gives just the rows that it would have given at once. For that, the server
 keeps in memory the points that writes have replaced. An hour that has changed since OPEN is read from
-its raw points, which shows in `points=`. A cursor may end early for two reasons alone:
+its raw points, which shows in `points=`. A cursor may end early for two reasons alone, with
+BRIDGE too:
 - More than 200,000 points of the series that it selected, at times before the end of its range, have
   been written or removed since OPEN.
 - Something was written while three quarters of the server's memory was in use. The limit is
@@ -171,8 +172,13 @@ Its FETCH then gets `ERR cursor`, and never a row from newer data.
 - **An ACROSS row combines what each series gives alone.** Each series with a point in the bucket counts
   once, with the value that its own chart has there, rounding included. Each held series counts once,
   with its held value. No other takes part, and `series=` and `held=` count just those.
-- **A held value is never too old.** A series is held exactly when it has no point in the bucket, and its
-  latest earlier point is within HOLD of the row's start. The value is that point's.
+- **A held value is never too old.** With HOLD, a series is held exactly when it has no point in the bucket,
+  and its latest earlier point is within HOLD of the row's start. The value is that point's.
+- **BRIDGE holds a series only in a gap that has both ends and is short enough.** It's held exactly when it
+  has no point in the bucket, and has one on each side that are at most the duration apart, in the range or
+  out of it. The value is the latest earlier point's.
+- **With BRIDGE, a bucket's row doesn't depend on the range or the size of the pages.** Two cursors on the
+  same data, with the same query and series, give the same row for a bucket with the same start and end.
 - **A cursor gives each bucket of each group once, in order,** whatever the size of its pages. The
   buckets are aligned, and every time in the range is in exactly one.
 - **A row is marked as measured exactly when its bucket has points and no series is held.** One with a
@@ -181,8 +187,9 @@ Its FETCH then gets `ERR cursor`, and never a row from newer data.
 - **A cursor's rows are those of the data at OPEN, so long as what it needs hasn't been freed.** That
   includes held values. No commit changes them, and the plan for freeing memory spares all that the
   cursors it's given need. That every open cursor is among those, or else has been ended, is only
-  tested. A FETCH gives rows only if its cursor still hadn't been ended after they were read. A cursor
-  doesn't move if a fetch fails.
+  tested, and so is that the points after the range are kept while an OPEN with BRIDGE reads them. A FETCH
+  gives rows only if its cursor still hadn't been ended after they were read. A cursor doesn't move if a
+  fetch fails.
 - **Any rejected request spoils an open backfill, for good, and a spoiled one is never saved.** One
   that isn't spoiled holds every stretch and point that was accepted for it, and its COMMIT saves
   just those, in one change. Nothing else is saved from that connection while it's open. A staged
@@ -202,8 +209,8 @@ Its FETCH then gets `ERR cursor`, and never a row from newer data.
 
 ## What's only tested
 - That parsing, naming, selecting and grouping series, and printing are right. That includes which
-  options HOLD is refused with, and which values get decimals. Also that `FILL previous` puts in the
-  right values, and that OPEN and FETCH use the right query, snapshot and cursor. Rows are compared with
+  options HOLD and BRIDGE are refused with, and which values get decimals. Also that `FILL previous` puts in
+  the right values, and that OPEN and FETCH use the right query, snapshot and cursor. Rows are compared with
   a slow model's for random selectors, groupings and aggregates, after random writes and backfills.
   That's also done through the whole server, with cursors held open across commits, and after a power
   loss.
@@ -215,10 +222,11 @@ Its FETCH then gets `ERR cursor`, and never a row from newer data.
 - That a commit is whole, a confirmed one is kept and a doubtful one gets `ERR unsure`, through
   simulated crashes, power losses, disk faults and concurrent clients.
 - That only the summaries whose points changed are rebuilt, and raw points are only read at the edges
-  and in hours that have changed since OPEN, however long a HOLD is.
+  and in hours that have changed since OPEN, however long a HOLD or a BRIDGE is.
 - That a chart isn't slowed by what's kept for older cursors, which test/charts.py times.
 - Size. test/run.py runs the built server on four months of 20 series at a point a minute, and on the
   largest writes and the most series. Charting those months by day takes a few milliseconds, and the
   largest writes there take a second or so, during which other writers wait. Removing points has no
   limit but that on hours: by hand, clearing 50,000 full hours took about 30 seconds.
-  test/gauges.py holds 100,000 series through 10,000 rows, which takes about a second.
+  test/gauges.py holds 100,000 series through 10,000 rows, which takes about a second. With
+  BRIDGE, long or short, it takes up to two, of which OPEN takes half a second.

@@ -5,7 +5,9 @@ import ./fleet { Fleet, held_point, held_value, may_hold, measured_value, value_
 import ./grid { Grid }
 import ./history { Past, SeriesId, held_points_are_listed }
 import ./lookahead { Lookahead }
-import ./points { Point, ascending_points_are_few, ascends, between, end_of_time }
+import ./points {
+  Point, ascending_points_are_few, ascends, between, end_of_time, finding_the_first, is_first_in,
+}
 import ./scan { Effort, Scan, Share, is_share_of }
 import ./state { Group }
 import ./tallies { Across, Tallies, gaining, has_gained, is_combination, is_same }
@@ -32,6 +34,16 @@ pub spec fn are_figures_of(
     }
 }
 
+// What's read for this grid is the fleet's own history. BRIDGE reads on past the grid's end.
+pub spec fn can_read(fleet: Fleet, grid: Grid, lookahead: Lookahead) -> Bool {
+  were_kept(fleet.history, fleet.members, grid.range.end)
+    and if fleet.hold is :bridge(_) {
+      grid.range.end <= lookahead.end
+        and were_kept(fleet.history, fleet.members, lookahead.end)
+        and lookahead.knows(fleet.history, fleet.members)
+    }
+}
+
 // There has to be an aggregate.
 pub fn read_across(
   snapshot: Past,
@@ -49,7 +61,7 @@ pub fn read_across(
     result.size == grid.bucket_count() and every figures in result { figures.fits(aggregates) }
   }
 
-  claim if succeeds and were_kept(fleet.history, group.members, grid.range.end) {
+  claim if succeeds and can_read(fleet, grid, lookahead) {
     every at, figures in result {
       are_figures_of(figures, fleet, aggregates, across, grid.edge(at), grid.edge(at + 1))
     }
@@ -60,7 +72,7 @@ pub fn read_across(
     invariant are_columns_for(columns, aggregates, grid)
 
     // The columns are right for the series so far.
-    invariant if were_kept(fleet.history, group.members, grid.range.end) {
+    invariant if can_read(fleet, grid, lookahead) {
       every column in columns { is_column_of(column, grid, fleet.first(at)) }
     }
 
@@ -69,13 +81,13 @@ pub fn read_across(
     next = if hold is :bridge(_) { lookahead.next(snapshot, series, grid.range.end) } else { none }
     spec before = columns
     add_to_each(edit columns, scan, next, hold)
-    proof if were_kept(fleet.history, group.members, grid.range.end) {
+    proof if can_read(fleet, grid, lookahead) {
       adding_to_each(before, columns, scan, next, fleet, at)
     }
   }
 
   buckets = List.filled_by(grid.bucket_count(), bucket => figures_of(columns, bucket, across))
-  proof if were_kept(fleet.history, group.members, grid.range.end) {
+  proof if can_read(fleet, grid, lookahead) {
     finishing(buckets, columns, grid, fleet, aggregates, across)
   }
 

@@ -1,14 +1,16 @@
 // Streams a query's buckets from one snapshot: each group in turn, and its buckets in order of
 // time.
-import ./across { are_figures_of, read_across }
-import ./buckets { are_totals_of, group_increase, group_points, read_group, were_kept }
+import ./across { are_figures_of, can_read, read_across }
+import ./buckets {
+  are_buckets_of, are_totals_of, group_increase, group_points, read_group, were_kept,
+}
 import ./cells { Cell, Figures, Fill, Hold, Turnout, shows }
 import ./fleet { Fleet }
 import ./grid { Grid, Step, parts_keep_the_buckets }
 import ./history { Past }
 import ./labels { Name, Selector }
 import ./lookahead { Lookahead }
-import ./points { Span, Time }
+import ./points { Span, Time, end_of_time }
 import ./scan { Effort }
 import ./state { Group, State, members_of }
 import ./storage
@@ -56,6 +58,7 @@ pub type Cursor {
   position: Position,
 }
   claim 0 <= @position.group <= @groups.size and @grid.range.has(@position.time)
+  claim @lookahead.end == @grid.range.end
   claim if @position.earlier is some(values) { values.size == @aggregates.size }
 
   // Nothing about it changes but its position.
@@ -91,6 +94,13 @@ spec fn Cursor.is_row_at(self, row: Row, group: Int, time: Int) -> Bool {
 // The log had kept what this cursor needs, in each state that has been read.
 spec fn Cursor.was_kept(self) -> Bool {
   every group in @groups { were_kept(@snapshot.history, group.members, @grid.range.end) }
+}
+
+// With BRIDGE, it knows each series' first point after its range.
+spec fn Cursor.has_looked_ahead(self) -> Bool {
+  if @hold is :bridge(_) {
+    every group in @groups { @lookahead.knows(@snapshot.history, group.members) }
+  }
 }
 
 spec fn Cursor.are_true(self, rows: [Row]) -> Bool {
@@ -168,6 +178,17 @@ spec fn Cursor.are_figures_of(self, own: Figures, group: Group, start: Int, end:
     }
 }
 
+// With ACROSS, a bucket has just one true row, unless it's from `FILL previous`, which BRIDGE is
+// refused with. So neither a cursor's range nor the size of its pages can change it.
+pub proof fn a_bucket_has_one_row(one: Cursor, other: Cursor, group: Group, row: Row, again: Row) {
+  require identical(one.snapshot.history, other.snapshot.history)
+  require one.aggregates == other.aggregates, one.across == other.across, one.hold == other.hold
+  require one.fill == other.fill, one.fill is not some(:previous), one.across is not none
+  require one.is_true_of(row, group), other.is_true_of(again, group), row.bucket == again.bucket
+
+  claim row.cell == again.cell and row.turnout == again.turnout
+}
+
 // ## Reading
 
 // The range can't be empty.
@@ -184,6 +205,11 @@ pub fn Cursor.new(opened: Frozen<State>, query: Query, range: Span) -> Cursor {
       and result.hold == query.hold
       and result.position.group == 0
       and result.position.time == range.start
+  }
+
+  claim if succeeds
+      and every group in result.groups { were_kept(opened.history, group.members, end_of_time) } {
+    result.has_looked_ahead()
   }
 
   groups = storage.read(opened, state => state.groups(query.selector, query.keys))
@@ -219,7 +245,9 @@ pub fn Cursor.fetch(edit self, size: PageSize) -> Page {
       and @position.time == (old self).time_after(result.rows)
   }
 
-  claim if succeeds and (old self).was_kept() { (old self).are_true(result.rows) }
+  claim if succeeds and (old self).was_kept() and (old self).has_looked_ahead() {
+    (old self).are_true(result.rows)
+  }
 
   // A page is full unless it's the last.
   claim if succeeds {
@@ -253,7 +281,7 @@ pub fn Cursor.fetch(edit self, size: PageSize) -> Page {
 
       // So this is the row that comes next in the whole grid.
       prove @is_row_at(row, position.group, part.edge(index))
-      prove if @was_kept() { @is_true_of(row, group) }
+      prove if @was_kept() and @has_looked_ahead() { @is_true_of(row, group) }
       page.rows.push(row)
     }
 
@@ -273,17 +301,22 @@ fn Cursor.read(self, group: Group, part: Grid, edit effort: Effort) -> List<Figu
     result.size == part.bucket_count() and every own in result { own.fits(@aggregates) }
   }
 
-  claim if succeeds and were_kept(@snapshot.history, group.members, part.range.end) {
+  claim if succeeds and can_read(@fleet(group), part, @lookahead) {
     every index, own in result {
       @are_figures_of(own, group, part.edge(index), part.edge(index + 1))
     }
   }
 
   if @across is some(across) {
-    read_across(@snapshot, group, part, @aggregates, across, @hold, @lookahead, edit effort)
-  } else {
-    read_group(@snapshot, group, part, edit effort).map(totals => Figures.of(@aggregates, totals))
+    return read_across(@snapshot, group, part, @aggregates, across, @hold, @lookahead, edit effort)
   }
+
+  buckets = read_group(@snapshot, group, part, edit effort)
+  prove if can_read(@fleet(group), part, @lookahead) {
+    are_buckets_of(buckets, part, @snapshot.history, group.members)
+  }
+
+  buckets.map(totals => Figures.of(@aggregates, totals))
 }
 
 fn Cursor.row(self, take own: Figures, group: Group, bucket: Span, earlier: List<i128>?) -> Row {

@@ -3,7 +3,7 @@ import ./averages { rounded }
 import ./buckets { are_totals_of, counted_between, group_increase, group_points }
 import ./cells { Hold, is_shown }
 import ./history { History, SeriesId, held_points_are_listed }
-import ./points { Point, ascends, between, end_of_time }
+import ./points { Point, Time, ascends, between, end_of_time }
 import ./tallies { Across, is_combination }
 import ./totals { Aggregate, Totals }
 
@@ -172,6 +172,7 @@ pub proof fn nothing_stale_is_held(
   }
 
   require ascends(points), every point in points { not start <= point.time < end }
+  require if hold is :bridge(_) { start < end }
 
   claim if value_of(points, aggregate, hold, start, end) is some(value) {
     any point in points {
@@ -180,4 +181,24 @@ pub proof fn nothing_stale_is_held(
         and every other in points { not point.time < other.time < end }
     }
   }
+}
+
+// BRIDGE gives a series a value in a bucket where it has none only if it has a point on each side,
+// and those are no further apart than was allowed. Then it always does.
+pub proof fn only_short_gaps_are_bridged(
+  points: [Point],
+  aggregate: Aggregate,
+  max_gap: Time,
+  start: Int,
+  end: Int,
+) {
+  require ascends(points), start < end, every point in points { not start <= point.time < end }
+  claim (value_of(points, aggregate, :bridge(max_gap), start, end) is not none)
+    == any earlier in points {
+      any later in points {
+        earlier.time < start and end <= later.time and later.time - earlier.time <= max_gap
+      }
+    }
+
+  prove ascends(between(points, 0, start)) and ascends(between(points, end, end_of_time))
 }

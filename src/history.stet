@@ -3,7 +3,8 @@
 import server/store
 import ./grid { Grid }
 import ./points {
-  Point, Span, ascending_points_are_few, ascends, end_of_time, has_time, no_time, patched,
+  Point, Span, ascending_points_are_few, ascends, end_of_time, has_time, is_first_in, no_time,
+  patched,
 }
 import ./rejection { Rejection }
 import ./scan {

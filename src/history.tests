@@ -195,7 +195,7 @@ test "the first point in a span is the one that was there at the mark" (seed: u6
 
   points = some_edgy_times(edit rng).map(time => Point { time, value: time })
   _ = history.apply([Patch { series: 1, points }])
-  mark = history.log.mark
+  past = history.as_past()
   if rng.below(2) == 0 {
     _ = history.apply([clearing(edgy_times[rng.below(9)], 9 * day)])
   }
@@ -204,7 +204,7 @@ test "the first point in a span is the one that was there at the mark" (seed: u6
 
   for start in edgy_times {
     for end in edgy_times.filter(time => time >= start) + [end_of_time] {
-      expect history.first_point_in(1, Span { start, end }, mark)
+      expect history.first_point_in(1, Span { start, end }, past)
         == points.first_where(point => start <= point.time < end)
     }
   }

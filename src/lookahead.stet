@@ -1,16 +1,38 @@
 // Finds a series' next point after a page, which is the far end of a gap that BRIDGE may hold.
-import ./history { Past, SeriesId }
-import ./points { Point, Span, Time, end_of_time }
+import ./buckets { were_kept }
+import ./history { History, Past, SeriesId }
+import ./points { Point, Span, Time, end_of_time, is_first_in }
 import ./rejection { Rejection }
+import ./state { State }
 import ./storage
 
 // Each series' first point from `end` on, where a cursor's range ends. They're read as it opens, so
 // that nothing has to be kept for it from later writes there, and none of those can end it.
 pub type Lookahead { pub readonly end: Time, beyond: Map<SeriesId, Point> }
 
+// It's right for these series.
+pub spec fn Lookahead.knows(self, history: History, members: [SeriesId]) -> Bool {
+  every series in members {
+    is_first_in(@beyond.get(series), history.points_of(series), @end, end_of_time)
+  }
+}
+
 pub fn Lookahead.new(snapshot: Past, members: [SeriesId], end: Time) -> Lookahead {
+  spec history = snapshot.history
+
+  claim if succeeds { result.end == end }
+  claim if succeeds and were_kept(history, members, end_of_time) { result.knows(history, members) }
+
   var beyond = Map<SeriesId, Point>()
-  for series in members {
+  for at, series in members {
+    invariant if were_kept(history, members, end_of_time) {
+      every other: SeriesId {
+        if beyond.has(other) or members[..at].has(other) {
+          is_first_in(beyond.get(other), history.points_of(other), end, end_of_time)
+        }
+      }
+    }
+
     if read_first(snapshot, series, Span { start: end, end: end_of_time }) is some(point) {
       beyond[series] = point
     }
@@ -21,6 +43,15 @@ pub fn Lookahead.new(snapshot: Past, members: [SeriesId], end: Time) -> Lookahea
 
 // Returns the series' first point from `start` on, which can't be after the range's end.
 pub fn Lookahead.next(self, snapshot: Past, series: SeriesId, start: Time) -> Point? {
+  spec history = snapshot.history
+
+  claim if succeeds
+      and start <= @end
+      and @knows(history, [series])
+      and were_kept(history, [series], @end) {
+    is_first_in(result, history.points_of(series), start, end_of_time)
+  }
+
   if start < @end and read_first(snapshot, series, Span { start, end: @end }) is some(point) {
     return point
   }
@@ -30,17 +61,31 @@ pub fn Lookahead.next(self, snapshot: Past, series: SeriesId, start: Time) -> Po
 
 // Like `read_series`, this reads through the latest state, and again if that's dropped meanwhile.
 fn read_first(snapshot: Past, series: SeriesId, span: Span) -> Point? {
-  mark = snapshot.mark
+  claim if succeeds and were_kept(snapshot.history, [series], span.end) {
+    is_first_in(result, snapshot.history.points_of(series), span.start, span.end)
+  }
+
   loop {
     latest = storage.Latest.state()
-    if mark < latest.history.log.oldest_mark { fail Rejection.cursor }
-
-    return storage.read(
-      latest,
-      state => state.history.first_point_in(series, span, mark),
-    ) catch reason {
+    return read_first_through(latest, snapshot, series, span) catch reason {
       if storage.has_dropped(latest) { continue }
       fail reason
     }
   }
+}
+
+fn read_first_through(
+  latest: Frozen<State>,
+  snapshot: Past,
+  series: SeriesId,
+  span: Span,
+) -> Point? {
+  spec opened = snapshot.history
+
+  claim if succeeds and opened.is_valid() and latest.history.recalls(opened, series, span.end) {
+    is_first_in(result, opened.points_of(series), span.start, span.end)
+  }
+
+  if snapshot.mark < latest.history.log.oldest_mark { fail Rejection.cursor }
+  storage.read(latest, state => state.history.first_point_in(series, span, snapshot))
 }

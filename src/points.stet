@@ -35,6 +35,21 @@ pub spec fn between(points: [Point], start: Int, end: Int) -> [Point] {
   points.filter(point => start <= point.time < end)
 }
 
+// This is the first of the points from `start` up to `end`, or none if there's none there.
+pub spec fn is_first_in(first: Point?, points: [Point], start: Int, end: Int) -> Bool {
+  found = first else return every point in points { not start <= point.time < end }
+  points.has(found)
+    and start <= found.time < end
+    and every point in points { not start <= point.time < found.time }
+}
+
+pub proof fn finding_the_first(first: Point?, points: [Point], start: Int, end: Int) {
+  require ascends(points)
+  claim is_first_in(first, points, start, end) == (between(points, start, end).first() == first)
+
+  prove ascends(between(points, start, end))
+}
+
 // Returns the points that are left when those in `cleared` are removed, and `added` are written.
 pub fn patched(before: [Point], cleared: Span, added: [Point]) -> List<Point> {
   spec are_in_order = ascends(before) and ascends(added)

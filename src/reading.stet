@@ -256,17 +256,47 @@ fn History.last_stored_before(self, key: Key) -> Point? {
   }
 }
 
-// Returns the first point that the series had at `mark`, of those in the span. The log has to go
-// back that far.
-pub fn History.first_point_in(self, series: SeriesId, span: Span, mark: Mark) -> Point? {
+// Returns the first point that the series had, of those in the span. The log has to go back that
+// far.
+pub fn History.first_point_in(self, series: SeriesId, span: Span, past: Past) -> Point? {
+  spec wanted = past.history.points_of(series)
+  spec is_ready = past.history.is_valid()
+    and @recalls(past.history, series, span.end)
+    and past.mark >= @log.oldest_mark
+
+  claim if is_ready { is_first_in(result, wanted, span.start, span.end) }
+
+  mark = past.mark
+  prove if is_ready { @had(past.history, series, mark, span.end) } by {
+    held_points_are_listed(past.history, series)
+  }
+
+  changed = @log.changed_hours(series, mark)
   var gap: Int = span.start  // It had no points from the span's start up to this time.
-  for start in @log.changed_hours(series, mark) {
+  for at, start in changed {
+    invariant if is_ready { gap == span.start or (gap > span.start and gap % hour == 0) }
+    invariant if is_ready {
+      every i, other in changed {
+        if span.start < other + hour and other < span.end { (i < at) == (other + hour <= gap) }
+      }
+    }
+
+    invariant if is_ready { is_first_in(none, wanted, span.start, min(gap, span.end)) }
+
     if start + hour <= span.start or start >= span.end { continue }
 
-    if gap < start and @first_stored_in(series, gap, start) is some(point) { return point }
+    proof if is_ready and gap < start {
+      stored_stretch(self, past.history, changed, (series, gap), start, span.end, mark)
+    }
+
+    if @first_stored_in(series, gap, start) is some(point) { return point }
     rewound = @points_at((series, start), mark)
     if rewound.first_where(point => span.has(point.time)) is some(point) { return point }
     gap = start + hour
+  }
+
+  proof if is_ready and gap < span.end {
+    stored_stretch(self, past.history, changed, (series, gap), span.end, span.end, mark)
   }
 
   @first_stored_in(series, gap, span.end)
@@ -274,16 +304,34 @@ pub fn History.first_point_in(self, series: SeriesId, span: Span, mark: Mark) ->
 
 // Raw points are only read if `start` falls among an hour's points.
 fn History.first_stored_in(self, series: SeriesId, start: Int, end: Int) -> Point? {
+  spec is_ready = @is_valid() and start >= 0
+
+  claim if is_ready and result is some(first) {
+    start <= first.time < end and @holds(series, first)
+  }
+
+  claim if is_ready { @stores([], series, start, result?.time else end) }
+
   if start >= end { return none }
 
+  spec var unread = start_of(hour, start)
   for row in rows_between(@hours, series, start_of(hour, start), end) {
-    summary = row.value()
+    invariant if is_ready { unread % hour == 0 and unread > start - hour }
+    invariant if is_ready { are_left(_rest.rows_left(), @hours, series, unread, end) }
+    invariant if is_ready { @stores([], series, start, unread) }
+
+    (key, summary) = (row.key(), row.value())
+    proof if is_ready { stored_hour(self, key) }
+    prove if is_ready { has_no_rows(@hours, series, unread, key.1) }
+    prove if is_ready { has_no_rows(@hours, series, key.1 + 1, key.1 + hour) }
+    prove if is_ready { @stores([], series, start, key.1) }
+    spec unread = key.1 + hour
     if summary.last.time < start { continue }
 
     first = if summary.first.time >= start {
       summary.first
     } else {
-      try @raw_points(row.key()).first_where(point => point.time >= start)
+      try @raw_points(key).first_where(point => point.time >= start)
     }
 
     return if first.time < end { first } else { none }

@@ -107,11 +107,13 @@ spec fn have_taken(
 
 // The scan is of these points, and if BRIDGE needs it, `next` is the first of them after its range.
 spec fn is_series(points: [Point], scan: Scan, next: Point?, hold: Hold) -> Bool {
-  ascends(points)
-    and scan.has_read(points)
-    and if hold is :bridge(_) {
-      next == between(points, scan.grid.range.end, end_of_time).first()
-    }
+  ascends(points) and scan.has_read(points) and is_next(next, points, scan.grid, hold)
+}
+
+spec fn is_next(next: Point?, points: [Point], grid: Grid, hold: Hold) -> Bool {
+  opaque
+
+  if hold is :bridge(_) { is_first_in(next, points, grid.range.end, end_of_time) }
 }
 
 spec fn has_added_up_to(
@@ -168,6 +170,27 @@ proof fn in_a_gap(scan: Scan, points: [Point], at: Int, bucket: Int) {
   prove between(points, 0, start) == between(points, 0, end)
 }
 
+proof fn after_a_gap(scan: Scan, points: [Point], next: Point?, at: Int, bucket: Int) {
+  spec start = scan.grid.edge(bucket + 1)
+
+  require ascends(points),
+    scan.has_read(points),
+    is_first_in(next, points, scan.grid.range.end, end_of_time)
+  require 0 <= at <= scan.shares.size, gap_start(scan, at) <= bucket < gap_end(scan, at)
+
+  claim between(points, start, end_of_time).first() == point_after_gap(scan, next, at)
+
+  end = scan.grid.edge(gap_end(scan, at))
+  prove scan.grid.edge(scan.grid.bucket_count()) == scan.grid.range.end
+  prove every point in points { not start <= point.time < end }
+  if scan.shares.get(at) is some(share) {
+    prove is_share_of(share, scan.grid, points)
+    finding_the_first(share.summary.first, points, end, scan.grid.edge(share.bucket + 1))
+  }
+
+  finding_the_first(point_after_gap(scan, next, at), points, start, end_of_time)
+}
+
 proof fn holding(
   first: Tallies,
   before: Tallies,
@@ -198,6 +221,7 @@ proof fn holding(
       has_taken(first, after, bucket, scan.grid, points, hold)
     } by {
       in_a_gap(scan, points, at, bucket)
+      if hold is :bridge(_) { after_a_gap(scan, points, next, at, bucket) }
     }
   }
 }
@@ -252,6 +276,7 @@ proof fn adding_to_each(
     0 <= at < fleet.members.size,
     Int.min_value() <= fleet.members[at] <= Int.max_value()
   require scan.has_read(fleet.history.points_of(fleet.members[at]))
+  require is_next(next, fleet.history.points_of(fleet.members[at]), scan.grid, fleet.hold)
   require every column in before { is_column_of(column, scan.grid, fleet.first(at)) }
   require after.size == before.size,
     every i in 0..after.size { has_added(before[i], after[i], scan, next, fleet.hold) }
@@ -272,7 +297,7 @@ proof fn adding_a_series(
   spec grid = scan.grid
   spec points = fleet.history.points_of(fleet.members.get(at) else 0)
 
-  require 0 <= at < fleet.members.size, ascends(points), scan.has_read(points)
+  require 0 <= at < fleet.members.size, is_series(points, scan, next, fleet.hold)
   require is_column_of(before, grid, fleet.first(at)),
     has_added(before, after, scan, next, fleet.hold)
 

@@ -390,3 +390,22 @@ proof fn unchanged_stretch(
 
   unchanged_hours(history, changed, first, min(end, limit), mark)
 }
+
+// No hour has changed that reaches into the stretch from `first` up to `end`.
+proof fn stored_stretch(
+  history: History,
+  opened: History,
+  changed: [Int],
+  first: Key,
+  end: Int,
+  limit: Int,
+  mark: Mark,
+) {
+  require history.had(opened, first.0, mark, limit), 0 <= first.1, end <= limit
+  require history.log.has_changed_only(changed, first.0, mark)
+  require every start in changed { not first.1 - hour < start < end }
+
+  claim history.stores(opened.points_of(first.0), first.0, first.1, end)
+
+  unchanged_hours(history, changed, (first.0, start_of(hour, first.1)), end, mark)
+}
