@@ -46,8 +46,6 @@ pub spec fn is_first_in(first: Point?, points: [Point], start: Int, end: Int) ->
 pub proof fn finding_the_first(first: Point?, points: [Point], start: Int, end: Int) {
   require ascends(points)
   claim is_first_in(first, points, start, end) == (between(points, start, end).first() == first)
-
-  prove ascends(between(points, start, end))
 }
 
 // Returns the points that are left when those in `cleared` are removed, and `added` are written.

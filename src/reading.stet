@@ -323,8 +323,6 @@ fn History.first_stored_in(self, series: SeriesId, start: Int, end: Int) -> Poin
     (key, summary) = (row.key(), row.value())
     proof if is_ready { stored_hour(self, key) }
     prove if is_ready { has_no_rows(@hours, series, unread, key.1) }
-    prove if is_ready { has_no_rows(@hours, series, key.1 + 1, key.1 + hour) }
-    prove if is_ready { @stores([], series, start, key.1) }
     spec unread = key.1 + hour
     if summary.last.time < start { continue }
 

@@ -181,10 +181,7 @@ proof fn after_a_gap(scan: Scan, points: [Point], next: Point?, at: Int, bucket:
   claim between(points, start, end_of_time).first() == point_after_gap(scan, next, at)
 
   end = scan.grid.edge(gap_end(scan, at))
-  prove scan.grid.edge(scan.grid.bucket_count()) == scan.grid.range.end
-  prove every point in points { not start <= point.time < end }
   if scan.shares.get(at) is some(share) {
-    prove is_share_of(share, scan.grid, points)
     finding_the_first(share.summary.first, points, end, scan.grid.edge(share.bucket + 1))
   }
 
@@ -257,8 +254,6 @@ proof fn measuring(
     if is_series(points, scan, next, hold) and first.size() == scan.grid.bucket_count() {
       have_taken(first, after, scan.grid, points, hold, share.bucket + 1)
     }
-  } by {
-    prove is_share_of(share, scan.grid, points)
   }
 }
 

@@ -406,6 +406,4 @@ proof fn stored_stretch(
   require every start in changed { not first.1 - hour < start < end }
 
   claim history.stores(opened.points_of(first.0), first.0, first.1, end)
-
-  unchanged_hours(history, changed, (first.0, start_of(hour, first.1)), end, mark)
 }
