@@ -143,7 +143,7 @@ fn value_alone(share: Share, aggregate: Aggregate) -> i128 {
   value
 }
 
-// The buckets from `start` up to `end`, in which a series has no points, and those either side.
+// A series has no points in the buckets from `start` up to `end`. It has these on either side.
 data Gap { start: Int, end: Int, previous: Point?, next: Point? }
 
 // Holds the previous point in as much of the gap as it may be held in.
