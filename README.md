@@ -159,6 +159,8 @@ Its FETCH then gets `ERR cursor`, and never a row from newer data.
 | A cursor | 30 minutes, and 200,000 changes to its own points |
 
 ## What's proved
+Each rule is proved as far as "Where the proofs stop" says, below.
+
 - **A commit does just what it was given.** The last write or stretch that covers a time in a series
   says what's there, and every other point of every series is kept.
 - **Only a write or a backfill changes stored points.** The one other change that the server makes,
@@ -179,17 +181,13 @@ Its FETCH then gets `ERR cursor`, and never a row from newer data.
   out of it. The value is the latest earlier point's.
 - **With BRIDGE, a bucket's row doesn't depend on the range or the size of the pages.** Two cursors on the
   same data, with the same query and series, give the same row for a bucket with the same start and end.
-- **A cursor gives each bucket of each group once, in order,** whatever the size of its pages. The
-  buckets are aligned, and every time in the range is in exactly one.
+- **A cursor gives each bucket of each group once, in order of time,** whatever the size of its pages. The
+  buckets are aligned, and every time in the range is in exactly one. A cursor doesn't move if a FETCH fails.
 - **A row is marked as measured exactly when its bucket has points and no series is held.** One with a
   held series is marked as filled. Any other is empty, unless filling was asked for, and any value
   that's filled in is marked. `FILL zero` fills every empty bucket with zeros.
-- **A cursor's rows are those of the data at OPEN, so long as what it needs hasn't been freed.** That
-  includes held values. No commit changes them, and the plan for freeing memory spares all that the
-  cursors it's given need. That every open cursor is among those, or else has been ended, is only
-  tested, and so is that the points after the range are kept while an OPEN with BRIDGE reads them. A FETCH
-  gives rows only if its cursor still hadn't been ended after they were read. A cursor doesn't move if a
-  fetch fails.
+- **No commit changes a cursor's rows.** They're those of the data at OPEN, held values included. A cursor
+  gives no rows if it has been ended by the time that a FETCH has read them.
 - **Any rejected request spoils an open backfill, for good, and a spoiled one is never saved.** One
   that isn't spoiled holds every stretch and point that was accepted for it, and its COMMIT saves
   just those, in one change. Nothing else is saved from that connection while it's open. A staged
@@ -198,9 +196,14 @@ Its FETCH then gets `ERR cursor`, and never a row from newer data.
 
 ### Where the proofs stop
 - They start from a parsed request and a list of each group's series, and end at the rows, before those
-  are printed. An average is then a whole number of thousandths. Of the parser, it's only proved that
-  the points it accepts ascend, and that the last value at each time is kept, of those that it gathered
-  for a series.
+  are printed. So it's only tested that the right series are written, selected and grouped, that groups come
+  in order of name, and that `done` comes with the last row.
+- Of the parser, two things are proved: the points that it accepts ascend, and of those that it has gathered
+  for a series, the last at each time is kept.
+- Every rule about a row's values and marks supposes that the server still has the replaced points that its
+  cursor needs. The plan for freeing them is proved to spare the series and times that it's told to. It's
+  only tested that it's told the right ones for every cursor that hasn't been ended, including one that's
+  still opening with BRIDGE, and that nothing but what was planned is freed.
 - They take the store's word for its tables, its snapshots and its saving.
 - They suppose that the data folder began empty and only this server has written it. Nothing compares
   the summaries with the raw points as the server runs.
@@ -209,11 +212,11 @@ Its FETCH then gets `ERR cursor`, and never a row from newer data.
 
 ## What's only tested
 - That parsing, naming, selecting and grouping series, and printing are right. That includes which
-  options HOLD and BRIDGE are refused with, and which values get decimals. Also that `FILL previous` puts in
-  the right values, and that OPEN and FETCH use the right query, snapshot and cursor. Rows are compared with
-  a slow model's for random selectors, groupings and aggregates, after random writes and backfills.
-  That's also done through the whole server, with cursors held open across commits, and after a power
-  loss.
+  options HOLD and BRIDGE are refused with, and which values get decimals. Also that `FILL previous` fills
+  the right buckets with the right values, and that OPEN and FETCH use the right query, snapshot and cursor.
+  Rows are compared with a slow model's for random selectors, groupings and aggregates, after random writes
+  and backfills. That's also done through the whole server, with cursors held open across commits, and after
+  a power loss.
 - That valid requests are accepted, that the limits are kept, and that a connection which ends
   discards its backfill.
 - That a cursor lasts through writes and the store's merges, that it ends early only for the two reasons
