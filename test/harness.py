@@ -31,6 +31,13 @@ class Client:
         for at in range(0, len(points), 20_000):
             self.run("POINTS " + " ".join(f"{t}:{v}" for t, v in points[at:at + 20_000]))
 
+    def backfill(self, stretches):
+        """Commits the stretches, each of which is the arguments of `stage`."""
+        self.run("BEGIN")
+        for stretch in stretches:
+            self.stage(*stretch)
+        return self.run("COMMIT")
+
     def open(self, query, start, end):
         self.run(f"PREPARE q {query}")
         return self.run(f"OPEN q {start} {end}")["cursor"]
