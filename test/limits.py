@@ -1,8 +1,10 @@
 #!/usr/bin/env python3
 """Sends the writes that take the most bytes to save, of those within README.md's limits."""
-from harness import DAY, Client, running_server, timed
+import random
 
-T = 1_799_971_200
+from harness import DAY, HOUR, Client, running_server, timed
+
+T, END_OF_TIME = 1_799_971_200, 253_402_300_800
 
 
 def extreme_values_in_the_most_hours(client):
@@ -23,5 +25,26 @@ def extreme_values_in_the_most_hours(client):
     assert rows == ["n 1799971200 1800403200 measured 4000000"]
 
 
+def any_write_at_the_limit_on_points(client, rng, hours):
+    """Late times, a day for each hour and values of 64 bits make every row as long as it gets."""
+    series, per_hour = f"late,hours={hours}", 4_000_000 // hours
+    starts = range(END_OF_TIME - hours * DAY, END_OF_TIME, DAY)
+    values = [rng.choice([-1, 1]) * rng.randrange(2**62, 2**63) for _ in range(per_hour - 1)]
+    last, *others = rng.sample(range(HOUR), per_hour)
+    readings = list(zip(sorted(others), values))
+    for at in range(0, hours, hours // 5):
+        part = starts[at:at + hours // 5]
+        points = [(start + second, value) for start in part for second, value in readings]
+        client.backfill([(series, part[0], part[-1] + HOUR, points)])
+
+    with timed(f"leave {hours * per_hour:,} random points in {hours:,} hours"):
+        receipt = client.run(f"WRITE {series} " + " ".join(f"{t + last}:0" for t in starts))
+    assert receipt["hours"] == str(hours)
+    rows, _ = client.chart(f"count,sum {series} STEP {END_OF_TIME}s", 0, END_OF_TIME)
+    assert rows == [f"late 0 {END_OF_TIME} measured {hours * per_hour} {hours * sum(values)}"]
+
+
 with running_server():
+    for hour_count in [1_115, 10_000, 50_000]:
+        any_write_at_the_limit_on_points(Client(), random.Random(hour_count), hour_count)
     extreme_values_in_the_most_hours(Client())
