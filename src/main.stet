@@ -27,9 +27,13 @@ data Options is cli.Cli {
   data: cli.File?,      // the folder that holds the measurements (data by default)
 }
 
-// By default, the store rewrites all of its files three times a day, to erase what was removed.
-// Nothing here has to be erased, and its merges still free the space.
-const store_options = saved_state.Options { erase_within: forever }
+const store_options = saved_state.Options {
+  // By default, the store rewrites all of its files three times a day, to erase what was removed.
+  // Nothing here has to be erased, and its merges still free the space.
+  erase_within: forever,
+  // `history.Budget` limits a write, in terms that a client can count.
+  max_change_bytes: system.no_limit,
+}
 
 fn run_listener(address: net.Address) {
   has_listened = listener.serve(
