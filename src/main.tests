@@ -515,6 +515,22 @@ test "an hour fits in a backfill that replaces many stretches of it" {
   })
 }
 
+test "where a backfill's stretches overlap, the later wins, and each hour counts once" {
+  with_server(() => {
+    run("a", "WRITE s 0:1 3600:2 7200:3 10800:4 14400:5")
+    run("a", "BEGIN\nREPLACE s 0 14400\nPOINTS 10:10 7210:11")
+    run("a", "REPLACE s 3600 14400\nPOINTS 3610:20 10810:21\nREPLACE s 3605 3615")
+    expect send("a", "COMMIT") == "OK version=2 hours=4 days=1"
+    expect chart("a", "count,sum s STEP 1h", "0 18000") == [
+      "s 0 3600 measured 1 10",
+      "s 3600 7200 empty",
+      "s 7200 10800 empty",
+      "s 10800 14400 measured 1 21",
+      "s 14400 18000 measured 1 5",
+    ]
+  })
+}
+
 test "a backfill that's aborted or abandoned changes nothing" {
   with_server(() => {
     write_old_days()

@@ -9,6 +9,7 @@ import time
 
 PORT = int(os.environ["PORT"])
 HOUR, DAY = 3600, 86400
+YEAR = 365 * DAY
 
 
 class Client:
@@ -73,6 +74,13 @@ def timed(name):
     began = time.monotonic()
     yield
     print(f"{time.monotonic() - began:7.3f} s  {name}", flush=True)
+
+
+def load_year(client, series, start, value, step=1):
+    """Gives the series `value(t)` every `step` seconds, in backfills of five days."""
+    for first in range(start, start + YEAR, 5 * DAY):
+        end = first + 5 * DAY
+        client.backfill([(series, first, end, [(t, value(t)) for t in range(first, end, step)])])
 
 
 @functools.cache
