@@ -114,6 +114,38 @@ test "a write needs each hour once, with the most points that a patch leaves the
   _ = history.apply(patches, Budget { hours, points })
 }
 
+test "patches leave and rebuild just what they would one by one, however they overlap" (seed: u64) {
+  var rng = random.new(seed), together = History()
+  for series in 1..=2 {
+    _ = together.write(series, some_edgy_times(edit rng).map(time => (time, 0)))
+  }
+
+  additions = List.filled_by(
+    1 + rng.below(8),
+    _ => some_edgy_times(edit rng)
+      .filter(_ => rng.below(2) == 0)
+      .map(time => Point { time, value: rng.below(2) }),
+  )
+  var in_turn = copy together, patches = List<Patch>(), changed = Set<Key>()
+  for points in additions {
+    (one, other) = (edgy_times[rng.below(9)], edgy_times[rng.below(9)])
+    cleared = Span { start: min(one, other), end: max(one, other) }
+    patch = Patch { series: 1 + rng.below(2), cleared, points }
+    patches.push(patch)
+
+    before = copy in_turn
+    _ = in_turn.apply([patch])
+    for key in before.blocks.all().keys() + in_turn.blocks.all().keys() {
+      if before.raw_points(key) != in_turn.raw_points(key) { changed.add(key) }
+    }
+  }
+
+  days = Set.of(changed.map(((series, start)) => (series, start / day)))
+  expect together.apply(patches) == Rebuilt { hours: changed.size, days: days.size }
+  expect together.blocks.all().to_list() == in_turn.blocks.all().to_list()
+  expect together.is_up_to_date()
+}
+
 fn grid_of(start: Int, end: Int, step: Int) -> Grid {
   Grid { range: Span { start, end }, step, offset: 0 }
 }
