@@ -21,6 +21,8 @@ None.
 12. BRIDGE never holds a series before its first point, after its last, or in a gap longer than I allowed.
 13. With BRIDGE, a whole bucket gives the same row wherever my range starts and ends, and whatever the size
     of my pages.
+14. A backfill leaves the same points as its stretches would, applied one by one, and overlaps don't make it
+    much slower.
 
 ## Other rules
 - One request's time isn't limited.
@@ -60,8 +62,8 @@ None.
 - Every commit gets a new version, even if it changes no point.
 - Preparing a name again replaces the query, but not in the cursors that are open.
 - A FETCH that's rejected doesn't move its cursor.
-- A point counts toward a cursor's bound each time that it's added, changed or removed. Writing the value
-  that it already has doesn't count.
+- A point counts toward a cursor's bound once for each commit that adds, changes or removes it. Leaving it
+  with the value that it already had doesn't count.
 - What's kept for cursors is freed within seconds once none could need it. The bound is checked as often,
   so a cursor that's over it may give a few more right rows first.
 - When memory is nearly full, a write comes before the open cursors. It's saved, and they all end,

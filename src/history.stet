@@ -2,6 +2,7 @@
 // tables, and it rebuilds the summaries above a block whenever the block changes.
 import server/store
 import ./grid { Grid }
+import ./hour_set { HourSet }
 import ./points {
   Point, Span, ascending_points_are_few, ascends, end_of_time, has_time, is_first_in, no_time,
   patched,
@@ -14,7 +15,7 @@ import ./scan {
 import ./summary { Summary, combine, describe_in_turn, describes, summarize }
 import ./undo { Mark, Trim, UndoLog, spare }
 
-part reading, proofs/history
+part planning, reading, proofs/history
 
 const hour = 3600
 const day = 24 * hour
@@ -198,20 +199,9 @@ pub spec fn are_applied(patches: [Patch], before: History, after: History) -> Bo
 // How many summaries a write had to rebuild or remove.
 pub data Rebuilt { hours: Int, days: Int }
 
-// How much one write may do, since other writers wait for it. `points` counts all that are left in
-// the hours that it touches.
+// How much one write may do, since other writers wait for it. Each hour that it touches counts
+// once, with the most points that any patch leaves there.
 pub data Budget { hours: Size = 50_000, points: Int = 4_000_000 }
-
-// What a write has used so far. Each hour counts once, with the most points that it was left with.
-type Spending { allowed: Budget, hours: Map<Key, Int> = Map(), points: Int = 0 }
-
-fn Spending.add_block(edit self, key: Key, point_count: Int) {
-  counted = @hours.get(key) else 0
-  fullest = max(counted, point_count)
-  @hours[key] = fullest
-  @points += fullest - counted
-  if @hours.size > @allowed.hours or @points > @allowed.points { fail Rejection.large }
-}
 
 // Applies the patches in order. If this fails, discard the History.
 pub fn History.apply(edit self, patches: [Patch], allowed: Budget = Budget {}) -> Rebuilt {
@@ -220,69 +210,40 @@ pub fn History.apply(edit self, patches: [Patch], allowed: Budget = Budget {}) -
   claim if succeeds and (old self).is_valid() { are_applied(patches, old self, self) }
   claim if succeeds and (old self).is_valid() { keeps_the_past(old self, self) }
 
-  var changed_hours = Set<Key>(), spending = Spending { allowed }
-  for at, patch in patches {
-    invariant if are_sound(old @blocks) {
-      are_sound(@blocks) and are_applied(patches[..at], old self, self)
-    }
+  var changed_hours = Set<Key>(), point_count = 0
+  for key, steps in @plan(patches, allowed.hours) {
+    before = @raw_points(key)
+    outcome = patch_hour(before, key, patches, steps)
+    point_count += outcome.most_points
+    if point_count > allowed.points { fail Rejection.large }
 
-    invariant if (old self).is_valid() { keeps_the_past(old self, self) }
-
-    @patch_blocks(patch, edit spending, edit changed_hours)
+    if outcome.has_changed { changed_hours.add(key) }
+    if outcome.points != before { @replace_block(key, before, outcome.points) }
   }
 
   @rebuild(changed_hours, proof_only(old self))
 }
 
-fn History.patch_blocks(edit self, patch: Patch, edit spending: Spending, edit changed: Set<Key>) {
-  proved require ascends(patch.points)
-  claim if are_sound(old @blocks) { are_sound(@blocks) }
-  claim differ_only_in(@blocks, old @blocks, changed)
-    and every key in old changed { changed.has(key) }
+// What some patches make of an hour.
+data Outcome {
+  points: List<Point>,
+  most_points: Int = 0,       // that any of the patches left
+  has_changed: Bool = false,  // even if a later patch changed it back
+}
 
-  claim if succeeds and are_sound(old @blocks) {
-    every series: SeriesId, point: Point {
-      @holds(series, point)
-        == if patch.covers(series, point.time) {
-          patch.points.has(point)
-        } else {
-          (old self).holds(series, point)
-        }
+// Applies the patches at these positions to an hour's points.
+fn patch_hour(before: [Point], key: Key, patches: [Patch], steps: [Int]) -> Outcome {
+  var outcome = Outcome { points: before }
+  for step in steps {
+    points = patched(outcome.points, patches[step].cleared, patches[step].points_in(key.1))
+    outcome = Outcome {
+      most_points: max(outcome.most_points, points.size),
+      has_changed: outcome.has_changed or points != outcome.points,
+      points,
     }
   }
 
-  claim if are_sound(old @blocks) and (old @log).is_sound() { keeps_the_past(old self, self) }
-
-  touched = @touched_hours(patch, spending.allowed.hours)
-  if touched.size > spending.allowed.hours { fail Rejection.large }  // It may have been cut short.
-
-  for start, added in touched {
-    invariant if are_sound(old @blocks) { are_sound(@blocks) }
-    invariant if are_sound(old @blocks) and (old @log).is_sound() { keeps_the_past(old self, self) }
-    invariant every key: Key {
-      if key.0 == patch.series and touched.has(key.1) and not _rest.has(key.1) {
-        if are_sound(old @blocks) {
-          is_patched(
-            points_in_hour(@blocks, key),
-            points_in_hour(old @blocks, key),
-            patch.cleared,
-            touched[key.1],
-          )
-        }
-      } else {
-        identical(@blocks.row(key), (old @blocks).row(key))
-      }
-    }
-
-    key = (patch.series, start)
-    before = @raw_points(key)
-    after = patched(before, patch.cleared, added)
-    spending.add_block(key, after.size)
-    if after == before { continue }
-
-    changed.add(key)
-    @replace_block(key, before, after)
-  }
+  outcome
 }
 
 fn History.replace_block(edit self, key: Key, before: [Point], take after: List<Point>) {
@@ -318,75 +279,6 @@ fn History.remove_block(edit self, key: Key, points: [Point]) -> Frozen<Block> {
   rows = @blocks.remove_range(:exactly(key))
   if rows.size != 1 or rows[0].1.points != points { panic("the block isn't the one that was read") }
   rows[0].1
-}
-
-// Returns the start of each hour that a patch may change, with the points that it adds there. If
-// there are more than `limit` hours, it returns more than `limit`, but maybe not all.
-fn History.touched_hours(self, patch: Patch, limit: Int) -> Map<Int, List<Point>> {
-  proved require ascends(patch.points)
-  claim if are_sound(@blocks) {
-    every start, added in result { fit_hour(added, start) }
-  }
-
-  claim every _, added in result {
-    every point in added { patch.points.has(point) }
-  }
-
-  claim every point in patch.points { is_filed(result, point) }
-  claim if result.size <= limit { has_cleared_hours(result, @blocks, patch) }
-
-  var touched = Map<Int, List<Point>>()
-  if patch.cleared.start < patch.cleared.end {
-    first = (patch.series, start_of(hour, patch.cleared.start))
-    stored = @blocks.all().from(first).before((patch.series, patch.cleared.end))
-    keys = stored.limit(limit + 1).keys()
-    prove every key in keys { key.0 == patch.series }
-    for at, (_, start) in keys {
-      invariant touched.size == at
-      invariant every other, _ in touched {
-        any i in 0..at { keys[i].1 == other }
-      }
-
-      invariant every i in 0..at { touched.has(keys[i].1) }
-
-      touched[start] = []
-    }
-  }
-
-  runs = patch.points.chunks_by(point => start_of(hour, point.time))
-  spec cleared_hours = touched
-  prove if touched.size <= limit { has_cleared_hours(touched, @blocks, patch) }
-  prove every run in runs {
-    run.size > 0 and every point in run { patch.points.has(point) }
-  }
-
-  prove every point in patch.points {
-    any run in runs { run.has(point) }
-  }
-
-  // The points ascend, so no run overwrites another of the same hour.
-  prove every j in 0..runs.size {
-    every i in 0..j {
-      start_of(hour, runs[i][0].time) < start_of(hour, runs[j][0].time)
-    }
-  }
-
-  for at, run in runs {
-    invariant touched.size >= cleared_hours.size
-      and every start, _ in cleared_hours { touched.has(start) }
-    invariant every i in 0..at {
-      every point in runs[i] { is_filed(touched, point) }
-    }
-
-    invariant if are_sound(@blocks) {
-      every start, added in touched { fit_hour(added, start) }
-    }
-
-    prove fit_hour(run, start_of(hour, run[0].time))
-    touched[start_of(hour, run[0].time)] = run
-  }
-
-  touched
 }
 
 // Rebuilds the summaries above the blocks that have changed since `earlier`.

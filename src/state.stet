@@ -135,11 +135,15 @@ pub fn State.commit(edit self, edits: [Edit]) -> Receipt {
   spec patched = self
   proof if was_valid { patches_do_the_edits(edits, patches, listed, patched) }
 
-  // A series that has lost all of its points is forgotten, which makes room for another.
+  // A series that has lost all of its points is forgotten, which makes room for another. Each is
+  // looked at once, since that passes over every day that it has just lost.
+  var cleared = Set<SeriesId>()
   for at, patch in patches {
     invariant if was_valid { hold_the_same(self, patched) }
 
-    if patch.points.is_empty() and not @history.has_points(patch.series) {
+    if patch.points.is_empty()
+        and cleared.add(patch.series)
+        and not @history.has_points(patch.series) {
       @catalog.remove(catalog_key(edits[at].series))
     }
   }

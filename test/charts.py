@@ -11,11 +11,8 @@ def change_many_hours(client, series):
 
 
 def change_one_hour_often(client, series):
-    for _ in range(2):
-        client.run("BEGIN")
-        for value in range(10_000):
-            client.stage(series, 0, 1, [(0, value)])
-        client.run("COMMIT")
+    for value in range(20_000):
+        client.run(f"WRITE {series} 0:{-1 - value}")
 
 
 def time_chart(client, series, write):

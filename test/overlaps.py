@@ -71,7 +71,7 @@ def any_overlaps(client, rng):
     assert not slowed, slowed
 
 
-with running_server():
-    any_overlaps(Client(), random.Random(0))
-    from_here_on(Client(), step=15, period=HOUR)
-    from_here_on(Client(), step=1, period=DAY)
+if __name__ == "__main__":
+    with running_server():
+        any_overlaps(Client(), random.Random(0))
+        from_here_on(Client(), step=15, period=HOUR)

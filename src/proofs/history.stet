@@ -20,31 +20,6 @@ spec fn differ_only_in(now: Blocks, earlier: Blocks, changed: Set<Key>) -> Bool 
   }
 }
 
-spec fn is_patched(after: [Point], before: [Point], cleared: Span, added: [Point]) -> Bool {
-  every point: Point {
-    after.has(point)
-      == (added.has(point)
-        or (before.has(point) and not cleared.has(point.time) and not has_time(added, point.time)))
-  }
-}
-
-// The point is among those that are added to its hour.
-spec fn is_filed(touched: Map<Int, List<Point>>, point: Point) -> Bool {
-  touched.get(point.time - point.time % hour) is some(added) and added.has(point)
-}
-
-// It has each stored hour that the patch clears any part of.
-spec fn has_cleared_hours(touched: Map<Int, List<Point>>, blocks: Blocks, patch: Patch) -> Bool {
-  every key: Key {
-    if key.0 == patch.series
-        and blocks.row(key) is not none
-        and patch.cleared.start < patch.cleared.end
-        and patch.cleared.start - patch.cleared.start % hour <= key.1 < patch.cleared.end {
-      touched.has(key.1)
-    }
-  }
-}
-
 // `rows` are all of a series' rows from `first` up to `end`, in order.
 spec fn are_rows_from(rows: [(Key, Summary)], summaries: Summaries, first: Key, end: Int) -> Bool {
   every row in rows {

@@ -1,0 +1,14 @@
+#!/usr/bin/env python3
+"""Runs, at their full size, the cases that test/ only has time for a smaller form of.
+
+Run it in an empty folder, with the built server's path in PROGRAM and a free port in PORT.
+"""
+import pathlib
+import sys
+
+sys.path.append(str(pathlib.Path(__file__).resolve().parents[1] / "test"))
+from harness import DAY, Client, running_server
+from overlaps import from_here_on
+
+with running_server():
+    from_here_on(Client(), step=1, period=DAY)
