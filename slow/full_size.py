@@ -8,7 +8,10 @@ import sys
 
 sys.path.append(str(pathlib.Path(__file__).resolve().parents[1] / "test"))
 from harness import DAY, Client, running_server
+from memory import remove_a_year
 from overlaps import from_here_on
 
 with running_server():
     from_here_on(Client(), step=1, period=DAY)
+
+remove_a_year("768M", lambda t: 1)
