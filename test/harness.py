@@ -3,6 +3,7 @@ import contextlib
 import functools
 import os
 import random
+import shutil
 import socket
 import subprocess
 import time
@@ -67,6 +68,11 @@ def running_server(**settings):
     finally:
         server.kill()
         server.wait()
+
+
+def fresh_server(**settings):
+    shutil.rmtree("data", ignore_errors=True)
+    return running_server(**settings)
 
 
 @contextlib.contextmanager

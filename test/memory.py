@@ -1,15 +1,22 @@
 #!/usr/bin/env python3
 """Sends large writes and removals to servers that have little memory."""
+import random
 import time
 
-from harness import HOUR, YEAR, Client, load_year, running_server, timed
+from harness import HOUR, YEAR, Client, fresh_server, load_year, running_server, timed
 
 T = 1_799_971_200
 
 
+def any_values(bits):
+    """Returns a function that draws values of this many bits, around zero."""
+    rng = random.Random(bits)
+    return lambda _: rng.getrandbits(bits) - 2**(bits - 1)
+
+
 def write_late_in_the_hour(value):
     """Adds a point to each of 1,000 hours that are nearly full."""
-    with running_server(STET_MEMORY="256M"):
+    with fresh_server(STET_MEMORY="256M"):
         client, points = Client(), [(t, value(t)) for t in range(T, T + 3590)]
         for first in range(0, 1000, 50):
             client.backfill((f"m,h={h}", T, T + 3590, points) for h in range(first, first + 50))
@@ -25,7 +32,7 @@ def write_late_in_the_hour(value):
 
 def remove_a_year(memory, value):
     """Removes a year of a point a second, while a cursor is open on another metric."""
-    with running_server(STET_MEMORY=memory):
+    with fresh_server(STET_MEMORY=memory):
         client, reader = Client(), Client()
         load_year(client, "y", 0, value)
         reader.run("WRITE other 0:7 60:8")
@@ -40,5 +47,6 @@ def remove_a_year(memory, value):
 
 
 if __name__ == "__main__":
-    write_late_in_the_hour(lambda t: 1)
+    for values in [lambda t: 1, any_values(64)]:
+        write_late_in_the_hour(values)
     remove_a_year("512M", lambda t: 1)
