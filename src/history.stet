@@ -1,6 +1,7 @@
 // Every series' raw points, and their summaries by hour and by day. Only this module can write the
 // tables, and it rebuilds the summaries above a block whenever the block changes.
 import server/store
+import ./block { Block }
 import ./grid { Grid }
 import ./hour_set { HourSet }
 import ./points {
@@ -25,9 +26,6 @@ pub type SeriesId = Int
 // A series, and the start of an hour or a day.
 pub type Key = (SeriesId, Int)
 
-// One hour of a series' raw points, in order of time.
-pub data Block { points: List<Point> }
-
 // An hour or a day with no points has no row in any table.
 pub type History {
   blocks: store.Table<Key, Block, store.OnDisk> = store.Table(),
@@ -46,7 +44,7 @@ fn History.raw_points(self, key: Key) -> List<Point> {
   claim result == points_in_hour(@blocks, key)
 
   block = @blocks.get(key) else return []
-  block.points
+  block.unpack()
 }
 
 // ## What the tables mean
@@ -134,7 +132,9 @@ spec fn History.has_right_hours(self) -> Bool {
 
 spec fn are_sound(blocks: Blocks) -> Bool {
   every key: Key {
-    if blocks.row(key) is some(block) { block.points.size > 0 and fit_hour(block.points, key.1) }
+    if blocks.row(key) is some(block) {
+      block.points().size > 0 and fit_hour(block.points(), key.1)
+    }
   }
 }
 
@@ -154,7 +154,7 @@ spec fn summarizes(row: Summary?, points: [Point]) -> Bool {
 }
 
 spec fn points_in_hour(blocks: Blocks, key: Key) -> [Point] {
-  if blocks.row(key) is some(block) { block.points } else { [] }
+  if blocks.row(key) is some(block) { block.points() } else { [] }
 }
 
 spec fn points_in_day(blocks: Blocks, key: Key) -> [Point] {
@@ -246,15 +246,14 @@ fn patch_hour(before: [Point], key: Key, patches: [Patch], steps: [Int]) -> Outc
   outcome
 }
 
-fn History.replace_block(edit self, key: Key, before: [Point], take after: List<Point>) {
+fn History.replace_block(edit self, key: Key, before: [Point], after: [Point]) {
   proved require before == points_in_hour(@blocks, key)
   claim every other: Key {
     other == key or identical(@blocks.row(other), (old @blocks).row(other))
   }
 
-  claim points_in_hour(@blocks, key) == old after
-    and (@blocks.row(key) is none) == (old after).is_empty()
-  claim if (old @log).is_sound() and fit_hour(before, key.1) and ascends(old after) {
+  claim points_in_hour(@blocks, key) == after and (@blocks.row(key) is none) == after.is_empty()
+  claim if (old @log).is_sound() and fit_hour(before, key.1) and ascends(after) {
     keeps_the_past(old self, self)
   }
 
@@ -263,7 +262,7 @@ fn History.replace_block(edit self, key: Key, before: [Point], take after: List<
     @log.record_removal(key, removed)
   } else {
     @log.record_change(key, before, after)
-    @blocks.put(key, Block { points: after })
+    @blocks.put(key, Block.of(after))
   }
 }
 
@@ -277,7 +276,10 @@ fn History.remove_block(edit self, key: Key, points: [Point]) -> Frozen<Block> {
   claim @blocks.row(key) is none
 
   rows = @blocks.remove_range(:exactly(key))
-  if rows.size != 1 or rows[0].1.points != points { panic("the block isn't the one that was read") }
+  if rows.size != 1 or rows[0].1.unpack() != points {
+    panic("the block isn't the one that was read")
+  }
+
   rows[0].1
 }
 

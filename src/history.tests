@@ -9,10 +9,10 @@ fn History.write(edit self, series: SeriesId, pairs: [(Int, Int)]) -> Rebuilt {
 // Whether the summaries are just those that the raw points give.
 fn History.is_up_to_date(self) -> Bool {
   blocks = @blocks.all().to_list()
-  hours = blocks.map(((key, block)) => (key, summarize(block.points)))
+  hours = blocks.map(((key, block)) => (key, summarize(block.unpack())))
   days = blocks.chunks_by((((series, start), _)) => (series, start / day)).map(run => {
     (series, start) = run[0].0
-    ((series, start / day * day), summarize(run.flat_map(((_, block)) => copy block.points)))
+    ((series, start / day * day), summarize(run.flat_map(((_, block)) => copy block.unpack())))
   })
 
   hours == @hours.all().to_list().map(((key, summary)) => (key, some(summary)))

@@ -1,7 +1,8 @@
 // What recent writes replaced, so that an hour can be read as it was when a cursor opened. It's
 // kept in memory and not saved, since no cursor outlives the process.
 import server/store
-import ./history { Block, Key, SeriesId, fit_hour }
+import ./block { Block }
+import ./history { Key, SeriesId, fit_hour }
 import ./points { Point, Time, ascends, has_time, in_order, put_points }
 
 part proofs/undo
@@ -41,7 +42,7 @@ pub spec fn UndoLog.is_sound(self) -> Bool {
   opaque
 
   @oldest_mark <= @mark and every key: UndoKey {
-    if @undos.row(key) is some(undo) { key.2 < @mark and fit_hour(undo.replaced.points, key.1) }
+    if @undos.row(key) is some(undo) { key.2 < @mark and fit_hour(undo.replaced.points(), key.1) }
   }
 }
 
@@ -96,8 +97,8 @@ pub fn UndoLog.record_change(edit self, key: Key, before: [Point], after: [Point
 }
 
 pub fn UndoLog.record_removal(edit self, key: Key, take removed: Frozen<Block>) {
-  claim if (old self).is_sound() and fit_hour((old removed).points, key.1) {
-    has_recorded(old self, self, key, (old removed).points, [])
+  claim if (old self).is_sound() and fit_hour((old removed).points(), key.1) {
+    has_recorded(old self, self, key, (old removed).points(), [])
   }
 
   @record(key, Undo { replaced: removed, added: [] })
@@ -105,26 +106,26 @@ pub fn UndoLog.record_removal(edit self, key: Key, take removed: Frozen<Block>) 
 
 fn UndoLog.record(edit self, key: Key, take undo: Undo) {
   require undo.size() > 0
-  claim if (old self).is_sound() and fit_hour((old undo).replaced.points, key.1) {
+  claim if (old self).is_sound() and fit_hour((old undo).replaced.points(), key.1) {
     has_appended(old self, self, key, old undo)
   }
 
   mark = @mark
   @mark += undo.size()
   @undos.put((key.0, key.1, mark), undo)
-  proof if (old self).is_sound() and fit_hour((old undo).replaced.points, key.1) {
+  proof if (old self).is_sound() and fit_hour((old undo).replaced.points(), key.1) {
     appending(old self, self, key, old undo)
   }
 }
 
-fn Undo.size(self) -> Int { @replaced.points.size + @added.size }
+fn Undo.size(self) -> Int { @replaced.size() + @added.size }
 
 // Compares two ascending lists.
 fn difference(before: [Point], after: [Point]) -> Undo {
   spec are_in_order = ascends(before) and ascends(after)
 
-  claim if are_in_order { ascends(result.replaced.points) }
-  claim every point in result.replaced.points { before.has(point) }
+  claim if are_in_order { ascends(result.replaced.points()) }
+  claim every point in result.replaced.points() { before.has(point) }
   claim if are_in_order {
     every point: Point {
       (result.verdict(point) else after.has(point)) == before.has(point)
@@ -155,7 +156,7 @@ fn difference(before: [Point], after: [Point]) -> Undo {
     }
   }
 
-  Undo { replaced: Frozen.of(Block { points: replaced }), added }
+  Undo { replaced: Frozen.of(Block.of(replaced)), added }
 }
 
 // ## Reading
@@ -225,10 +226,10 @@ pub fn UndoLog.rewind(self, key: Key, now: [Point], mark: Mark) -> List<Point> {
 
 fn Undo.apply(self, edit points: Map<Int, Point>) {
   claim every time, point in points {
-    (old points).get(time) == point or (time == point.time and @replaced.points.has(point))
+    (old points).get(time) == point or (time == point.time and @replaced.points().has(point))
   }
 
-  claim if ascends(@replaced.points) {
+  claim if ascends(@replaced.points()) {
     every point: Point {
       (points.get(point.time) == point)
         == (@verdict(point) else ((old points).get(point.time) == point))
@@ -244,7 +245,7 @@ fn Undo.apply(self, edit points: Map<Int, Point>) {
     points.swap_remove(time)
   }
 
-  put_points(edit points, @replaced.points)
+  put_points(edit points, @replaced.unpack())
 }
 
 // ## Freeing
@@ -271,8 +272,7 @@ pub spec fn spare(trims: [Trim], series: SeriesId, mark: Mark, end: Int) -> Bool
 pub fn UndoLog.size(self) -> Int { @undos.size() }
 
 fn Undo.size_before(self, end: Int) -> Int {
-  @replaced.points.partition_point(point => point.time < end)
-    + @added.partition_point(time => time < end)
+  @replaced.size_before(end) + @added.partition_point(time => time < end)
 }
 
 // Returns how often the points that each is known to need have been added, changed or removed.
@@ -379,11 +379,11 @@ fn Undo.before(self, end: Int) -> Undo {
   }
 
   claim every start: Int {
-    if fit_hour(@replaced.points, start) { fit_hour(result.replaced.points, start) }
+    if fit_hour(@replaced.points(), start) { fit_hour(result.replaced.points(), start) }
   }
 
   Undo {
-    replaced: Frozen.of(Block { points: @replaced.points.filter(point => point.time < end) }),
+    replaced: Frozen.of(Block.of(@replaced.unpack().filter(point => point.time < end))),
     added: @added.filter(time => time < end),
   }
 }
