@@ -12,8 +12,18 @@ pub type Mark = Int
 
 // Takes back one change to one hour of a series.
 data Undo {
-  replaced: Frozen<Block>,  // The points that it overwrote or removed.
-  added: List<Time>,        // The times that had no point before it.
+  replaced: Frozen<Block>?,  // The points that it overwrote or removed. Most changes have none.
+  added: List<Time>,         // The times that had no point before it.
+}
+
+fn Undo.new(replaced: [Point], take added: List<Time>) -> Undo {
+  claim result.points() == replaced and result.added == added
+
+  Undo { replaced: if replaced.is_empty() { none } else { Frozen.of(Block.of(replaced)) }, added }
+}
+
+spec fn Undo.points(self) -> [Point] {
+  if @replaced is some(block) { block.points() } else { [] }
 }
 
 // The series and the hour that were changed, and the mark just before that.
@@ -42,7 +52,7 @@ pub spec fn UndoLog.is_sound(self) -> Bool {
   opaque
 
   @oldest_mark <= @mark and every key: UndoKey {
-    if @undos.row(key) is some(undo) { key.2 < @mark and fit_hour(undo.replaced.points(), key.1) }
+    if @undos.row(key) is some(undo) { key.2 < @mark and fit_hour(undo.points(), key.1) }
   }
 }
 
@@ -106,26 +116,33 @@ pub fn UndoLog.record_removal(edit self, key: Key, take removed: Frozen<Block>) 
 
 fn UndoLog.record(edit self, key: Key, take undo: Undo) {
   require undo.size() > 0
-  claim if (old self).is_sound() and fit_hour((old undo).replaced.points(), key.1) {
+  claim if (old self).is_sound() and fit_hour((old undo).points(), key.1) {
     has_appended(old self, self, key, old undo)
   }
 
   mark = @mark
   @mark += undo.size()
   @undos.put((key.0, key.1, mark), undo)
-  proof if (old self).is_sound() and fit_hour((old undo).replaced.points(), key.1) {
+  proof if (old self).is_sound() and fit_hour((old undo).points(), key.1) {
     appending(old self, self, key, old undo)
   }
 }
 
-fn Undo.size(self) -> Int { @replaced.size() + @added.size }
+fn Undo.size(self) -> Int { (@replaced?.size() else 0) + @added.size }
+
+fn Undo.unpack(self) -> List<Point> {
+  claim result == @points()
+
+  block = @replaced else return []
+  block.unpack()
+}
 
 // Compares two ascending lists.
 fn difference(before: [Point], after: [Point]) -> Undo {
   spec are_in_order = ascends(before) and ascends(after)
 
-  claim if are_in_order { ascends(result.replaced.points()) }
-  claim every point in result.replaced.points() { before.has(point) }
+  claim if are_in_order { ascends(result.points()) }
+  claim every point in result.points() { before.has(point) }
   claim if are_in_order {
     every point: Point {
       (result.verdict(point) else after.has(point)) == before.has(point)
@@ -156,7 +173,7 @@ fn difference(before: [Point], after: [Point]) -> Undo {
     }
   }
 
-  Undo { replaced: Frozen.of(Block.of(replaced)), added }
+  Undo(replaced, added)
 }
 
 // ## Reading
@@ -226,10 +243,10 @@ pub fn UndoLog.rewind(self, key: Key, now: [Point], mark: Mark) -> List<Point> {
 
 fn Undo.apply(self, edit points: Map<Int, Point>) {
   claim every time, point in points {
-    (old points).get(time) == point or (time == point.time and @replaced.points().has(point))
+    (old points).get(time) == point or (time == point.time and @points().has(point))
   }
 
-  claim if ascends(@replaced.points()) {
+  claim if ascends(@points()) {
     every point: Point {
       (points.get(point.time) == point)
         == (@verdict(point) else ((old points).get(point.time) == point))
@@ -245,7 +262,7 @@ fn Undo.apply(self, edit points: Map<Int, Point>) {
     points.swap_remove(time)
   }
 
-  put_points(edit points, @replaced.unpack())
+  put_points(edit points, @unpack())
 }
 
 // ## Freeing
@@ -272,7 +289,7 @@ pub spec fn spare(trims: [Trim], series: SeriesId, mark: Mark, end: Int) -> Bool
 pub fn UndoLog.size(self) -> Int { @undos.size() }
 
 fn Undo.size_before(self, end: Int) -> Int {
-  @replaced.size_before(end) + @added.partition_point(time => time < end)
+  (@replaced?.size_before(end) else 0) + @added.partition_point(time => time < end)
 }
 
 // Returns how often the points that each is known to need have been added, changed or removed.
@@ -379,11 +396,8 @@ fn Undo.before(self, end: Int) -> Undo {
   }
 
   claim every start: Int {
-    if fit_hour(@replaced.points(), start) { fit_hour(result.replaced.points(), start) }
+    if fit_hour(@points(), start) { fit_hour(result.points(), start) }
   }
 
-  Undo {
-    replaced: Frozen.of(Block.of(@replaced.unpack().filter(point => point.time < end))),
-    added: @added.filter(time => time < end),
-  }
+  Undo(@unpack().filter(point => point.time < end), @added.filter(time => time < end))
 }

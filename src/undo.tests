@@ -6,7 +6,7 @@ fn points_of(pairs: [(Int, Int)]) -> List<Point> {
 
 test "only the points that changed are kept, and each counts once" {
   undo = difference(points_of([(0, 1), (1, 1), (2, 1)]), points_of([(0, 1), (1, 5), (3, 5)]))
-  expect undo.replaced.unpack() == points_of([(1, 1), (2, 1)])
+  expect undo.unpack() == points_of([(1, 1), (2, 1)])
   expect undo.added == [3]
   expect undo.size() == 3
 }

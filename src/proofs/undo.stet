@@ -4,8 +4,8 @@ part of undo
 
 // Whether the point was there before the change, or none if that left its time alone.
 spec fn Undo.verdict(self, point: Point) -> Bool? {
-  if has_time(@replaced.points(), point.time) or @added.has(point.time) {
-    @replaced.points().has(point)
+  if has_time(@points(), point.time) or @added.has(point.time) {
+    @points().has(point)
   } else {
     none
   }
@@ -77,7 +77,7 @@ spec fn has_appended(was: UndoLog, now: UndoLog, key: Key, undo: Undo) -> Bool {
 }
 
 proof fn appending(was: UndoLog, now: UndoLog, key: Key, undo: Undo) {
-  require was.is_sound(), fit_hour(undo.replaced.points(), key.1), now.mark > was.mark
+  require was.is_sound(), fit_hour(undo.points(), key.1), now.mark > was.mark
   require now.oldest_mark == was.oldest_mark
   require now.undos.differs_only_at(was.undos, (key.0, key.1, was.mark))
   require identical(now.undos.row((key.0, key.1, was.mark)), some(undo))
@@ -146,7 +146,7 @@ proof fn skipping_marks(log: UndoLog, key: Key, start: Int, end: Int) {
 proof fn rewinding(log: UndoLog, key: Key, start: Mark, end: Int, undo: Undo) {
   require log.is_sound(), start < end, log.has_none_between(key, start + 1, end)
   require identical(log.undos.row((key.0, key.1, start)), some(undo))
-  claim fit_hour(undo.replaced.points(), key.1)
+  claim fit_hour(undo.points(), key.1)
   claim every point: Point {
     log.recall(key, point, start) == (undo.verdict(point) else log.recall(key, point, end))
   }
