@@ -18,6 +18,10 @@ class Client:
         self.socket = socket.create_connection(("127.0.0.1", PORT), 120, (address, 0))
         self.replies = self.socket.makefile(encoding="utf-8")
 
+    def close(self):
+        self.replies.close()
+        self.socket.close()
+
     def ask(self, request):
         self.socket.sendall(request.encode() + b"\n")
         return self.replies.readline().strip()
