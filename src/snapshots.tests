@@ -258,6 +258,20 @@ test "when memory is nearly full, a write is still saved, and the cursors that w
   expect client.rows("2 1") == ["hits,host=a 60 120 measured 132 32"]
 }
 
+test "when memory is nearly full, a request that adds no series is still carried out" {
+  var client = reading_hits()
+  runtime.simulate_memory_shortage(true)
+  client.accept(
+    each(
+      "WRITE hits,host=b 60:1",
+      "BEGIN\nREPLACE hits,host=b 0 1000\nCOMMIT",
+      "BEGIN\nREPLACE hits,host=b 0 1000\nPOINTS 60:1\nCOMMIT",
+    )
+  )
+  client.accept("PREPARE a sum hits,host=a STEP 1d\nOPEN a 0 86400")
+  expect client.rows("2 1") == ["hits 0 86400 measured 244"]
+}
+
 // ## Bridging
 
 // Host a's gap ends after the range, host b never comes back, and host c comes back too late.
