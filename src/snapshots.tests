@@ -202,6 +202,14 @@ test "what's kept is freed once its cursor is done, closed, dropped or expired" 
   expect client.respond("FETCH 1 1") fails :cursor
 }
 
+test "a sweep frees the same in batches of any size" {
+  var client = reading_hits()
+  client.accept("WRITE hits,host=a 60:1 3600:1 7200:1 hits,host=b 60:1 300:1 3600:1 other 1:1")
+  sweeper.sweep(largest_batch: each(1..=6))
+  expect database.state().history.log.size() == 2
+  expect client.rows("1 100") == hits_rows
+}
+
 test "what's kept is freed even when memory is nearly full, or the disk is" {
   var client = reading_hits()
   client.accept("WRITE hits,host=a 60:1 300:1 other 1:1")

@@ -2,10 +2,11 @@
 // a cursor may open while it's being saved.
 import tasks
 import server/store
+import ./memory
 import ./pins { Pins }
 import ./state { database }
 import ./storage
-import ./undo { Need, Trim }
+import ./undo { Trim }
 
 // A cursor ends once more of the points that it needs have changed than this. It leaves room to
 // replace a month of a point a minute with twice as many.
@@ -13,8 +14,8 @@ const max_changes = 200_000
 
 const longest_pause = 5s
 
-// Every writer gets a turn between two batches, so with small ones the sweeps would fall behind.
-const batch_size = 1_000_000
+// This is well over what one trim takes while it's saved.
+const bytes_to_trim = 2048
 
 // Sweeps until it's canceled.
 pub fn run() {
@@ -28,24 +29,37 @@ pub fn run() {
   }
 }
 
-pub fn sweep(allowed: Int = max_changes) {
-  trims = plan(allowed)
-  for batch in trims.chunks(batch_size) { storage.trim_log(batch) }
+// The log may have filled memory, so this never holds more than a batch of it.
+pub fn sweep(allowed: Int = max_changes, largest_batch: Int = 1_000_000) {
+  end_overrun_cursors(allowed)
+  var last: Trim? = none
+  loop {
+    // Every writer gets a turn between two batches, so with small ones the sweeps would fall
+    // behind.
+    batch_size = min(max(memory.spare() / bytes_to_trim, 16), largest_batch)
+    trims = plan(batch_size, last)
+    if not trims.is_empty() { storage.trim_log(trims) }
+    if trims.size < batch_size { return }
+    last = trims.last()
+  }
 }
 
-// Ends the cursors that need too much, and returns the trims that leave what the others need.
-fn plan(allowed: Int) -> List<Trim> {
-  // A cursor that opens later needs nothing that's in this state's log.
+// Ends the cursors that need too much, or what's no longer there.
+fn end_overrun_cursors(allowed: Int) {
   latest = database.state()
   pinned = Pins.unexpired(Clock.monotonic())
-  if latest.history.log.size() == 0 { return [] }
+  if pinned.is_empty() { return }
 
   counts = storage.read(latest, state => state.history.log.count_changes(pinned.map(pin => pin.1)))
-  var needs = List<Need>()
   for at, (id, need) in pinned {
-    has_ended = counts[at] > allowed or need.mark < latest.history.log.oldest_mark
-    if has_ended { Pins.remove(id) } else { needs.push(need) }
+    if counts[at] > allowed or need.mark < latest.history.log.oldest_mark { Pins.remove(id) }
   }
+}
 
-  storage.read(latest, state => state.history.log.unneeded(needs))
+// Returns the next trims that leave what the cursors need.
+fn plan(batch_size: Int, last: Trim?) -> List<Trim> {
+  // A cursor that opens later needs nothing that's in this state's log.
+  latest = database.state()
+  needs = Pins.unexpired(Clock.monotonic()).map(pin => pin.1)
+  storage.read(latest, state => state.history.log.unneeded(needs, batch_size, last))
 }

@@ -295,26 +295,29 @@ fn Undo.size_before(self, end: Int) -> Int {
 // Returns how often the points that each is known to need have been added, changed or removed.
 pub fn UndoLog.count_changes(self, needs: [Need]) -> List<Int> {
   var counts = List.filled(needs.size, 0)
-  keys = @undos.all().keys()
-  for run in keys.chunks_by(key => key.0) {
-    readers =
-      List.filled_by(needs.size, at => at).filter(at => needs[at].series?.has(run[0].0) == true)
+  var series: SeriesId? = none, readers = List<Int>()
+  for row in @undos.all() {
+    key = row.key()
+    if series != key.0 {
+      series = key.0
+      readers =
+        List.filled_by(needs.size, at => at).filter(at => needs[at].series?.has(key.0) == true)
+    }
+
     if readers.is_empty() { continue }
 
-    for key in run {
-      _ = @undos.read(key, undo => {
-        for at in readers {
-          if needs[at].mark <= key.2 { counts[at] += undo.size_before(needs[at].end) }
-        }
-      })
+    undo = row.value()
+    for at in readers {
+      if needs[at].mark <= key.2 { counts[at] += undo.size_before(needs[at].end) }
     }
   }
 
   counts
 }
 
-// Returns the trims that would leave just what's needed.
-pub fn UndoLog.unneeded(self, needs: [Need]) -> List<Trim> {
+// Returns the trims that would leave just what's needed, in order. It gives at most `limit`, and
+// goes on from an earlier call's `last`.
+pub fn UndoLog.unneeded(self, needs: [Need], limit: Int, last: Trim? = none) -> List<Trim> {
   claim every need in needs {
     every series: SeriesId {
       if need.may_read(series) { spare(result, series, need.mark, need.end) }
@@ -326,18 +329,21 @@ pub fn UndoLog.unneeded(self, needs: [Need]) -> List<Trim> {
     if @is_sound() and mark >= @mark { spare(result, series, mark, end) }
   }
 
-  var trims = List<Trim>()
-  keys = @undos.all().keys()
-  for run in keys.chunks_by(key => key.0) {
+  var trims = List<Trim>(), series: SeriesId? = none, readers = List<Need>()
+  for row in @undos.all().after(last?.key else (Int.min_value(), 0, 0)) {
     invariant every trim in trims { @is_safe(trim, needs) }
+    invariant if series is some(id) { readers == needs.filter(need => need.may_read(id)) }
 
-    readers = needs.filter(need => need.may_read(run[0].0))
-    for key in run {
-      end = needed_until(readers, key.2)
-      if @undos.read(key, undo => undo.size_before(end) < undo.size()) == true {
-        trims.push(Trim { key, end })
-      }
+    if trims.size >= limit { break }
+
+    key = row.key()
+    if series != key.0 {
+      series = key.0
+      readers = needs.filter(need => need.may_read(key.0))
     }
+
+    (undo, end) = (row.value(), needed_until(readers, key.2))
+    if undo.size_before(end) < undo.size() { trims.push(Trim { key, end }) }
   }
 
   trims
@@ -383,10 +389,12 @@ pub fn UndoLog.abandon(edit self, mark: Mark) {
   claim if (old self).is_sound() { @is_sound() }
   claim @oldest_mark == @mark == old @mark
 
-  for key in @undos.all().keys() {
-    if key.2 >= mark { @undos.remove(key) }
+  var recorded = List<UndoKey>()
+  for row in @undos.all() {
+    if row.key().2 >= mark { recorded.push(row.key()) }
   }
 
+  for key in recorded { @undos.remove(key) }
   @oldest_mark = @mark
 }
 

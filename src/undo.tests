@@ -41,16 +41,17 @@ test "a need that hasn't selected its series keeps them all, and none counts aga
   log.record_change((1, 0), [], points_of([(0, 1)]))
   needs = [Need { mark: 0, end: 9 }]
   expect log.count_changes(needs) == [0]
-  expect log.unneeded(needs).is_empty()
+  expect log.unneeded(needs, 9).is_empty()
 }
 
 test "an undo is cut off at the latest end of those that need it" {
   var log = UndoLog()
   log.record_change((1, 0), points_of([(0, 1), (2, 1)]), points_of([(1, 1), (3, 1)]))
-  log.trim(log.unneeded([
-    Need { mark: 0, end: 2 },
-    Need { mark: 0, end: 1 },
-    Need { mark: log.mark, end: 9 },
-  ]))
+  log.trim(
+    log.unneeded(
+      [Need { mark: 0, end: 2 }, Need { mark: 0, end: 1 }, Need { mark: log.mark, end: 9 }],
+      9,
+    )
+  )
   expect log.undos.all().values().map(undo => undo.size()) == [2]
 }
