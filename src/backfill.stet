@@ -86,6 +86,12 @@ pub fn Backfill.add(edit self, points: [Point]) {
   @point_count += points.size
 }
 
+// The most that staging this many more points, or a stretch, could add to its memory, in bytes. A
+// list that's full doubles.
+pub fn Backfill.most_growth(self, added: Int) -> Int {
+  16 * (@point_count + 2 * added) + 128 * @edits.size
+}
+
 // Call this when a request is rejected. A client may send COMMIT without waiting for its replies,
 // and would otherwise replace good history with only part of what it sent.
 pub fn Backfill.spoil(edit self) {

@@ -1,9 +1,10 @@
 // Carries out one connection's requests, and holds what it has prepared, opened and staged.
-import server/config
+import serving
 import server/saved_state
 import ./backfill { Backfill, adds_points, begins_stretch }
 import ./cursor { Cursor, Page, PageSize, Query }
 import ./labels { Name }
+import ./memory { Shortage }
 import ./pins { Pin }
 import ./points { Span, ascends, end_of_time }
 import ./protocol { Request }
@@ -11,6 +12,7 @@ import ./rejection { Rejection }
 import ./replies
 import ./state { database, members_of }
 import ./storage
+import ./sweeper
 import ./undo { Need }
 
 const max_queries = 100
@@ -18,6 +20,10 @@ const max_cursors = 16
 
 // A cursor keeps replaced points in memory, so it can't be held forever.
 const cursor_lifetime = 30m
+
+// The most memory that one takes, in bytes.
+const largest_query = 512 << 10
+const largest_cursor = 256 << 20
 
 type Lease { cursor: Cursor, pin: Pin }
 
@@ -38,7 +44,7 @@ pub fn Session.respond(edit self, line: [u8]) -> Text fails Rejection {
   claim if fails { not @can_commit() }
   claim if old @backfill is some(backfill) and backfill.is_spoiled { not @can_commit() }
 
-  claim never uses saved_state.Database.change except [storage.commit]
+  claim never uses saved_state.Database.change except [storage.commit, storage.trim_log]
 
   // While a backfill is open, all that can be saved is the whole of it, if it isn't spoiled.
   claim before storage.commit(edits) {
@@ -48,9 +54,29 @@ pub fn Session.respond(edit self, line: [u8]) -> Text fails Rejection {
   now = Clock.monotonic()
   @leases.retain((_, lease) => now < lease.pin.expires)
 
-  @run(protocol.parse(line), now) catch reason {
-    if edit @backfill is some(backfill) { backfill.spoil() }
+  @run(parse(line), now) catch reason {
+    @note_rejection()
     fail reason
+  }
+}
+
+// Call this for any request that's rejected before it gets to `respond`.
+pub fn Session.note_rejection(edit self) {
+  claim not @can_commit()
+
+  if edit @backfill is some(backfill) { backfill.spoil() }
+}
+
+// A line of many short names takes nearly this many times its size to parse.
+const parsing_factor = 128
+
+fn parse(line: [u8]) -> Request fails Rejection {
+  claim if succeeds and result is :points(points) { ascends(points) }
+
+  sweeper.with_room(
+    () => memory.contain(parsing_factor * line.size, () => protocol.parse(line))
+  ) catch Shortage {} {
+    fail Rejection.full
   }
 }
 
@@ -89,8 +115,8 @@ fn Session.run(edit self, request: Request, now: MonotonicTime) -> Text {
       @backfill = Backfill()
       replies.ok
     }
-    :replace(series, span) => @stage(backfill => backfill.replace(series, span))
-    :points(points) => @stage(backfill => backfill.add(points))
+    :replace(series, span) => @stage(0, backfill => backfill.replace(series, span))
+    :points(points) => @stage(points.size, backfill => backfill.add(points))
     :commit => replies.committed(storage.commit(@end_backfill().finish()))
     :abort => {
       _ = @end_backfill()
@@ -106,15 +132,17 @@ fn Session.run(edit self, request: Request, now: MonotonicTime) -> Text {
   }
 }
 
+// Writes stop adding data when it fills 75% of memory. Charts go on a little past that, so that
+// they still work on a server that's full of series.
 fn check_memory() {
-  if not config.has_memory_for_growth() { fail Rejection.full }
+  if serving.lasts_past(80, 0) or not memory.has_room(largest_query) { fail Rejection.full }
 }
 
 // ## Backfills
 
-fn Session.stage(edit self, step: fn(edit Backfill) fails Rejection) -> Text {
+fn Session.stage(edit self, point_count: Int, step: fn(edit Backfill) fails Rejection) -> Text {
   edit backfill = @backfill else fail Rejection.unbegun
-  check_memory()
+  if not sweeper.make_room(backfill.most_growth(point_count)) { fail Rejection.full }
   step(edit backfill)
   replies.ok
 }
@@ -139,12 +167,17 @@ fn Session.open(edit self, name: Name, range: Span, now: MonotonicTime) -> Text 
   // any series at any time.
   latest = database.state()
   pin = Pin(Need { mark: latest.history.log.mark, end: end_of_time }, now + cursor_lifetime)
-  cursor = Cursor(latest, query, range) catch reason {
+  cursor = memory.contain(largest_cursor, () => {
+    opened = Cursor(latest, query, range)
+    pin.narrow(Set.of(members_of(opened.groups)), range.end)
+    opened
+  }) catch failure {
     // It can only have been ended by a write while memory was nearly full.
-    fail if reason is :cursor { Rejection.full } else { reason }
+    fail match failure {
+      Rejection(reason) if reason is not :cursor => reason
+      else => Rejection.full
+    }
   }
-
-  pin.narrow(Set.of(members_of(cursor.groups)), range.end)
 
   @last_cursor_id += 1
   reply = replies.opened(@last_cursor_id, cursor)

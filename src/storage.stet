@@ -6,39 +6,68 @@ import server/rules
 import server/saved_state
 import server/store
 import ./edits { Edit }
+import ./memory { Shortage }
 import ./rejection { Rejection }
 import ./state { Receipt, State, database, hold_the_same }
+import ./sweeper
 import ./undo { Trim }
 
 // Saves all of the edits or none of them, and returns once they're on disk.
 pub fn commit(edits: [Edit]) -> Receipt fails Rejection {
-  // It's tried twice at most, and never again once it has been saved.
-  claim saved_state.Database.change.calls.size <= 2
-  claim before saved_state.Database.change { saved_state.Database.change never returned _ }
+  // It's only tried again after a try that saved nothing.
+  claim never uses saved_state.Database.change except [save, trim_log]
+  claim before save { save never returned _ }
+  claim before save(saved, _) { saved == edits }
+  claim if succeeds {
+    any save(_, _) returned receipt { receipt == result }
+  }
+
+  // When memory is nearly full, the store won't let the undo log grow. The write then comes before
+  // the open cursors.
+  sweeper.with_room(() => save(edits, is_logged: true)) catch Shortage {} {
+    save(edits, is_logged: false) catch Shortage {} {
+      Log.line("can't save a write: there isn't enough memory")
+      fail Rejection.full
+    }
+  }
+}
+
+// It runs in a task of its own, so that running out of memory doesn't end the connection.
+fn save(edits: [Edit], is_logged: Bool) -> Receipt fails Rejection | Shortage {
+  claim saved_state.Database.change.calls.size <= 1
   claim if succeeds { saved_state.Database.change returned _ }
   claim before State.commit(_, saved) { saved == edits }
   claim if succeeds {
     any State.commit(_, _) returned receipt { receipt == result }
   }
 
-  save(edits) catch error.Error(failure) {
-    Log.line("can't save a write: {failure}")
-    if not failure.had_no_effect() { fail Rejection.unsure }
-    fail match failure.status {
-      413 => Rejection.large
-      507 => Rejection.full
-      else => Rejection.down
+  tasks.isolated(() => database.change(rules.no_caller(), (state, _) => {
+    if is_logged { state.commit(edits) } else { state.commit_unlogged(edits) }
+  })) catch failure {
+    match failure {
+      Rejection(reason) => fail reason
+      error.Error(refusal) => fail_for_refusal(refusal)
+      tasks.StopReport(report) => fail_for_stop(report)
     }
   }
 }
 
-// When memory is nearly full, the store won't let the undo log grow. The write then comes before
-// the open cursors.
-fn save(edits: [Edit]) -> Receipt {
-  database.change(rules.no_caller(), (state, _) => state.commit(edits)) catch error.Error(failure) {
-    if not (failure.cause is :no_memory and failure.had_no_effect()) { fail failure }
-    database.change(rules.no_caller(), (state, _) => state.commit_unlogged(edits))
+fn fail_for_refusal(failure: error.Error) -> never {
+  if failure.cause is :no_memory and failure.had_no_effect() { fail Shortage {} }
+  Log.line("can't save a write: {failure}")
+  if not failure.had_no_effect() { fail Rejection.unsure }
+  fail match failure.status {
+    413 => Rejection.large
+    507 => Rejection.full
+    else => Rejection.down
   }
+}
+
+fn fail_for_stop(report: tasks.StopReport) -> never {
+  memory.pass_on(report)
+  if report.had_side_effect { fail Rejection.unsure }
+  if report.reason is :memory { fail Shortage {} }
+  fail Rejection.down
 }
 
 pub fn trim_log(trims: [Trim]) {

@@ -2,8 +2,9 @@
 // a cursor may open while it's being saved.
 import tasks
 import server/store
-import ./memory
+import ./memory { Shortage }
 import ./pins { Pins }
+import ./rejection { Rejection }
 import ./state { database }
 import ./storage
 import ./undo { Trim }
@@ -21,12 +22,46 @@ const bytes_to_trim = 2048
 pub fn run() {
   while not tasks.is_canceled() {
     swept = database.state().history.log.mark
-    tasks.isolated(() => sweep()) catch _ { Log.line("can't free what cursors no longer need") }
+    try_to_sweep()
 
     // A sweep goes through the whole log, so a long one waits for more to be written.
     due = swept + 100_000 + 10 * database.state().history.log.size()
     _ = store.on_sync.wait_until(longest_pause, () => database.state().history.log.mark >= due)
   }
+}
+
+// Runs a step of a write. If that's short of memory, it frees what no cursor needs and tries again,
+// and then ends the cursors if they're what's in the way.
+pub fn with_room<T>(step: fn() -> T fails Rejection | Shortage) -> T fails Rejection | Shortage {
+  for is_last in [false, true] {
+    return step() catch Shortage {} {
+      if is_last and not end_heavy_cursors() { fail Shortage {} }
+      try_to_sweep()
+      continue
+    }
+  }
+
+  step()
+}
+
+// Returns whether a write's connection may take this much more memory, once room has been made.
+pub fn make_room(bytes: Int) -> Bool {
+  with_room(() => if not memory.has_room(bytes) { fail Shortage {} }) catch _ { return false }
+  true
+}
+
+// Ends every cursor and returns true, unless too little is kept for them for that to be worth it.
+fn end_heavy_cursors() -> Bool {
+  pinned = Pins.unexpired(Clock.monotonic())
+  logged = storage.read(database.state(), state => state.history.log.weight())
+  if logged + pinned.sum(pin => pin.1.weight()) < memory.limit() / 32 { return false }
+
+  for (id, _) in pinned { Pins.remove(id) }
+  true
+}
+
+fn try_to_sweep() {
+  tasks.isolated(() => sweep()) catch _ { Log.line("can't free what cursors no longer need") }
 }
 
 // The log may have filled memory, so this never holds more than a batch of it.

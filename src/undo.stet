@@ -276,6 +276,9 @@ pub fn Need.may_read(self, id: SeriesId) -> Bool {
   series.has(id)
 }
 
+// Roughly how many bytes it takes.
+pub fn Need.weight(self) -> Int { 24 * (@series?.size else 0) }
+
 // Cuts an undo down to the times before `end`.
 pub type Trim { key: UndoKey, end: Time }
 
@@ -287,6 +290,13 @@ pub spec fn spare(trims: [Trim], series: SeriesId, mark: Mark, end: Int) -> Bool
 }
 
 pub fn UndoLog.size(self) -> Int { @undos.size() }
+
+// Roughly how many bytes it takes.
+pub fn UndoLog.weight(self) -> Int {
+  var bytes = 0
+  for row in @undos.all() { bytes += 128 + 8 * row.value().size() }
+  bytes
+}
 
 fn Undo.size_before(self, end: Int) -> Int {
   (@replaced?.size_before(end) else 0) + @added.partition_point(time => time < end)
