@@ -73,6 +73,11 @@ fn parse_matcher(text: Str) -> Matcher {
   }
 }
 
+// Roughly how many bytes it takes.
+pub fn Selector.weight(self) -> Int {
+  @matchers.sum(matcher => 128 + matcher.values.sum(value => 48 + value.size))
+}
+
 // Whether a series of the selector's metric, with these labels, is selected.
 pub fn Selector.accepts(self, labels: [Label]) -> Bool {
   @matchers.all(matcher => {

@@ -473,6 +473,32 @@ test "a line that isn't a command closes the connection, and the lines after it 
   })
 }
 
+test "a line may have 1 MiB, however it ends and however it arrives" {
+  set_time_limit(120s)
+  (extra, ending) = (each(0, 1), each("\n", "\r\n"))
+  line = "WRITE cpu 10:1".pad_end((1 << 20) + extra - 5) + " 20:2" + ending
+  cut = line.size - each(1, 2, 500_000)
+  with_server(() => {
+    early = write_bytes("a", line[..cut], 1s).bytes().utf8_lossy()
+    reply = if early.is_empty() { send("a", line[cut..] + "ABORT") } else { early }
+    if extra == 0 {
+      expect reply == "OK version=1 hours=1 days=1\nERR unbegun no transaction is open"
+      expect chart("b", "sum cpu STEP 1m", "0 60") == ["cpu 0 60 measured 3"]
+    } else {
+      expect reply.trim_end() == "ERR long the line is too long"
+    }
+  })
+}
+
+test "a long line that takes over a minute to arrive isn't run" {
+  with_server(() => {
+    _ = write_bytes("a", "WRITE cpu 10:1" + " ".repeat(9000), 1s)
+    expect not write_bytes("a", " ".repeat(9000), 40s).is_closed()
+    expect write_bytes("a", " ".repeat(9000), 40s).is_closed()
+    expect chart("b", "sum cpu STEP 1m", "0 60") == ["cpu 0 60 empty"]
+  })
+}
+
 // ## Backfills
 
 const old_days: List<Text> = ["cpu 0 86400 measured 2 2", "cpu 86400 172800 measured 2 2"]

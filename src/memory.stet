@@ -1,5 +1,7 @@
-// Keeps a request within the memory that it may have. The runtime stops a task that asks for more,
-// and if that's a connection's own task, its client gets no reply.
+// Keeps a request within the memory that it may have. Once three quarters of the process's limit is
+// in use, the runtime stops any task that holds much and asks for more. If that's a connection's
+// own task, its client gets no reply. So large work runs in a task of its own, and a connection
+// holds what it can as `Frozen`, which doesn't count as its own.
 import runtime
 import serving
 import tasks
@@ -14,47 +16,54 @@ pub data Shortage {}
 // The process's limit.
 pub fn limit() -> Int { runtime.read(:memory_limit) else Int.max_value() }
 
+fn used() -> Int { runtime.read(:memory) else 0 }
+
+// How much more may be taken before memory is critical. That's a little past the 75% at which
+// writes stop adding data, so that a server that's full of series still takes requests. It's short
+// of the 87% at which even small tasks are stopped.
+pub fn left() -> Int { limit() / 100 * 82 - used() }
+
+// The most that a task could hold however close to the limit the others came.
+fn small_share() -> Int { (serving.Split.calls.of(limit()) - used()) / 8 }
+
 // The most that a new task could hold just now.
-pub fn spare() -> Int { spare_beside(0) }
+pub fn spare() -> Int { max(serving.Split.large.of(limit()) - used(), small_share()) }
 
-// How much more a task that holds this much may take.
-fn spare_beside(own: Int) -> Int {
-  all = runtime.read(:memory_limit) else return Int.max_value()
-  serving.may_hold((runtime.read(:memory) else 0) - own, all) - own
-}
-
-// What this connection holds.
+// What this connection holds as its own.
 fn held() -> Int {
   connection_limit - (runtime.read(:memory_left) else connection_limit)
 }
 
-// The runtime's figures are a few milliseconds old, and a heap grows in steps.
-const slack = 128 << 10
+// Whether this connection may take this much more as its own. It only holds until the next wait.
+pub fn has_room(bytes: Int) -> Bool { can_add(held(), bytes) }
 
-// Whether this connection may take this much more. It only holds until the next wait.
-pub fn has_room(bytes: Int) -> Bool { bytes + bytes / 4 + slack <= spare_beside(held()) }
+fn can_add(own: Int, bytes: Int) -> Bool {
+  // A heap takes more than its values do.
+  is_small = 2 * (own + bytes) <= small_share()
+  bytes <= left() and (is_small or used() + bytes <= serving.Split.full.of(limit()))
+}
 
-// Runs work that takes at most `most` bytes. Unless there's room for that, it gets a task of its
-// own, which can be stopped without ending the connection.
-pub fn contain<T: Copy + Owned>(most: Int, work: concurrent fn() -> T fails Rejection) -> T
+// Runs work that saves nothing, in a task that can be stopped without ending the connection.
+pub fn contain<T: Copy + Owned>(work: concurrent fn() -> T fails Rejection) -> T
     fails Rejection | Shortage {
-  // A connection that has no room left still has to be able to COMMIT, ABORT or CLOSE.
-  if most <= 4096 or has_room(most) { return work() }
-
   before = held()
   tasks.isolated(() => {
     outcome = work()
-    if not has_room(held() - before) { fail Shortage {} }  // It's about to be copied out.
+    size = held() - before
+
+    // It's about to be copied out.
+    if size > 4096 and not can_add(before, size) { fail Shortage {} }
     outcome
   }) catch tasks.StopReport(report) {
-    pass_on(report)
-    if report.reason is :memory { fail Shortage {} }
-    fail Rejection.down
+    fail_for(report)
   }
 }
 
-// Ends this task too, if the work was stopped by a bug or a damaged file.
-pub fn pass_on(report: tasks.StopReport) {
+// Fails as suits a task that was stopped before it saved anything. If that was by a bug or a
+// damaged file, it ends this task too.
+pub fn fail_for(report: tasks.StopReport) -> never {
+  if report.reason is :memory { fail Shortage {} }
   if report.code is not none { serving.pass_on_abort(report.reason is :canceled) }
-  if report.reason is :panic | :cpu { panic("a request was stopped") }
+  if report.reason is :panic | :cpu { panic("a request's task was stopped") }
+  fail Rejection.down
 }

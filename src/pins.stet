@@ -1,6 +1,6 @@
 // Lists what the open cursors of every connection need from the undo log.
-import ./history { SeriesId }
 import ./points { Time }
+import ./series_set { SeriesSet }
 import ./undo { Need }
 
 pub shared port Pins = Board { add, narrow, remove, has, unexpired }
@@ -17,7 +17,7 @@ pub fn Board.add(edit self, need: Need, expires: MonotonicTime) -> Int {
   @last_id
 }
 
-pub fn Board.narrow(edit self, id: Int, series: Frozen<Set<SeriesId>>, end: Time) {
+pub fn Board.narrow(edit self, id: Int, series: Frozen<SeriesSet>, end: Time) {
   if edit @entries.get(id) is some(entry) { entry.need = Need { ..entry.need, end, series } }
 }
 
@@ -39,7 +39,7 @@ pub fn Pin.new(need: Need, expires: MonotonicTime) -> Pin {
   Pin { id: Pins.add(need, expires), expires }
 }
 
-pub fn Pin.narrow(self, take series: Set<SeriesId>, end: Time) {
+pub fn Pin.narrow(self, take series: SeriesSet, end: Time) {
   Pins.narrow(@id, Frozen.of(series), end)
 }
 

@@ -1,5 +1,4 @@
 // Carries out one connection's requests, and holds what it has prepared, opened and staged.
-import serving
 import server/saved_state
 import ./backfill { Backfill, adds_points, begins_stretch }
 import ./cursor { Cursor, Page, PageSize, Query }
@@ -10,7 +9,8 @@ import ./points { Span, ascends, end_of_time }
 import ./protocol { Request }
 import ./rejection { Rejection }
 import ./replies
-import ./state { database, members_of }
+import ./series_set { SeriesSet }
+import ./state { database }
 import ./storage
 import ./sweeper
 import ./undo { Need }
@@ -20,10 +20,6 @@ const max_cursors = 16
 
 // A cursor keeps replaced points in memory, so it can't be held forever.
 const cursor_lifetime = 30m
-
-// The most memory that one takes, in bytes.
-const largest_query = 512 << 10
-const largest_cursor = 256 << 20
 
 type Lease { cursor: Cursor, pin: Pin }
 
@@ -54,7 +50,7 @@ pub fn Session.respond(edit self, line: [u8]) -> Text fails Rejection {
   now = Clock.monotonic()
   @leases.retain((_, lease) => now < lease.pin.expires)
 
-  @run(parse(line), now) catch reason {
+  @run(parse(line).value, now) catch reason {
     @note_rejection()
     fail reason
   }
@@ -67,15 +63,14 @@ pub fn Session.note_rejection(edit self) {
   if edit @backfill is some(backfill) { backfill.spoil() }
 }
 
-// A line of many short names takes nearly this many times its size to parse.
-const parsing_factor = 128
+// One this short, such as COMMIT, takes next to no memory to parse.
+const tiny_line_size = 128
 
-fn parse(line: [u8]) -> Request fails Rejection {
-  claim if succeeds and result is :points(points) { ascends(points) }
+fn parse(line: [u8]) -> Frozen<Request> fails Rejection {
+  claim if succeeds and result.value is :points(points) { ascends(points) }
 
-  sweeper.with_room(
-    () => memory.contain(parsing_factor * line.size, () => protocol.parse(line))
-  ) catch Shortage {} {
+  if line.size <= tiny_line_size { return Frozen.of(protocol.parse(line)) }
+  sweeper.with_room(() => memory.contain(() => Frozen.of(protocol.parse(line)))) catch Shortage {} {
     fail Rejection.full
   }
 }
@@ -132,17 +127,12 @@ fn Session.run(edit self, request: Request, now: MonotonicTime) -> Text {
   }
 }
 
-// Writes stop adding data when it fills 75% of memory. Charts go on a little past that, so that
-// they still work on a server that's full of series.
-fn check_memory() {
-  if serving.lasts_past(80, 0) or not memory.has_room(largest_query) { fail Rejection.full }
-}
-
 // ## Backfills
 
 fn Session.stage(edit self, point_count: Int, step: fn(edit Backfill) fails Rejection) -> Text {
   edit backfill = @backfill else fail Rejection.unbegun
-  if not sweeper.make_room(backfill.most_growth(point_count)) { fail Rejection.full }
+  growth = backfill.most_growth(point_count)
+  if not sweeper.make_room(() => memory.has_room(growth)) { fail Rejection.full }
   step(edit backfill)
   replies.ok
 }
@@ -153,7 +143,7 @@ fn Session.end_backfill(edit self) -> Backfill { @backfill.take() else fail Reje
 
 fn Session.prepare(edit self, name: Name, query: Query) -> Text {
   if @queries.size >= max_queries and not @queries.has(name) { fail Rejection.many }
-  check_memory()
+  if not memory.has_room(query.selector.weight()) { fail Rejection.full }
   @queries[name] = query
   replies.ok
 }
@@ -161,15 +151,15 @@ fn Session.prepare(edit self, name: Name, query: Query) -> Text {
 fn Session.open(edit self, name: Name, range: Span, now: MonotonicTime) -> Text {
   query = @queries.get(name) else fail Rejection.query
   if @leases.size >= max_cursors { fail Rejection.many }
-  check_memory()
+  if memory.left() < 0 { fail Rejection.full }
 
   // Opening lets a sweep run, so the pin has to come first. Until it's open, the cursor may read
   // any series at any time.
   latest = database.state()
   pin = Pin(Need { mark: latest.history.log.mark, end: end_of_time }, now + cursor_lifetime)
-  cursor = memory.contain(largest_cursor, () => {
+  cursor = memory.contain(() => {
     opened = Cursor(latest, query, range)
-    pin.narrow(Set.of(members_of(opened.groups)), range.end)
+    pin.narrow(SeriesSet.of(opened.groups), range.end)
     opened
   }) catch failure {
     // It can only have been ended by a write while memory was nearly full.

@@ -41,13 +41,17 @@ fn save(edits: [Edit], is_logged: Bool) -> Receipt fails Rejection | Shortage {
     any State.commit(_, _) returned receipt { receipt == result }
   }
 
-  tasks.isolated(() => database.change(rules.no_caller(), (state, _) => {
+  // The rows that it replaces are `Frozen`, so without a limit they could crowd out other clients.
+  // An ordinary write isn't held to what's left now, which a large one ahead of it may be using.
+  limits = tasks.Limits { memory: max(memory.spare(), memory.limit() / 12) }
+  tasks.isolated(limits: limits, () => database.change(rules.no_caller(), (state, _) => {
     if is_logged { state.commit(edits) } else { state.commit_unlogged(edits) }
   })) catch failure {
     match failure {
       Rejection(reason) => fail reason
       error.Error(refusal) => fail_for_refusal(refusal)
-      tasks.StopReport(report) => fail_for_stop(report)
+      tasks.StopReport(report) if report.had_side_effect => fail Rejection.unsure
+      tasks.StopReport(report) => memory.fail_for(report)
     }
   }
 }
@@ -61,13 +65,6 @@ fn fail_for_refusal(failure: error.Error) -> never {
     507 => Rejection.full
     else => Rejection.down
   }
-}
-
-fn fail_for_stop(report: tasks.StopReport) -> never {
-  memory.pass_on(report)
-  if report.had_side_effect { fail Rejection.unsure }
-  if report.reason is :memory { fail Shortage {} }
-  fail Rejection.down
 }
 
 pub fn trim_log(trims: [Trim]) {

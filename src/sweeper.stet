@@ -44,9 +44,9 @@ pub fn with_room<T>(step: fn() -> T fails Rejection | Shortage) -> T fails Rejec
   step()
 }
 
-// Returns whether a write's connection may take this much more memory, once room has been made.
-pub fn make_room(bytes: Int) -> Bool {
-  with_room(() => if not memory.has_room(bytes) { fail Shortage {} }) catch _ { return false }
+// Returns whether a write has the memory that it needs, once room has been made if it didn't.
+pub fn make_room(is_enough: fn() -> Bool) -> Bool {
+  with_room(() => if not is_enough() { fail Shortage {} }) catch _ { return false }
   true
 }
 

@@ -4,6 +4,7 @@ import server/store
 import ./block { Block }
 import ./history { Key, SeriesId, fit_hour }
 import ./points { Point, Time, ascends, has_time, in_order, put_points }
+import ./series_set { SeriesSet }
 
 part proofs/undo
 
@@ -269,7 +270,7 @@ fn Undo.apply(self, edit points: Map<Int, Point>) {
 
 // A cursor needs its series' points before `end`, as they were at `mark`. Until it has selected its
 // series, it may need any.
-pub data Need { mark: Mark, end: Time, series: Frozen<Set<SeriesId>>? = none }
+pub data Need { mark: Mark, end: Time, series: Frozen<SeriesSet>? = none }
 
 pub fn Need.may_read(self, id: SeriesId) -> Bool {
   series = @series else return true
@@ -277,7 +278,7 @@ pub fn Need.may_read(self, id: SeriesId) -> Bool {
 }
 
 // Roughly how many bytes it takes.
-pub fn Need.weight(self) -> Int { 24 * (@series?.size else 0) }
+pub fn Need.weight(self) -> Int { 8 * (@series?.size() else 0) }
 
 // Cuts an undo down to the times before `end`.
 pub type Trim { key: UndoKey, end: Time }
