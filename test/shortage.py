@@ -57,7 +57,7 @@ def add_series_until_full(client):
         reply = client.ask("WRITE " + " ".join(f"{long_name(n)} {T}:1"
                                                for n in range(first, first + 1000)))
         if not reply.startswith("OK "):
-            assert reply.startswith("ERR full ") and first >= 40_000, (first, reply)
+            assert reply.startswith("ERR full ") and first >= 44_000, (first, reply)
             return first
     raise AssertionError("memory never filled")
 
@@ -77,6 +77,8 @@ def series_fill_memory():
         # What needs no more room works while it's full, and removing series makes room.
         soon(lambda: client.run("WRITE other 1:8"))
         assert soon(lambda: client.chart("sum other STEP 1m", 0, 60))[0] == ["other 0 60 measured 15"]
+        rows, _ = soon(lambda: client.chart("count up STEP 1d", T, T + DAY))
+        assert rows == [f"up {T} {T + DAY} measured {count - 1}"]
         for first in range(1, 5001, 200):
             soon(lambda: remove_series(client, range(first, first + 200)))
         soon(lambda: client.run(f"WRITE {long_name(0)} {T}:1"))
