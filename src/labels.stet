@@ -49,6 +49,19 @@ pub fn suffix(labels: [Label]) -> Text {
   labels.map(label => ",{label.key}={label.value}").join("")
 }
 
+// Returns the part of a suffix that has these keys.
+pub fn keep_keys(suffix: Str, keys: [Name]) -> Text {
+  var kept = ""
+  for label in suffix.split(',') {
+    if keys.any(key => value_of(label, key) is not none) { kept.add(",{label}") }
+  }
+
+  kept
+}
+
+// Returns the value in text such as `host=a`, if it has this key.
+fn value_of(label: Str, key: Str) -> Str? { (try label.strip_prefix(key)).strip_prefix("=") }
+
 // ## Selecting series
 
 // A test of one label. A series that lacks the label has none of the values.
@@ -78,10 +91,16 @@ pub fn Selector.weight(self) -> Int {
   @matchers.sum(matcher => 128 + matcher.values.sum(value => 48 + value.size))
 }
 
-// Whether a series of the selector's metric, with these labels, is selected.
-pub fn Selector.accepts(self, labels: [Label]) -> Bool {
+// Whether a series of the selector's metric, with this suffix, is selected.
+pub fn Selector.accepts(self, suffix: Str) -> Bool {
+  if @matchers.is_empty() { return true }
+
+  labels = suffix.split(',').list()
   @matchers.all(matcher => {
-    has_value = labels.any(label => label.key == matcher.key and matcher.values.has(label.value))
+    has_value = labels.any(label => {
+      value_of(label, matcher.key) is some(value) and matcher.values.any(it => it == value)
+    })
+
     has_value != matcher.is_negated
   })
 }

@@ -27,7 +27,7 @@ test "a series' name has at most 512 bytes" {
 }
 
 test "a selector accepts a series that passes all of its tests" {
-  labels = parse_series("cpu,dc=east,host=a").labels
+  labels = suffix(parse_series("cpu,dc=east,host=a").labels)
   for (selector, expected) in [
     ("cpu", true),
     ("cpu,host=a,dc=east", true),
@@ -36,6 +36,7 @@ test "a selector accepts a series that passes all of its tests" {
     ("cpu,dc!=west|east", false),
     ("cpu,dc!=west", true),
     ("cpu,dc=a", false),
+    ("cpu,d=east", false),
     ("cpu,rack=1", false),
     ("cpu,rack!=1", true),
   ] {
@@ -45,4 +46,8 @@ test "a selector accepts a series that passes all of its tests" {
 
 test "a malformed selector is rejected" {
   expect parse_selector(each(",dc=a", "cpu,dc", "cpu,dc=a|", "cpu,dc!!=a", "cpu,!=a")) fails :name
+}
+
+test "a suffix is cut down to whole keys" {
+  expect keep_keys(",dc=east,dcs=2,host=dc", ["rack", "dc"]) == ",dc=east"
 }

@@ -3,7 +3,7 @@ import server/saved_state
 import server/store
 import ./edits { Edit }
 import ./history { History, Patch, Rebuilt, SeriesId, are_applied }
-import ./labels { Label, Name, Selector, Series }
+import ./labels { Name, Selector, Series }
 import ./points { Point, has_time }
 import ./undo { Trim }
 
@@ -15,7 +15,10 @@ const max_series = 100_000
 // A series' metric, and the rest of its name.
 type FullName = (Text, Text)
 
-data Listing { id: SeriesId, labels: List<Label> }
+data Listing { id: SeriesId }
+
+// Older data folders repeat the labels here.
+Listing is store.Row { removed = ["labels"] }
 
 type Catalog = store.Table<FullName, Listing>
 
@@ -174,7 +177,7 @@ fn State.find_or_add(edit self, series: Series) -> SeriesId {
 
   id = @next_id
   @next_id += 1
-  @catalog.insert(key, Listing { id, labels: series.labels })
+  @catalog.insert(key, Listing { id })
   id
 }
 
@@ -201,10 +204,9 @@ pub fn State.groups(self, selector: Selector, keys: [Name]) -> List<Group> {
   if keys.is_empty() { members[selector.metric] = [] }
 
   for row in @catalog.all().under(selector.metric) {
-    listing = row.value()
-    if not selector.accepts(listing.labels) { continue }
-    suffix = labels.suffix(listing.labels.filter(label => keys.has(label.key)))
-    members.get_or_insert("{selector.metric}{suffix}", []).push(listing.id)
+    (metric, suffix) = row.key()
+    if not selector.accepts(suffix) { continue }
+    members.get_or_insert(metric + labels.keep_keys(suffix, keys), []).push(row.value().id)
   }
 
   var groups = members.map((name, ids) => Group { name, members: ids })
