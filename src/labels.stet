@@ -1,7 +1,7 @@
 // The names of series, such as `cpu,dc=east,host=a`: a metric, and then any labels.
 import ./rejection { Rejection }
 
-const max_series_size = 512
+pub const max_series_size = 512
 const max_selector_size = 16_384
 
 // A metric, or a label's key.

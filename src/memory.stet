@@ -19,7 +19,7 @@ pub fn limit() -> Int { runtime.read(:memory_limit) else Int.max_value() }
 fn used() -> Int { runtime.read(:memory) else 0 }
 
 // How much more may be taken before memory is critical. That's a little past the 75% at which
-// writes stop adding data, so that a server that's full of series still takes requests. It's short
+// writes stop adding data, so that a server that's full still takes requests. It's short
 // of the 87% at which even small tasks are stopped.
 pub fn left() -> Int { limit() / 100 * 82 - used() }
 
@@ -28,6 +28,14 @@ fn small_share() -> Int { (serving.Split.calls.of(limit()) - used()) / 8 }
 
 // The most that a new task could hold just now.
 pub fn spare() -> Int { max(serving.Split.large.of(limit()) - used(), small_share()) }
+
+// How much the series may take. The store would let them fill 75%, but its cache can then grow by
+// an eighth and never shrinks, which would leave no room even to remove them. Names that begin
+// alike take less than they seem to, so this only applies once that much is really in use.
+pub fn for_series() -> Int {
+  percent = 40
+  if serving.lasts_past(percent, 0) { limit() / 100 * percent } else { Int.max_value() }
+}
 
 // What this connection holds as its own.
 fn held() -> Int {

@@ -169,6 +169,26 @@ pub fn State.commit_unlogged(edit self, edits: [Edit]) -> Receipt {
   receipt
 }
 
+// Whether the series take more memory than before, and more than `allowed` bytes.
+pub fn State.has_outgrown(self, before: State, allowed: Int) -> Bool {
+  @next_id != before.next_id
+    and @catalog.size() * (labels.max_series_size + listing_size) > allowed
+    and @catalog_size() > max(allowed, before.catalog_size())
+}
+
+// Roughly what a series takes besides its name, in bytes.
+const listing_size = 100
+
+fn State.catalog_size(self) -> Int {
+  var size = 0
+  for row in @catalog.all() {
+    (metric, suffix) = row.key()
+    size += metric.size + suffix.size + listing_size
+  }
+
+  size
+}
+
 fn catalog_key(series: Series) -> FullName { (series.metric, labels.suffix(series.labels)) }
 
 fn State.find_or_add(edit self, series: Series) -> SeriesId {
@@ -209,7 +229,8 @@ pub fn State.groups(self, selector: Selector, keys: [Name]) -> List<Group> {
     members.get_or_insert(metric + labels.keep_keys(suffix, keys), []).push(row.value().id)
   }
 
-  var groups = members.map((name, ids) => Group { name, members: ids })
+  var groups = List<Group>()
+  for name, ids in take members { groups.push(Group { name, members: ids }) }
   groups.sort_by(group => group.name[..])
   groups
 }

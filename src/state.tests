@@ -44,3 +44,20 @@ test "a series is forgotten when its last point is cleared" {
   _ = state.commit([Edit(series, Span { start: 20, end: 21 })])
   expect state.group_sizes("cpu", ["host"]).is_empty()
 }
+
+test "series outgrow their memory only in a change that adds to it" {
+  var before = State {}
+  before.write("cpu,host=aa 10:1")
+  (written, cleared, is_more) = each(
+    ("cpu,host=b", "cpu,host=c", true),
+    ("cpu,host=aaa", "cpu,host=aa", true),
+    ("cpu,host=bb", "cpu,host=aa", false),
+    ("cpu,host=aa", "cpu,host=c", false),
+  )
+
+  var after = copy before
+  after.write("{written} 20:1")
+  _ = after.commit([Edit(labels.parse_series(cleared), Span { start: 0, end: 99 })])
+  expect after.has_outgrown(before, 0) == is_more
+  expect not after.has_outgrown(before, 1000)
+}

@@ -44,8 +44,12 @@ fn save(edits: [Edit], is_logged: Bool) -> Receipt fails Rejection | Shortage {
   // The rows that it replaces are `Frozen`, so without a limit they could crowd out other clients.
   // An ordinary write isn't held to what's left now, which a large one ahead of it may be using.
   limits = tasks.Limits { memory: max(memory.spare(), memory.limit() / 12) }
+  for_series = memory.for_series()
   tasks.isolated(limits: limits, () => database.change(rules.no_caller(), (state, _) => {
-    if is_logged { state.commit(edits) } else { state.commit_unlogged(edits) }
+    before = copy state
+    receipt = if is_logged { state.commit(edits) } else { state.commit_unlogged(edits) }
+    if state.has_outgrown(before, for_series) { fail Rejection.full }
+    receipt
   })) catch failure {
     match failure {
       Rejection(reason) => fail reason

@@ -24,8 +24,9 @@ pub fn run() {
     swept = database.state().history.log.mark
     try_to_sweep()
 
-    // A sweep goes through the whole log, so a long one waits for more to be written.
-    due = swept + 100_000 + 10 * database.state().history.log.size()
+    // A sweep goes through the whole log, so a long one waits for more to be written. A short one
+    // comes before what isn't needed takes 2% of memory.
+    due = swept + min(100_000, memory.limit() / 10_000) + 10 * database.state().history.log.size()
     _ = store.on_sync.wait_until(longest_pause, () => database.state().history.log.mark >= due)
   }
 }
