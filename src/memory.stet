@@ -19,9 +19,12 @@ pub fn limit() -> Int { runtime.read(:memory_limit) else Int.max_value() }
 fn used() -> Int { runtime.read(:memory) else 0 }
 
 // How much more may be taken before memory is critical. That's a little past the 75% at which
-// writes stop adding data, so that a server that's full still takes requests. It's short
-// of the 87% at which even small tasks are stopped.
+// writes stop adding data, so that a server that's full still takes requests. It's short of the 87%
+// at which even small tasks are stopped.
 pub fn left() -> Int { limit() / 100 * 82 - used() }
+
+// Whether a task that takes a little more may be stopped.
+pub fn is_tight() -> Bool { used() > serving.Split.full.of(limit()) }
 
 // The most that a task could hold however close to the limit the others came.
 fn small_share() -> Int { (serving.Split.calls.of(limit()) - used()) / 8 }

@@ -100,9 +100,23 @@ pub fn read<T: Copy + Owned>(
 ) -> T fails Rejection {
   if not tasks.yield_now() { fail Rejection.down }
 
-  store.read_state(held, state => look(state)) catch failure {
+  read_at_once(held, look) catch error.Error(failure) {
     Log.line("can't read a snapshot: {failure}")
     fail Rejection.down
+  }
+}
+
+// A read may grow the store's cache, which the runtime won't allow if memory is nearly full.
+fn read_at_once<T: Copy + Owned>(
+  held: Frozen<State>,
+  look: pure fn(State) -> T allowing marks.Rows,
+) -> T {
+  if not memory.is_tight() { return store.read_state(held, state => look(state)) }
+
+  tasks.isolated(
+    () => store.read_state(held, state => look(state))
+  ) catch tasks.StopReport(report) {
+    memory.fail_for(report) catch Shortage {} { fail Rejection.full }
   }
 }
 
@@ -113,6 +127,6 @@ pub fn has_dropped(held: Frozen<State>) -> Bool { not can_read(held) and can_rea
 
 // Any read of a table on disk would do.
 fn can_read(held: Frozen<State>) -> Bool {
-  _ = store.read_state(held, state => state.history.has_points(0)) catch _ { return false }
+  _ = read_at_once(held, state => state.history.has_points(0)) catch _ { return false }
   true
 }
