@@ -18,8 +18,14 @@ data BlockV1 { points: List<Point> }
 pub spec fn Block.points(self) -> [Point] {
   opaque
 
+  // So they fit wherever a list of points is expected.
+  claim result.size <= Size.max_items() and every point in result {
+    0 <= point.time < end_of_time and Int.min_value() <= point.value <= Int.max_value()
+  }
+
   size = @times.size()
-  if size <= @values.size() and every at in 0..size { 0 <= @times.at(at) < end_of_time } {
+  if size <= min(@values.size(), Size.max_items())
+      and every at in 0..size { 0 <= @times.at(at) < end_of_time } {
     range_list(0, size).map(at => Point { time: @times.at(at), value: @values.at(at) })
   } else {
     []

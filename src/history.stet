@@ -16,7 +16,7 @@ import ./scan {
 import ./summary { Summary, combine, describe_in_turn, describes, summarize }
 import ./undo { Mark, Trim, UndoLog, spare }
 
-part planning, reading, proofs/history
+part planning, reading, proofs/history, proofs/planning
 
 const hour = 3600
 const day = 24 * hour
@@ -211,7 +211,26 @@ pub fn History.apply(edit self, patches: [Patch], allowed: Budget = Budget {}) -
   claim if succeeds and (old self).is_valid() { keeps_the_past(old self, self) }
 
   var changed_hours = Set<Key>(), point_count = 0
-  for key, steps in @plan(patches, allowed.hours) {
+  plan = @plan(patches, allowed.hours)
+  for key, steps in plan {
+    invariant if (old self).is_valid() { are_sound(@blocks) and keeps_the_past(old self, self) }
+    invariant differ_only_in(@blocks, old @blocks, changed_hours)
+    invariant every other: Key {
+      if plan.has(other) and not _rest.has(other) {
+        if (old self).is_valid() {
+          are_left_by(
+            points_in_hour(@blocks, other),
+            plan[other],
+            patches,
+            other,
+            points_in_hour(old @blocks, other),
+          )
+        }
+      } else {
+        identical(@blocks.row(other), (old @blocks).row(other))
+      }
+    }
+
     before = @raw_points(key)
     outcome = patch_hour(before, key, patches, steps)
     point_count += outcome.most_points
@@ -233,8 +252,22 @@ data Outcome {
 
 // Applies the patches at these positions to an hour's points.
 fn patch_hour(before: [Point], key: Key, patches: [Patch], steps: [Int]) -> Outcome {
+  spec is_ready = fit_hour(before, key.1)
+    and every patch in patches { ascends(patch.points) }
+    and every step in steps { 0 <= step < patches.size and patches[step].series == key.0 }
+
+  claim result.has_changed or result.points == before
+  claim if is_ready {
+    fit_hour(result.points, key.1) and are_left_by(result.points, steps, patches, key, before)
+  }
+
   var outcome = Outcome { points: before }
-  for step in steps {
+  for at, step in steps {
+    invariant if is_ready {
+      fit_hour(outcome.points, key.1)
+        and are_left_by(outcome.points, steps[..at], patches, key, before)
+    }
+
     points = patched(outcome.points, patches[step].cleared, patches[step].points_in(key.1))
     outcome = Outcome {
       most_points: max(outcome.most_points, points.size),

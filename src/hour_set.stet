@@ -15,10 +15,14 @@ pub fn HourSet.new() -> HourSet { HourSet {} }
 
 pub fn HourSet.size(self) -> Int { @keys.size }
 
-pub fn HourSet.add(edit self, key: Key) {
-  claim every other: Key { @has(other) == (other == key or (old self).has(other)) }
+pub fn HourSet.add_all(edit self, keys: [Key]) {
+  claim every key: Key { @has(key) == (keys.has(key) or (old self).has(key)) }
 
-  _ = @keys.put(key, ())
+  for at, added in keys {
+    invariant every key: Key { @has(key) == (keys[..at].has(key) or (old self).has(key)) }
+
+    _ = @keys.put(added, ())
+  }
 }
 
 pub fn HourSet.remove(edit self, key: Key) {

@@ -34,23 +34,16 @@ pub fn commit(edits: [Edit]) -> Receipt fails Rejection {
 
 // It runs in a task of its own, so that running out of memory doesn't end the connection.
 fn save(edits: [Edit], is_logged: Bool) -> Receipt fails Rejection | Shortage {
-  claim saved_state.Database.change.calls.size <= 1
-  claim if succeeds { saved_state.Database.change returned _ }
-  claim before State.commit(_, saved) { saved == edits }
+  claim change.calls.size <= 1
+  claim before change(saved, _) { saved == edits }
   claim if succeeds {
-    any State.commit(_, _) returned receipt { receipt == result }
+    any change(_, _) returned receipt { receipt == result }
   }
 
   // The rows that it replaces are `Frozen`, so without a limit they could crowd out other clients.
   // An ordinary write isn't held to what's left now, which a large one ahead of it may be using.
   limits = tasks.Limits { memory: max(memory.spare(), memory.limit() / 12) }
-  for_series = memory.for_series()
-  tasks.isolated(limits: limits, () => database.change(rules.no_caller(), (state, _) => {
-    before = copy state
-    receipt = if is_logged { state.commit(edits) } else { state.commit_unlogged(edits) }
-    if state.has_outgrown(before, for_series) { fail Rejection.full }
-    receipt
-  })) catch failure {
+  tasks.isolated(limits: limits, () => change(edits, is_logged)) catch failure {
     match failure {
       Rejection(reason) => fail reason
       error.Error(refusal) => fail_for_refusal(refusal)
@@ -58,6 +51,23 @@ fn save(edits: [Edit], is_logged: Bool) -> Receipt fails Rejection | Shortage {
       tasks.StopReport(report) => memory.fail_for(report)
     }
   }
+}
+
+fn change(edits: [Edit], is_logged: Bool) -> Receipt {
+  claim saved_state.Database.change.calls.size <= 1
+  claim if succeeds { saved_state.Database.change returned _ }
+  claim before State.commit(_, saved) { saved == edits }
+  claim if succeeds {
+    any State.commit(_, _) returned receipt { receipt == result }
+  }
+
+  for_series = memory.for_series()
+  database.change(rules.no_caller(), (state, _) => {
+    before = copy state
+    receipt = if is_logged { state.commit(edits) } else { state.commit_unlogged(edits) }
+    if state.has_outgrown(before, for_series) { fail Rejection.full }
+    receipt
+  })
 }
 
 fn fail_for_refusal(failure: error.Error) -> never {
