@@ -47,7 +47,13 @@ fn save(edits: [Edit], is_logged: Bool) -> Receipt fails Rejection | Shortage {
     match failure {
       Rejection(reason) => fail reason
       error.Error(refusal) => fail_for_refusal(refusal)
-      tasks.StopReport(report) if report.had_side_effect => fail Rejection.unsure
+      tasks.StopReport(report) if report.had_side_effect => {
+        Log.line("can't tell whether a write was saved: {report}")
+
+        // This one can't be tried again, but the client's next shouldn't fare the same.
+        if report.reason is :memory { _ = sweeper.end_heavy_cursors() }
+        fail Rejection.unsure
+      }
       tasks.StopReport(report) => memory.fail_for(report)
     }
   }

@@ -34,15 +34,13 @@ pub fn run() {
 // Runs a step of a write. If that's short of memory, it frees what no cursor needs and tries again,
 // and then ends the cursors if they're what's in the way.
 pub fn with_room<T>(step: fn() -> T fails Rejection | Shortage) -> T fails Rejection | Shortage {
-  for is_last in [false, true] {
-    return step() catch Shortage {} {
-      if is_last and not end_heavy_cursors() { fail Shortage {} }
-      try_to_sweep()
-      continue
+  step() catch Shortage {} {
+    try_to_sweep()
+    step() catch Shortage {} {
+      if not end_heavy_cursors() { fail Shortage {} }
+      step()
     }
   }
-
-  step()
 }
 
 // Returns whether a write has the memory that it needs, once room has been made if it didn't.
@@ -51,13 +49,18 @@ pub fn make_room(is_enough: fn() -> Bool) -> Bool {
   true
 }
 
-// Ends every cursor and returns true, unless too little is kept for them for that to be worth it.
-fn end_heavy_cursors() -> Bool {
+// Ends every cursor and frees what was kept for them, unless that's too little to be worth it.
+// Returns whether it did.
+pub fn end_heavy_cursors() -> Bool {
+  logged = storage.read(database.state(), state => state.history.log.weight()) catch _ {
+    return false
+  }
+
   pinned = Pins.unexpired(Clock.monotonic())
-  logged = storage.read(database.state(), state => state.history.log.weight())
   if logged + pinned.sum(pin => pin.1.weight()) < memory.limit() / 32 { return false }
 
   for (id, _) in pinned { Pins.remove(id) }
+  try_to_sweep()
   true
 }
 

@@ -1,5 +1,6 @@
 #!/usr/bin/env python3
-"""Sends the writes that take the most bytes to save, of those within README.md's limits."""
+"""Sends the writes that take the most bytes to save, of those within README.md's limits, with the
+memory that it says is enough."""
 import random
 
 from harness import DAY, HOUR, Client, running_server, timed
@@ -44,7 +45,7 @@ def any_write_at_the_limit_on_points(client, rng, hours):
     assert rows == [f"late 0 {END_OF_TIME} measured {hours * per_hour} {hours * sum(values)}"]
 
 
-with running_server():
+with running_server(STET_MEMORY="1G"):
     for hour_count in [1_115, 10_000, 50_000]:
         any_write_at_the_limit_on_points(Client(), random.Random(hour_count), hour_count)
     extreme_values_in_the_most_hours(Client())
