@@ -17,6 +17,9 @@ pub const options: listener.Options = listener.Options {
 }
 
 pub fn handle_connection(edit connection: listener.Connection) {
+  // A line that's skipped spoils a backfill, as any rejected request does.
+  claim after lines.read returned none { Session.note_rejection called }
+
   var session = Session()
   loop {
     connection.mark_idle()  // A shutdown doesn't wait for a connection that is between requests.
