@@ -1,7 +1,9 @@
 # Notes
 
 ## Open questions
-None.
+- **Is it right to keep series to two fifths of memory?** With more, the store's cache can fill the rest, and
+  then only a restart helps, which rule 15 forbids. It only matters under 160M. There, series with long labels
+  fit in greater numbers than before, but those with a long metric each fit in smaller numbers.
 
 ## Rules that must always hold
 1. My chart shows the same counts, sums and extremes whether they came from summaries or from the
@@ -23,6 +25,9 @@ None.
     of my pages.
 14. A backfill leaves the same points as its stretches would, applied one by one, and overlaps don't make it
     much slower.
+15. A shortage of memory passes without a restart: within seconds of the cursors and requests that caused it
+    ending, I can chart and write again.
+16. A WRITE or a COMMIT within the limits is never left without a reply for want of memory, and the reply is true.
 
 ## Other rules
 - One request's time isn't limited.
@@ -67,4 +72,10 @@ None.
 - What's kept for cursors is freed within seconds once none could need it. The bound is checked as often,
   so a cursor that's over it may give a few more right rows first.
 - When memory is nearly full, a write comes before the open cursors. It's saved, and they all end,
-  whichever series they read.
+  whichever series they read. A write that's refused even so has only ended them if what was kept for them took
+  a thirty-second of memory or more.
+- A write that frees what was kept for cursors waits for that, which can take several seconds.
+- A line that there's no memory to read or parse gets `ERR full`, whatever it says, and its connection stays open.
+- A FETCH gets `ERR full` if there's no memory to read a series, and can be tried again.
+- Series that are over their share of memory, as an older folder's may be, can be written, charted and removed.
+  Only a commit that makes them take more is refused.

@@ -10,6 +10,8 @@ history in one transaction.
 
 There's no sign-in or TLS, so listen only where every caller may read and replace all history.
 
+An older build's data folder opens as it is, but that build can't open it again afterward.
+
 ## An example
 Connect with any line-based client, such as `nc 127.0.0.1 7070`, and send the lines marked `>`.
 Host a's counter restarts at second 70, and nothing was recorded in the third minute.
@@ -141,8 +143,8 @@ its raw points, which shows in `points=`. A cursor may end early for two reasons
 BRIDGE too:
 - More than 200,000 points of the series that it selected, at times before the end of its range, have
   been written or removed since OPEN.
-- Something was written while three quarters of the server's memory was in use. The limit is
-  `STET_MEMORY`, or else the machine's.
+- A write came while about three quarters of the server's memory was in use, counting what that write
+  itself needed.
 
 Its FETCH then gets `ERR cursor`, and never a row from newer data.
 
@@ -150,7 +152,7 @@ Its FETCH then gets `ERR cursor`, and never a row from newer data.
 | What | At most |
 |-|-|
 | A line | 1 MiB |
-| Series | 100,000, with names of 512 bytes |
+| Series | 100,000, with names of 512 bytes, in two fifths of memory |
 | A query | A selector of 16 KiB, and 64 keys to group by |
 | A FETCH | 10,000 rows |
 | A backfill | 10,000 stretches and 1,000,000 points |
@@ -158,11 +160,35 @@ Its FETCH then gets `ERR cursor`, and never a row from newer data.
 | A connection | 100 queries, 16 cursors, 5 minutes of silence, and 512 MiB, past which it's dropped |
 | A cursor | 30 minutes, and 200,000 changes to its own points |
 
+### Memory
+The server's limit is `STET_MEMORY`, as in `STET_MEMORY=1G`, or else the machine's memory. This much is
+enough for one request at a time, whatever the values are:
+
+| For | `STET_MEMORY` |
+|-|-|
+| A WRITE to 1,000 full hours, or 100,000 series with the longest names | 256M |
+| Removing a year of a point a second | 512M |
+| Any WRITE or COMMIT whose hours held no more than 4,000,000 points before it | 1G |
+| The largest removal, of 50,000 full hours | 4G |
+| Replacing those hours with other points | 6G |
+
+Until a removal is saved, it holds up to 12 bytes for each point, and next to nothing if they're evenly
+spaced and their values are steady. A series counts as its name and 100 bytes.
+
+A WRITE or a COMMIT that's short of memory first has what's kept for cursors freed, even if that ends them.
+If there's still no room, it gets `ERR full` and saves nothing, or `ERR unsure` if memory ran out as it
+was being saved, and its connection carries on. REPLACE, POINTS, PREPARE and OPEN get `ERR full` too. A
+shortage passes within seconds of the cursors and requests that caused it, with no restart.
+
+A connection can still be dropped if it holds megabytes of its own, in a staged backfill, in cursors or in a
+page of rows, at a moment when others have filled three quarters of memory.
+
 ## What's proved
 Each rule is proved as far as "Where the proofs stop" says, below.
 
 - **A commit does just what it was given.** The last write or stretch that covers a time in a series
-  says what's there, and every other point of every series is kept.
+  says what's there, and every other point of every series is kept. That holds however the stretches
+  overlap, and an hour's points unpack to just those that were packed.
 - **Only a write or a backfill changes stored points.** The one other change that the server makes,
   which frees what was kept for cursors, keeps every point of every series.
 - **The summaries match the raw points after every commit,** whatever code makes it. Each stored hour
@@ -204,7 +230,8 @@ Each rule is proved as far as "Where the proofs stop" says, below.
   cursor needs. The plan for freeing them is proved to spare the series and times that it's told to. It's
   only tested that it's told the right ones for every cursor that hasn't been ended, including one that's
   still opening with BRIDGE, and that nothing but what was planned is freed.
-- They take the store's word for its tables, its snapshots and its saving.
+- They take the store's word for its tables, its snapshots and its saving. A write that was stopped for
+  memory is only tried again if the runtime says that it saved nothing, and they take its word too.
 - They suppose that the data folder began empty and only this server has written it. Nothing compares
   the summaries with the raw points as the server runs.
 - They say what a request does if it succeeds. They don't say that a valid one succeeds, or rule out a
@@ -222,6 +249,11 @@ Each rule is proved as far as "Where the proofs stop" says, below.
 - That a cursor lasts through writes and the store's merges, that it ends early only for the two reasons
   above, and that what was kept for it is freed. test/cursors.py tries the bound at its real size.
   slow/heavy_writes.py, which is run by hand, waits for real merges.
+- That a shortage of memory passes, that a write which doesn't fit gets a true reply, and the figures
+  under Memory. test/shortage.py, full.py, memory.py and limits.py do that on the built server, and
+  slow/full_size.py, which is run by hand, has the largest cases.
+- That overlaps don't make a backfill much slower, which test/overlaps.py times, and that `hours=` and
+  `days=` count what its stretches would rebuild one by one.
 - That a commit is whole, a confirmed one is kept and a doubtful one gets `ERR unsure`, through
   simulated crashes, power losses, disk faults and concurrent clients.
 - That only the summaries whose points changed are rebuilt, and raw points are only read at the edges
@@ -229,7 +261,7 @@ Each rule is proved as far as "Where the proofs stop" says, below.
 - That a chart isn't slowed by what's kept for older cursors, which test/charts.py times.
 - Size. test/run.py runs the built server on four months of 20 series at a point a minute, and on the
   largest writes and the most series. Charting those months by day takes a few milliseconds, and the
-  largest writes there take a second or so, during which other writers wait. Removing points has no
-  limit but that on hours: by hand, clearing 50,000 full hours took about 30 seconds.
+  largest writes take a few seconds, during which other writers wait. Removing points has no limit but
+  those on hours and memory, and clearing 50,000 full hours takes about 10 seconds.
   test/gauges.py holds 100,000 series through 10,000 rows, which takes about a second. With
   BRIDGE, long or short, it takes up to two, of which OPEN takes half a second.
