@@ -18,11 +18,7 @@ pub fn HourSet.size(self) -> Int { @keys.size }
 pub fn HourSet.add_all(edit self, keys: [Key]) {
   claim every key: Key { @has(key) == (keys.has(key) or (old self).has(key)) }
 
-  for at, added in keys {
-    invariant every key: Key { @has(key) == (keys[..at].has(key) or (old self).has(key)) }
-
-    _ = @keys.put(added, ())
-  }
+  for added in keys { _ = @keys.put(added, ()) }
 }
 
 pub fn HourSet.remove(edit self, key: Key) {

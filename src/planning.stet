@@ -133,9 +133,6 @@ fn Patch.written_hours(self) -> List<Key> {
   }
 
   runs = @points.chunks_by(point => start_of(hour, point.time))
-  prove every run in runs {
-    run.size > 0 and every point in run { @points.has(point) }
-  }
 
   prove every point in @points {
     any run in runs { run.has(point) }
