@@ -166,7 +166,8 @@ enough for one request at a time, whatever the values are:
 
 | For | `STET_MEMORY` |
 |-|-|
-| A WRITE to 1,000 full hours, or 100,000 series with the longest names | 256M |
+| 100,000 series with the longest names | 256M |
+| A WRITE to any 1,000 hours | 384M, or 256M if their points are evenly spaced |
 | Removing a year of a point a second | 512M |
 | Any WRITE or COMMIT whose hours held no more than 4,000,000 points before it | 1G |
 | The largest removal, of 50,000 full hours | 4G |

@@ -34,6 +34,7 @@ pub fn commit(edits: [Edit]) -> Receipt fails Rejection {
 
 // It runs in a task of its own, so that running out of memory doesn't end the connection.
 fn save(edits: [Edit], is_logged: Bool) -> Receipt fails Rejection | Shortage {
+  claim never uses saved_state.Database.change except [change, trim_log]
   claim change.calls.size <= 1
   claim before change(saved, _) { saved == edits }
   claim if succeeds {
