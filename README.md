@@ -156,7 +156,7 @@ Its FETCH then gets `ERR cursor`, and never a row from newer data.
 | A query | A selector of 16 KiB, and 64 keys to group by |
 | A FETCH | 10,000 rows |
 | A backfill | 10,000 stretches and 1,000,000 points |
-| A WRITE or a COMMIT | 50,000 hours of its series, left with 4,000,000 points. 1,000 hours always fit |
+| A WRITE or a COMMIT | 50,000 hours of its series, left with 4,000,000 points. 1,000 hours always fit, given the memory below |
 | A connection | 100 queries, 16 cursors, 5 minutes of silence, and 512 MiB, past which it's dropped |
 | A cursor | 30 minutes, and 200,000 changes to its own points |
 
@@ -217,8 +217,8 @@ Each rule is proved as far as "Where the proofs stop" says, below.
   gives no rows if it has been ended by the time that a FETCH has read them.
 - **Any rejected request spoils an open backfill, for good, and a spoiled one is never saved.** One
   that isn't spoiled holds every stretch and point that was accepted for it, and its COMMIT saves
-  just those, in one change. Nothing else is saved from that connection while it's open. A staged
-  point always lies in its stretch.
+  just those, in one change. No other points are saved from that connection while it's open. A
+  staged point always lies in its stretch.
 - **A write is confirmed only after its commit has run, and the store has reported it saved.**
 
 ### Where the proofs stop
