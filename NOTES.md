@@ -1,45 +1,32 @@
 # Notes
 
-## Open questions
-- **Is it right to keep series to two fifths of memory?** With more, the store's cache can fill the rest, and
-  then only a restart helps, which rule 15 forbids. It only matters under 160M. There, series with long labels
-  fit in greater numbers than before, but those with a long metric each fit in smaller numbers.
-
 ## Rules that must always hold
 1. My chart shows the same counts, sums and extremes whether they came from summaries or from the
    raw points, even after a correction.
 2. A counter that restarts never shows a negative increase.
-3. A bucket with no points is shown as empty unless I asked for filling or holding, and a filled value
-   is never passed off as a measured one.
+3. A bucket with no points is shown as empty unless I asked for filling or holding. A filled or held value is
+   never passed off as a measured one, and a held one is never older than I allowed.
 4. Every point in my range is counted in exactly one bucket, and no point outside it is.
-5. What my cursor returns, held values included, doesn't change, whatever is written while I read it.
-6. A backfill happens whole or not at all, and leaves everything outside its stretches alone.
-7. A write that was confirmed is never lost.
-8. Within the bound that README.md gives, nobody's writes can end my cursor.
-9. An ACROSS row without held series is exactly what I'd get by charting each of its series alone,
+5. What my cursor returns, held values included, doesn't change, whatever is written while I read it. Within the
+   bounds that README.md gives, nobody's writes can end it.
+6. A backfill happens whole or not at all. It leaves the same points as its stretches would, applied one by one,
+   and leaves everything outside them alone. Overlaps don't make it much slower.
+7. A write that was confirmed is never lost, and only a write or a backfill changes stored points.
+8. An ACROSS row without held series is exactly what I'd get by charting each of its series alone,
    unfilled, and combining the printed values.
-10. A held value is never older than I allowed, and never passed off as measured.
-11. Only a write or a backfill changes stored points.
-12. BRIDGE never holds a series before its first point, after its last, or in a gap longer than I allowed.
-13. With BRIDGE, a whole bucket gives the same row wherever my range starts and ends, and whatever the size
-    of my pages.
-14. A backfill leaves the same points as its stretches would, applied one by one, and overlaps don't make it
-    much slower.
-15. A shortage of memory passes without a restart: within seconds of the cursors and requests that caused it
+9. BRIDGE never holds a series before its first point, after its last, or in a gap longer than I allowed. With it,
+   a whole bucket gives the same row wherever my range starts and ends, and whatever the size of my pages.
+10. A shortage of memory passes without a restart: within seconds of the cursors and requests that caused it
     ending, I can chart and write again.
-16. A WRITE or a COMMIT within the limits is never left without a reply for want of memory, and the reply is true.
+11. A WRITE or a COMMIT within the limits gets a true reply, however short memory is. The one exception is that my
+    connection can be dropped if it holds megabytes of its own when others fill memory.
 
 ## Other rules
 - One request's time isn't limited.
-- There's no sign-in or TLS. Whoever can reach the port can read and replace all history.
-- Times are whole seconds, so a series holds at most one point a second.
-- Any drop in a counter is a restart from zero, and never a wraparound.
-- An increase across a gap goes to the bucket of the first point after it, however long the gap was.
 - When a backfill's stretch was written to meanwhile, the later commit wins.
 - A series' first point adds no increase, and nor does a drop to a value below zero.
 - `FILL previous` repeats the group's latest measured bucket in the range. Buckets before the first
   one stay empty.
-- A bucket is measured if any series of its group has a point in it, and none is held.
 - With HOLD, a held point's age is counted to the row's start as it's printed, so in a first bucket that's cut off,
   to the start of the range. A point in the part that's cut off can be held.
 - With BRIDGE, a point in the part of a bucket that's cut off can be either end of a gap.
@@ -55,7 +42,6 @@
   without that label.
 - A query that matches no series gives empty buckets, or no rows if it has `BY`.
 - A series exists for as long as it has a point at any time. Nothing expires by age.
-- A backfill's stretches are applied in the order that they were sent, so the later wins an overlap.
 - A WRITE may name a series more than once, and the later value at a time wins.
 - An hour counts once toward a write's limits, with the most points that any stretch leaves in it. Its
   summary is rebuilt if any stretch changes it, even if a later one changes it back.
@@ -66,7 +52,6 @@
 - During a backfill, queries see only committed data, and WRITE is rejected.
 - Every commit gets a new version, even if it changes no point.
 - Preparing a name again replaces the query, but not in the cursors that are open.
-- A FETCH that's rejected doesn't move its cursor.
 - A point counts toward a cursor's bound once for each commit that adds, changes or removes it. Leaving it
   with the value that it already had doesn't count.
 - What's kept for cursors is freed within seconds once none could need it. The bound is checked as often,
