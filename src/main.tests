@@ -72,6 +72,39 @@ test "counters are followed through restarts and gaps, each on its own" {
   })
 }
 
+test "a counter that dips by one has restarted, and a drop below zero adds nothing" {
+  with_server(() => {
+    run("a", "WRITE c 0:1000000 60:1000010 120:1000009 180:-5 240:3")
+    expect chart("a", "increase c STEP 1m", "0 300") == [
+      "c 0 60 measured 0",
+      "c 60 120 measured 10",
+      "c 120 180 measured 1000009",
+      "c 180 240 measured 0",
+      "c 240 300 measured 8",
+    ]
+  })
+}
+
+test "the largest value can be followed by the least" {
+  with_server(() => {
+    run("a", "WRITE w 0:9223372036854775806 1:9223372036854775807 2:-9223372036854775808")
+    expect chart("a", "sum,min,max,increase w STEP 2s", "0 4") == [
+      "w 0 2 measured 18446744073709551613 9223372036854775806 9223372036854775807 1",
+      "w 2 4 measured -9223372036854775808 -9223372036854775808 -9223372036854775808 0",
+    ]
+  })
+}
+
+test "names that begin alike aren't confused" {
+  with_server(() => {
+    run("a", "WRITE m,h=1,host=a 0:1 m,host=1 0:10 m,ho=1 0:100 m2,h=1 0:1000")
+    expect chart("a", "sum m STEP 1m BY h", "0 60")
+      == ["m 0 60 measured 110", "m,h=1 0 60 measured 1"]
+    expect chart("a", "sum m,h!=1 STEP 1m", "0 60") == ["m 0 60 measured 110"]
+    expect chart("a", "sum m,host=1 STEP 1m", "0 60") == ["m 0 60 measured 10"]
+  })
+}
+
 test "an empty bucket is filled only on request, and is then marked" {
   with_server(() => {
     run("a", "WRITE cpu 10:0 11:7")
@@ -554,6 +587,26 @@ test "where a backfill's stretches overlap, the later wins, and each hour counts
       "s 10800 14400 measured 1 21",
       "s 14400 18000 measured 1 5",
     ]
+  })
+}
+
+test "a backfill that changes a point and changes it back leaves a cursor its summary" {
+  with_server(() => {
+    run("a", "WRITE s 10:1\nPREPARE q sum s STEP 1h\nOPEN q 0 3600")
+    run("a", "BEGIN\nREPLACE s 0 3600\nPOINTS 10:2\nREPLACE s 0 3600\nPOINTS 10:1")
+    expect send("a", "COMMIT") == "OK version=2 hours=1 days=1"
+    expect send("a", "FETCH 1 1") == "OK rows=1 done summaries=1 points=0\ns 0 3600 measured 1"
+    expect send("a", "BEGIN\nCOMMIT") == "OK\nOK version=3 hours=0 days=0"
+  })
+}
+
+test "a backfill replaces what was written to its stretch while it was open" {
+  with_server(() => {
+    run("a", "BEGIN\nREPLACE r 0 100\nPOINTS 10:1")
+    expect send("b", "WRITE r 50:5 100:7") == "OK version=1 hours=1 days=1"
+    expect send("a", "COMMIT") == "OK version=2 hours=1 days=1"
+    expect chart("a", "count,sum r STEP 100s", "0 200")
+      == ["r 0 100 measured 1 1", "r 100 200 measured 1 7"]
   })
 }
 

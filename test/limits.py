@@ -45,7 +45,28 @@ def any_write_at_the_limit_on_points(client, rng, hours):
     assert rows == [f"late 0 {END_OF_TIME} measured {hours * per_hour} {hours * sum(values)}"]
 
 
+def a_collector_late_in_the_hour(client):
+    """The points that are already in the hour count, so its WRITE has to be split."""
+    hosts, points = range(20_000), [(t, 1) for t in range(0, 2985, 15)]
+    for first in hosts[::5000]:
+        client.backfill((f"m,h={h}", 0, HOUR, points) for h in hosts[first:first + 5000])
+
+    def write_at(time, some_hosts):
+        return "WRITE " + " ".join(f"m,h={h} {time}:1" for h in some_hosts)
+
+    receipt = client.run(write_at(2985, hosts))
+    assert (receipt["hours"], receipt["days"]) == ("20000", "20000")
+    assert client.ask(write_at(3000, hosts)).startswith("ERR large ")
+    assert client.chart("count m STEP 1h", 0, HOUR)[0] == ["m 0 3600 measured 4000000"]
+
+    for half in [hosts[:10_000], hosts[10_000:]]:
+        receipt = client.run(write_at(3000, half))
+        assert (receipt["hours"], receipt["days"]) == ("10000", "10000")
+    assert client.chart("count m STEP 1h", 0, HOUR)[0] == ["m 0 3600 measured 4020000"]
+
+
 with running_server(STET_MEMORY="1G"):
     for hour_count in [1_115, 10_000, 50_000]:
         any_write_at_the_limit_on_points(Client(), random.Random(hour_count), hour_count)
     extreme_values_in_the_most_hours(Client())
+    a_collector_late_in_the_hour(Client())
