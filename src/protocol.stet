@@ -55,27 +55,38 @@ fn parse_query(aggregates: Str, selector: Str, step: Str, options: [Str]) -> Que
     step: Step.of(parse_duration(step)) else fail Rejection.duration,
   }
 
-  // With BRIDGE, a bad duration is reported even after a repeat, so that's refused at the end.
-  has_bridge = options.chunks(2).any(option => option[0] == "BRIDGE")
-  var seen = Set<Text>(), has_repeat = false
+  var given = Set<Text>()
   for option in options.chunks(2) {
-    if not seen.add(option[0]) { has_repeat = true }
-    if has_repeat and not has_bridge { fail Rejection.syntax }
-    match option {
-      ["ACROSS", across] => query.across = Across.from_name(across) else fail Rejection.syntax
-      ["BRIDGE", gap] => query.hold = :bridge(parse_duration(gap))
-      ["BY", keys] => query.keys = parse_keys(keys)
-      ["FILL", fill] => query.fill = Fill.from_name(fill) else fail Rejection.syntax
-      ["HOLD", age] => query.hold = :recent(parse_duration(age))
-      ["OFFSET", offset] => query.offset = parse_duration(offset)
-      else => fail Rejection.syntax
-    }
+    if not given.add(option[0]) { refuse_repeat(query, options) }
+    set_option(edit query, option)
   }
 
-  has_hold = seen.has("HOLD")
-  if has_repeat or (has_hold and has_bridge) { fail Rejection.syntax }
+  (has_hold, has_bridge) = (given.has("HOLD"), given.has("BRIDGE"))
+  if has_hold and has_bridge { fail Rejection.syntax }
   if (has_hold or has_bridge) and not can_hold(query) { fail Rejection.syntax }
   query
+}
+
+fn set_option(edit query: Query, option: [Str]) {
+  match option {
+    ["ACROSS", across] => query.across = Across.from_name(across) else fail Rejection.syntax
+    ["BRIDGE", gap] => query.hold = :bridge(parse_duration(gap))
+    ["BY", keys] => query.keys = parse_keys(keys)
+    ["FILL", fill] => query.fill = Fill.from_name(fill) else fail Rejection.syntax
+    ["HOLD", age] => query.hold = :recent(parse_duration(age))
+    ["OFFSET", offset] => query.offset = parse_duration(offset)
+    else => fail Rejection.syntax
+  }
+}
+
+// Refuses a query that gives an option twice. If it has BRIDGE, a malformed option is reported
+// instead, even one that comes after the repeat.
+fn refuse_repeat(take query: Query, options: [Str]) -> never {
+  if options.chunks(2).any(option => option[0] == "BRIDGE") {
+    for option in options.chunks(2) { set_option(edit query, option) }
+  }
+
+  fail Rejection.syntax
 }
 
 // A held point stands for a gauge's level. `FILL previous` would repeat it after it's too old.

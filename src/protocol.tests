@@ -104,6 +104,7 @@ test "BRIDGE is refused where HOLD is, and with it, but a bad duration is report
     ("last mem STEP 1m ACROSS sum BRIDGE 5m HOLD 5", "duration"),
     ("last mem STEP 1m ACROSS sum BRIDGE 5m BRIDGE 5", "duration"),
     ("last mem STEP 1m ACROSS sum HOLD 5m HOLD 5m BRIDGE 5", "duration"),
+    ("last mem STEP 1m ACROSS sum ACROSS sum BY 9 BRIDGE 5", "name"),
     // These have no BRIDGE, so a repeat is refused at once.
     ("last mem STEP 1m ACROSS sum HOLD 5m HOLD 5", "syntax"),
     ("last mem STEP 1m BY BRIDGE OFFSET 5m OFFSET 5", "syntax"),
