@@ -8,12 +8,11 @@ const max_selector_size = 16_384
 pub type Name = Text where is_name(it)
 
 // A label's value.
-pub type Value = Text where is_value(it)
+type Value = Text where is_value(it)
 
-pub data Label { key: Name, value: Value }
-
-// Its labels are sorted by key, so that one series has only one name.
-pub type Series { pub readonly metric: Name, pub readonly labels: List<Label> }
+// `suffix` is the rest of its name, such as `,dc=east,host=a`. The labels there are sorted by key,
+// so that one series has only one name. It's stored as it is, so that order can't change.
+pub type Series { pub readonly metric: Name, pub readonly suffix: Text }
 
 fn is_name(text: Str) -> Bool {
   1 <= text.size <= max_series_size
@@ -33,23 +32,31 @@ fn parse_value(text: Str) -> Value { Value.of(text) else fail Rejection.name }
 pub fn parse_series(text: Str) -> Series {
   if text.size > max_series_size { fail Rejection.name }
 
-  parts = text.split(',').list()
-  labels = parts[1..].map(part => parse_label(part)).sorted_by(label => label.key[..])
-  if any at in 1..labels.size { labels[at - 1].key == labels[at].key } { fail Rejection.name }
-  Series { metric: parse_name(parts[0]), labels }
+  var labels = text.split(',').list()
+  metric = parse_name(labels.remove(0))
+  if not labels.all(is_label) { fail Rejection.name }
+
+  labels.sort_by(label => key_of(label))
+  var suffix = ""
+  suffix.reserve(text.size - metric.size)
+  for at, label in labels {
+    if at > 0 and key_of(labels[at - 1]) == key_of(label) { fail Rejection.name }
+    suffix.add(",{label}")
+  }
+
+  Series { metric, suffix }
 }
 
-fn parse_label(text: Str) -> Label {
-  (key, some(value)) = text.cut('=') else fail Rejection.name
-  Label { key: parse_name(key), value: parse_value(value) }
+// Whether it's text such as `host=a`.
+fn is_label(text: Str) -> Bool {
+  (key, some(value)) = text.cut('=') else return false
+  is_name(key) and is_value(value)
 }
 
-// The text that follows the metric in a series' name.
-pub fn suffix(labels: [Label]) -> Text {
-  labels.map(label => ",{label.key}={label.value}").join("")
-}
+fn key_of(label: Str) -> Str { label.cut('=').0 }
 
-// Returns the part of a suffix that has these keys.
+// Returns the part of a suffix that has these keys. It doesn't share `Selector.accepts`'s list of
+// the labels, since making one would slow down a query that has BY and no tests.
 pub fn keep_keys(suffix: Str, keys: [Name]) -> Text {
   var kept = ""
   for label in suffix.split(',') {
@@ -59,7 +66,7 @@ pub fn keep_keys(suffix: Str, keys: [Name]) -> Text {
   kept
 }
 
-// Returns the value in text such as `host=a`, if it has this key.
+// Returns the label's value, if it has this key.
 fn value_of(label: Str, key: Str) -> Str? { (try label.strip_prefix(key)).strip_prefix("=") }
 
 // ## Selecting series
@@ -96,11 +103,11 @@ pub fn Selector.accepts(self, suffix: Str) -> Bool {
   if @matchers.is_empty() { return true }
 
   labels = suffix.split(',').list()
-  @matchers.all(matcher => {
-    has_value = labels.any(label => {
-      value_of(label, matcher.key) is some(value) and matcher.values.any(it => it == value)
-    })
+  @matchers.all(matcher => matcher.accepts(labels))
+}
 
-    has_value != matcher.is_negated
-  })
+fn Matcher.accepts(self, labels: [Str]) -> Bool {
+  has_value =
+    labels.any(label => value_of(label, @key) is some(value) and @values.any(it => it == value))
+  has_value != @is_negated
 }

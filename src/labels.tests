@@ -2,7 +2,12 @@ test "the order of labels doesn't matter" {
   series = parse_series("cpu.user,host=a-1,dc=zürich")
   expect series == parse_series("cpu.user,dc=zürich,host=a-1")
   expect series.metric == "cpu.user"
-  expect suffix(series.labels) == ",dc=zürich,host=a-1"
+  expect series.suffix == ",dc=zürich,host=a-1"
+}
+
+// Data folders have their series under these names.
+test "labels are sorted by key, and not by their whole text" {
+  expect parse_series("cpu,a1=x,a.b=y,a=z").suffix == ",a=z,a.b=y,a1=x"
 }
 
 test "a name that's malformed or ambiguous is rejected" {
@@ -22,12 +27,12 @@ test "a name that's malformed or ambiguous is rejected" {
 }
 
 test "a series' name has at most 512 bytes" {
-  expect parse_series("a".repeat(512)).labels.is_empty()
+  expect parse_series("a".repeat(512)).suffix.is_empty()
   expect parse_series("a".repeat(513)) fails :name
 }
 
 test "a selector accepts a series that passes all of its tests" {
-  labels = suffix(parse_series("cpu,dc=east,host=a").labels)
+  suffix = parse_series("cpu,dc=east,host=a").suffix
   for (selector, expected) in [
     ("cpu", true),
     ("cpu,host=a,dc=east", true),
@@ -40,7 +45,7 @@ test "a selector accepts a series that passes all of its tests" {
     ("cpu,rack=1", false),
     ("cpu,rack!=1", true),
   ] {
-    expect (selector, parse_selector(selector).accepts(labels)) == (selector, expected)
+    expect (selector, parse_selector(selector).accepts(suffix)) == (selector, expected)
   }
 }
 

@@ -189,7 +189,7 @@ fn State.catalog_size(self) -> Int {
   size
 }
 
-fn catalog_key(series: Series) -> FullName { (series.metric, labels.suffix(series.labels)) }
+fn catalog_key(series: Series) -> FullName { (series.metric, series.suffix) }
 
 fn State.find_or_add(edit self, series: Series) -> SeriesId {
   key = catalog_key(series)
