@@ -77,6 +77,12 @@ test "a write that's over its budget is refused, and never cut short" {
   expect history.apply([clearing(2, day)], Budget { hours: 3, points: 2 }).hours == 2
 }
 
+test "clearing an empty span takes nothing from the budget, even in the middle of an hour" {
+  var history = History()
+  _ = history.write(1, [(0, 1), (1800, 1)])
+  expect history.apply([clearing(1800, 1800)], Budget { hours: 0, points: 0 }).hours == 0
+}
+
 // Returns some of nine times, three in each of the first three hours.
 fn some_times(edit rng: random.Rng) -> List<Int> {
   List.filled_by(9, at => at * 1200).filter(_ => rng.below(2) == 0)

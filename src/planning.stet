@@ -85,6 +85,8 @@ data Reach { series: SeriesId, start: Int, end: Int }
 
 // The hours that the patch clears any part of.
 fn Patch.reach(self) -> Reach {
+  // An empty span clears nothing. Rounding its start down would have it reach the hour that it lies
+  // in, which would then count toward the write's limits.
   start = if @cleared.start < @cleared.end { start_of(hour, @cleared.start) } else { @cleared.end }
   Reach { series: @series, start, end: @cleared.end }
 }

@@ -171,8 +171,12 @@ pub fn State.commit_unlogged(edit self, edits: [Edit]) -> Receipt {
 
 // Whether the series take more memory than before, and more than `allowed` bytes.
 pub fn State.has_outgrown(self, before: State, allowed: Int) -> Bool {
-  @next_id != before.next_id
-    and @catalog.size() * (labels.max_series_size + listing_size) > allowed
+  has_added_series = @next_id != before.next_id
+
+  // Measuring the catalog reads every name, so that's skipped if even the longest names would fit.
+  largest_size = @catalog.size() * (labels.max_series_size + listing_size)
+  has_added_series
+    and largest_size > allowed
     and @catalog_size() > max(allowed, before.catalog_size())
 }
 
