@@ -2,9 +2,8 @@
 import ./grid { Grid }
 import ./history { History, Past, SeriesId, held_points_are_listed }
 import ./points { Point, ascends, between }
-import ./rejection { Rejection }
 import ./scan { Effort, Scan, Share, are_shares_of, is_share_of }
-import ./state { Group, State }
+import ./state { Group }
 import ./storage
 import ./summary { counted, counted_across, counted_since }
 import ./totals { Totals, adds_up, is_latest, later }
@@ -97,33 +96,14 @@ pub fn read_group(snapshot: Past, group: Group, grid: Grid, edit effort: Effort)
   buckets
 }
 
-// The store soon drops a state that has been written over. So each series is read through the
-// latest one, and read again if even that is dropped meanwhile.
 pub fn read_series(snapshot: Past, series: SeriesId, grid: Grid) -> Scan {
   claim if succeeds and were_kept(snapshot.history, [series], grid.range.end) {
     result.grid == grid and result.has_read(snapshot.history.points_of(series))
   }
 
-  loop {
-    latest = storage.Latest.state()
-    return read_through(latest, snapshot, series, grid) catch reason {
-      if storage.has_dropped(latest) { continue }
-      fail reason
-    }
-  }
-}
-
-fn read_through(latest: Frozen<State>, snapshot: Past, series: SeriesId, grid: Grid) -> Scan {
-  spec opened = snapshot.history
-
-  claim if succeeds
-      and opened.is_valid()
-      and latest.history.recalls(opened, series, grid.range.end) {
-    result.grid == grid and result.has_read(opened.points_of(series))
-  }
-
-  scan = storage.read(latest, state => state.history.scan(series, grid, snapshot))
-  scan else fail Rejection.cursor
+  scan = storage.read_snapshot(snapshot, history => history.scan(series, grid, snapshot))
+  prove scan.grid == grid
+  scan
 }
 
 fn add_shares(edit buckets: List<Totals?>, shares: [Share]) {

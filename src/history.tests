@@ -156,13 +156,7 @@ fn grid_of(start: Int, end: Int, step: Int) -> Grid {
   Grid { range: Span { start, end }, step, offset: 0 }
 }
 
-fn History.scan_at(self, series: SeriesId, grid: Grid, past: Past) -> Scan {
-  @scan(series, grid, past) else panic("the log was abandoned")
-}
-
-fn History.scan_now(self, series: SeriesId, grid: Grid) -> Scan {
-  @scan_at(series, grid, @as_past())
-}
+fn History.scan_now(self, series: SeriesId, grid: Grid) -> Scan { @scan(series, grid, @as_past()) }
 
 test "a scan reads summaries, and raw points only at the edges" {
   var history = History()
@@ -202,7 +196,7 @@ test "a scan of an earlier mark reads raw points only for the hours that have ch
   past = history.as_past()
   _ = history.write(1, [(day + hour, 5), (day + hour + 1, 5)])
 
-  earlier = history.scan_at(1, grid_of(0, 3 * day, day), past)
+  earlier = history.scan(1, grid_of(0, 3 * day, day), past)
   expect earlier.shares.map(share => share.summary.sum) == [48, 48, 48]
   expect earlier.effort == Effort { summaries: 2 + 23, points: 2 }
 }
@@ -216,7 +210,7 @@ test "a scan of an earlier mark finds the point that was then before its range" 
   if each(false, true) { _ = history.apply([clearing(0, 3 * day)]) }
   _ = history.write(1, [(late, 9)])
 
-  shares = history.scan_at(1, grid_of(2 * day + hour, 3 * day, day), past).shares
+  shares = history.scan(1, grid_of(2 * day + hour, 3 * day, day), past).shares
   expect shares.map(share => share.previous) == [some(Point { time: before, value: 5 })]
 }
 

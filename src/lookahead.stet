@@ -2,8 +2,6 @@
 import ./buckets { were_kept }
 import ./history { History, Past, SeriesId }
 import ./points { Point, Span, Time, end_of_time, is_first_in }
-import ./rejection { Rejection }
-import ./state { State }
 import ./storage
 
 // Each series' first point from `end` on, where a cursor's range ends. They're read as it opens, so
@@ -59,33 +57,17 @@ pub fn Lookahead.next(self, snapshot: Past, series: SeriesId, start: Time) -> Po
   @beyond.get(series)
 }
 
-// Like `read_series`, this reads through the latest state, and again if that's dropped meanwhile.
 fn read_first(snapshot: Past, series: SeriesId, span: Span) -> Point? {
   claim if succeeds and were_kept(snapshot.history, [series], span.end) {
     is_first_in(result, snapshot.history.points_of(series), span.start, span.end)
   }
 
-  loop {
-    latest = storage.Latest.state()
-    return read_first_through(latest, snapshot, series, span) catch reason {
-      if storage.has_dropped(latest) { continue }
-      fail reason
+  storage.read_snapshot(snapshot, history => {
+    first = history.first_point_in(series, span, snapshot)
+    prove if history.can_rewind(snapshot, series, span.end) {
+      is_first_in(first, snapshot.history.points_of(series), span.start, span.end)
     }
-  }
-}
 
-fn read_first_through(
-  latest: Frozen<State>,
-  snapshot: Past,
-  series: SeriesId,
-  span: Span,
-) -> Point? {
-  spec opened = snapshot.history
-
-  claim if succeeds and opened.is_valid() and latest.history.recalls(opened, series, span.end) {
-    is_first_in(result, opened.points_of(series), span.start, span.end)
-  }
-
-  if snapshot.mark < latest.history.log.oldest_mark { fail Rejection.cursor }
-  storage.read(latest, state => state.history.first_point_in(series, span, snapshot))
+    first
+  })
 }

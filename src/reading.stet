@@ -12,21 +12,20 @@ pub fn History.as_past(self) -> Past {
   Past { mark: @log.mark, history: proof_only(self) }
 }
 
-// Reads the series as it was. An hour that has changed since then is rewound from its raw points,
-// and the stretches between such hours are read as they're stored. Returns none if the log doesn't
-// go back that far.
-pub fn History.scan(self, series: SeriesId, grid: Grid, past: Past) -> Scan? {
-  spec wanted = past.history.points_of(series)
-  spec is_ready = past.history.is_valid() and @recalls(past.history, series, grid.range.end)
+// The series' points before `end` can be read as they were.
+pub spec fn History.can_rewind(self, past: Past, series: SeriesId, end: Int) -> Bool {
+  past.history.is_valid() and @recalls(past.history, series, end) and past.mark >= @log.oldest_mark
+}
 
-  claim (result is none) == (past.mark < @log.oldest_mark)
-  claim if result is some(scan) {
-    scan.grid == grid and if is_ready { scan.has_read(wanted) }
-  }
+// Reads the series as it was. An hour that has changed since then is rewound from its raw points,
+// and the stretches between such hours are read as they're stored. The log has to go back that far.
+pub fn History.scan(self, series: SeriesId, grid: Grid, past: Past) -> Scan {
+  spec wanted = past.history.points_of(series)
+  spec is_ready = @can_rewind(past, series, grid.range.end)
+
+  claim result.grid == grid and if is_ready { result.has_read(wanted) }
 
   mark = past.mark
-  if mark < @log.oldest_mark { return none }
-
   prove if is_ready {
     ascends(wanted) and @had(past.history, series, mark, grid.range.end)
   } by {
@@ -260,9 +259,7 @@ fn History.last_stored_before(self, key: Key) -> Point? {
 // far.
 pub fn History.first_point_in(self, series: SeriesId, span: Span, past: Past) -> Point? {
   spec wanted = past.history.points_of(series)
-  spec is_ready = past.history.is_valid()
-    and @recalls(past.history, series, span.end)
-    and past.mark >= @log.oldest_mark
+  spec is_ready = @can_rewind(past, series, span.end)
 
   claim if is_ready { is_first_in(result, wanted, span.start, span.end) }
 

@@ -6,6 +6,7 @@ import server/rules
 import server/saved_state
 import server/store
 import ./edits { Edit }
+import ./history { History, Past }
 import ./memory { Shortage }
 import ./rejection { Rejection }
 import ./state { Receipt, State, database, hold_the_same }
@@ -110,6 +111,27 @@ pub FromStore is Latest {
   fn state(self) -> Frozen<State> { database.state() }
 }
 
+// Runs `look` on a history whose log goes back to the snapshot, or fails with `:cursor` if the log
+// no longer does. The store soon drops a state that has been written over, so this uses the latest
+// one, and starts again if even that is dropped meanwhile.
+pub fn read_snapshot<T: Copy + Owned>(
+  snapshot: Past,
+  look: pure fn(History) -> T allowing marks.Rows,
+) -> T fails Rejection {
+  claim if fails Rejection.cursor {
+    any Latest.state returned latest { snapshot.mark < latest.history.log.oldest_mark }
+  }
+
+  loop {
+    latest = Latest.state()
+    if snapshot.mark < latest.history.log.oldest_mark { fail Rejection.cursor }
+    return read(latest, state => look(state.history)) catch reason {
+      if has_dropped(latest) { continue }
+      fail reason
+    }
+  }
+}
+
 // Runs `look` on a state. Other clients get a turn first, since a request may make many reads.
 pub fn read<T: Copy + Owned>(
   held: Frozen<State>,
@@ -140,7 +162,7 @@ fn read_at_once<T: Copy + Owned>(
 // Whether the state is gone for good. Once the store has merged a state's files, it keeps them for
 // as little as a second. A read then fails just as on a slow disk, but one of the latest state
 // works.
-pub fn has_dropped(held: Frozen<State>) -> Bool { not can_read(held) and can_read(Latest.state()) }
+fn has_dropped(held: Frozen<State>) -> Bool { not can_read(held) and can_read(Latest.state()) }
 
 // Any read of a table on disk would do.
 fn can_read(held: Frozen<State>) -> Bool {
