@@ -8,6 +8,7 @@ import ./lookahead { Lookahead }
 import ./points {
   Point, ascending_points_are_few, ascends, between, end_of_time, finding_the_first, is_first_in,
 }
+import ./query { Formula }
 import ./scan { Effort, Scan, Share, is_share_of }
 import ./state { Group }
 import ./tallies { Across, Tallies, gaining, has_gained, is_combination, is_same }
@@ -44,29 +45,38 @@ pub spec fn can_read(fleet: Fleet, grid: Grid, lookahead: Lookahead) -> Bool {
     }
 }
 
-// There has to be an aggregate.
+// The formula has to have ACROSS, and an aggregate.
 pub fn read_across(
   snapshot: Past,
   group: Group,
   grid: Grid,
-  aggregates: [Aggregate],
-  across: Across,
-  hold: Hold,
+  formula: Formula,
   lookahead: Lookahead,
   edit effort: Effort,
 ) -> List<Figures> {
-  spec fleet = Fleet { history: snapshot.history, members: group.members, hold }
+  spec fleet = Fleet { history: snapshot.history, members: group.members, hold: formula.hold }
 
   claim if succeeds {
-    result.size == grid.bucket_count() and every figures in result { figures.fits(aggregates) }
+    result.size == grid.bucket_count()
+      and every figures in result { figures.fits(formula.aggregates) }
   }
 
   claim if succeeds and can_read(fleet, grid, lookahead) {
     every at, figures in result {
-      are_figures_of(figures, fleet, aggregates, across, grid.edge(at), grid.edge(at + 1))
+      formula.across is some(across)
+        and are_figures_of(
+          figures,
+          fleet,
+          formula.aggregates,
+          across,
+          grid.edge(at),
+          grid.edge(at + 1),
+        )
     }
   }
 
+  across = formula.across else panic("the formula has no ACROSS")
+  (aggregates, hold) = (formula.aggregates, formula.hold)
   var columns = aggregates.map(aggregate => Tallies(aggregate, grid.bucket_count()))
   for at, series in group.members {
     invariant are_columns_for(columns, aggregates, grid)
@@ -154,7 +164,7 @@ fn hold_in(edit column: Tallies, grid: Grid, gap: Gap, hold: Hold) {
   end = match hold {
     :recent(max_age) => min(gap.end, grid.count_started(point.time + max_age))
     :bridge(max_gap) if gap.next is some(next) and next.time - point.time <= max_gap => gap.end
-    :bridge(_) => return
+    :bridge(_) | :off => return
   }
 
   value = if column.aggregate is :avg { 1000 * i128(point.value) } else { point.value }

@@ -6,8 +6,10 @@ import ./totals { Aggregate, Totals }
 // What the caller wants in place of an empty bucket.
 pub type Fill = zero | previous
 
-// Where a series' latest point stands for it, in a bucket where it has none. Both are in seconds.
+// Where a series' latest point stands for it, in a bucket where it has none. The limits are in
+// seconds.
 pub type Hold =
+  | off
   | recent(max_age: Time)  // HOLD
   | bridge(max_gap: Time)  // BRIDGE
 

@@ -4,31 +4,20 @@ import ./across { are_figures_of, can_read, read_across }
 import ./buckets {
   are_buckets_of, are_totals_of, group_increase, group_points, read_group, were_kept,
 }
-import ./cells { Cell, Figures, Fill, Hold, Turnout, shows }
+import ./cells { Cell, Figures, Turnout, shows }
 import ./fleet { Fleet }
-import ./grid { Grid, Step, parts_keep_the_buckets }
+import ./grid { Grid, parts_keep_the_buckets }
 import ./history { Past }
-import ./labels { Name, Selector }
 import ./lookahead { Lookahead }
 import ./points { Span, Time, end_of_time }
+import ./query { Formula, Query }
 import ./scan { Effort }
 import ./state { Group, State, members_of }
 import ./storage
 import ./tallies { Across, is_in_thousandths }
-import ./totals { Aggregate, Totals }
+import ./totals { Totals }
 
 pub type PageSize = Int where 1 <= it <= 10_000
-
-pub data Query {
-  aggregates: List<Aggregate>,
-  selector: Selector,
-  keys: List<Name> = [],  // The labels to group by.
-  step: Step,
-  offset: Time = 0,
-  fill: Fill? = none,
-  across: Across? = none,
-  hold: Hold = :recent(0),  // Only ACROSS holds anything.
-}
 
 pub data Row { group: Text, bucket: Span, cell: Cell, turnout: Turnout? }
 
@@ -50,16 +39,13 @@ pub type Cursor {
   snapshot: Past,
   pub readonly groups: List<Group>,
   pub readonly grid: Grid,
-  aggregates: List<Aggregate>,
-  fill: Fill?,
-  across: Across?,
-  hold: Hold,
+  formula: Formula,
   lookahead: Lookahead,
   position: Position,
 }
   claim 0 <= @position.group <= @groups.size and @grid.range.has(@position.time)
   claim @lookahead.end == @grid.range.end
-  claim if @position.earlier is some(values) { values.size == @aggregates.size }
+  claim if @position.earlier is some(values) { values.size == @formula.aggregates.size }
 
   // Nothing about it changes but its position.
   claim every method { identical(self, Cursor { ..old self, position: @position }) }
@@ -98,7 +84,7 @@ spec fn Cursor.was_kept(self) -> Bool {
 
 // With BRIDGE, it knows each series' first point after its range.
 spec fn Cursor.has_looked_ahead(self) -> Bool {
-  if @hold is :bridge(_) {
+  if @formula.hold is :bridge(_) {
     every group in @groups { @lookahead.knows(@snapshot.history, group.members) }
   }
 }
@@ -115,13 +101,13 @@ spec fn Cursor.are_true(self, rows: [Row]) -> Bool {
 spec fn Cursor.is_true_of(self, row: Row, group: Group) -> Bool {
   opaque
 
-  if @across is some(across) { return @is_true_across(row, group, across) }
+  if @formula.across is some(across) { return @is_true_across(row, group, across) }
 
   points = group_points(@snapshot.history, group.members, row.bucket.start, row.bucket.end)
   increase = group_increase(@snapshot.history, group.members, row.bucket.start, row.bucket.end)
   row.turnout is none and match row.cell {
     :measured(values) => any totals: Totals {
-      are_totals_of(totals, points, increase) and shows(values, @aggregates, totals)
+      are_totals_of(totals, points, increase) and shows(values, @formula.aggregates, totals)
     }
     else => points.size == 0 and @is_blank(row.cell)
   }
@@ -138,12 +124,12 @@ spec fn Cursor.is_true_across(self, row: Row, group: Group, across: Across) -> B
       @is_blank(row.cell)
     } else {
       row.cell is :measured(values) | :filled(values)
-        and fleet.comes_to(values, @aggregates, across, start, end)
+        and fleet.comes_to(values, @formula.aggregates, across, start, end)
     }
 }
 
 spec fn Cursor.fleet(self, group: Group) -> Fleet {
-  Fleet { history: @snapshot.history, members: group.members, hold: @hold }
+  Fleet { history: @snapshot.history, members: group.members, hold: @formula.hold }
 }
 
 // The cell is right for a bucket in which no series is measured or held. This leaves out which
@@ -151,10 +137,10 @@ spec fn Cursor.fleet(self, group: Group) -> Fleet {
 spec fn Cursor.is_blank(self, cell: Cell) -> Bool {
   match cell {
     :measured(_) => false
-    :filled(values) => @fill is not none
-      and values.size == @aggregates.size
-      and if @fill is some(:zero) { values.all(value => value == 0) }
-    :empty => @fill is not some(:zero)
+    :filled(values) => @formula.fill is not none
+      and values.size == @formula.aggregates.size
+      and if @formula.fill is some(:zero) { values.all(value => value == 0) }
+    :empty => @formula.fill is not some(:zero)
   }
 }
 
@@ -162,8 +148,8 @@ spec fn Cursor.is_blank(self, cell: Cell) -> Bool {
 spec fn Cursor.are_figures_of(self, own: Figures, group: Group, start: Int, end: Int) -> Bool {
   opaque
 
-  if @across is some(across) {
-    return are_figures_of(own, @fleet(group), @aggregates, across, start, end)
+  if @formula.across is some(across) {
+    return are_figures_of(own, @fleet(group), @formula.aggregates, across, start, end)
   }
 
   points = group_points(@snapshot.history, group.members, start, end)
@@ -171,7 +157,7 @@ spec fn Cursor.are_figures_of(self, own: Figures, group: Group, start: Int, end:
   own.turnout is none
     and if own.values is some(values) {
       any totals: Totals {
-        are_totals_of(totals, points, increase) and shows(values, @aggregates, totals)
+        are_totals_of(totals, points, increase) and shows(values, @formula.aggregates, totals)
       }
     } else {
       points.size == 0
@@ -182,8 +168,8 @@ spec fn Cursor.are_figures_of(self, own: Figures, group: Group, start: Int, end:
 // refused with. So neither a cursor's range nor the size of its pages can change it.
 pub proof fn a_bucket_has_one_row(one: Cursor, other: Cursor, group: Group, row: Row, again: Row) {
   require identical(one.snapshot.history, other.snapshot.history)
-  require one.aggregates == other.aggregates, one.across == other.across, one.hold == other.hold
-  require one.fill == other.fill, one.fill is not some(:previous), one.across is not none
+  require one.formula == other.formula
+  require one.formula.fill is not some(:previous), one.formula.across is not none
   require one.is_true_of(row, group), other.is_true_of(again, group), row.bucket == again.bucket
 
   claim row.cell == again.cell and row.turnout == again.turnout
@@ -199,10 +185,7 @@ pub fn Cursor.new(opened: Frozen<State>, query: Query, range: Span) -> Cursor {
       and result.grid.range == range
       and result.grid.step == query.step
       and result.grid.offset == query.offset
-      and result.aggregates == query.aggregates
-      and result.fill == query.fill
-      and result.across == query.across
-      and result.hold == query.hold
+      and result.formula == query.formula
       and result.position.group == 0
       and result.position.time == range.start
   }
@@ -214,17 +197,14 @@ pub fn Cursor.new(opened: Frozen<State>, query: Query, range: Span) -> Cursor {
 
   groups = storage.read(opened, state => state.groups(query.selector, query.keys))
   snapshot = opened.history.as_past()
-  bridged = if query.hold is :bridge(_) { members_of(groups) } else { [] }
+  bridged = if query.formula.hold is :bridge(_) { members_of(groups) } else { [] }
   lookahead = Lookahead(snapshot, bridged, range.end)
   Cursor {
     version: opened.version,
     snapshot,
     groups,
     grid: Grid { range, step: query.step, offset: query.offset },
-    aggregates: query.aggregates,
-    fill: query.fill,
-    across: query.across,
-    hold: query.hold,
+    formula: query.formula,
     lookahead,
     position: Position { group: 0, time: range.start },
   }
@@ -255,7 +235,9 @@ pub fn Cursor.fetch(edit self, size: PageSize) -> Page {
   }
 
   var page = Page {
-    in_thousandths: @aggregates.map(aggregate => is_in_thousandths(aggregate, @across)),
+    in_thousandths: @formula.aggregates.map(
+      aggregate => is_in_thousandths(aggregate, @formula.across)
+    ),
   }
 
   var position = copy @position
@@ -275,7 +257,10 @@ pub fn Cursor.fetch(edit self, size: PageSize) -> Page {
         @group_after(page.rows) == position.group and @time_after(page.rows) == part.edge(index)
       }
 
-      if @fill is some(:previous) and own.values is not none { position.earlier = own.values }
+      if @formula.fill is some(:previous) and own.values is not none {
+        position.earlier = own.values
+      }
+
       row = @row(own, group, part.bucket(index), position.earlier)
       proof parts_keep_the_buckets(@grid, part, index)
 
@@ -298,7 +283,7 @@ pub fn Cursor.fetch(edit self, size: PageSize) -> Page {
 
 fn Cursor.read(self, group: Group, part: Grid, edit effort: Effort) -> List<Figures> {
   claim if succeeds {
-    result.size == part.bucket_count() and every own in result { own.fits(@aggregates) }
+    result.size == part.bucket_count() and every own in result { own.fits(@formula.aggregates) }
   }
 
   claim if succeeds and can_read(@fleet(group), part, @lookahead) {
@@ -307,8 +292,8 @@ fn Cursor.read(self, group: Group, part: Grid, edit effort: Effort) -> List<Figu
     }
   }
 
-  if @across is some(across) {
-    return read_across(@snapshot, group, part, @aggregates, across, @hold, @lookahead, edit effort)
+  if @formula.across is not none {
+    return read_across(@snapshot, group, part, @formula, @lookahead, edit effort)
   }
 
   buckets = read_group(@snapshot, group, part, edit effort)
@@ -316,16 +301,21 @@ fn Cursor.read(self, group: Group, part: Grid, edit effort: Effort) -> List<Figu
     are_buckets_of(buckets, part, @snapshot.history, group.members)
   }
 
-  buckets.map(totals => Figures.of(@aggregates, totals))
+  buckets.map(totals => Figures.of(@formula.aggregates, totals))
 }
 
 fn Cursor.row(self, take own: Figures, group: Group, bucket: Span, earlier: List<i128>?) -> Row {
   claim result.group == group.name and result.bucket == bucket
   claim if @are_figures_of(own, group, bucket.start, bucket.end)
-      and (earlier?.size else @aggregates.size) == @aggregates.size {
+      and (earlier?.size else @formula.aggregates.size) == @formula.aggregates.size {
     @is_true_of(result, group)
   }
 
   turnout = own.turnout
-  Row { group: group.name, bucket, cell: Cell(own, @aggregates.size, @fill, earlier), turnout }
+  Row {
+    group: group.name,
+    bucket,
+    cell: Cell(own, @formula.aggregates.size, @formula.fill, earlier),
+    turnout,
+  }
 }

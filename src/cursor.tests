@@ -1,3 +1,4 @@
+import ./labels
 import ./model { Fixed }
 import ./protocol
 import ./storage { Latest }
@@ -11,10 +12,10 @@ fn snapshot_of(arguments: Str) -> Frozen<State> {
 
 fn sums_by_host() -> Cursor {
   query = Query {
-    aggregates: [:sum],
     selector: labels.parse_selector("m"),
     keys: ["host"],
     step: 10,
+    formula: Formula { aggregates: [:sum] },
   }
 
   Cursor(Latest.state(), query, Span { start: 5, end: 25 })

@@ -57,6 +57,7 @@ pub spec fn held_point(points: [Point], hold: Hold, start: Int, end: Int) -> Poi
 // `previous` and `next` are the points either side of a bucket that begins at `start`.
 pub spec fn may_hold(hold: Hold, previous: Point, next: Point?, start: Int) -> Bool {
   match hold {
+    :off => false
     :recent(max_age) => start - previous.time <= max_age
     :bridge(max_gap) => next is some(point) and point.time - previous.time <= max_gap
   }
@@ -168,6 +169,7 @@ pub proof fn nothing_stale_is_held(
   end: Int,
 ) {
   spec allowed = match hold {
+    :off => 0
     :recent(seconds) | :bridge(seconds) => seconds
   }
 

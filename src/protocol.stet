@@ -1,10 +1,11 @@
 // Parses a line into a request. README.md describes the commands.
 import ./cells { Fill }
-import ./cursor { PageSize, Query }
+import ./cursor { PageSize }
 import ./edits { Edit }
 import ./grid { Step }
 import ./labels { Name, Series, parse_name, parse_series }
 import ./points { Point, Span, Time, ascends, end_of_time, last_at_each_time }
+import ./query { Formula, Query }
 import ./rejection { Rejection }
 import ./tallies { Across }
 import ./totals { Aggregate }
@@ -50,7 +51,7 @@ pub fn parse(line: [u8]) -> Request {
 
 fn parse_query(aggregates: Str, selector: Str, step: Str, options: [Str]) -> Query {
   var query = Query {
-    aggregates: parse_aggregates(aggregates),
+    formula: Formula { aggregates: parse_aggregates(aggregates) },
     selector: labels.parse_selector(selector),
     step: Step.of(parse_duration(step)) else fail Rejection.duration,
   }
@@ -61,19 +62,18 @@ fn parse_query(aggregates: Str, selector: Str, step: Str, options: [Str]) -> Que
     set_option(edit query, option)
   }
 
-  (has_hold, has_bridge) = (given.has("HOLD"), given.has("BRIDGE"))
-  if has_hold and has_bridge { fail Rejection.syntax }
-  if (has_hold or has_bridge) and not can_hold(query) { fail Rejection.syntax }
+  if given.has("HOLD") and given.has("BRIDGE") { fail Rejection.syntax }
+  if query.formula.hold is not :off and not can_hold(query.formula) { fail Rejection.syntax }
   query
 }
 
 fn set_option(edit query: Query, option: [Str]) {
   match option {
-    ["ACROSS", across] => query.across = Across.from_name(across) else fail Rejection.syntax
-    ["BRIDGE", gap] => query.hold = :bridge(parse_duration(gap))
+    ["ACROSS", across] => query.formula.across = Across.from_name(across) else fail Rejection.syntax
+    ["BRIDGE", gap] => query.formula.hold = :bridge(parse_duration(gap))
     ["BY", keys] => query.keys = parse_keys(keys)
-    ["FILL", fill] => query.fill = Fill.from_name(fill) else fail Rejection.syntax
-    ["HOLD", age] => query.hold = :recent(parse_duration(age))
+    ["FILL", fill] => query.formula.fill = Fill.from_name(fill) else fail Rejection.syntax
+    ["HOLD", age] => query.formula.hold = :recent(parse_duration(age))
     ["OFFSET", offset] => query.offset = parse_duration(offset)
     else => fail Rejection.syntax
   }
@@ -90,10 +90,10 @@ fn refuse_repeat(take query: Query, options: [Str]) -> never {
 }
 
 // A held point stands for a gauge's level. `FILL previous` would repeat it after it's too old.
-fn can_hold(query: Query) -> Bool {
-  query.across is not none
-    and query.aggregates.all(aggregate => aggregate is :avg | :last | :min | :max)
-    and query.fill is not some(:previous)
+fn can_hold(formula: Formula) -> Bool {
+  formula.across is not none
+    and formula.aggregates.all(aggregate => aggregate is :avg | :last | :min | :max)
+    and formula.fill is not some(:previous)
 }
 
 fn parse_aggregates(word: Str) -> List<Aggregate> {

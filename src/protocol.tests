@@ -35,7 +35,7 @@ test "a series that's named again gets one edit, in which the later value wins" 
 test "a query's options come in any order, once each" {
   :prepare(_, query) =
     parse("PREPARE q max,sum cpu STEP 2d OFFSET 90m BY dc,host") else panic("it isn't a query")
-  expect query.aggregates == [:max, :sum]
+  expect query.formula.aggregates == [:max, :sum]
   expect (query.step, query.offset) == (172_800, 5_400)
   expect query.keys == ["dc", "host"]
 }

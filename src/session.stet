@@ -1,12 +1,13 @@
 // Carries out one connection's requests, and holds what it has prepared, opened and staged.
 import server/saved_state
 import ./backfill { Backfill, adds_points, begins_stretch }
-import ./cursor { Cursor, Page, PageSize, Query }
+import ./cursor { Cursor, Page, PageSize }
 import ./labels { Name }
 import ./memory { Shortage }
 import ./pins { Pin }
 import ./points { Span, ascends, end_of_time }
 import ./protocol { Request }
+import ./query { Query }
 import ./rejection { Rejection }
 import ./replies
 import ./series_set { SeriesSet }
