@@ -16,8 +16,8 @@ import ./totals { Aggregate, Totals }
 
 part proofs/across
 
-// The figures are right for the bucket from `start` up to `end`.
-pub spec fn are_figures_of(
+// With ACROSS, the figures are right for the bucket from `start` up to `end`.
+pub spec fn are_combined_from(
   figures: Figures,
   fleet: Fleet,
   aggregates: [Aggregate],
@@ -64,7 +64,7 @@ pub fn read_across(
   claim if succeeds and can_read(fleet, grid, lookahead) {
     every at, figures in result {
       formula.across is some(across)
-        and are_figures_of(
+        and are_combined_from(
           figures,
           fleet,
           formula.aggregates,

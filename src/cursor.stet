@@ -1,6 +1,6 @@
 // Streams a query's buckets from one snapshot: each group in turn, and its buckets in order of
 // time.
-import ./across { are_figures_of, can_read, read_across }
+import ./across { are_combined_from, can_read, read_across }
 import ./buckets {
   are_buckets_of, are_totals_of, group_increase, group_points, read_group, were_kept,
 }
@@ -14,7 +14,7 @@ import ./query { Formula, Query }
 import ./scan { Effort }
 import ./state { Group, State, members_of }
 import ./storage
-import ./tallies { Across, is_in_thousandths }
+import ./tallies { is_in_thousandths }
 import ./totals { Totals }
 
 pub type PageSize = Int where 1 <= it <= 10_000
@@ -97,50 +97,12 @@ spec fn Cursor.are_true(self, rows: [Row]) -> Bool {
     and @is_true_of(last, group)
 }
 
-// The row says what the group's raw points in the snapshot do.
+// This is the promise for each row: it reports the figures that the group's raw points give.
 spec fn Cursor.is_true_of(self, row: Row, group: Group) -> Bool {
   opaque
 
-  if @formula.across is some(across) { return @is_true_across(row, group, across) }
-
-  points = group_points(@snapshot.history, group.members, row.bucket.start, row.bucket.end)
-  increase = group_increase(@snapshot.history, group.members, row.bucket.start, row.bucket.end)
-  row.turnout is none and match row.cell {
-    :measured(values) => any totals: Totals {
-      are_totals_of(totals, points, increase) and shows(values, @formula.aggregates, totals)
-    }
-    else => points.size == 0 and @is_blank(row.cell)
-  }
-}
-
-spec fn Cursor.is_true_across(self, row: Row, group: Group, across: Across) -> Bool {
-  (fleet, start, end) = (@fleet(group), row.bucket.start, row.bucket.end)
-  (measured, held) = (fleet.count_measured(start, end), fleet.count_held(start, end))
-  row.turnout is some(turnout)
-    and turnout.measured == measured
-    and turnout.held == held
-    and (row.cell is :measured(_)) == (measured > 0 and held == 0)
-    and if measured + held == 0 {
-      @is_blank(row.cell)
-    } else {
-      row.cell is :measured(values) | :filled(values)
-        and fleet.comes_to(values, @formula.aggregates, across, start, end)
-    }
-}
-
-spec fn Cursor.fleet(self, group: Group) -> Fleet {
-  Fleet { history: @snapshot.history, members: group.members, hold: @formula.hold }
-}
-
-// The cell is right for a bucket in which no series is measured or held. This leaves out which
-// values `FILL previous` repeats.
-spec fn Cursor.is_blank(self, cell: Cell) -> Bool {
-  match cell {
-    :measured(_) => false
-    :filled(values) => @formula.fill is not none
-      and values.size == @formula.aggregates.size
-      and if @formula.fill is some(:zero) { values.all(value => value == 0) }
-    :empty => @formula.fill is not some(:zero)
+  any own: Figures {
+    @are_figures_of(own, group, row.bucket.start, row.bucket.end) and @reports(row, own)
   }
 }
 
@@ -149,7 +111,7 @@ spec fn Cursor.are_figures_of(self, own: Figures, group: Group, start: Int, end:
   opaque
 
   if @formula.across is some(across) {
-    return are_figures_of(own, @fleet(group), @formula.aggregates, across, start, end)
+    return are_combined_from(own, @fleet(group), @formula.aggregates, across, start, end)
   }
 
   points = group_points(@snapshot.history, group.members, start, end)
@@ -162,6 +124,31 @@ spec fn Cursor.are_figures_of(self, own: Figures, group: Group, start: Int, end:
     } else {
       points.size == 0
     }
+}
+
+spec fn Cursor.fleet(self, group: Group) -> Fleet {
+  Fleet { history: @snapshot.history, members: group.members, hold: @formula.hold }
+}
+
+// The row has the figures' values, and is marked as measured just if none of them is held.
+spec fn Cursor.reports(self, row: Row, own: Figures) -> Bool {
+  row.turnout == own.turnout and match own.values {
+    none => @is_blank(row.cell)
+    some(values) if own.turnout is some(turnout) and turnout.held > 0 => row.cell == :filled(values)
+    some(values) => row.cell == :measured(values)
+  }
+}
+
+// The cell is right for a bucket in which no series is measured or held. This leaves out which
+// values `FILL previous` repeats.
+spec fn Cursor.is_blank(self, cell: Cell) -> Bool {
+  match cell {
+    :measured(_) => false
+    :filled(values) => @formula.fill is not none
+      and values.size == @formula.aggregates.size
+      and if @formula.fill is some(:zero) { values.all(value => value == 0) }
+    :empty => @formula.fill is not some(:zero)
+  }
 }
 
 // With ACROSS, a bucket has just one true row, unless it's from `FILL previous`, which BRIDGE is

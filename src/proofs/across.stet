@@ -341,7 +341,7 @@ proof fn finishing(
   require every at, figures in buckets { are_read_from(figures, columns, at, across) }
   require every column in columns { is_column_of(column, grid, fleet) }
   claim every at in 0..buckets.size {
-    are_figures_of(buckets[at], fleet, aggregates, across, grid.edge(at), grid.edge(at + 1))
+    are_combined_from(buckets[at], fleet, aggregates, across, grid.edge(at), grid.edge(at + 1))
   } by {
     finishing_a_bucket(buckets[at], columns, at, grid, fleet, aggregates, across)
   }
@@ -363,7 +363,7 @@ proof fn finishing_a_bucket(
   require are_read_from(figures, columns, bucket, across)
   require every column in columns { is_column_of(column, grid, fleet) }
 
-  claim are_figures_of(figures, fleet, aggregates, across, start, end)
+  claim are_combined_from(figures, fleet, aggregates, across, start, end)
 
   prove every at in 0..columns.size { is_bucket_of(columns[at], bucket, grid, fleet) }
 
