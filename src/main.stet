@@ -9,17 +9,18 @@ import server/listener
 import server/saved_state
 import server/saved_state_disk
 import ./pins { Board, Pins }
+import ./saving
 import ./session
 import ./state { database }
 import ./storage
 import ./sweeper
 import ./talk
 
-// Only a write or a backfill changes stored points. `storage.trim_log` claims to keep them all, and
+// Only a write or a backfill changes stored points. `sweeper.trim_log` claims to keep them all, and
 // `Session.respond` claims to commit only what a client sent.
-claim never uses saved_state.Database.change except [storage.commit, storage.trim_log]
+claim never uses saved_state.Database.change except [saving.commit_with_retries, sweeper.trim_log]
 claim never uses saved_state.Database.write
-claim never uses storage.commit except [session.Session.respond]
+claim never uses saving.commit_with_retries except [session.Session.respond]
 claim never uses session.Session.respond except [talk.handle_connection]
 
 data Options is cli.Cli {

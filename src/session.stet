@@ -10,9 +10,9 @@ import ./protocol { Request }
 import ./query { Query }
 import ./rejection { Rejection }
 import ./replies
+import ./saving
 import ./series_set { SeriesSet }
 import ./state { database }
-import ./storage
 import ./sweeper
 import ./undo { Need }
 
@@ -41,10 +41,10 @@ pub fn Session.respond(edit self, line: [u8]) -> Text fails Rejection {
   claim if fails { not @can_commit() }
   claim if old @backfill is some(backfill) and backfill.is_spoiled { not @can_commit() }
 
-  claim never uses saved_state.Database.change except [storage.commit, storage.trim_log]
+  claim never uses saved_state.Database.change except [saving.commit_with_retries, sweeper.trim_log]
 
   // While a backfill is open, all that can be saved is the whole of it, if it isn't spoiled.
-  claim before storage.commit(edits) {
+  claim before saving.commit_with_retries(edits) {
     if old @backfill is some(backfill) { not backfill.is_spoiled and edits == backfill.edits }
   }
 
@@ -95,8 +95,8 @@ fn Session.run(edit self, request: Request, now: MonotonicTime) -> Text {
   }
 
   // A write or a backfill is only confirmed once it has been saved, and nothing else saves.
-  claim if succeeds and request is :write(_) | :commit { storage.commit returned _ }
-  claim before storage.commit(saved) {
+  claim if succeeds and request is :write(_) | :commit { saving.commit_with_retries returned _ }
+  claim before saving.commit_with_retries(saved) {
     request is :commit or (request is :write(edits) and saved == edits)
   }
 
@@ -104,7 +104,7 @@ fn Session.run(edit self, request: Request, now: MonotonicTime) -> Text {
     :write(edits) => {
       // It would be saved at once, though its sender may think that it's part of the transaction.
       if @backfill is not none { fail Rejection.begun }
-      replies.committed(storage.commit(edits))
+      replies.committed(saving.commit_with_retries(edits))
     }
     :begin => {
       if @backfill is not none { fail Rejection.begun }
@@ -113,7 +113,7 @@ fn Session.run(edit self, request: Request, now: MonotonicTime) -> Text {
     }
     :replace(series, span) => @stage(0, backfill => backfill.replace(series, span))
     :points(points) => @stage(points.size, backfill => backfill.add(points))
-    :commit => replies.committed(storage.commit(@end_backfill().finish()))
+    :commit => replies.committed(saving.commit_with_retries(@end_backfill().finish()))
     :abort => {
       _ = @end_backfill()
       replies.ok

@@ -5,6 +5,7 @@ import tasks
 import server/saved_state
 import server/saved_state_disk
 import ./pins { Board, Pins }
+import ./storage
 
 with Fs, Disk, FileInfo, FileControl = FakeDisk.new()
 with Pins = Board()

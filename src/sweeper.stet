@@ -1,11 +1,13 @@
 // Frees the parts of the undo log that no cursor needs. A write can't leave those out itself, since
 // a cursor may open while it's being saved.
 import tasks
+import server/rules
+import server/saved_state
 import server/store
 import ./memory { Shortage }
 import ./pins { Pins }
 import ./rejection { Rejection }
-import ./state { database }
+import ./state { database, hold_the_same }
 import ./storage
 import ./undo { Trim }
 
@@ -77,7 +79,7 @@ pub fn sweep(allowed: Int = max_changes, largest_batch: Int = 1_000_000) {
     // behind.
     batch_size = min(max(memory.spare() / bytes_to_trim, 16), largest_batch)
     trims = plan(batch_size, last)
-    if not trims.is_empty() { storage.trim_log(trims) }
+    if not trims.is_empty() { trim_log(trims) }
     if trims.size < batch_size { return }
     last = trims.last()
   }
@@ -101,4 +103,15 @@ fn plan(batch_size: Int, last: Trim?) -> List<Trim> {
   latest = database.state()
   needs = Pins.unexpired(Clock.monotonic()).map(pin => pin.1)
   storage.read(latest, state => state.history.log.unneeded(needs, batch_size, last))
+}
+
+fn trim_log(trims: [Trim]) {
+  // It makes just this change, which keeps every point of every series.
+  claim saved_state.Database.change.calls.size <= 1
+
+  database.change(rules.no_caller(), (state, _) => {
+    claim hold_the_same(state, old state)
+
+    state.trim_log(trims)
+  })
 }
