@@ -1,7 +1,6 @@
 // Reads a request's line, without the connection holding more than a piece of it as its own.
 import server/listener
-import ./memory
-import ./sweeper
+import ./room
 
 pub const max_size = 1 << 20
 
@@ -30,7 +29,10 @@ fn read_long(edit connection: listener.Connection) -> Frozen<List<u8>>? {
       continue
     }
 
-    fits = fits and sweeper.make_room(() => piece.size <= memory.left())
+    if fits {
+      room.ask_for(:frozen(piece.size), :make_room) catch _ { fits = false }
+    }
+
     if fits {
       for part in piece.chunks(piece_size) { pieces.push(Frozen.of(copy part)) }
     } else {
@@ -42,7 +44,7 @@ fn read_long(edit connection: listener.Connection) -> Frozen<List<u8>>? {
   }
 
   if not fits { return none }
-  sweeper.with_room(() => memory.contain(() => Frozen.of(join(pieces, size)))) catch _ { none }
+  room.run(:make_room, () => Frozen.of(join(pieces, size))) catch _ { none }
 }
 
 fn join(pieces: [Frozen<List<u8>>], size: Int) -> List<u8> {

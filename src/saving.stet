@@ -6,6 +6,7 @@ import server/saved_state
 import ./edits { Edit }
 import ./memory { Shortage }
 import ./rejection { Rejection }
+import ./room
 import ./state { Receipt, State, database }
 import ./sweeper
 
@@ -21,7 +22,7 @@ pub fn commit_with_retries(edits: [Edit]) -> Receipt fails Rejection {
 
   // When memory is nearly full, the store won't let the undo log grow. The write then comes before
   // the open cursors.
-  sweeper.with_room(() => commit_in_own_task(edits, is_logged: true)) catch Shortage {} {
+  room.retry_making_room(() => commit_in_own_task(edits, is_logged: true)) catch Shortage {} {
     commit_in_own_task(edits, is_logged: false) catch Shortage {} {
       Log.line("can't save a write: there isn't enough memory")
       fail Rejection.full
@@ -39,8 +40,7 @@ fn commit_in_own_task(edits: [Edit], is_logged: Bool) -> Receipt fails Rejection
   }
 
   // The rows that it replaces are `Frozen`, so without a limit they could crowd out other clients.
-  // An ordinary write isn't held to what's left now, which a large one ahead of it may be using.
-  limits = tasks.Limits { memory: max(memory.spare(), memory.limit() / 12) }
+  limits = tasks.Limits { memory: memory.for_commit() }
   tasks.isolated(limits: limits, () => commit_to_store(edits, is_logged)) catch failure {
     match failure {
       Rejection(reason) => fail reason
@@ -49,7 +49,7 @@ fn commit_in_own_task(edits: [Edit], is_logged: Bool) -> Receipt fails Rejection
         Log.line("can't tell whether a write was saved: {report}")
 
         // This one can't be tried again, but the client's next shouldn't fare the same.
-        if report.reason is :memory { _ = sweeper.end_heavy_cursors() }
+        if report.reason is :memory { _ = room.end_heavy_cursors() }
         fail Rejection.unsure
       }
       tasks.StopReport(report) => memory.fail_for(report)

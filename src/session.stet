@@ -3,13 +3,13 @@ import server/saved_state
 import ./backfill { Backfill, adds_points, begins_stretch }
 import ./cursor { Cursor, Page, PageSize }
 import ./labels { Name }
-import ./memory { Shortage }
 import ./pins { Pin }
 import ./points { Span, ascends, end_of_time }
 import ./protocol { Request }
 import ./query { Query }
 import ./rejection { Rejection }
 import ./replies
+import ./room
 import ./saving
 import ./series_set { SeriesSet }
 import ./state { database }
@@ -71,9 +71,7 @@ fn parse(line: [u8]) -> Frozen<Request> fails Rejection {
   claim if succeeds and result.value is :points(points) { ascends(points) }
 
   if line.size <= tiny_line_size { return Frozen.of(protocol.parse(line)) }
-  sweeper.with_room(() => memory.contain(() => Frozen.of(protocol.parse(line)))) catch Shortage {} {
-    fail Rejection.full
-  }
+  room.run(:make_room, () => Frozen.of(protocol.parse(line)))
 }
 
 fn Session.run(edit self, request: Request, now: MonotonicTime) -> Text {
@@ -132,8 +130,7 @@ fn Session.run(edit self, request: Request, now: MonotonicTime) -> Text {
 
 fn Session.stage(edit self, point_count: Int, step: fn(edit Backfill) fails Rejection) -> Text {
   edit backfill = @backfill else fail Rejection.unbegun
-  growth = backfill.most_growth(point_count)
-  if not sweeper.make_room(() => memory.has_room(growth)) { fail Rejection.full }
+  room.ask_for(:own(backfill.most_growth(point_count)), :make_room)
   step(edit backfill)
   replies.ok
 }
@@ -144,7 +141,7 @@ fn Session.end_backfill(edit self) -> Backfill { @backfill.take() else fail Reje
 
 fn Session.prepare(edit self, name: Name, query: Query) -> Text {
   if @queries.size >= max_queries and not @queries.has(name) { fail Rejection.many }
-  if not memory.has_room(query.selector.weight()) { fail Rejection.full }
+  room.ask_for(:own(query.selector.weight()), :refuse)
   @queries[name] = query
   replies.ok
 }
@@ -152,22 +149,21 @@ fn Session.prepare(edit self, name: Name, query: Query) -> Text {
 fn Session.open(edit self, name: Name, range: Span, now: MonotonicTime) -> Text {
   query = @queries.get(name) else fail Rejection.query
   if @leases.size >= max_cursors { fail Rejection.many }
-  if memory.left() < 0 { fail Rejection.full }
+
+  // A cursor's size isn't known yet, so this just refuses it if memory is already critical.
+  room.ask_for(:frozen(0), :refuse)
 
   // Opening lets a sweep run, so the pin has to come first. Until it's open, the cursor may read
   // any series at any time.
   latest = database.state()
   pin = Pin(Need { mark: latest.history.log.mark, end: end_of_time }, now + cursor_lifetime)
-  cursor = memory.contain(() => {
+  cursor = room.run(:refuse, () => {
     opened = Cursor(latest, query, range)
     pin.narrow(SeriesSet.of(opened.groups), range.end)
     opened
-  }) catch failure {
+  }) catch reason {
     // It can only have been ended by a write while memory was nearly full.
-    fail match failure {
-      Rejection(reason) if reason is not :cursor => reason
-      else => Rejection.full
-    }
+    fail if reason is :cursor { Rejection.full } else { reason }
   }
 
   @last_cursor_id += 1

@@ -58,12 +58,8 @@ fn read_at_once<T: Copy + Owned>(
   held: Frozen<State>,
   look: pure fn(State) -> T allowing marks.Rows,
 ) -> T {
-  if not memory.is_tight() { return store.read_state(held, state => look(state)) }
-
-  tasks.isolated(
-    () => store.read_state(held, state => look(state))
-  ) catch tasks.StopReport(report) {
-    memory.fail_for(report) catch Shortage {} { fail Rejection.full }
+  memory.contain_if_tight(() => store.read_state(held, state => look(state))) catch Shortage {} {
+    fail Rejection.full
   }
 }
 

@@ -4,9 +4,8 @@ import tasks
 import server/rules
 import server/saved_state
 import server/store
-import ./memory { Shortage }
+import ./memory
 import ./pins { Pins }
-import ./rejection { Rejection }
 import ./state { database, hold_the_same }
 import ./storage
 import ./undo { Trim }
@@ -17,6 +16,9 @@ const max_changes = 200_000
 
 const longest_pause = 5s
 
+// This is roughly the most that one changed point takes in the log.
+const bytes_per_change = 200
+
 // This is well over what one trim takes while it's saved.
 const bytes_to_trim = 2048
 
@@ -26,47 +28,14 @@ pub fn run() {
     swept = database.state().history.log.mark
     try_to_sweep()
 
-    // A sweep goes through the whole log, so a long one waits for more to be written. A short one
-    // comes before what isn't needed takes 2% of memory.
-    due = swept + min(100_000, memory.limit() / 10_000) + 10 * database.state().history.log.size()
+    // A sweep goes through the whole log, so a long one waits for more to be written.
+    changes = min(100_000, memory.for_unswept() / bytes_per_change)
+    due = swept + changes + 10 * database.state().history.log.size()
     _ = store.on_sync.wait_until(longest_pause, () => database.state().history.log.mark >= due)
   }
 }
 
-// Runs a step of a write. If that's short of memory, it frees what no cursor needs and tries again,
-// and then ends the cursors if they're what's in the way.
-pub fn with_room<T>(step: fn() -> T fails Rejection | Shortage) -> T fails Rejection | Shortage {
-  step() catch Shortage {} {
-    try_to_sweep()
-    step() catch Shortage {} {
-      if not end_heavy_cursors() { fail Shortage {} }
-      step()
-    }
-  }
-}
-
-// Returns whether a write has the memory that it needs, once room has been made if it didn't.
-pub fn make_room(is_enough: fn() -> Bool) -> Bool {
-  with_room(() => if not is_enough() { fail Shortage {} }) catch _ { return false }
-  true
-}
-
-// Ends every cursor and frees what was kept for them, unless that's too little to be worth it.
-// Returns whether it did.
-pub fn end_heavy_cursors() -> Bool {
-  logged = storage.read(database.state(), state => state.history.log.weight()) catch _ {
-    return false
-  }
-
-  pinned = Pins.unexpired(Clock.monotonic())
-  if logged + pinned.sum(pin => pin.1.weight()) < memory.limit() / 32 { return false }
-
-  for (id, _) in pinned { Pins.remove(id) }
-  try_to_sweep()
-  true
-}
-
-fn try_to_sweep() {
+pub fn try_to_sweep() {
   tasks.isolated(() => sweep()) catch _ { Log.line("can't free what cursors no longer need") }
 }
 
@@ -77,7 +46,7 @@ pub fn sweep(allowed: Int = max_changes, largest_batch: Int = 1_000_000) {
   loop {
     // Every writer gets a turn between two batches, so with small ones the sweeps would fall
     // behind.
-    batch_size = min(max(memory.spare() / bytes_to_trim, 16), largest_batch)
+    batch_size = min(max(memory.for_new_task() / bytes_to_trim, 16), largest_batch)
     trims = plan(batch_size, last)
     if not trims.is_empty() { trim_log(trims) }
     if trims.size < batch_size { return }

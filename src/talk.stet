@@ -13,7 +13,7 @@ pub const options: listener.Options = listener.Options {
   shutdown_timeout: 10s,
   files_per_connection: 0,
   memory_per_connection: 2 * lines.max_size,
-  limits: tasks.Limits { cpu: :per_slice(10s), memory: memory.connection_limit },
+  limits: tasks.Limits { cpu: :per_slice(10s), memory: memory.for_connection },
 }
 
 pub fn handle_connection(edit connection: listener.Connection) {
