@@ -1,37 +1,13 @@
 // Compares the whole server with the slow model. scenes/ tests it one subject at a time.
 import random
 import server/scenarios { close, power_loss, start }
-import ./model { Change, Model, pick, some_change, some_question }
-import ./scenes/client { fetch, open, run, send, with_server, words_of }
+import ./model { Model, pick, some_question }
+import ./requests { backfill_at_random, write_at_random }
+import ./scenes/client { fetch, open, send, with_server }
 
 with scenarios
 
-fn write_at_random(edit rng: random.Rng, edit model: Model) {
-  changes = List.filled_by(1 + rng.below(4), _ => some_change(edit rng, is_backfill: false))
-  run("writer", "WRITE" + changes.map(it => " {it.series()} {words_of(it.pairs)}").join(""))
-  for change in changes { model.apply(change) }
-}
-
-fn stage(change: Change) {
-  (start, end) = change.cleared else panic("it isn't a stretch")
-  run("writer", "REPLACE {change.series()} {start} {end}")
-  for pairs in change.pairs.chunks(3) { run("writer", "POINTS {words_of(pairs)}") }
-}
-
-fn backfill_at_random(edit rng: random.Rng, edit model: Model) {
-  changes = List.filled_by(rng.below(5), _ => some_change(edit rng, is_backfill: true))
-  run("writer", "BEGIN")
-  for change in changes { stage(change) }
-
-  match rng.below(6) {
-    0 => run("writer", "ABORT")
-    1 => expect send("writer", "CLOSE 99\nCOMMIT").contains("\nERR spoiled ")
-    else => {
-      run("writer", "COMMIT")
-      for change in changes { model.apply(change) }
-    }
-  }
-}
+fn send_as_writer(request: Str) -> Text { send("writer", request) }
 
 // An open cursor, and the rows that it has yet to give.
 data Held { connection: Text, id: Text, rows: List<Text> }
@@ -61,11 +37,11 @@ test "a cursor that's held across commits gives the model's rows from when it op
   with_server(() => {
     var rng = random.new(seed), model = Model(), cursors = List<Held>()
     for _ in 0..2 {
-      write_at_random(edit rng, edit model)
+      write_at_random(edit rng, edit model, send_as_writer)
       for connection in ["reader", "writer", "reader", "writer"] {
         cursors.push(hold_at_random(edit rng, model, connection))
-        backfill_at_random(edit rng, edit model)
-        if rng.below(2) == 0 { write_at_random(edit rng, edit model) }
+        backfill_at_random(edit rng, edit model, send_as_writer)
+        if rng.below(2) == 0 { write_at_random(edit rng, edit model, send_as_writer) }
         fetch_from_each(edit cursors, pick(edit rng, [1, 3, 50]))
       }
 

@@ -8,8 +8,10 @@ import tasks
 import server/saved_state
 import server/saved_state_disk
 import ./labels
-import ./model { Model, pick, some_change, some_question }
+import ./model { Model, pick, some_question }
 import ./pins { Board, Pins }
+import ./replies
+import ./requests { backfill_at_random, write_at_random }
 import ./session { Session }
 import ./state { database }
 import ./storage
@@ -21,6 +23,10 @@ with storage.Latest = storage.FromStore {}, Pins = Board()
 
 fn Session.accept(edit self, requests: Str) {
   for line in requests.lines() { _ = @respond(line) }
+}
+
+fn Session.reply_to(edit self, request: Str) -> Text {
+  @respond(request) catch reason { replies.error(reason) }
 }
 
 // Returns the rows of a reply to FETCH.
@@ -340,7 +346,7 @@ fn Session.open_slowly(edit self, meanwhile: fn()) -> Text {
   @accept("WRITE" + List.filled_by(slow_count, host => " m,h={host.zero_pad(3)} 0:1").join(""))
   @accept("PREPARE q last m STEP 1m ACROSS sum BRIDGE 1h")
   (reply, _) = tasks.all(
-    () => @respond("OPEN q 0 120") catch reason { "ERR {reason.name}" },
+    () => @reply_to("OPEN q 0 120"),
     () => {
       while storage.Latest.state.calls.is_empty() { _ = tasks.yield_now() }
       meanwhile()
@@ -371,7 +377,7 @@ test "an OPEN with BRIDGE is refused if a write ends the open cursors meanwhile"
     Session().accept("WRITE m,h={slow_count - 1} 200:1")
   })
 
-  expect reply == "ERR full"
+  expect reply == replies.error(:full)
   expect Pins.unexpired(Clock.monotonic()).is_empty()
 }
 
@@ -379,22 +385,10 @@ test "an OPEN with BRIDGE is refused if a write ends the open cursors meanwhile"
 
 fn change_at_random(edit rng: random.Rng, edit model: Model) {
   var writer = Session()
-  is_backfill = rng.below(2) == 0
-  if is_backfill { writer.accept("BEGIN") }
-  for _ in 0..=rng.below(6) {
-    change = some_change(edit rng, is_backfill)
-    points = change.pairs.map(((time, value)) => "{time}:{value}").join(" ")
-    if change.cleared is some((start, end)) {
-      writer.accept("REPLACE {change.series()} {start} {end}")
-      if not points.is_empty() { writer.accept("POINTS {points}") }
-    } else {
-      writer.accept("WRITE {change.series()} {points}")
-    }
-
-    model.apply(change)
+  backfill_at_random(edit rng, edit model, request => writer.reply_to(request))
+  for _ in 0..rng.below(7) {
+    write_at_random(edit rng, edit model, request => writer.reply_to(request))
   }
-
-  if is_backfill { writer.accept("COMMIT") }
 }
 
 test "whatever is written, and whenever files are replaced, a cursor gives all of its rows" {

@@ -2,7 +2,8 @@
 import tasks
 import server/scenarios { close, wait, write_bytes }
 import /src/rejection { Rejection }
-import ./client { chart, fetch, run, send, with_server, words_of }
+import /src/requests { words_of }
+import ./client { chart, fetch, run, send, with_server }
 
 with scenarios
 

@@ -42,8 +42,3 @@ pub fn paged_chart(query: Str, range: Str) -> List<Text> {
   for row in rows { expect fetch("a", "{id} 1") == [row] }
   rows
 }
-
-// Writes each time and value as a point.
-pub fn words_of(pairs: [(Int, Int)]) -> Text {
-  pairs.map(((time, value)) => "{time}:{value}").join(" ")
-}

@@ -1,6 +1,7 @@
 // Charts of gauges, with `avg`, `last`, ACROSS and HOLD.
 import server/scenarios { wait }
-import ./client { fetch, open, paged_chart, run, send, with_server, words_of }
+import /src/requests { words_of }
+import ./client { fetch, open, paged_chart, run, send, with_server }
 
 with scenarios
 

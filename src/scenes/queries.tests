@@ -1,6 +1,7 @@
 // Queries and their cursors.
 import server/scenarios { wait }
-import ./client { chart, fetch, open, run, send, with_server, words_of }
+import /src/requests { words_of }
+import ./client { chart, fetch, open, run, send, with_server }
 
 with scenarios
 
