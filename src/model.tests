@@ -1,5 +1,5 @@
 // Compares the rows that a client gets with those of a slow model, which keeps only raw points and
-// calls none of the server's code. main.tests and snapshots.tests use it too.
+// calls none of the server's code. main.tests and session.tests use it too.
 import random
 import ./cursor { Cursor }
 import ./edits { Edit }
