@@ -248,21 +248,21 @@ Each rule is proved as far as "Where the proofs stop" says, below.
 - That valid requests are accepted, that the limits are kept, and that a connection which ends
   discards its backfill.
 - That a cursor lasts through writes and the store's merges, that it ends early only for the two reasons
-  above, and that what was kept for it is freed. test/cursors.py tries the bound at its real size.
+  above, and that what was kept for it is freed. test/size_cursor_bound.py tries the bound at its real size.
   slow/heavy_writes.py, which is run by hand, waits for real merges.
 - That a shortage of memory passes, that a write which doesn't fit gets a true reply, and the figures
-  under Memory. test/shortage.py, full.py, memory.py and limits.py do that on the built server, and
+  under Memory. test/memory_*.py and size_write_limits.py do that on the built server, and
   slow/full_size.py, which is run by hand, has the largest cases.
-- That overlaps don't make a backfill much slower, which test/overlaps.py times, and that `hours=` and
+- That overlaps don't make a backfill much slower, which test/speed_of_overlaps.py times, and that `hours=` and
   `days=` count what its stretches would rebuild one by one.
 - That a commit is whole, a confirmed one is kept and a doubtful one gets `ERR unsure`, through
   simulated crashes, power losses, disk faults and concurrent clients.
 - That only the summaries whose points changed are rebuilt, and raw points are only read at the edges
   and in hours that have changed since OPEN, however long a HOLD or a BRIDGE is.
-- That a chart isn't slowed by what's kept for older cursors, which test/charts.py times.
-- Size. test/run.py runs the built server on four months of 20 series at a point a minute, and on the
+- That a chart isn't slowed by what's kept for older cursors, which test/speed_of_charts.py times.
+- Size. test/size_months_and_series.py runs the built server on four months of 20 series at a point a minute, and on the
   largest writes and the most series. Charting those months by day takes a few milliseconds, and the
   largest writes take a few seconds, during which other writers wait. Removing points has no limit but
   those on hours and memory, and clearing 50,000 full hours takes about 10 seconds.
-  test/gauges.py holds 100,000 series through 10,000 rows, which takes about a second. With
+  test/speed_of_holds.py holds 100,000 series through 10,000 rows, which takes about a second. With
   BRIDGE, long or short, it takes up to two, of which OPEN takes half a second.

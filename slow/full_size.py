@@ -8,9 +8,10 @@ import sys
 
 sys.path.append(str(pathlib.Path(__file__).resolve().parents[1] / "test"))
 from harness import DAY, HOUR, Client, fresh_server, running_server, timed
-from memory import any_values, remove_a_year, write_late_in_the_hour
-from overlaps import from_here_on
-from shortage import cursors_fill_memory
+from memory_is_enough import remove_a_year, write_late_in_the_hour
+from memory_shortage_passes import cursors_fill_memory
+from speed_of_overlaps import from_here_on
+from workloads import any_values
 
 with running_server():
     from_here_on(Client(), step=1, period=DAY)

@@ -9,7 +9,8 @@ import sys
 import time
 
 sys.path.append(str(pathlib.Path(__file__).resolve().parents[1] / "test"))
-from harness import Client, heavy_writes, running_server
+from harness import Client, running_server
+from workloads import heavy_writes
 
 QUERY = "sum,increase hits STEP 1m BY host"
 

@@ -1,8 +1,6 @@
 """Starts the built server and talks to it, for the scripts. They need PROGRAM and PORT."""
 import contextlib
-import functools
 import os
-import random
 import shutil
 import socket
 import subprocess
@@ -86,28 +84,13 @@ def timed(name):
     print(f"{time.monotonic() - began:7.3f} s  {name}", flush=True)
 
 
-def load_year(client, series, start, value, step=1):
-    """Gives the series `value(t)` every `step` seconds, in backfills of five days."""
-    for first in range(start, start + YEAR, 5 * DAY):
-        end = first + 5 * DAY
-        client.backfill([(series, first, end, [(t, value(t)) for t in range(first, end, step)])])
-
-
-@functools.cache
-def random_month(seed):
-    """Returns requests that stage a 62-bit value a minute."""
-    rng = random.Random(seed)
-    halves = [range(0, 15 * DAY, 60), range(15 * DAY, 30 * DAY, 60)]
-    return ["POINTS " + " ".join(f"{t}:{rng.getrandbits(62)}" for t in half) for half in halves]
-
-
-def heavy_writes(seeds, address="127.0.0.1"):
-    """For each seed, replaces a month of 20 series in one backfill."""
-    client = Client(address)
-    for seed in seeds:
-        client.run("BEGIN")
-        for host in range(20):
-            client.run(f"REPLACE other,h={host} 0 {30 * DAY}")
-            for request in random_month(seed):
-                client.run(request)
-        client.run("COMMIT")
+def soon(attempt):
+    """Calls `attempt` until it passes its assertions, which it has 15 seconds to do."""
+    deadline = time.monotonic() + 15
+    while True:
+        try:
+            return attempt()
+        except AssertionError:
+            if time.monotonic() > deadline:
+                raise
+            time.sleep(0.2)

@@ -4,8 +4,9 @@ memory that it says is enough."""
 import random
 
 from harness import DAY, HOUR, Client, running_server, timed
+from workloads import T
 
-T, END_OF_TIME = 1_799_971_200, 253_402_300_800
+END_OF_TIME = 253_402_300_800
 
 
 def extreme_values_in_the_most_hours(client):

@@ -3,9 +3,9 @@
 import random
 import time
 
-from harness import DAY, HOUR, YEAR, Client, load_year, running_server
+from harness import DAY, HOUR, YEAR, Client, running_server
+from workloads import T, load_year
 
-T = 1_799_971_200
 Y = T + YEAR
 
 

@@ -1,17 +1,9 @@
 #!/usr/bin/env python3
-"""Sends large writes and removals to servers that have little memory."""
-import random
+"""Sends large writes and removals to servers with just the memory that README.md says is enough."""
 import time
 
-from harness import HOUR, YEAR, Client, fresh_server, load_year, running_server, timed
-
-T = 1_799_971_200
-
-
-def any_values(bits):
-    """Returns a function that draws values of this many bits, around zero."""
-    rng = random.Random(bits)
-    return lambda _: rng.getrandbits(bits) - 2**(bits - 1)
+from harness import HOUR, YEAR, Client, fresh_server, running_server, timed
+from workloads import T, any_values, load_year
 
 
 def write_late_in_the_hour(value):

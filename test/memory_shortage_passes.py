@@ -1,23 +1,9 @@
 #!/usr/bin/env python3
 """Fills the built server's memory, and checks that it carries on without a restart."""
 import random
-import time
 
-from harness import DAY, YEAR, Client, fresh_server, timed
-
-T = 1_799_971_200
-
-
-def soon(attempt):
-    """Calls `attempt` until it passes its assertions, which it has 15 seconds to do."""
-    deadline = time.monotonic() + 15
-    while True:
-        try:
-            return attempt()
-        except AssertionError:
-            if time.monotonic() > deadline:
-                raise
-            time.sleep(0.2)
+from harness import DAY, YEAR, Client, fresh_server, soon, timed
+from workloads import T, add_series_until_full, long_name
 
 
 def cursors_fill_memory(memory, minutes):
@@ -46,20 +32,6 @@ def cursors_fill_memory(memory, minutes):
         rows, _ = soon(lambda: writer.chart("count m0 STEP 1d", T, T + DAY))
         assert rows == [f"m0 1799971200 1800057600 measured {1000 * (1 + minutes)}"]
         soon(lambda: writer.run("WRITE probe 0:1"))
-
-
-def long_name(n):
-    return f"up,id={random.Random(n).randbytes(244).hex()}"
-
-
-def add_series_until_full(client):
-    for first in range(0, 100_000, 1000):
-        reply = client.ask("WRITE " + " ".join(f"{long_name(n)} {T}:1"
-                                               for n in range(first, first + 1000)))
-        if not reply.startswith("OK "):
-            assert reply.startswith("ERR full ") and first >= 44_000, (first, reply)
-            return first
-    raise AssertionError("memory never filled")
 
 
 def remove_series(client, numbers):

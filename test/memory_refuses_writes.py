@@ -3,9 +3,8 @@
 import concurrent.futures
 import random
 
-from harness import HOUR, Client, fresh_server, timed
-from memory import any_values
-from shortage import add_series_until_full, soon
+from harness import HOUR, Client, fresh_server, soon, timed
+from workloads import add_series_until_full, any_values
 
 
 def count(client, series, end):

@@ -3,7 +3,8 @@
 import concurrent.futures
 import time
 
-from harness import HOUR, Client, heavy_writes, running_server, timed
+from harness import HOUR, Client, running_server, timed
+from workloads import heavy_writes
 
 BOUND = 200_000
 
