@@ -5,6 +5,7 @@ import shutil
 import socket
 import subprocess
 import time
+import types
 
 PORT = int(os.environ["PORT"])
 HOUR, DAY = 3600, 86400
@@ -35,11 +36,14 @@ class Client:
         for at in range(0, len(points), 20_000):
             self.run("POINTS " + " ".join(f"{t}:{v}" for t, v in points[at:at + 20_000]))
 
-    def backfill(self, stretches):
-        """Commits the stretches, each of which is the arguments of `stage`."""
+    def begin(self, stretches):
+        """Begins a backfill of the stretches, each of which is the arguments of `stage`."""
         self.run("BEGIN")
         for stretch in stretches:
             self.stage(*stretch)
+
+    def backfill(self, stretches):
+        self.begin(stretches)
         return self.run("COMMIT")
 
     def open(self, query, start, end):
@@ -78,10 +82,13 @@ def fresh_server(**settings):
 
 
 @contextlib.contextmanager
-def timed(name):
-    began = time.monotonic()
-    yield
-    print(f"{time.monotonic() - began:7.3f} s  {name}", flush=True)
+def timed(name=None):
+    """Yields an object that has the block's `seconds` afterward, and prints them if it's named."""
+    took, began = types.SimpleNamespace(), time.perf_counter()
+    yield took
+    took.seconds = time.perf_counter() - began
+    if name:
+        print(f"{took.seconds:7.3f} s  {name}", flush=True)
 
 
 def soon(attempt):

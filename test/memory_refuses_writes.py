@@ -24,8 +24,7 @@ def too_large_to_save():
         cursor = reader.open("sum other STEP 1m", 0, 60)
         reader.run("WRITE other 0:8")
 
-        client.run("BEGIN")
-        client.stage("y", 0, hours * HOUR, [])
+        client.begin([("y", 0, hours * HOUR, [])])
         assert client.ask("COMMIT").startswith("ERR full ")
         corrections = " ".join(f"{n * HOUR}:1" for n in range(1100))
         assert client.ask(f"WRITE y {corrections} {hours * HOUR}:1").startswith("ERR full ")

@@ -3,7 +3,7 @@
 import itertools
 import time
 
-from harness import HOUR, Client, running_server
+from harness import HOUR, Client, running_server, timed
 
 
 def change_many_hours(client, series):
@@ -15,13 +15,13 @@ def change_one_hour_often(client, series):
         client.run(f"WRITE {series} 0:{-1 - value}")
 
 
-def time_chart(client, series, write):
+def fetch_time(client, series, write):
     """Returns how long a new cursor's FETCH takes, if a write comes just before it."""
     cursor = client.open(f"sum {series} STEP 1h", 0, HOUR)
     client.run(f"WRITE {write}")
-    began = time.perf_counter()
-    client.drain(cursor)
-    return time.perf_counter() - began
+    with timed() as took:
+        client.drain(cursor)
+    return took.seconds
 
 
 with running_server():
@@ -42,7 +42,7 @@ with running_server():
     slowed, values = [], itertools.count(10_000)
     for pair, write in itertools.product(pairs, ["other 0:{n}", "{own} 3600:{n}", "{own} 0:{n}"]):
         # Taking turns, and the best of many, keeps a busy machine out of the comparison.
-        tries = [[time_chart(client, own, write.format(own=own, n=next(values))) for own in pair]
+        tries = [[fetch_time(client, own, write.format(own=own, n=next(values))) for own in pair]
                  for _ in range(100)]
         held_time, free_time = map(min, zip(*tries))
         if held_time > 3 * free_time:

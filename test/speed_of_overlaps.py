@@ -1,32 +1,21 @@
 #!/usr/bin/env python3
 """Times backfills whose stretches overlap."""
 import random
-import time
 
-from harness import DAY, HOUR, YEAR, Client, running_server
+from harness import DAY, HOUR, YEAR, Client, running_server, timed
 from workloads import T, load_year
 
 Y = T + YEAR
 
 
-def time_commit(client, stretches):
-    """Returns the COMMIT's receipt, and how long it took."""
-    client.run("BEGIN")
-    for stretch in stretches:
-        client.stage(*stretch)
-    began = time.monotonic()
-    receipt = client.run("COMMIT")
-    return receipt, time.monotonic() - began
-
-
 def from_here_on(client, step, period):
     """Replaces a year a period at a time, with each stretch running to the end of the year."""
     load_year(client, "y", T, lambda t: 1000 * (t - T), step)
-    receipt, took = time_commit(client, (
-        ("y", start, Y, [(t, 1) for t in range(start, start + period, 60)])
-        for start in range(T, Y, period)))
-    print(f"{took:7.3f} s  replace a year from each of {YEAR // period} times on", flush=True)
-    assert (receipt["hours"], receipt["days"]) == ("8760", "365") and took < 20
+    client.begin(("y", start, Y, [(t, 1) for t in range(start, start + period, 60)])
+                 for start in range(T, Y, period))
+    with timed(f"replace a year from each of {YEAR // period} times on") as took:
+        receipt = client.run("COMMIT")
+    assert (receipt["hours"], receipt["days"]) == ("8760", "365") and took.seconds < 20
     rows, _ = client.chart("count,sum y STEP 3650d", T, Y)
     assert rows == ["y 1799971200 1831507200 measured 525600 525600"]
 
@@ -52,21 +41,23 @@ def any_overlaps(client, rng):
     def spread(hours):
         return hours * DAY  # With a day for each hour, there are the most rows to pass over.
 
-    def time_apart():
-        apart = [range(h, h + 5) for h in range(0, HOURS, 5)]
-        points = [[(spread(h) + 1 + n, -1) for h in hours for n in range(2)] for hours in apart]
-        return time_commit(client, (
-            ("s", spread(hours.start), spread(hours.stop), own)
-            for hours, own in zip(apart, points)))[1]
+    def apart():
+        for first in range(0, HOURS, 5):
+            points = [(spread(h) + 1 + n, -1) for h in range(first, first + 5) for n in range(2)]
+            yield "s", spread(first), spread(first + 5), points
 
     slowed = []
     for name, spans, count in overlapping_shapes(rng):
-        usual = time_apart()
-        _, took = time_commit(client, (
+        client.begin(apart())
+        with timed("apart") as usual:
+            client.run("COMMIT")
+
+        client.begin(
             ("s", spread(start), spread(end), [(spread(start + h), n) for h in range(count)])
-            for n, (start, end) in enumerate(spans)))
-        print(f"{took:7.3f} s  {name}, against {usual:.3f} s", flush=True)
-        if took > 1 + 3 * usual:
+            for n, (start, end) in enumerate(spans))
+        with timed(name) as took:
+            client.run("COMMIT")
+        if took.seconds > 1 + 3 * usual.seconds:
             slowed.append(name)
     assert not slowed, slowed
 
