@@ -18,12 +18,11 @@
    a whole bucket gives the same row wherever my range starts and ends, and whatever the size of my pages.
 10. A shortage of memory passes without a restart: within seconds of the cursors and requests that caused it
     ending, I can chart and write again.
-11. A WRITE or a COMMIT within the limits gets a true reply, however short memory is. The one exception is that my
-    connection can be dropped if it holds megabytes of its own when others fill memory.
+11. A WRITE or a COMMIT within the limits is never left without a reply for want of memory, and the reply is true.
+    The one exception is that my connection can be dropped if it holds megabytes of its own when others fill memory.
 
 ## Other rules
 - One request's time isn't limited.
-- When a backfill's stretch was written to meanwhile, the later commit wins.
 - A series' first point adds no increase, and nor does a drop to a value below zero.
 - `FILL previous` repeats the group's latest measured bucket in the range. Buckets before the first
   one stay empty.
@@ -41,7 +40,6 @@
 - A series that lacks a label fails a test with `=`, passes one with `!=`, and is grouped under a name
   without that label.
 - A query that matches no series gives empty buckets, or no rows if it has `BY`.
-- A series exists for as long as it has a point at any time. Nothing expires by age.
 - A WRITE may name a series more than once, and the later value at a time wins.
 - An hour counts once toward a write's limits, with the most points that any stretch leaves in it. Its
   summary is rebuilt if any stretch changes it, even if a later one changes it back.

@@ -1,20 +1,29 @@
 # Time Series Range Reader
 
-A TCP server that stores labeled integer measurements, and answers queries for them in time buckets.
-It keeps a summary of each hour and each day of a series, and reads raw points only where a bucket's
-edge runs through an hour. A cursor reads from a fixed snapshot, and a backfill replaces stretches of
-history in one transaction.
+This is a server for drawing charts from months of measurements, such as requests served or memory in
+use. Collectors send it labeled integers over TCP. A client then asks for totals, extremes, averages or
+counter increases in time buckets, and reads the rows a page at a time.
+
+Long charts are quick, because the server keeps a summary of each hour and each day, and reads raw points
+only where a bucket's edge runs through an hour. A chart doesn't change while it's being read, and bad
+history can be replaced in one transaction, which is called a backfill.
+
+## Running it
+Build the server and start it. It creates the data folder if there's none, and an older build's folder
+opens as it is, though that build can't open it again afterward.
 
     stet build
     tmp/main --listen 127.0.0.1:7070 --data data
 
 There's no sign-in or TLS, so listen only where every caller may read and replace all history.
 
-An older build's data folder opens as it is, but that build can't open it again afterward.
-
 ## An example
-Connect with any line-based client, such as `nc 127.0.0.1 7070`, and send the lines marked `>`.
-Host a's counter restarts at second 70, and nothing was recorded in the third minute.
+With an empty data folder, connect from another terminal with any line-based client, such as
+`nc 127.0.0.1 7070`. Send the lines marked `>`, without the mark. The other lines are the replies.
+
+This records a counter on two hosts as `TIME:VALUE` points, and charts it by the minute. Host a's counter
+restarts at second 70, and nothing was recorded in the third minute. OPEN starts a cursor, and FETCH reads
+its rows. In between, a backfill corrects host a.
 
     > WRITE hits,dc=east,host=a 0:100 30:130 70:4 200:10 hits,dc=east,host=b 0:7 80:9
     OK version=1 hours=2 days=2
@@ -72,6 +81,20 @@ doesn't.
 
 **Use BRIDGE for history, and wherever hosts come and go. Use HOLD for the live end of a chart,** where a
 late host's next point hasn't arrived, and BRIDGE would leave it out until that does.
+
+## What to watch for
+- **A counter that dips, even by one, is taken to have restarted.** If it goes from 1000010 to 1000009, that
+  bucket's increase is 1000009, and it's marked `measured`. Correcting one point too far up has that effect
+  on the next.
+- **A backfill replaces whatever was written to its stretches while it was open.** Another client's WRITE
+  there is confirmed, and is then erased by the COMMIT. Neither client is told, so don't backfill times that
+  a collector is still writing.
+- **A large collector has to split its WRITE late in the hour.** The limit of 4,000,000 points counts those
+  that are already in the hours it touches. With 20,000 series sampled every 15 seconds, one WRITE for all
+  of them gets `ERR large` from minute 50 on. Two WRITEs of 10,000 series each are saved.
+- **Retired hosts count toward the limit on series until their points are removed.** Nothing expires. At the
+  limit, a WRITE that names a new series gets `ERR full`, and its other points aren't saved either. To remove
+  a series, send `BEGIN`, `REPLACE series 0 253402300800` and `COMMIT`.
 
 ## The protocol
 A request is one line of words. Its reply is `OK …` or `ERR reason explanation`, and requests may be
@@ -134,17 +157,17 @@ A selector is a metric and any tests of labels, as in `cpu,dc=east|west,host!=a`
 Rows come group by group in order of name, and then in order of time. Each is `group start end`, and
 then `measured values…`, `filled values…` or `empty`. With ACROSS, the values are followed by
 `series=M held=H`, where M series had a point in the bucket and H were held. A FETCH also says how many
-stored summaries it used and how many raw points it read.
+stored summaries it used and how many raw points it read. One that's rejected doesn't move its cursor.
 
 **A cursor outlasts other clients' writes.** It lasts until it's done or closed, its connection ends or
 its 30 minutes are up, and gives just the rows that it would have given at once. For that, the server
 keeps in memory the points that writes have replaced. An hour that has changed since OPEN is read from
-its raw points, which shows in `points=`. A cursor may end early for two reasons alone, with
-BRIDGE too:
+its raw points, which shows in `points=`. A cursor may end early for only two reasons:
 - More than 200,000 points of the series that it selected, at times before the end of its range, have
   been written or removed since OPEN.
 - A write came while about three quarters of the server's memory was in use, counting what that write
-  itself needed.
+  itself needed. A step of a backfill counts as a write here, and so does any line of over 128 bytes that
+  there's no room to read or parse.
 
 Its FETCH then gets `ERR cursor`, and never a row from newer data.
 
@@ -159,6 +182,9 @@ Its FETCH then gets `ERR cursor`, and never a row from newer data.
 | A WRITE or a COMMIT | 50,000 hours of its series, left with 4,000,000 points. 1,000 hours always fit, given the memory below |
 | A connection | 100 queries, 16 cursors, 5 minutes of silence, and 512 MiB, past which it's dropped |
 | A cursor | 30 minutes, and 200,000 changes to its own points |
+
+Charting four months of 20 series by day takes a few milliseconds. The largest writes take a few seconds, and
+removing 50,000 full hours takes about ten, during which other writers wait.
 
 ### Memory
 The server's limit is `STET_MEMORY`, as in `STET_MEMORY=1G`, or else the machine's memory. This much is
@@ -185,84 +211,39 @@ A connection can still be dropped if it holds megabytes of its own, in a staged 
 page of rows, at a moment when others have filled three quarters of memory.
 
 ## What's proved
-Each rule is proved as far as "Where the proofs stop" says, below.
+The compiler proves these for every input, within the bounds that follow the list.
 
-- **A commit does just what it was given.** The last write or stretch that covers a time in a series
-  says what's there, and every other point of every series is kept. That holds however the stretches
-  overlap, and an hour's points unpack to just those that were packed.
-- **Only a write or a backfill changes stored points.** The one other change that the server makes,
-  which frees what was kept for cursors, keeps every point of every series.
-- **The summaries match the raw points after every commit,** whatever code makes it. Each stored hour
-  is in order of time, each hour and day with points has their exact summary, and no other has one.
-- **A chart from summaries equals one from raw points.** Without ACROSS, each measured row has the
-  count, sum, extremes, rounded average and last value of just its group's points in its bucket, in the
-  order that the query lists them. Its increase is how much more those counters had counted by the
-  bucket's end than by its start, and is never negative.
-- **An ACROSS row combines what each series gives alone.** Each series with a point in the bucket counts
-  once, with the value that its own chart has there, rounding included. Each held series counts once,
-  with its held value. No other takes part, and `series=` and `held=` count just those.
-- **A held value is never too old.** With HOLD, a series is held exactly when it has no point in the bucket,
-  and its latest earlier point is within HOLD of the row's start. The value is that point's.
-- **BRIDGE holds a series only in a gap that has both ends and is short enough.** It's held exactly when it
-  has no point in the bucket, and has one on each side that are at most the duration apart, in the range or
-  out of it. The value is the latest earlier point's.
-- **With BRIDGE, a bucket's row doesn't depend on the range or the size of the pages.** Two cursors on the
-  same data, with the same query and series, give the same row for a bucket with the same start and end.
-- **A cursor gives each bucket of each group once, in order of time,** whatever the size of its pages. The
-  buckets are aligned, and every time in the range is in exactly one. A cursor doesn't move if a FETCH fails.
-- **A row is marked as measured exactly when its bucket has points and no series is held.** One with a
-  held series is marked as filled. Any other is empty, unless filling was asked for, and any value
-  that's filled in is marked. `FILL zero` fills every empty bucket with zeros.
-- **No commit changes a cursor's rows.** They're those of the data at OPEN, held values included. A cursor
-  gives no rows if it has been ended by the time that a FETCH has read them.
-- **Any rejected request spoils an open backfill, for good, and a spoiled one is never saved.** One
-  that isn't spoiled holds every stretch and point that was accepted for it, and its COMMIT saves
-  just those, in one change. No other points are saved from that connection while it's open. A
-  staged point always lies in its stretch.
-- **A write is confirmed only after its commit has run, and the store has reported it saved.**
+- **A commit does just what it was given.** The last write or stretch that covers a time says what's there,
+  and every other point is kept. Nothing else changes stored points, and a write is confirmed only after the
+  store has reported it saved.
+- **A backfill saves just what was accepted for it,** in one change. If any request was rejected while it was
+  open, it's never saved.
+- **A chart from summaries equals one from raw points.** The summaries are exact after every commit, each
+  measured value is what the raw points give, and an increase is never negative.
+- **A cursor gives each bucket of each group once, in order of time,** whatever the size of its pages. Every
+  time in its range is in exactly one bucket, and the rows are those of the data at OPEN.
+- **A row is marked `measured` exactly when its bucket has points and no series is held.** Any other row with
+  values is marked `filled`, and a bucket is only filled if the query asked for that.
+- **ACROSS combines what each series gives alone,** and HOLD and BRIDGE hold a series exactly where the
+  protocol above says. With BRIDGE, a bucket's row doesn't depend on the range or the pages.
 
-### Where the proofs stop
-- They start from a parsed request and a list of each group's series, and end at the rows, before those
-  are printed. So it's only tested that the right series are written, selected and grouped, that groups come
-  in order of name, and that `done` comes with the last row.
-- Of the parser, two things are proved: the points that it accepts ascend, and of those that it has gathered
-  for a series, the last at each time is kept.
-- Every rule about a row's values and marks supposes that the server still has the replaced points that its
-  cursor needs. The plan for freeing them is proved to spare the series and times that it's told to. It's
-  only tested that it's told the right ones for every cursor that hasn't been ended, including one that's
-  still opening with BRIDGE, and that nothing but what was planned is freed.
-- They take the store's word for its tables, its snapshots and its saving. A write that was stopped for
-  memory is only tried again if the runtime says that it saved nothing, and they take its word too.
-- They suppose that the data folder began empty and only this server has written it. Nothing compares
-  the summaries with the raw points as the server runs.
-- They say what a request does if it succeeds. They don't say that a valid one succeeds, or rule out a
-  panic, which drops its connection.
+The proofs start from a parsed request and a list of each group's series, and end at the rows before they're
+printed. They trust the store and the runtime, and suppose that only this server has written the data folder.
+Those about rows also suppose that the server still has the replaced points that a cursor needs. They say what
+a request does if it succeeds, and not that it succeeds or never panics.
 
 ## What's only tested
-- That parsing, naming, selecting and grouping series, and printing are right. That includes which
-  options HOLD and BRIDGE are refused with, and which values get decimals. Also that `FILL previous` fills
-  the right buckets with the right values, and that OPEN and FETCH use the right query, snapshot and cursor.
-  Rows are compared with a slow model's for random selectors, groupings and aggregates, after random writes
-  and backfills. That's also done through the whole server, with cursors held open across commits, and after
-  a power loss.
-- That valid requests are accepted, that the limits are kept, and that a connection which ends
-  discards its backfill.
-- That a cursor lasts through writes and the store's merges, that it ends early only for the two reasons
-  above, and that what was kept for it is freed. test/size_cursor_bound.py tries the bound at its real size.
-  slow/heavy_writes.py, which is run by hand, waits for real merges.
-- That a shortage of memory passes, that a write which doesn't fit gets a true reply, and the figures
-  under Memory. test/memory_*.py and size_write_limits.py do that on the built server, and
-  slow/full_size.py, which is run by hand, has the largest cases.
-- That overlaps don't make a backfill much slower, which test/speed_of_overlaps.py times, and that `hours=` and
-  `days=` count what its stretches would rebuild one by one.
-- That a commit is whole, a confirmed one is kept and a doubtful one gets `ERR unsure`, through
-  simulated crashes, power losses, disk faults and concurrent clients.
-- That only the summaries whose points changed are rebuilt, and raw points are only read at the edges
-  and in hours that have changed since OPEN, however long a HOLD or a BRIDGE is.
-- That a chart isn't slowed by what's kept for older cursors, which test/speed_of_charts.py times.
-- Size. test/size_months_and_series.py runs the built server on four months of 20 series at a point a minute, and on the
-  largest writes and the most series. Charting those months by day takes a few milliseconds, and the
-  largest writes take a few seconds, during which other writers wait. Removing points has no limit but
-  those on hours and memory, and clearing 50,000 full hours takes about 10 seconds.
-  test/speed_of_holds.py holds 100,000 series through 10,000 rows, which takes about a second. With
-  BRIDGE, long or short, it takes up to two, of which OPEN takes half a second.
+- **A request is parsed, matched to its series and printed correctly.** That includes grouping, `FILL previous`,
+  and OPEN and FETCH using the right query, snapshot and cursor. The tests compare the rows with a slow model's,
+  after random writes and backfills.
+- **A cursor lasts as long as it should.** The replaced points that it needs are kept, and are freed afterward.
+- **A commit is whole, and a confirmed one is kept,** through simulated crashes, power losses, disk faults and
+  concurrent clients.
+- **Valid requests are accepted, the limits are kept, and the memory given above is enough.** A shortage of memory
+  passes, and a write that doesn't fit gets a true reply.
+- **No needless work is done.** Only the summaries whose points changed are rebuilt, and raw points are only read
+  at the edges and in hours that have changed since OPEN. Overlapping stretches, a long HOLD or BRIDGE and other
+  clients' cursors don't make a request much slower.
+
+To run the proofs and the tests, use `stet prove --thorough` and `stet test --thorough --scripts`. The largest
+cases are in slow/, and are run by hand. AGENTS.md says where each kind of test is.
