@@ -117,8 +117,9 @@ fn add_series(edit column: Tallies, scan: Scan, next: Point?, hold: Hold) {
 
   var done = 0  // It has been added to the buckets before this one.
   for at, share in scan.shares {
-    // The buckets so far have just what the series gives in each, and the rest are untouched.
     invariant done == gap_start(scan, at)
+
+    // The buckets so far have just what the series gives in each, and the rest are untouched.
     invariant has_added_up_to(old column, column, scan, next, hold, done)
 
     spec before = column

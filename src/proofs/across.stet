@@ -184,8 +184,6 @@ proof fn after_a_gap(scan: Scan, points: [Point], next: Point?, at: Int, bucket:
   if scan.shares.get(at) is some(share) {
     finding_the_first(share.summary.first, points, end, scan.grid.edge(share.bucket + 1))
   }
-
-  finding_the_first(point_after_gap(scan, next, at), points, start, end_of_time)
 }
 
 proof fn holding(
@@ -212,8 +210,6 @@ proof fn holding(
       have_taken(first, after, scan.grid, points, hold, end)
     }
   } by {
-    prove have_taken(first, before, scan.grid, points, hold, start)
-      and 0 <= start <= end <= after.size()
     prove every bucket in start..end {
       has_taken(first, after, bucket, scan.grid, points, hold)
     } by {

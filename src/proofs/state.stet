@@ -25,6 +25,7 @@ proof fn patches_do_the_edits(edits: [Edit], patches: [Patch], before: State, af
       }
   } by {
     if before.catalog.row(name) is some(listing) {
+      // An edit and its patch are at the same position, and cover the same times.
       prove edits.find_last_where(change => covers(change, name, point.time))
         == patches.find_last_where(patch => patch.covers(listing.id, point.time))
     }
